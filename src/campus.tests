@@ -1,0 +1,25 @@
+// What the scenes share. Each runs the real server on a simulated network, disk and clock, and
+// begins on Monday 2027-03-01 at 09:00 UTC, which is noon on campus.
+import server/scenarios { TestClient, as_user }
+import ./main
+
+const admin_token = "the-registrar's-long-token"
+
+pub fn with_server(scene: fn()) {
+  scenarios.run(main.main, settings: ["ADMIN_TOKENS=registrar:{admin_token}"], scene)
+}
+
+pub fn admin() -> TestClient {
+  as_user("registrar").with_header("authorization", "Bearer {admin_token}")
+}
+
+// Returns the JSON for one class.
+pub fn class(day: Str, starts: Str, ends: Str) -> Text {
+  "\{\"day\":\"{day}\",\"starts\":\"{starts}\",\"ends\":\"{ends}\"}"
+}
+
+pub fn timetable(classes: [Text]) -> Text { "\{\"classes\":[{classes.join(",")}]}" }
+
+pub fn set_room(name: Str, classes: [Text]) {
+  expect admin().put("/rooms/{name}", timetable(classes)).status() == 200
+}
