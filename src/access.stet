@@ -1,14 +1,43 @@
-// Who is calling, and what they may see.
+// Who is calling, and what they may see. Administrators' tokens come from a setting, and they issue
+// a key to each researcher and each machine.
+import codec
 import server/auth
 import server/config
-import server/http
+import server/http { Response }
+import server/saved_state { Tx }
+import ./state { database, Key, State }
 
-pub table Role | rank: Int {
-  admin        | 1
+// The prefix keeps a machine and a researcher of the same name apart.
+pub table Role | rank: Int | prefix: Str {
+  machine      | 1         | "machine:"
+  researcher   | 2         | "researcher:"
+  admin        | 3         | ""
 }
+
+pub fn Role.caller_id(self, name: Str) -> Text { "{@prefix}{name}" }
 
 pub type Admin = http.Staff<Text>
 
 pub fn sign_in(admins: config.Tokens, request: http.SignInRequest) -> auth.SignIn<Text> {
-  auth.by_proof(auth.verify_token(request.bearer(), admins), Role.admin.rank)
+  if auth.verify_token(request.bearer(), admins) is some(proof) {
+    return auth.by_proof(proof, Role.admin.rank)
+  }
+
+  auth.by_hash(request.bearer(), hash => {
+    (id, key) = database.state().keys.find(it => it.hash, codec.hex(hash)) else return :unknown
+    :found(id, key.rank)
+  })
+}
+
+// Gives someone a new key in place of any that they had, and returns it as the reply's "token".
+pub fn issue_key(edit state: State, role: Role, name: Str, take reply: Response) -> Response {
+  token = auth.new_token()
+  state.keys.put(role.caller_id(name), Key { hash: codec.hex(token.hash), rank: role.rank })
+  reply.with_token("token", token)
+}
+
+// Whoever is given the name next won't be sent the replies that were stored for it.
+pub fn revoke_key(edit state: State, edit tx: Tx, role: Role, name: Str) {
+  state.keys.remove(role.caller_id(name))
+  _ = tx.remove_idempotency_keys(role.caller_id(name))
 }

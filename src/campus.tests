@@ -1,5 +1,6 @@
 // What the scenes share. Each runs the real server on a simulated network, disk and clock, and
 // begins on Monday 2027-03-01 at 09:00 UTC, which is noon on campus.
+import json
 import server/scenarios { TestClient, as_user }
 import ./main
 
@@ -22,4 +23,8 @@ pub fn timetable(classes: [Text]) -> Text { "\{\"classes\":[{classes.join(",")}]
 
 pub fn set_room(name: Str, classes: [Text]) {
   expect admin().put("/rooms/{name}", timetable(classes)).status() == 200
+}
+
+pub fn add_researcher(name: Str) -> TestClient {
+  as_user(name).with_login(admin().post("/researchers", json.object().put("name", name).finish()))
 }

@@ -7,11 +7,13 @@ import server/config
 import server/http
 import server/saved_state
 import ./access { Role }
+import ./researchers
 import ./rooms
 import ./state { database }
 
 fn add_routes(edit router: http.Router<Text>) {
   rooms.add_routes(edit router)
+  researchers.add_routes(edit router)
   router.health("/healthz", () => true)
 }
 

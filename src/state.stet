@@ -1,4 +1,5 @@
 // The stored data, and the rules that every change to it has to pass.
+import error
 import server/saved_state
 import server/store
 import ./timetable { Timetable }
@@ -11,8 +12,17 @@ pub type Name = Text
 
 pub data Room { classes: Timetable }
 
+// Only a token's hash is stored.
+pub data Key { hash: Text, rank: Int }
+pub data KeyIndexes { hash: store.Index<Text> }
+
+KeyIndexes is store.Indexes<Text, Key> {
+  fn add_keys(edit self, _caller_id: Text, key: Key) { @hash.add_unique(key.hash) }
+}
+
 pub type State {
-  pub rooms: store.Table<Text, Room> = store.Table(),  // by name
+  pub keys: store.Table<Text, Key, store.InMemory, KeyIndexes> = store.Table(),  // by caller's id
+  pub rooms: store.Table<Text, Room> = store.Table(),                            // by name
 }
 
 pub State is store.Tables
@@ -20,8 +30,14 @@ pub State is store.Tables
 pub const database = saved_state.Database<State>.new()
 
 pub State is saved_state.Stored {
+  // A key may be revoked while a request that used it is still running.
+  fn check_caller(self, user: saved_state.AppUser, _now: Moment) {
+    hash = user.key_hash else return
+    if @keys.get(user.id)?.hash != hash { fail error.new(401, code: "key_revoked") }
+  }
+
   fn rules(_before: State, after: State, edit _tx: saved_state.Tx) {
     // A new table won't compile until it's listed here. Give it a rule, or write `name: _`.
-    State { rooms: _ } = after
+    State { keys: _, rooms: _ } = after
   }
 }
