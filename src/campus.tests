@@ -28,3 +28,13 @@ pub fn set_room(name: Str, classes: [Text]) {
 pub fn add_researcher(name: Str) -> TestClient {
   as_user(name).with_login(admin().post("/researchers", json.object().put("name", name).finish()))
 }
+
+// Returns the JSON that enrolls a machine, whose link carries 10 kB a second.
+pub fn enrollment(name: Str, room: Str, speed_percent: Int = 100) -> Text {
+  hardware = json.object().put("speed_percent", speed_percent).put("link_bytes_per_second", 10_000)
+  json.object().put("name", name).put("room", room).object("hardware", hardware).finish()
+}
+
+pub fn add_machine(name: Str, room: Str, speed_percent: Int = 100) -> TestClient {
+  as_user(name).with_login(admin().post("/machines", enrollment(name, room, speed_percent)))
+}

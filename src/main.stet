@@ -7,6 +7,7 @@ import server/config
 import server/http
 import server/saved_state
 import ./access { Role }
+import ./machines
 import ./researchers
 import ./rooms
 import ./state { database }
@@ -14,6 +15,7 @@ import ./state { database }
 fn add_routes(edit router: http.Router<Text>) {
   rooms.add_routes(edit router)
   researchers.add_routes(edit router)
+  machines.add_routes(edit router)
   router.health("/healthz", () => true)
 }
 

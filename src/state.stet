@@ -2,6 +2,7 @@
 import error
 import server/saved_state
 import server/store
+import ./hardware { Hardware }
 import ./timetable { Timetable }
 
 const name_characters = ascii_set("abcdefghijklmnopqrstuvwxyz0123456789-_")
@@ -11,6 +12,8 @@ pub type Name = Text
     "must be 1 to 64 lower-case letters, digits, - or _"
 
 pub data Room { classes: Timetable }
+
+pub data Machine { room: Text, hardware: Hardware }
 
 // Only a token's hash is stored.
 pub data Key { hash: Text, rank: Int }
@@ -23,6 +26,7 @@ KeyIndexes is store.Indexes<Text, Key> {
 pub type State {
   pub keys: store.Table<Text, Key, store.InMemory, KeyIndexes> = store.Table(),  // by caller's id
   pub rooms: store.Table<Text, Room> = store.Table(),                            // by name
+  pub machines: store.Table<Text, Machine> = store.Table(),                      // by name
 }
 
 pub State is store.Tables
@@ -36,8 +40,14 @@ pub State is saved_state.Stored {
     if @keys.get(user.id)?.hash != hash { fail error.new(401, code: "key_revoked") }
   }
 
-  fn rules(_before: State, after: State, edit _tx: saved_state.Tx) {
+  fn rules(before: State, after: State, edit tx: saved_state.Tx) {
     // A new table won't compile until it's listed here. Give it a rule, or write `name: _`.
-    State { keys: _, rooms: _ } = after
+    State { keys: _, rooms, machines } = after
+
+    has_timetable = machines.all_new_values(before.machines, it => it.room, room => rooms.has(room))
+      and rooms.all_changes(before.rooms, (_, _, room) => room is not none)
+
+    kept_timetable = tx.keeps_rule("a machine's room has a timetable", has_timetable)
+    proved require kept_timetable
   }
 }

@@ -1,0 +1,8 @@
+// How fast a machine computes and transfers.
+import json { Json }
+
+// 100 is the ordinary machine by which researchers estimate their jobs, and 200 is twice as fast.
+pub type SpeedPercent = Int where 1 <= it <= 10_000
+pub type LinkSpeed = Int where 1 <= it <= 100_000_000_000
+
+pub data Hardware is Json { speed_percent: SpeedPercent = 100, link_bytes_per_second: LinkSpeed }
