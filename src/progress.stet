@@ -1,0 +1,150 @@
+// A job's progress, and the runs that made it. A job is a row of units that are done in order, and
+// a run is one machine's turn at it. Only this module can change either.
+import server/store
+
+pub type Units = Int where 0 <= it <= 1_000_000
+
+pub type Ending = finished | retired
+
+pub data Run {
+  machine: Text,
+  started_at: Moment,
+  // The run is credited with the units from `from` up to `uploaded`.
+  from: Units,
+  uploaded: Units,
+  uploaded_at: Moment,  // It's `started_at` until the first upload.
+  // How far the machine has got on its own disk, or will have once it downloads the checkpoint.
+  saved: Units,
+  needs_download: Bool,
+  forgotten: Int = 0,  // Units that the machine had saved, and later no longer had.
+  ending: Ending? = none,
+} where from <= uploaded <= saved
+
+// Returns the units that only the machine has.
+pub fn Run.unsent(self) -> Int { @saved - @uploaded }
+
+// Returns the units of this run's work that have to be done again.
+pub fn Run.lost(self) -> Int {
+  @forgotten + if @ending is none { 0 } else { @unsent() }
+}
+
+// Runs are numbered from 1. A machine names its run in each report and upload, so one that comes
+// late can't be taken for a newer run's.
+pub type Progress {
+  pub readonly units: Units,
+  pub readonly uploaded: Units = 0,
+  pub readonly runs: List<Run> = [],
+}
+  claim @uploaded <= @units and @uploaded == (@runs.last()?.uploaded else 0)
+  // Each run begins where the uploads before it ended, and only once the last has ended.
+  claim @runs.is_empty() or @runs[0].from == 0
+  claim every i in 1..@runs.size {
+    @runs[i].from == @runs[i - 1].uploaded and @runs[i - 1].ending is not none
+  }
+  claim every method { @uploaded >= old @uploaded and @units == old @units }
+
+pub Progress is store.Row
+
+pub fn Progress.new(units: Units) -> Progress { Progress { units } }
+
+pub fn Progress.is_finished(self) -> Bool { @uploaded == @units }
+
+// Returns the run that has the job now.
+pub fn Progress.current(self) -> Run? {
+  run = try @runs.last()
+  if run.ending is none { copy run } else { none }
+}
+
+pub fn Progress.is_held_by(self, machine: Str, number: Int) -> Bool {
+  number == @runs.size
+    and @runs.last() is some(run)
+    and run.ending is none
+    and run.machine == machine
+}
+
+pub fn Progress.lost(self) -> Int { @runs.sum(run => run.lost()) }
+
+// Gives the job to a machine, which goes on from the uploaded progress.
+pub fn Progress.start(edit self, machine: Str, now: Moment) {
+  require @current() is none and not @is_finished()
+
+  @runs.push(Run {
+    machine,
+    started_at: now,
+    from: @uploaded,
+    uploaded: @uploaded,
+    uploaded_at: now,
+    saved: @uploaded,
+    needs_download: @uploaded > 0,
+  })
+}
+
+// Takes the job from a machine that will never come back to it.
+pub fn Progress.release(edit self) {
+  require @current() is not none
+  claim @lost() == old @lost() + (old @runs)[@runs.size - 1].unsent()
+
+  @runs[@runs.size - 1].ending = :retired
+}
+
+// Records what a machine has on its own disk. If its run has ended, this only shows that more work
+// was lost than we knew of.
+pub fn Progress.record_save(edit self, machine: Str, number: Int, saved: Units) {
+  require saved <= @units
+  claim @uploaded == old @uploaded
+
+  if not 1 <= number <= @runs.size or @runs[number - 1].machine != machine { return }
+  edit run = @runs[number - 1]
+  if run.ending is not none {
+    run.saved = max(run.saved, saved)
+    return
+  }
+
+  resumes_from = max(saved, run.uploaded)
+  if resumes_from < run.saved { run.forgotten += run.saved - resumes_from }
+  run.saved = resumes_from
+  run.needs_download = saved < run.uploaded
+}
+
+pub type Refusal = not_your_run | not_ahead | too_many_units
+
+// Says why a machine may not upload a checkpoint of the job's first `units` units.
+pub fn Progress.upload_refusal(self, machine: Str, number: Int, units: Units) -> Refusal? {
+  if not @is_held_by(machine, number) { return :not_your_run }
+  if units <= @uploaded { return :not_ahead }
+  if units > @units { return :too_many_units }
+  none
+}
+
+pub fn Progress.record_upload(edit self, machine: Str, number: Int, units: Units, now: Moment) {
+  claim succeeds == ((old self).is_held_by(machine, number) and old @uploaded < units <= @units)
+  claim if succeeds { @uploaded == units } else { identical(self, old self) }
+
+  if @upload_refusal(machine, number, units) is some(refusal) { fail refusal }
+  edit run = @runs[number - 1]
+  run.saved = max(run.saved, units)
+  run.uploaded = units
+  run.uploaded_at = now
+  run.needs_download = false
+  if units == @units { run.ending = :finished }
+  @uploaded = units
+}
+
+spec fn times_credited(runs: [Run], unit: Int) -> Int {
+  runs.count(run => run.from <= unit < run.uploaded)
+}
+
+// Each unit that counts toward completion is credited to exactly one run, and no other unit is.
+pub proof fn each_unit_counts_once(progress: Progress, unit: Int) {
+  claim times_credited(progress.runs, unit) == if 0 <= unit < progress.uploaded { 1 } else { 0 }
+
+  chain_credits_once(progress.runs, unit)
+}
+
+proof fn chain_credits_once(runs: [Run], unit: Int) {
+  require runs.is_empty() or runs[0].from == 0
+  require every i in 1..runs.size { runs[i].from == runs[i - 1].uploaded }
+  claim times_credited(runs, unit) == if 0 <= unit < (runs.last()?.uploaded else 0) { 1 } else { 0 }
+
+  if not runs.is_empty() { chain_credits_once(runs[..runs.size - 1], unit) }
+}
