@@ -1,10 +1,13 @@
 // Who is calling, and what they may see. Administrators' tokens come from a setting, and they issue
 // a key to each researcher and each machine.
 import codec
+import error
 import server/auth
 import server/config
-import server/http { Response }
+import server/http { Response, SignedIn }
 import server/saved_state { Tx }
+import server/verbs
+import ./job { Job }
 import ./state { database, Key, State }
 
 // The prefix keeps a machine and a researcher of the same name apart.
@@ -40,4 +43,43 @@ pub fn issue_key(edit state: State, role: Role, name: Str, take reply: Response)
 pub fn revoke_key(edit state: State, edit tx: Tx, role: Role, name: Str) {
   state.keys.remove(role.caller_id(name))
   _ = tx.remove_idempotency_keys(role.caller_id(name))
+}
+
+fn name_in_role(by: SignedIn<Text>, role: Role) -> Text {
+  if by.role != role.rank {
+    fail error.forbidden("That's only for a {role}.", code: "wrong_role")
+  }
+
+  by.id.strip_prefix(role.prefix) else panic("a caller's id begins with their role's prefix")
+}
+
+pub check Researcher { pub readonly by: SignedIn<Text>, pub readonly name: Text }
+
+pub Researcher is verbs.Caller<Text> {
+  checks = ["researcher"]
+
+  fn admit(take by: SignedIn<Text>, _given: (), edit _tx: verbs.NoDatabase) -> Researcher {
+    name = name_in_role(by, :researcher)
+    Researcher { by, name }
+  }
+}
+
+// Someone who may see and remove jobs. That's a researcher's own, or all for an administrator.
+pub check Viewer { pub readonly by: SignedIn<Text>, pub readonly only_owner: Text? }
+
+pub Viewer is verbs.Caller<Text> {
+  checks = ["researcher or admin"]
+
+  fn admit(take by: SignedIn<Text>, _given: (), edit _tx: verbs.NoDatabase) -> Viewer {
+    if by.role == Role.admin.rank { return Viewer { by, only_owner: none } }
+    name = name_in_role(by, :researcher)
+    Viewer { by, only_owner: name }
+  }
+}
+
+// Someone else's job gets 404, as if it didn't exist.
+pub fn Viewer.job(self, state: State, id: Str) -> Job {
+  found = error.found(state.jobs.get(id))
+  if @only_owner is some(owner) and owner != found.owner { fail error.not_found() }
+  found
 }

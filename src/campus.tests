@@ -38,3 +38,19 @@ pub fn enrollment(name: Str, room: Str, speed_percent: Int = 100) -> Text {
 pub fn add_machine(name: Str, room: Str, speed_percent: Int = 100) -> TestClient {
   as_user(name).with_login(admin().post("/machines", enrollment(name, room, speed_percent)))
 }
+
+// Returns the JSON for a job whose units take a minute each.
+pub fn new_job(units: Int = 600, checkpoint_bytes: Int = 0) -> Text {
+  json.object()
+    .put("title", "teff yields")
+    .put("command", "simulate --teff")
+    .put("units", units)
+    .put("seconds_per_unit", 60)
+    .put("checkpoint_bytes", checkpoint_bytes)
+    .finish()
+}
+
+// Returns the job's id.
+pub fn submit(researcher: TestClient, units: Int = 600, checkpoint_bytes: Int = 0) -> Text {
+  researcher.post("/jobs", new_job(units, checkpoint_bytes)).text_at("id")
+}

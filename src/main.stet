@@ -7,6 +7,7 @@ import server/config
 import server/http
 import server/saved_state
 import ./access { Role }
+import ./jobs
 import ./machines
 import ./researchers
 import ./rooms
@@ -16,6 +17,7 @@ fn add_routes(edit router: http.Router<Text>) {
   rooms.add_routes(edit router)
   researchers.add_routes(edit router)
   machines.add_routes(edit router)
+  jobs.add_routes(edit router)
   router.health("/healthz", () => true)
 }
 

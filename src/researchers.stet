@@ -41,6 +41,7 @@ fn replace_key(admin: Admin, request: Request, name: Name) -> Response {
 fn remove(admin: Admin, request: Request, name: Name) -> Response {
   database.write(request, admin, (state, tx) => {
     if not exists(state, name) { fail error.not_found() }
+    for id in state.jobs.all_with_key(it => it.owner, name).keys() { state.jobs.remove(id) }
     access.revoke_key(edit state, edit tx, :researcher, name)
     http.empty(204)
   })

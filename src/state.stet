@@ -3,6 +3,7 @@ import error
 import server/saved_state
 import server/store
 import ./hardware { Hardware }
+import ./job { Job }
 import ./timetable { Timetable }
 
 const name_characters = ascii_set("abcdefghijklmnopqrstuvwxyz0123456789-_")
@@ -23,10 +24,19 @@ KeyIndexes is store.Indexes<Text, Key> {
   fn add_keys(edit self, _caller_id: Text, key: Key) { @hash.add_unique(key.hash) }
 }
 
+pub data JobIndexes { owner: store.Index<Text> }
+
+JobIndexes is store.Indexes<Text, Job> {
+  fn add_keys(edit self, _id: Text, job: Job) { @owner.add(job.owner) }
+}
+
+const max_jobs_per_researcher = 1_000
+
 pub type State {
   pub keys: store.Table<Text, Key, store.InMemory, KeyIndexes> = store.Table(),  // by caller's id
   pub rooms: store.Table<Text, Room> = store.Table(),                            // by name
   pub machines: store.Table<Text, Machine> = store.Table(),                      // by name
+  pub jobs: store.Table<Text, Job, store.InMemory, JobIndexes> = store.Table(),  // oldest first
 }
 
 pub State is store.Tables
@@ -42,12 +52,26 @@ pub State is saved_state.Stored {
 
   fn rules(before: State, after: State, edit tx: saved_state.Tx) {
     // A new table won't compile until it's listed here. Give it a rule, or write `name: _`.
-    State { keys: _, rooms, machines } = after
+    State { keys: _, rooms, machines, jobs } = after
 
     has_timetable = machines.all_new_values(before.machines, it => it.room, room => rooms.has(room))
       and rooms.all_changes(before.rooms, (_, _, room) => room is not none)
 
     kept_timetable = tx.keeps_rule("a machine's room has a timetable", has_timetable)
     proved require kept_timetable
+
+    within_quota = jobs.all_new_values(
+      before.jobs,
+      job => job.owner,
+      owner => {
+        jobs.count_by(it => it.owner, owner) <= max_jobs_per_researcher
+      },
+    )
+
+    tx.guard_rule(
+      "a researcher's jobs are limited",
+      within_quota,
+      message: "Remove some jobs first.",
+    )
   }
 }

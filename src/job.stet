@@ -1,0 +1,21 @@
+// A researcher's job.
+import ./progress { Progress }
+
+pub const max_checkpoint_bytes = 1 << 30
+
+pub type Title = Text where 1 <= it.size <= 200
+pub type Command = Text where 1 <= it.size <= 4_000
+pub type SecondsPerUnit = Int where 1 <= it <= 86_400
+pub type CheckpointSize = Int where 0 <= it <= max_checkpoint_bytes
+
+pub data Job {
+  owner: Text,
+  title: Title,
+  command: Command,                  // The server only passes this on.
+  seconds_per_unit: SecondsPerUnit,  // on an ordinary machine
+  checkpoint_bytes: CheckpointSize,
+  progress: Progress,
+}
+
+// Returns whether there's still work for machines to do.
+pub fn Job.is_open(self) -> Bool { not @progress.is_finished() }

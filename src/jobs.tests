@@ -1,0 +1,43 @@
+import server/scenarios
+import ./campus { add_machine, add_researcher, admin, new_job, set_room, submit, with_server }
+
+with scenarios
+
+test "a job is seen and removed only by its owner or an administrator" {
+  with_server(() => {
+    (hana, dawit) = (add_researcher("hana"), add_researcher("dawit"))
+    id = submit(hana)
+    expect hana.get("/jobs/{id}").text_at("status") == "queued"
+    expect hana.get("/jobs").text_at("jobs.0.id") == id
+    expect admin().get("/jobs").text_at("jobs.0.owner") == "hana"
+
+    expect dawit.get("/jobs").int_at("jobs.size") == 0
+    expect dawit.get("/jobs/{id}").status() == 404
+    expect dawit.delete("/jobs/{id}").status() == 404
+
+    set_room("lab", [])
+    namesake = add_machine("hana", "lab")
+    expect namesake.get("/jobs/{id}").status() == 403
+    expect namesake.post("/jobs", new_job()).status() == 403
+
+    expect hana.delete("/jobs/{id}").status() == 204
+    expect admin().get("/jobs/{id}").status() == 404
+  })
+}
+
+test "a job has at least one unit, and not too many" {
+  with_server(() => {
+    hana = add_researcher("hana")
+    for units in [-1, 0, 1_000_001] { expect hana.post("/jobs", new_job(units)).status() == 400 }
+  })
+}
+
+test "a removed researcher's jobs go with them" {
+  with_server(() => {
+    _ = submit(add_researcher("hana"))
+    kept = submit(add_researcher("dawit"))
+    expect admin().delete("/researchers/hana").status() == 204
+    expect add_researcher("hana").get("/jobs").int_at("jobs.size") == 0
+    expect admin().get("/jobs").text_at("jobs.0.id") == kept
+  })
+}
