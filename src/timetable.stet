@@ -1,5 +1,6 @@
 // A room's weekly classes.
 import json { Json }
+import ./week { one_day, one_week, Slot }
 
 pub type Day = monday | tuesday | wednesday | thursday | friday | saturday | sunday
 
@@ -33,3 +34,32 @@ pub data Class { day: Day, starts: ClockTime, ends: ClockTime }
 pub Class is Json
 
 pub type Timetable = List<Class> where it.size <= 200
+
+pub fn Class.slot(self) -> Slot {
+  midnight = one_day * Int(@day)
+  Slot { start: midnight + 1m * @starts.minutes, end: midnight + 1m * @ends.minutes }
+}
+
+// This reads the timetable as a person would, by the weekday and the clock, and shares nothing with
+// the code. 1970-01-01 was a Thursday.
+pub spec fn is_in_class(classes: [Class], moment: Moment) -> Bool {
+  local_minutes = moment.micros().floor_div(60_000_000) + 3 * 60
+  weekday = (local_minutes.floor_div(24 * 60) + 3).floor_mod(7)
+  minute = local_minutes.floor_mod(24 * 60)
+  any class in classes {
+    Int(class.day) == weekday and class.starts.minutes <= minute < class.ends.minutes
+  }
+}
+
+// Returns when the next class starts, which is `now` during one. It looks a week ahead at most.
+pub fn free_until(classes: [Class], now: Moment) -> Moment {
+  claim every moment: Moment {
+    if now <= moment < result { not is_in_class(classes, moment) }
+  }
+
+  claim now <= result and (result == now + one_week or is_in_class(classes, result))
+
+  var wait = one_week
+  for class in classes { wait = min(wait, class.slot().wait_from(now)) }
+  now + wait
+}

@@ -1,0 +1,13 @@
+// Values for the tests of the planning rules.
+import ./timetable { Class, ClockTime, Day }
+import ./week { one_day }
+
+// Monday 2027-03-01, at 00:00 on campus.
+const first_midnight = Moment.from_seconds(1_803_848_400)
+
+// Returns a local time in the week of 2027-03-01.
+pub fn at(day: Day, time: Duration) -> Moment { first_midnight + one_day * Int(day) + time }
+
+pub fn lecture(day: Day, from: Duration, until: Duration) -> Class {
+  Class { day, starts: ClockTime { minutes: from / 1m }, ends: ClockTime { minutes: until / 1m } }
+}
