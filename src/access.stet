@@ -83,3 +83,15 @@ pub fn Viewer.job(self, state: State, id: Str) -> Job {
   if @only_owner is some(owner) and owner != found.owner { fail error.not_found() }
   found
 }
+
+// A machine that's calling.
+pub check Worker { pub readonly by: SignedIn<Text>, pub readonly name: Text }
+
+pub Worker is verbs.Caller<Text> {
+  checks = ["machine"]
+
+  fn admit(take by: SignedIn<Text>, _given: (), edit _tx: verbs.NoDatabase) -> Worker {
+    name = name_in_role(by, :machine)
+    Worker { by, name }
+  }
+}

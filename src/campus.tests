@@ -1,7 +1,7 @@
 // What the scenes share. Each runs the real server on a simulated network, disk and clock, and
 // begins on Monday 2027-03-01 at 09:00 UTC, which is noon on campus.
 import json
-import server/scenarios { TestClient, as_user }
+import server/scenarios { Reply, TestClient, as_user }
 import ./main
 
 const admin_token = "the-registrar's-long-token"
@@ -53,4 +53,10 @@ pub fn new_job(units: Int = 600, checkpoint_bytes: Int = 0) -> Text {
 // Returns the job's id.
 pub fn submit(researcher: TestClient, units: Int = 600, checkpoint_bytes: Int = 0) -> Text {
   researcher.post("/jobs", new_job(units, checkpoint_bytes)).text_at("id")
+}
+
+// Checks in with a local save.
+pub fn report(pc: TestClient, id: Str, run: Int, units: Int, in_use: Bool = false) -> Reply {
+  saved = json.object().put("job", id).put("run", run).put("units", units)
+  pc.post("/check-in", json.object().object("saved", saved).put("in_use", in_use).finish())
 }

@@ -61,6 +61,10 @@ fn set_hardware(admin: Admin, request: Request, name: Name, sent: Hardware) -> R
 fn retire(admin: Admin, request: Request, name: Name) -> Response {
   database.write(request, admin, (state, tx) => {
     if not state.machines.has(name) { fail error.not_found() }
+    if state.job_on(name) is some((id, _)) {
+      _ = state.jobs.update(id, job => job.progress.release())
+    }
+
     state.machines.remove(name)
     access.revoke_key(edit state, edit tx, :machine, name)
     http.empty(204)

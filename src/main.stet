@@ -11,6 +11,7 @@ import ./jobs
 import ./machines
 import ./researchers
 import ./rooms
+import ./runs
 import ./state { database }
 
 fn add_routes(edit router: http.Router<Text>) {
@@ -18,6 +19,7 @@ fn add_routes(edit router: http.Router<Text>) {
   researchers.add_routes(edit router)
   machines.add_routes(edit router)
   jobs.add_routes(edit router)
+  runs.add_routes(edit router)
   router.health("/healthz", () => true)
 }
 

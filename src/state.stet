@@ -24,10 +24,20 @@ KeyIndexes is store.Indexes<Text, Key> {
   fn add_keys(edit self, _caller_id: Text, key: Key) { @hash.add_unique(key.hash) }
 }
 
-pub data JobIndexes { owner: store.Index<Text> }
+pub data JobIndexes {
+  owner: store.Index<Text>,
+  machine: store.Index<Text>,
+  open: store.Index<Bool>,
+}
 
 JobIndexes is store.Indexes<Text, Job> {
-  fn add_keys(edit self, _id: Text, job: Job) { @owner.add(job.owner) }
+  fn add_keys(edit self, _id: Text, job: Job) {
+    @owner.add(job.owner)
+    @open.add(job.is_open())
+
+    // A machine has one job at a time.
+    if job.progress.current() is some(run) { @machine.add_unique(run.machine) }
+  }
 }
 
 const max_jobs_per_researcher = 1_000
@@ -42,6 +52,14 @@ pub type State {
 pub State is store.Tables
 
 pub const database = saved_state.Database<State>.new()
+
+pub fn State.classes_for(self, machine: Machine) -> Timetable {
+  room = @rooms.get(machine.room) else panic("a machine's room has a timetable")
+  room.classes
+}
+
+// Returns the job that a machine has, with its id.
+pub fn State.job_on(self, machine: Str) -> (Text, Job)? { @jobs.find(it => it.machine, machine) }
 
 pub State is saved_state.Stored {
   // A key may be revoked while a request that used it is still running.

@@ -1,0 +1,75 @@
+import tasks
+import server/scenarios { move_clock }
+import ./campus { add_machine, add_researcher, admin, class, report, set_room, submit, with_server }
+
+with scenarios
+
+test "a run stops for a class, and goes on afterward from the machine's own save" {
+  with_server(() => {
+    set_room("lab", [class("monday", "14:00", "16:00")])
+    (pc, id) = (add_machine("pc", "lab"), submit(add_researcher("hana")))
+    first = pc.post("/check-in", `{}`)
+    expect first.text_at("plan.job") == id and first.text_at("plan.command") == "simulate --teff"
+    expect first.text_at("plan.stop_at") == "2027-03-01T11:00:00.000Z"
+
+    move_clock(2h)
+    expect report(pc, id, 1, 120).text_at("plan.reason") == "class"
+    move_clock(2h)
+    expect report(pc, id, 1, 120, in_use: true).text_at("plan.reason") == "in_use"
+    expect report(pc, id, 1, 120).int_at("plan.resume_from") == 120
+  })
+}
+
+test "a class that's added during a run cuts the run short" {
+  with_server(() => {
+    set_room("lab", [])
+    (pc, id) = (add_machine("pc", "lab"), submit(add_researcher("hana")))
+    expect pc.post("/check-in", `{}`).text_at("plan.stop_at") == "2027-03-08T09:00:00.000Z"
+    set_room("lab", [class("monday", "12:30", "13:00")])
+    expect report(pc, id, 1, 0).text_at("plan.stop_at") == "2027-03-01T09:30:00.000Z"
+  })
+}
+
+test "a machine gets the oldest job, but not during a class or while it's in use" {
+  with_server(() => {
+    set_room("lab", [class("monday", "12:00", "13:00")])
+    (pc, hana) = (add_machine("pc", "lab"), add_researcher("hana"))
+    (older, newer) = (submit(hana), submit(hana))
+    expect pc.post("/check-in", `{}`).text_at("plan.action") == "idle"
+    move_clock(1h)
+    expect pc.post("/check-in", `{"in_use":true}`).text_at("plan.action") == "idle"
+    expect pc.post("/check-in", `{}`).text_at("plan.job") == older
+
+    expect hana.delete("/jobs/{older}").status() == 204
+    expect report(pc, older, 1, 5).text_at("plan.job") == newer
+  })
+}
+
+test "when machines ask at the same time, each job goes to one of them" {
+  with_server(() => {
+    set_room("lab", [])
+    pcs = List.filled_by(3, i => add_machine("pc{i}", "lab"))
+    hana = add_researcher("hana")
+    ids = [submit(hana), submit(hana)]
+    replies = simulate(only: [], () => tasks.map_index(3, i => pcs[i].post("/check-in", `{}`)))
+    for id in ids { expect replies.count(reply => reply.contains(id)) == 1 }
+  })
+}
+
+test "the work on a wiped or retired machine is reported as lost" {
+  with_server(() => {
+    set_room("lab", [])
+    (pc, hana) = (add_machine("pc", "lab"), add_researcher("hana"))
+    id = submit(hana)
+    _ = pc.post("/check-in", `{}`)
+    expect report(pc, id, 1, 601).status() == 400
+    _ = report(pc, id, 1, 20)
+    expect pc.post("/check-in", `{}`).int_at("plan.resume_from") == 0
+
+    _ = report(pc, id, 1, 5)
+    expect admin().delete("/machines/pc").status() == 204
+    shown = hana.get("/jobs/{id}")
+    expect shown.text_at("status") == "queued" and shown.int_at("lost_seconds") == 25 * 60
+    expect add_machine("other", "lab").post("/check-in", `{}`).int_at("plan.run") == 2
+  })
+}

@@ -1,0 +1,25 @@
+// The routes that machines call.
+import json { Json }
+import server/http { Request, Response }
+import server/rules
+import server/verbs { Verbs }
+import ./access { Worker }
+import ./dispatch
+import ./plan { Plan, Report }
+import ./state { database }
+
+pub fn add_routes(edit router: http.Router<Text>) { router.write("POST /check-in", check_in) }
+
+// It has the server's time, since a machine's own clock may not survive a power cut.
+data PlanReply is Json { now: Moment, plan: Plan }
+
+fn check_in(worker: Worker, request: Request, report: Report) -> Response {
+  // A check-in is safe to repeat, and a stored plan could be out of date.
+  database.write(request, rules.caller(worker.by).ignore_idempotency_key(), (state, tx) => {
+    now = tx.now.round_down(1s)
+    http.json_of(200, PlanReply {
+      now,
+      plan: dispatch.check_in(edit state, worker.name, report, now),
+    })
+  })
+}
