@@ -95,3 +95,10 @@ pub Worker is verbs.Caller<Text> {
     Worker { by, name }
   }
 }
+
+// A machine can reach only the job that it has now. It gets the same answer for one that has moved,
+// been removed or never existed.
+pub fn Worker.job(self, state: State, id: Str, run: Int) -> Job {
+  if state.jobs.get(id) is some(found) and found.progress.is_held_by(@name, run) { return found }
+  fail error.conflict("Check in for a new plan.", code: "not_your_run")
+}

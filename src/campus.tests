@@ -60,3 +60,9 @@ pub fn report(pc: TestClient, id: Str, run: Int, units: Int, in_use: Bool = fals
   saved = json.object().put("job", id).put("run", run).put("units", units)
   pc.post("/check-in", json.object().object("saved", saved).put("in_use", in_use).finish())
 }
+
+pub fn checkpoint_path(id: Str, run: Int) -> Text { "/jobs/{id}/runs/{run}/checkpoint" }
+
+pub fn upload_units(pc: TestClient, id: Str, run: Int, units: Int) -> Reply {
+  pc.put("{checkpoint_path(id, run)}?units={units}", "state after {units}", :text)
+}

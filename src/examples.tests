@@ -1,4 +1,6 @@
 // Values for the tests of the planning rules.
+import ./job { Job }
+import ./progress { Progress }
 import ./timetable { Class, ClockTime, Day }
 import ./week { one_day }
 
@@ -10,4 +12,16 @@ pub fn at(day: Day, time: Duration) -> Moment { first_midnight + one_day * Int(d
 
 pub fn lecture(day: Day, from: Duration, until: Duration) -> Class {
   Class { day, starts: ClockTime { minutes: from / 1m }, ends: ClockTime { minutes: until / 1m } }
+}
+
+// A job of 100 units that take a minute each.
+pub fn small_job() -> Job {
+  Job {
+    owner: "hana",
+    title: "teff yields",
+    command: "simulate --teff",
+    seconds_per_unit: 60,
+    checkpoint_bytes: 0,
+    progress: Progress(100),
+  }
 }

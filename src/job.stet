@@ -1,4 +1,5 @@
 // A researcher's job.
+import server/attachments
 import ./progress { Progress }
 
 pub const max_checkpoint_bytes = 1 << 30
@@ -15,6 +16,7 @@ pub data Job {
   seconds_per_unit: SecondsPerUnit,  // on an ordinary machine
   checkpoint_bytes: CheckpointSize,
   progress: Progress,
+  checkpoint: attachments.File? = none,  // the one with `progress.uploaded` units
 }
 
 // Returns whether there's still work for machines to do.

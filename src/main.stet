@@ -3,10 +3,12 @@
 import cores
 import settings
 import system
+import server/attachments
 import server/config
 import server/http
 import server/saved_state
 import ./access { Role }
+import ./checkpoints
 import ./jobs
 import ./machines
 import ./researchers
@@ -14,12 +16,18 @@ import ./rooms
 import ./runs
 import ./state { database }
 
+// A checkpoint counts against the researcher whose job it is.
+const store_options = saved_state.Options {
+  files: attachments.Options { max_bytes_per_owner: 100 << 30 },
+}
+
 fn add_routes(edit router: http.Router<Text>) {
   rooms.add_routes(edit router)
   researchers.add_routes(edit router)
   machines.add_routes(edit router)
   jobs.add_routes(edit router)
   runs.add_routes(edit router)
+  checkpoints.add_routes(edit router)
   router.health("/healthz", () => true)
 }
 
@@ -32,7 +40,7 @@ fn main() {
 
   // Check the settings first, since opening the data may upgrade it, and that can't be undone.
   http_config.validate(host)
-  with saved_state.Store = database.open() {
+  with saved_state.Store = database.open(store_options) {
     cores.each(config.core_count(port), _ => {
       http.serve(
         host,

@@ -62,6 +62,8 @@ pub fn State.classes_for(self, machine: Machine) -> Timetable {
 pub fn State.job_on(self, machine: Str) -> (Text, Job)? { @jobs.find(it => it.machine, machine) }
 
 pub State is saved_state.Stored {
+  keeps_files = true
+
   // A key may be revoked while a request that used it is still running.
   fn check_caller(self, user: saved_state.AppUser, _now: Moment) {
     hash = user.key_hash else return
@@ -77,6 +79,15 @@ pub State is saved_state.Stored {
 
     kept_timetable = tx.keeps_rule("a machine's room has a timetable", has_timetable)
     proved require kept_timetable
+
+    goes_forward = jobs.all_changes(before.jobs, (_, old_job, new_job) => {
+      (some(was), some(job)) = (old_job, new_job) else return true
+      if job.progress.uploaded == was.progress.uploaded { return job.checkpoint == was.checkpoint }
+      job.progress.uploaded > was.progress.uploaded and job.checkpoint is not none
+    })
+
+    kept_forward = tx.keeps_rule("uploaded progress never goes backward", goes_forward)
+    proved require kept_forward
 
     within_quota = jobs.all_new_values(
       before.jobs,

@@ -1,0 +1,94 @@
+import tasks
+import server/scenarios { TestClient, wait }
+import ./campus { add_machine, add_researcher, admin, checkpoint_path, set_room, submit }
+import ./campus { upload_units, with_server }
+
+with scenarios
+
+// Returns a researcher, a machine, and the id of her job, which it's running.
+fn start_job() -> (TestClient, TestClient, Text) {
+  set_room("lab", [])
+  (hana, pc) = (add_researcher("hana"), add_machine("pc", "lab"))
+  id = submit(hana)
+  expect pc.post("/check-in", `{}`).text_at("plan.job") == id
+  (hana, pc, id)
+}
+
+test "uploads go forward until the job is finished, and the last is its result" {
+  with_server(() => {
+    (hana, pc, id) = start_job()
+    expect hana.get("/jobs/{id}/checkpoint").status() == 404
+    expect upload_units(pc, id, 1, 100).status() == 200
+    for units in [99, 100] {
+      expect upload_units(pc, id, 1, units).text_at("error") == "not_ahead"
+    }
+
+    expect upload_units(pc, id, 1, 601).status() == 400
+    expect hana.get("/jobs/{id}/checkpoint").body == "state after 100"
+
+    expect upload_units(pc, id, 1, 600).status() == 200
+    expect hana.get("/jobs/{id}").text_at("status") == "finished"
+    expect hana.get("/jobs/{id}/checkpoint").body == "state after 600"
+    expect pc.post("/check-in", `{}`).text_at("plan.action") == "idle"
+  })
+}
+
+test "a damaged upload doesn't replace a good one" {
+  with_server(() => {
+    (hana, pc, id) = start_job()
+    hash = upload_units(pc, id, 1, 100).text_at("sha256")
+    path = "{checkpoint_path(id, 1)}?units=200&sha256={hash}"
+    expect pc.put(path, "state aft", :text).text_at("error") == "damaged"
+    expect hana.get("/jobs/{id}").int_at("uploaded_units") == 100
+    expect pc.put(path, "state after 100", :text).status() == 200
+  })
+}
+
+test "only the job's machine and its owner can reach a checkpoint" {
+  with_server(() => {
+    (_, pc, id) = start_job()
+    _ = upload_units(pc, id, 1, 100)
+    other = add_machine("other", "lab")
+    expect upload_units(other, id, 1, 200).status() == 409
+    expect other.get(checkpoint_path(id, 1)).status() == 409
+    expect add_researcher("dawit").get("/jobs/{id}/checkpoint").status() == 404
+
+    _ = admin().delete("/machines/pc")
+    plan = other.post("/check-in", `{}`)
+    expect plan.int_at("plan.resume_from") == 100 and plan.json_at("plan.download") == "true"
+    expect other.get(checkpoint_path(id, 2)).body == "state after 100"
+  })
+}
+
+test "a slow upload that's overtaken doesn't take the progress back" {
+  with_server(() => {
+    (hana, pc, id) = start_job()
+    (slow, fast) = tasks.all(
+      () => upload_units(pc.with_slow_body(40s), id, 1, 100),
+      () => {
+        wait(10s)
+        upload_units(pc, id, 1, 200)
+      },
+    )
+
+    expect slow.status() == 409 and fast.status() == 200
+    expect hana.get("/jobs/{id}/checkpoint").body == "state after 200"
+  })
+}
+
+test "whatever fails, an acknowledged upload is kept, and the file matches the count" {
+  with_server(() => {
+    (hana, pc, id) = start_job()
+    _ = upload_units(pc, id, 1, 100)
+    replies = simulate(() => tasks.map_index(2, i => upload_units(pc, id, 1, 200 + i)))
+
+    shown = hana.get("/jobs/{id}")
+    uploaded = shown.int_at("uploaded_units")
+    expect uploaded >= 100 and shown.int_at("runs.0.credited_units") == uploaded
+    for i, reply in replies {
+      if reply.end is :status(200) { expect uploaded >= 200 + i }
+    }
+
+    expect hana.get("/jobs/{id}/checkpoint").body == "state after {uploaded}"
+  })
+}

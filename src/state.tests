@@ -1,0 +1,46 @@
+// These tests break the rules in `State.rules` on purpose. The routes never do, so nothing else
+// would notice if one were weakened.
+import server/attachments { fake_file }
+import ./examples { at, small_job }
+
+const noon = at(:monday, 12h)
+
+// A job whose first machine has uploaded this much.
+fn uploaded(units: Int) -> Job {
+  var job = small_job()
+  job.progress.start("a", noon)
+  job.progress.record_upload("a", 1, units, noon)
+  job.checkpoint = fake_file("after {units}")
+  job
+}
+
+fn may_change(was: Job, now: Job) -> Bool {
+  var before = State {}, tx = saved_state.fake_tx("", noon)
+  before.jobs.put("j", was)
+  var after = copy before
+  after.jobs.put("j", now)
+  saved_state.run_rules(before, after, edit tx)
+  tx.broken_rule is none
+}
+
+test "uploaded progress never goes backward" {
+  expect may_change(uploaded(30), uploaded(31))
+  expect not may_change(uploaded(30), uploaded(29))
+  expect not may_change(uploaded(30), Job { ..uploaded(30), checkpoint: fake_file("older") })
+  expect not may_change(uploaded(30), Job { ..uploaded(31), checkpoint: none })
+}
+
+test "a machine's room has a timetable" {
+  var after = State {}, tx = saved_state.fake_tx("", noon)
+  after.machines.put("a", Machine { room: "lab", hardware: Hardware { link_bytes_per_second: 1 } })
+  saved_state.run_rules(State {}, after, edit tx)
+  expect tx.broken_rule is not none
+}
+
+test "a researcher has at most 1,000 jobs" {
+  count = each(1_000, 1_001)
+  var after = State {}, tx = saved_state.fake_tx("", noon)
+  for i in 0..count { after.jobs.put("{i}", small_job()) }
+  saved_state.run_rules(State {}, after, edit tx)
+  expect (tx.broken_rule is none) == (count == 1_000)
+}
