@@ -1,24 +1,28 @@
 // What happens when a machine checks in. This is the only place where a job is given to a machine.
 import error
+import ./availability
+import ./presence { Times }
 import ./plan { Obstacle, Pause, Plan, Report, RunOrder }
 import ./state { State }
 import ./timetable { free_until, is_in_class }
 
-pub fn check_in(edit state: State, name: Str, report: Report, now: Moment) -> Plan {
+pub fn check_in(edit state: State, name: Str, report: Report, times: Times) -> Plan {
   // No run is planned into a class in the machine's room.
   claim if succeeds and result is :run(order) {
     (old state).machines.row(name) is some(machine)
       and (old state).rooms.row(machine.room) is some(room)
-      and now < order.stop_at
+      and times.now < order.stop_at
       and every moment: Moment {
-        if now <= moment < order.stop_at { not is_in_class(room.classes, moment) }
+        if times.now <= moment < order.stop_at { not is_in_class(room.classes, moment) }
       }
   }
 
+  now = times.now
   machine = error.found(state.machines.get(name))
   stop_at = free_until(state.classes_for(machine), now)
   obstacle: Obstacle? = if stop_at == now { :class } else if report.in_use { :in_use } else { none }
 
+  availability.record_check_in(edit state, name, machine, report, times)
   record_local_save(edit state, name, report)
   if obstacle is none and state.job_on(name) is none { claim_job(edit state, name, now) }
 

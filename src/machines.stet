@@ -1,12 +1,17 @@
 // The routes by which an administrator enrolls, inspects and retires machines.
 import error
+import format
 import json { Json }
 import server/http { Created, Reply, Request, Response }
 import server/verbs { Verbs }
 import ./access { Admin }
+import ./availability { Condition }
 import ./hardware { Hardware }
 import ./paging { Wanted }
-import ./state { database, Machine, Name }
+import ./pattern { Span }
+import ./presence { Times }
+import ./state { database, Machine, Name, State }
+import ./week { one_week }
 
 pub fn add_routes(edit router: http.Router<Text>) {
   router.write("POST /machines", enroll)
@@ -17,13 +22,38 @@ pub fn add_routes(edit router: http.Router<Text>) {
 }
 
 data NewMachine is Json { name: Name, room: Name, hardware: Hardware }
-data MachineView is Json { name: Text, room: Text, hardware: Hardware }
+
+data MachineView {
+  name: Text,
+  room: Text,
+  hardware: Hardware,
+  condition: Condition,
+  last_seen: Moment?,
+  job: Text?,
+}
+
+MachineView is Json
+
+data MachineDetails {
+  machine: format.Flat<MachineView>,
+  uptime_percent: Int,
+  quiet_stretches: List<Span>,  // those expected in the next seven days
+}
+
+MachineDetails is Json
 
 data MachinePage { machines: List<MachineView>, next: Text? }
 MachinePage is Json { writes_null = true }
 
-fn view(name: Str, machine: Machine) -> MachineView {
-  MachineView { name, room: machine.room, hardware: machine.hardware }
+fn view(state: State, name: Str, machine: Machine, times: Times) -> MachineView {
+  MachineView {
+    name,
+    room: machine.room,
+    hardware: machine.hardware,
+    condition: availability.condition(state, machine, times),
+    last_seen: machine.presence?.last_seen,
+    job: state.job_on(name).map(((id, _)) => copy id),
+  }
 }
 
 fn enroll(admin: Admin, request: Request, new: NewMachine) -> Response {
@@ -39,15 +69,30 @@ fn enroll(admin: Admin, request: Request, new: NewMachine) -> Response {
 }
 
 fn list(_: Admin, request: Request, wanted: Wanted) -> MachinePage {
+  times = availability.times_at(Clock.now())
   database.read(request, state => {
     rows = state.machines.all()
-    page = rows.page(wanted.from, wanted.limit, (name, machine) => some(view(name, machine)))
+    page = rows.page(
+      wanted.from,
+      wanted.limit,
+      (name, machine) => some(view(state, name, machine, times)),
+    )
     MachinePage { machines: page.items, next: page.next }
   })
 }
 
-fn show(_: Admin, request: Request, name: Name) -> MachineView {
-  database.read(request, state => view(name, error.found(state.machines.get(name))))
+fn show(_: Admin, request: Request, name: Name) -> MachineDetails {
+  times = availability.times_at(Clock.now())
+  database.read(request, state => {
+    machine = error.found(state.machines.get(name))
+    outlook = availability.outlook(state, name, machine, times.now)
+    next_week = Span { start: times.now, end: times.now + one_week }
+    MachineDetails {
+      machine: format.Flat(view(state, name, machine, times)),
+      uptime_percent: outlook.uptime,
+      quiet_stretches: outlook.usual_week.stretches_in(next_week),
+    }
+  })
 }
 
 fn set_hardware(admin: Admin, request: Request, name: Name, sent: Hardware) -> Response {
@@ -66,6 +111,7 @@ fn retire(admin: Admin, request: Request, name: Name) -> Response {
     }
 
     state.machines.remove(name)
+    state.histories.remove(name)
     access.revoke_key(edit state, edit tx, :machine, name)
     http.empty(204)
   })

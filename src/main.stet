@@ -8,6 +8,7 @@ import server/config
 import server/http
 import server/saved_state
 import ./access { Role }
+import ./availability { ServerStart }
 import ./checkpoints
 import ./jobs
 import ./machines
@@ -40,7 +41,8 @@ fn main() {
 
   // Check the settings first, since opening the data may upgrade it, and that can't be undone.
   http_config.validate(host)
-  with saved_state.Store = database.open(store_options) {
+  with saved_state.Store = database.open(store_options),
+      settings.Given = settings.give(ServerStart { at: Clock.now() }) {
     cores.each(config.core_count(port), _ => {
       http.serve(
         host,

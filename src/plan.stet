@@ -7,6 +7,7 @@ pub data LocalSave { job: Text, run: Int, units: Units }
 pub data Report {
   saved: LocalSave? = none,  // None means that its disk has no progress on any job.
   in_use: Bool = false,      // Someone is at the keyboard.
+  restarted: Bool = false,   // It has been off since it last checked in.
 }
 
 pub Report is Json

@@ -4,6 +4,7 @@ import server/http { Request, Response }
 import server/rules
 import server/verbs { Verbs }
 import ./access { Worker }
+import ./availability
 import ./dispatch
 import ./plan { Plan, Report }
 import ./state { database }
@@ -16,10 +17,8 @@ data PlanReply is Json { now: Moment, plan: Plan }
 fn check_in(worker: Worker, request: Request, report: Report) -> Response {
   // A check-in is safe to repeat, and a stored plan could be out of date.
   database.write(request, rules.caller(worker.by).ignore_idempotency_key(), (state, tx) => {
-    now = tx.now.round_down(1s)
-    http.json_of(200, PlanReply {
-      now,
-      plan: dispatch.check_in(edit state, worker.name, report, now),
-    })
+    times = availability.times_at(tx.now)
+    plan = dispatch.check_in(edit state, worker.name, report, times)
+    http.json_of(200, PlanReply { now: times.now, plan })
   })
 }

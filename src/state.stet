@@ -3,7 +3,9 @@ import error
 import server/saved_state
 import server/store
 import ./hardware { Hardware }
+import ./history { History }
 import ./job { Job }
+import ./presence { Presence }
 import ./timetable { Timetable }
 
 const name_characters = ascii_set("abcdefghijklmnopqrstuvwxyz0123456789-_")
@@ -14,7 +16,7 @@ pub type Name = Text
 
 pub data Room { classes: Timetable }
 
-pub data Machine { room: Text, hardware: Hardware }
+pub data Machine { room: Text, hardware: Hardware, presence: Presence? = none }
 
 // Only a token's hash is stored.
 pub data Key { hash: Text, rank: Int }
@@ -46,6 +48,8 @@ pub type State {
   pub keys: store.Table<Text, Key, store.InMemory, KeyIndexes> = store.Table(),  // by caller's id
   pub rooms: store.Table<Text, Room> = store.Table(),                            // by name
   pub machines: store.Table<Text, Machine> = store.Table(),                      // by name
+  // These are apart from the machines, whose rows are written again at every check-in.
+  pub histories: store.Table<Text, History> = store.Table(),
   pub jobs: store.Table<Text, Job, store.InMemory, JobIndexes> = store.Table(),  // oldest first
 }
 
@@ -72,7 +76,7 @@ pub State is saved_state.Stored {
 
   fn rules(before: State, after: State, edit tx: saved_state.Tx) {
     // A new table won't compile until it's listed here. Give it a rule, or write `name: _`.
-    State { keys: _, rooms, machines, jobs } = after
+    State { keys: _, rooms, machines, histories: _, jobs } = after
 
     has_timetable = machines.all_new_values(before.machines, it => it.room, room => rooms.has(room))
       and rooms.all_changes(before.rooms, (_, _, room) => room is not none)

@@ -1,0 +1,53 @@
+// What the stored data says about a machine: whether it's free now, and when it's expected to be.
+import settings
+import ./history { History, Outlook }
+import ./plan { Report }
+import ./presence { Presence, Times }
+import ./state { Machine, State }
+import ./timetable { free_until }
+
+// main gives this to the handlers.
+pub data ServerStart { at: Moment }
+
+// Plans and forecasts are in whole seconds.
+pub fn times_at(now: Moment) -> Times {
+  Times { now: now.round_down(1s), up_since: settings.Given<ServerStart>.get().at.round_down(1s) }
+}
+
+pub type Condition = free | in_class | in_use | silent
+
+pub fn condition(state: State, machine: Machine, times: Times) -> Condition {
+  if free_until(state.classes_for(machine), times.now) == times.now { return :in_class }
+  presence = machine.presence else return :silent
+  if presence.is_silent(times) { :silent } else if presence.is_in_use { :in_use } else { :free }
+}
+
+fn history_of(state: State, name: Str, now: Moment) -> History {
+  state.histories.get(name) else History { watched_since: now }
+}
+
+pub fn outlook(state: State, name: Str, machine: Machine, now: Moment) -> Outlook {
+  history_of(state, name, now).outlook(state.classes_for(machine), now)
+}
+
+// Notes that a machine has checked in, and learns from any absence that this ends.
+pub fn record_check_in(
+  edit state: State,
+  name: Str,
+  take machine: Machine,
+  report: Report,
+  times: Times,
+) {
+  if edit machine.presence is some(presence) {
+    if presence.check_in(report, times) is some(absence) {
+      var history = history_of(state, name, times.now)
+      history.record(absence, state.classes_for(machine))
+      state.histories.put(name, history)
+    }
+  } else {
+    machine.presence = Presence(report, times.now)
+    state.histories.put(name, History { watched_since: times.now })
+  }
+
+  state.machines.put(name, machine)
+}

@@ -1,0 +1,63 @@
+import server/scenarios { kill, move_clock, start }
+import ./campus { add_machine, admin, class, set_room, with_server }
+
+with scenarios
+
+fn shown(field: Str) -> Text { admin().get("/machines/pc").text_at(field) }
+
+test "a machine's condition follows its check-ins and its room's timetable" {
+  with_server(() => {
+    set_room("lab", [class("monday", "13:00", "14:00")])
+    pc = add_machine("pc", "lab")
+    _ = pc.post("/check-in", `{"in_use":true}`)
+    expect shown("condition") == "in_use"
+    _ = pc.post("/check-in", `{}`)
+    move_clock(2m)
+    expect shown("condition") == "free"
+    move_clock(2m)
+    expect shown("condition") == "silent"
+    move_clock(1h)
+    expect shown("condition") == "in_class"
+  })
+}
+
+test "quiet stretches are learned from the timetable and from students who come each week" {
+  with_server(() => {
+    set_room("lab", [class("monday", "14:00", "16:00")])
+    pc = add_machine("pc", "lab")
+    _ = pc.post("/check-in", `{}`)
+    expect shown("quiet_stretches.0.start").starts_with("2027-03-01T09:00")
+    expect shown("quiet_stretches.0.end") == "2027-03-01T11:00:00.000Z"
+
+    // The server is down for the rest of each week, so that the machine needn't keep checking in.
+    for _ in 0..2 {
+      _ = pc.post("/check-in", `{"in_use":true}`)
+      move_clock(29m)
+      _ = pc.post("/check-in", `{}`)
+      kill()
+      move_clock(168h - 29m)
+      start([])
+      _ = pc.post("/check-in", `{}`)
+    }
+
+    expect shown("quiet_stretches.0.start") == "2027-03-15T09:30:00.000Z"
+    expect shown("quiet_stretches.0.end") == "2027-03-15T11:00:00.000Z"
+  })
+}
+
+test "a power cut that stops the server counts only against machines that it stopped too" {
+  with_server(() => {
+    set_room("lab", [])
+    (pc, other) = (add_machine("pc", "lab"), add_machine("other", "lab"))
+    for machine in [pc, other] { _ = machine.post("/check-in", `{}`) }
+    kill()
+    move_clock(2h)
+    start([])
+    expect shown("condition") == "free"
+
+    _ = pc.post("/check-in", `{"restarted":true}`)
+    _ = other.post("/check-in", `{}`)
+    expect 80 <= admin().get("/machines/pc").int_at("uptime_percent") <= 81
+    expect admin().get("/machines/other").int_at("uptime_percent") == 100
+  })
+}

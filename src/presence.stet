@@ -1,0 +1,39 @@
+// Whether a machine is there, going by its check-ins.
+import ./history { patience }
+import ./pattern { Span }
+import ./plan { Report }
+
+pub data Times {
+  now: Moment,
+  // A power cut may stop the server too, and the time for which it wasn't listening says nothing
+  // about the machines.
+  up_since: Moment,
+}
+
+pub data Presence {
+  last_seen: Moment,
+  last_free: Moment,  // the last check-in at which nobody was using it, or else the first
+  is_in_use: Bool,
+}
+
+pub fn Presence.new(report: Report, now: Moment) -> Presence {
+  Presence { last_seen: now, last_free: now, is_in_use: report.in_use }
+}
+
+pub fn Presence.is_silent(self, times: Times) -> Bool {
+  // If the clock has been set back to before the start, the start is no reason to wait.
+  has_just_started = times.up_since <= times.now <= times.up_since + patience
+  times.now - @last_seen > patience and not has_just_started
+}
+
+// Returns the absence that this check-in ends, if there was one.
+pub fn Presence.check_in(edit self, report: Report, times: Times) -> Span? {
+  was_away = @is_in_use or @is_silent(times) or report.restarted
+  absence = Span { start: @last_free, end: times.now }
+  @last_seen = times.now
+  @is_in_use = report.in_use
+  if report.in_use { return none }
+
+  @last_free = times.now
+  if was_away { absence } else { none }
+}
