@@ -21,3 +21,6 @@ pub data Job {
 
 // Returns whether there's still work for machines to do.
 pub fn Job.is_open(self) -> Bool { not @progress.is_finished() }
+
+// Returns the size to expect of a checkpoint, which is the researcher's guess until there is one.
+pub fn Job.transfer_bytes(self) -> Int { @checkpoint?.blob.size else @checkpoint_bytes }

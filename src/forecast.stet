@@ -1,0 +1,97 @@
+// When a machine would finish a job. Both sides of the choice between waiting and moving are
+// worked out here, in the same way.
+import ./hardware { Hardware }
+import ./history { Outlook }
+import ./job { Job }
+import ./pattern { Pattern, Span }
+import ./progress { Run }
+import ./week { one_week }
+
+// A finish that's further off than a hundred years counts as never.
+const horizon = one_week * 5_218
+
+// What a machine has left to do, in order. Neither a transfer nor a unit can be split between two
+// quiet stretches.
+pub data Work { download: Duration, units: Int, unit_time: Duration, upload: Duration }
+  where units >= 0 and unit_time > 0s
+
+fn work_after(
+  done: Int,
+  needs_download: Bool,
+  job: Job,
+  hardware: Hardware,
+  outlook: Outlook,
+) -> Work {
+  transfer = hardware.transfer_time(job.transfer_bytes())
+  Work {
+    download: if needs_download { transfer } else { 0s },
+    units: job.progress.units - done,
+    unit_time: 1s * job.seconds_per_unit * 100 * 100 / (hardware.speed_percent * outlook.uptime),
+    upload: transfer,
+  }
+}
+
+// Returns the work for a machine that goes on from the uploaded progress.
+pub fn work_to_restart(job: Job, hardware: Hardware, outlook: Outlook) -> Work {
+  work_after(job.progress.uploaded, job.progress.uploaded > 0, job, hardware, outlook)
+}
+
+// Returns the work for the machine that has the job, which goes on from its own save.
+pub fn work_to_continue(job: Job, run: Run, hardware: Hardware, outlook: Outlook) -> Work {
+  work_after(run.saved, run.needs_download, job, hardware, outlook)
+}
+
+// Returns whether a unit would be done before the machine is next expected to be busy.
+pub fn Work.can_begin(self, week: Pattern, now: Moment) -> Bool {
+  week.quiet_from(now) is some(stretch)
+    and stretch.start == now
+    and @download + @unit_time <= stretch.length()
+}
+
+// Returns when the result would have been uploaded, or none if it never would.
+pub fn Work.finish(self, week: Pattern, from: Moment) -> Moment? {
+  downloaded = try after_transfer(week, from, @download)
+  computed = try after_units(week, downloaded, @units, @unit_time)
+  if computed - from > horizon { return none }
+  after_transfer(week, computed, @upload)
+}
+
+fn after_transfer(week: Pattern, from: Moment, length: Duration) -> Moment? {
+  if length == 0s { return from }
+  if length > one_week { return none }  // No plan reaches further than that.
+
+  var stretch = try week.quiet_from(from)
+  while stretch.length() < length {
+    // After a week, the same stretches come again.
+    if stretch.end - from >= one_week { return none }
+    stretch = try week.quiet_from(stretch.end)
+  }
+
+  stretch.start + length
+}
+
+fn after_units(week: Pattern, from: Moment, units: Int, unit_time: Duration) -> Moment? {
+  if units == 0 { return from }
+  first = try week.quiet_from(from)
+  if first.length() / unit_time >= units { return first.start + unit_time * units }
+  if first.length() > horizon { return none }
+
+  // From the end of the first stretch, each week gets as many units done as the last.
+  var left = units - first.length() / unit_time
+  stretches = week.stretches_in(Span { start: first.end, end: first.end + one_week })
+  per_week = stretches.sum(stretch => stretch.length() / unit_time)
+  if per_week == 0 { return none }
+  whole_weeks = (left - 1) / per_week
+  left -= whole_weeks * per_week
+
+  for stretch in stretches {
+    fits = stretch.length() / unit_time
+    if fits >= left {
+      return stretch.start + one_week * whole_weeks + unit_time * left
+    }
+
+    left -= fits
+  }
+
+  panic("what's left fits in a week")
+}
