@@ -1,8 +1,11 @@
 // What the stored data says about a machine: whether it's free now, and when it's expected to be.
 import settings
+import ./forecast
 import ./history { History, Outlook }
+import ./job { Job }
 import ./plan { Report }
 import ./presence { Presence, Times }
+import ./progress { Run }
 import ./state { Machine, State }
 import ./timetable { free_until }
 
@@ -50,4 +53,31 @@ pub fn record_check_in(
   }
 
   state.machines.put(name, machine)
+}
+
+// What's expected of a job if it stays where it is. Either time is none if it would never come.
+pub data Stay { resumes: Moment?, finish: Moment? }
+
+fn machine_of(state: State, run: Run) -> Machine {
+  state.machines.get(run.machine) else panic("a machine that has a job is enrolled")
+}
+
+// Returns whether the machine of a job's current run is free to work on it.
+pub fn is_running(state: State, run: Run, times: Times) -> Bool {
+  condition(state, machine_of(state, run), times) is :free
+}
+
+pub fn forecast_stay(state: State, job: Job, run: Run, times: Times) -> Stay {
+  machine = machine_of(state, run)
+  presence = machine.presence else panic("a machine that has a job has checked in")
+  expected = outlook(state, run.machine, machine, times.now)
+  resumes = if is_running(state, run, times) {
+    some(times.now)
+  } else {
+    expected.expected_return(presence.last_free, times.now)
+  }
+
+  from = resumes else return Stay { resumes: none, finish: none }
+  work = forecast.work_to_continue(job, run, machine.hardware, expected)
+  Stay { resumes, finish: work.finish(expected.usual_week, from) }
 }

@@ -1,12 +1,37 @@
 // What happens when a machine checks in. This is the only place where a job is given to a machine.
 import error
 import ./availability
-import ./presence { Times }
+import ./forecast
+import ./job { Job }
+import ./move { Move }
 import ./plan { Obstacle, Pause, Plan, Report, RunOrder }
-import ./state { State }
+import ./presence { Times }
+import ./state { Machine, State }
 import ./timetable { free_until, is_in_class }
 
+spec fn stays_or_moves(was: Job, job: Job) -> Bool {
+  last = was.progress.runs.size - 1
+  if was.progress.runs.get(last) is some(held) and held.ending is none {
+    job.progress.runs.get(last) is some(run)
+      and run.machine == held.machine
+      and run.ending is none | some(:moved(_))
+  } else {
+    true
+  }
+}
+
+// A check-in takes a job from its machine only by a move.
+spec fn only_moves(before: State, after: State) -> Bool {
+  every id: Text {
+    if before.jobs.row(id) is some(was) {
+      after.jobs.row(id) is some(job) and stays_or_moves(was, job)
+    }
+  }
+}
+
 pub fn check_in(edit state: State, name: Str, report: Report, times: Times) -> Plan {
+  claim only_moves(old state, state)
+
   // No run is planned into a class in the machine's room.
   claim if succeeds and result is :run(order) {
     (old state).machines.row(name) is some(machine)
@@ -24,7 +49,7 @@ pub fn check_in(edit state: State, name: Str, report: Report, times: Times) -> P
 
   availability.record_check_in(edit state, name, machine, report, times)
   record_local_save(edit state, name, report)
-  if obstacle is none and state.job_on(name) is none { claim_job(edit state, name, now) }
+  if obstacle is none and state.job_on(name) is none { claim_job(edit state, name, machine, times) }
 
   (id, job) = state.job_on(name) else return :idle
   number = job.progress.runs.size
@@ -61,13 +86,37 @@ fn record_local_save(edit state: State, name: Str, report: Report) {
   _ = state.jobs.update(id, job => job.progress.record_save(name, number, 0))
 }
 
-// Gives the machine the oldest job that no other has.
-fn claim_job(edit state: State, name: Str, now: Moment) {
-  for id in state.jobs.all_with_key(it => it.open, true).keys() {
-    var job = state.jobs.get(id) else panic("an indexed job exists")
-    if job.progress.current() is not none { continue }
-    job.progress.start(name, now)
-    state.jobs.put(id, job)
-    return
+fn claim_job(edit state: State, name: Str, machine: Machine, times: Times) {
+  claim only_moves(old state, state)
+
+  offer = find_offer(state, name, machine, times) else return
+  _ = state.jobs.update(offer.id, job => {
+    if offer.move is some(justified) { job.progress.release(:moved(justified)) }
+    job.progress.start(name, times.now)
+  })
+}
+
+data Offer { id: Text, move: Move? }
+
+// Finds the oldest job that a free machine can begin now and can finish. If another machine has
+// that job, it has to be away, and a restart here has to be expected to finish sooner.
+fn find_offer(state: State, name: Str, machine: Machine, times: Times) -> Offer? {
+  outlook = availability.outlook(state, name, machine, times.now)
+  for row in state.jobs.all_with_key(it => it.open, true) {
+    job = row.value()
+    current = job.progress.current()
+    if current is some(run) and availability.is_running(state, run, times) { continue }
+
+    work = forecast.work_to_restart(job, machine.hardware, outlook)
+    if not work.can_begin(outlook.usual_week, times.now) { continue }
+    restarting = work.finish(outlook.usual_week, times.now) else continue
+    run = current else return Offer { id: row.key(), move: none }
+
+    waiting = availability.forecast_stay(state, job, run, times).finish
+    if move.weigh(restarting, waiting) is some(sooner) {
+      return Offer { id: row.key(), move: sooner }
+    }
   }
+
+  none
 }

@@ -1,10 +1,13 @@
 // What a researcher is told about a job.
 import format
 import json { Json }
+import ./availability
 import ./job { Job }
+import ./presence { Times }
 import ./progress { Ending, Run }
+import ./state { State }
 
-pub type Status = queued | running | finished
+pub type Status = queued | running | waiting | finished
 
 pub data JobSummary {
   id: Text,
@@ -30,21 +33,29 @@ pub data RunReport {
   ending: Ending?,
 }
 
-pub data JobReport { summary: format.Flat<JobSummary>, command: Text, runs: List<RunReport> }
-pub JobReport is Json
-
-fn status(job: Job) -> Status {
-  if job.progress.is_finished() { return :finished }
-  if job.progress.current() is none { :queued } else { :running }
+pub data JobReport {
+  summary: format.Flat<JobSummary>,
+  command: Text,
+  machine_expected_back: Moment?,
+  expected_finish: Moment?,
+  runs: List<RunReport>,
 }
 
-pub fn summary(id: Str, job: Job) -> JobSummary {
+pub JobReport is Json
+
+fn status(state: State, job: Job, times: Times) -> Status {
+  if job.progress.is_finished() { return :finished }
+  run = job.progress.current() else return :queued
+  if availability.is_running(state, run, times) { :running } else { :waiting }
+}
+
+pub fn summary(state: State, id: Str, job: Job, times: Times) -> JobSummary {
   lost_units = job.progress.lost()
   JobSummary {
     id,
     owner: job.owner,
     title: job.title,
-    status: status(job),
+    status: status(state, job, times),
     units: job.progress.units,
     uploaded_units: job.progress.uploaded,
     unsent_units: job.progress.current()?.unsent() else 0,
@@ -65,11 +76,15 @@ fn run_report(number: Int, run: Run) -> RunReport {
   }
 }
 
-pub fn report(id: Str, job: Job) -> JobReport {
+pub fn report(state: State, id: Str, job: Job, times: Times) -> JobReport {
+  brief = summary(state, id, job, times)
+  stay = job.progress.current().map(run => availability.forecast_stay(state, job, run, times))
   runs = job.progress.runs
   JobReport {
-    summary: format.Flat(summary(id, job)),
+    summary: format.Flat(brief),
     command: job.command,
+    machine_expected_back: if brief.status is :waiting { stay?.resumes } else { none },
+    expected_finish: stay?.finish,
     runs: List.filled_by(runs.size, i => run_report(i + 1, runs[i])),
   }
 }

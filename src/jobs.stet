@@ -3,6 +3,7 @@ import json { Json }
 import server/http { Created, Reply, Request, Response }
 import server/verbs { Verbs }
 import ./access { Researcher, Viewer }
+import ./availability
 import ./job { CheckpointSize, Command, Job, SecondsPerUnit, Title }
 import ./job_report { JobReport, JobSummary }
 import ./paging { Wanted }
@@ -42,18 +43,26 @@ fn add(researcher: Researcher, request: Request, new: NewJob) -> Response {
     }
 
     state.jobs.insert(id, submitted)
-    Created(job_report.summary(id, submitted)).respond()
+    Created(job_report.summary(state, id, submitted, availability.times_at(tx.now))).respond()
   })
 }
 
 fn list(viewer: Viewer, request: Request, wanted: Wanted) -> JobPage {
+  times = availability.times_at(Clock.now())
   database.read(request, state => {
     page = match viewer.only_owner {
       some(owner) => state.jobs
         .all_with_key(it => it.owner, owner)
-        .page(wanted.from, wanted.limit, (id, found) => some(job_report.summary(id, found)))
-      none => state.jobs.all()
-        .page(wanted.from, wanted.limit, (id, found) => some(job_report.summary(id, found)))
+        .page(
+          wanted.from,
+          wanted.limit,
+          (id, found) => some(job_report.summary(state, id, found, times)),
+        )
+      none => state.jobs.all().page(
+        wanted.from,
+        wanted.limit,
+        (id, found) => some(job_report.summary(state, id, found, times)),
+      )
     }
 
     JobPage { jobs: page.items, next: page.next }
@@ -61,7 +70,8 @@ fn list(viewer: Viewer, request: Request, wanted: Wanted) -> JobPage {
 }
 
 fn show(viewer: Viewer, request: Request, id: Str) -> JobReport {
-  database.read(request, state => job_report.report(id, viewer.job(state, id)))
+  times = availability.times_at(Clock.now())
+  database.read(request, state => job_report.report(state, id, viewer.job(state, id), times))
 }
 
 fn remove(viewer: Viewer, request: Request, id: Str) -> Response {

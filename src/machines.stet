@@ -107,7 +107,7 @@ fn retire(admin: Admin, request: Request, name: Name) -> Response {
   database.write(request, admin, (state, tx) => {
     if not state.machines.has(name) { fail error.not_found() }
     if state.job_on(name) is some((id, _)) {
-      _ = state.jobs.update(id, job => job.progress.release())
+      _ = state.jobs.update(id, job => job.progress.release(:retired))
     }
 
     state.machines.remove(name)

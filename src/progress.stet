@@ -1,10 +1,13 @@
 // A job's progress, and the runs that made it. A job is a row of units that are done in order, and
 // a run is one machine's turn at it. Only this module can change either.
+import json { Json }
 import server/store
+import ./move { Move }
 
 pub type Units = Int where 0 <= it <= 1_000_000
 
-pub type Ending = finished | retired
+pub type Ending = finished | moved(Move) | retired
+pub Ending is Json { tag = :member("kind") }
 
 pub data Run {
   machine: Text,
@@ -79,19 +82,22 @@ pub fn Progress.start(edit self, machine: Str, now: Moment) {
   })
 }
 
-// Takes the job from a machine that will never come back to it.
-pub fn Progress.release(edit self) {
-  require @current() is not none
+// Takes an unfinished job from its machine, whose unsent work is lost.
+pub fn Progress.release(edit self, take ending: Ending) {
+  require @current() is not none and ending is not :finished
   claim @lost() == old @lost() + (old @runs)[@runs.size - 1].unsent()
 
-  @runs[@runs.size - 1].ending = :retired
+  @runs[@runs.size - 1].ending = ending
 }
 
 // Records what a machine has on its own disk. If its run has ended, this only shows that more work
 // was lost than we knew of.
 pub fn Progress.record_save(edit self, machine: Str, number: Int, saved: Units) {
   require saved <= @units
-  claim @uploaded == old @uploaded
+  claim @uploaded == old @uploaded and @runs.size == old @runs.size
+  claim every i, run in @runs {
+    run.machine == (old @runs)[i].machine and run.ending == (old @runs)[i].ending
+  }
 
   if not 1 <= number <= @runs.size or @runs[number - 1].machine != machine { return }
   edit run = @runs[number - 1]

@@ -15,7 +15,7 @@ test "an upload has to come from the current run, and be ahead of the last" {
   expect progress.record_upload("a", 1, 101, noon) fails :too_many_units
   expect progress.record_upload("b", 1, 40, noon) fails :not_your_run
 
-  progress.release()
+  progress.release(:retired)
   progress.start("a", noon)
   expect progress.record_upload("a", 1, 40, noon) fails :not_your_run
   progress.record_upload("a", 2, 100, noon)
@@ -25,7 +25,7 @@ test "an upload has to come from the current run, and be ahead of the last" {
 test "work that a second machine repeats is lost once, and counted once" {
   var progress = under_way()
   expect progress.lost() == 0
-  progress.release()
+  progress.release(:retired)
   progress.start("b", noon)
   progress.record_upload("b", 2, 100, noon)
   expect progress.runs.map(run => (run.from, run.uploaded)) == [(0, 30), (30, 100)]
@@ -34,7 +34,7 @@ test "work that a second machine repeats is lost once, and counted once" {
 
 test "a late report adds to the work lost, however often it's sent" {
   var progress = under_way()
-  progress.release()
+  progress.release(:retired)
   for saved in [65, 65, 0] { progress.record_save("a", 1, Units(saved)) }
   progress.record_save("b", 1, 99)
   expect progress.lost() == 35 and progress.uploaded == 30

@@ -93,6 +93,21 @@ pub State is saved_state.Stored {
     kept_forward = tx.keeps_rule("uploaded progress never goes backward", goes_forward)
     proved require kept_forward
 
+    // Whatever ends a run has to have a reason, and a Move exists only if restarting is sooner.
+    moves_for_reason = jobs.all_changes(before.jobs, (_, old_job, new_job) => {
+      (some(was), some(job)) = (old_job, new_job) else return true
+      held = was.progress.current() else return true
+      run = job.progress.runs.get(was.progress.runs.size - 1) else return false
+      run.machine == held.machine and match run.ending {
+        none | some(:moved(_)) => true
+        some(:finished) => job.progress.is_finished()
+        some(:retired) => not machines.has(held.machine)
+      }
+    })
+
+    kept_reason = tx.keeps_rule("a job leaves its machine only for a reason", moves_for_reason)
+    proved require kept_reason
+
     within_quota = jobs.all_new_values(
       before.jobs,
       job => job.owner,

@@ -2,6 +2,8 @@
 // would notice if one were weakened.
 import server/attachments { fake_file }
 import ./examples { at, small_job }
+import ./move
+import ./progress { Ending }
 
 const noon = at(:monday, 12h)
 
@@ -14,8 +16,11 @@ fn uploaded(units: Int) -> Job {
   job
 }
 
+const enrolled = Machine { room: "lab", hardware: Hardware { link_bytes_per_second: 1 } }
+
 fn may_change(was: Job, now: Job) -> Bool {
   var before = State {}, tx = saved_state.fake_tx("", noon)
+  before.machines.put("a", enrolled)
   before.jobs.put("j", was)
   var after = copy before
   after.jobs.put("j", now)
@@ -30,9 +35,21 @@ test "uploaded progress never goes backward" {
   expect not may_change(uploaded(30), Job { ..uploaded(31), checkpoint: none })
 }
 
+fn released(take ending: Ending) -> Job {
+  var job = uploaded(30)
+  job.progress.release(ending)
+  job
+}
+
+test "a job leaves a machine that's still enrolled only by a move" {
+  sooner = move.weigh(noon, noon + 1s) else panic("a restart is sooner")
+  expect may_change(uploaded(30), released(:moved(sooner)))
+  expect not may_change(uploaded(30), released(:retired))
+}
+
 test "a machine's room has a timetable" {
   var after = State {}, tx = saved_state.fake_tx("", noon)
-  after.machines.put("a", Machine { room: "lab", hardware: Hardware { link_bytes_per_second: 1 } })
+  after.machines.put("a", enrolled)
   saved_state.run_rules(State {}, after, edit tx)
   expect tx.broken_rule is not none
 }

@@ -1,0 +1,128 @@
+import tasks
+import server/scenarios { TestClient, kill, move_clock, start }
+import ./campus { add_machine, add_researcher, class, report, set_room, submit, upload_units }
+import ./campus { with_server }
+
+with scenarios
+
+data Scene { hana: TestClient, id: Text, first: TestClient, spare: TestClient }
+
+// It's noon. Of a job's 600 minutes, the machine in the lab has uploaded 100 and saved 160. The
+// spare one is in a room with no classes.
+fn under_way(spare_speed: Int = 100) -> Scene {
+  set_room("lab", [])
+  set_room("annex", [])
+  (hana, first) = (add_researcher("hana"), add_machine("first", "lab"))
+  id = submit(hana)
+  _ = first.post("/check-in", `{}`)
+  _ = upload_units(first, id, 1, 100)
+  _ = report(first, id, 1, 160)
+  Scene { hana, id, first, spare: add_machine("spare", "annex", spare_speed) }
+}
+
+// Keeps the spare machine checking in for a while, and returns whether it was given the job.
+fn Scene.moves_within(self, minutes: Int) -> Bool {
+  for _ in 0..minutes / 2 {
+    move_clock(2m)
+    if @spare.post("/check-in", `{}`).contains(@id) { return true }
+  }
+
+  false
+}
+
+fn Scene.shown(self, field: Str) -> Text { @hana.get("/jobs/{@id}").text_at(field) }
+
+test "a job stays with a machine that's running it, however fast the other is" {
+  with_server(() => {
+    scene = under_way(spare_speed: 10_000)
+    expect not scene.moves_within(2)
+    expect scene.shown("status") == "running"
+  })
+}
+
+test "a job waits out a short power cut, and loses nothing" {
+  with_server(() => {
+    scene = under_way()
+    expect not scene.moves_within(20)
+    expect scene.shown("status") == "waiting" and scene.shown("unsent_units") == "60"
+    expect scene.shown("machine_expected_back").starts_with("2027-03-01T09:50")
+    expect scene.shown("expected_finish").starts_with("2027-03-01T17:11")
+
+    expect report(scene.first, scene.id, 1, 160).int_at("plan.resume_from") == 160
+    expect scene.shown("status") == "running" and scene.shown("lost_units") == "0"
+  })
+}
+
+// A restart repeats 60 minutes of work, and takes a minute to download the checkpoint.
+test "a job moves once the wait is expected to cost more, and the loss is reported" {
+  with_server(() => {
+    scene = under_way()
+    expect not scene.moves_within(60)
+    expect scene.moves_within(2)
+    expect scene.shown("runs.0.ending.kind") == "moved"
+    expect scene.shown("runs.0.ending.finish_by_restarting").starts_with("2027-03-01T18:24")
+    expect scene.shown("runs.0.ending.finish_by_waiting").starts_with("2027-03-01T18:25")
+    expect scene.shown("lost_units") == "60" and scene.shown("runs.1.from_unit") == "100"
+
+    // Only the first machine's link had been down, and it had gone on working.
+    expect upload_units(scene.first, scene.id, 1, 222).status() == 409
+    expect report(scene.first, scene.id, 1, 222).text_at("plan.action") == "idle"
+    expect upload_units(scene.spare, scene.id, 2, 600).status() == 200
+    expect scene.shown("lost_units") == "122"
+    expect scene.shown("runs.0.credited_units") == "100"
+    expect scene.shown("runs.1.credited_units") == "500"
+  })
+}
+
+test "a job waits for a short class, and moves for a long one" {
+  with_server(() => {
+    scene = under_way()
+    set_room("lab", [class("monday", "12:00", "13:00")])
+    expect not scene.moves_within(2)
+    set_room("lab", [class("monday", "12:00", "14:00")])
+    expect scene.moves_within(2)
+  })
+}
+
+test "a job doesn't move to a room whose own classes would hold it up for longer" {
+  with_server(() => {
+    scene = under_way()
+    set_room("lab", [class("monday", "12:00", "14:00")])
+    set_room("annex", [class("monday", "15:00", "17:00")])
+    expect not scene.moves_within(2)
+  })
+}
+
+test "after the server's own outage, a machine has time to check in before its job moves" {
+  with_server(() => {
+    scene = under_way()
+    kill()
+    move_clock(5h)
+    start([])
+    expect not scene.moves_within(2)
+    expect scene.moves_within(2)
+  })
+}
+
+test "if a machine returns just as another asks for its job, only one of them runs it" {
+  with_server(() => {
+    scene = under_way()
+    move_clock(5h)
+    (returned, asked) = simulate(
+      only: [],
+      () => tasks.all(
+        () => report(scene.first, scene.id, 1, 160),
+        () => scene.spare.post("/check-in", `{}`),
+      ),
+    )
+
+    expect returned.contains(scene.id) != asked.contains(scene.id)
+    expect scene.shown("lost_units") == if asked.contains(scene.id) { "60" } else { "0" }
+  })
+}
+
+test "a tie means waiting" {
+  noon = Moment.from_seconds(1_803_891_600)
+  expect weigh(noon, noon) is none
+  expect weigh(noon, noon + 1s) is not none and weigh(noon, none) is not none
+}
