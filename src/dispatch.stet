@@ -8,6 +8,7 @@ import ./plan { Obstacle, Pause, Plan, Report, RunOrder }
 import ./presence { Times }
 import ./state { Machine, State }
 import ./timetable { free_until, is_in_class }
+import ./upload_timing { next_upload, Situation }
 
 spec fn stays_or_moves(was: Job, job: Job) -> Bool {
   last = was.progress.runs.size - 1
@@ -56,6 +57,14 @@ pub fn check_in(edit state: State, name: Str, report: Report, times: Times) -> P
   if obstacle is some(reason) { return :pause(Pause { job: id, run: number, reason }) }
 
   run = job.progress.current() else panic("a job that's on a machine has a run")
+  situation = Situation {
+    now,
+    stop_at,
+    last_upload: run.uploaded_at,
+    transfer: machine.hardware.transfer_time(job.transfer_bytes()),
+    has_result: run.saved == job.progress.units,
+  }
+
   :run(RunOrder {
     job: id,
     run: number,
@@ -64,6 +73,7 @@ pub fn check_in(edit state: State, name: Str, report: Report, times: Times) -> P
     resume_from: run.saved,
     download: run.needs_download,
     stop_at,
+    upload_at: next_upload(situation, availability.outlook(state, name, machine, now)),
   })
 }
 

@@ -73,3 +73,18 @@ test "the work on a wiped or retired machine is reported as lost" {
     expect add_machine("other", "lab").post("/check-in", `{}`).int_at("plan.run") == 2
   })
 }
+
+// 7.2 MB takes 12 minutes on this link, and 16 are allowed.
+test "a machine is told to upload in time for the next class, or at once when it has the result" {
+  with_server(() => {
+    set_room("lab", [class("monday", "13:00", "16:00")])
+    pc = add_machine("pc", "lab")
+    id = submit(add_researcher("hana"), checkpoint_bytes: 7_200_000)
+    expect pc.post("/check-in", `{}`).text_at("plan.upload_at") == "2027-03-01T09:44:00.000Z"
+
+    done = report(pc, id, 1, 600)
+    expect done.text_at("plan.upload_at") == done.text_at("now")
+    move_clock(50m)
+    expect not report(pc, id, 1, 600).contains("upload_at")
+  })
+}

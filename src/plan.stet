@@ -20,6 +20,7 @@ pub data RunOrder {
   resume_from: Int,
   download: Bool,  // The machine first has to fetch the uploaded checkpoint.
   stop_at: Moment,
+  upload_at: Moment?,  // when to start uploading its newest save
 }
 
 pub type Obstacle = class | in_use
