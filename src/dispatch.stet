@@ -116,6 +116,7 @@ fn find_offer(state: State, name: Str, machine: Machine, times: Times) -> Offer?
     job = row.value()
     current = job.progress.current()
     if current is some(run) and availability.is_running(state, run, times) { continue }
+    if job.has_failed_on(name) { continue }
 
     work = forecast.work_to_restart(job, machine.hardware, outlook)
     if not work.can_begin(outlook.usual_week, times.now) { continue }

@@ -19,8 +19,19 @@ pub data Job {
   checkpoint: attachments.File? = none,  // the one with `progress.uploaded` units
 }
 
+// One machine's failure may be its own fault, so a job is tried on a few.
+const max_failures = 3
+
+pub fn Job.failures(self) -> Int { @progress.runs.count(run => run.was_given_up()) }
+
+pub fn Job.has_failed(self) -> Bool { @failures() >= max_failures }
+
+pub fn Job.has_failed_on(self, machine: Str) -> Bool {
+  @progress.runs.any(run => run.machine == machine and run.was_given_up())
+}
+
 // Returns whether there's still work for machines to do.
-pub fn Job.is_open(self) -> Bool { not @progress.is_finished() }
+pub fn Job.is_open(self) -> Bool { not @progress.is_finished() and not @has_failed() }
 
 // Returns the size to expect of a checkpoint, which is the researcher's guess until there is one.
 pub fn Job.transfer_bytes(self) -> Int { @checkpoint?.blob.size else @checkpoint_bytes }

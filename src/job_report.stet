@@ -7,7 +7,7 @@ import ./presence { Times }
 import ./progress { Ending, Run }
 import ./state { State }
 
-pub type Status = queued | running | waiting | finished
+pub type Status = queued | running | waiting | finished | failed
 
 pub data JobSummary {
   id: Text,
@@ -45,6 +45,7 @@ pub JobReport is Json
 
 fn status(state: State, job: Job, times: Times) -> Status {
   if job.progress.is_finished() { return :finished }
+  if job.has_failed() { return :failed }
   run = job.progress.current() else return :queued
   if availability.is_running(state, run, times) { :running } else { :waiting }
 }

@@ -6,7 +6,10 @@ import ./move { Move }
 
 pub type Units = Int where 0 <= it <= 1_000_000
 
-pub type Ending = finished | moved(Move) | retired
+pub type Reason = Text where it.size <= 1_000
+pub data Failure is Json { reason: Reason }
+
+pub type Ending = finished | moved(Move) | gave_up(Failure) | retired
 pub Ending is Json { tag = :member("kind") }
 
 pub data Run {
@@ -22,6 +25,8 @@ pub data Run {
   forgotten: Int = 0,  // Units that the machine had saved, and later no longer had.
   ending: Ending? = none,
 } where from <= uploaded <= saved
+
+pub fn Run.was_given_up(self) -> Bool { @ending is some(:gave_up(_)) }
 
 // Returns the units that only the machine has.
 pub fn Run.unsent(self) -> Int { @saved - @uploaded }

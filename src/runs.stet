@@ -7,9 +7,13 @@ import ./access { Worker }
 import ./availability
 import ./dispatch
 import ./plan { Plan, Report }
+import ./progress { Failure }
 import ./state { database }
 
-pub fn add_routes(edit router: http.Router<Text>) { router.write("POST /check-in", check_in) }
+pub fn add_routes(edit router: http.Router<Text>) {
+  router.write("POST /check-in", check_in)
+  router.write("POST /jobs/:id/runs/:run/give-up", give_up)
+}
 
 // It has the server's time, since a machine's own clock may not survive a power cut.
 data PlanReply is Json { now: Moment, plan: Plan }
@@ -20,5 +24,15 @@ fn check_in(worker: Worker, request: Request, report: Report) -> Response {
     times = availability.times_at(tx.now)
     plan = dispatch.check_in(edit state, worker.name, report, times)
     http.json_of(200, PlanReply { now: times.now, plan })
+  })
+}
+
+// A machine calls this if the job's command fails on it.
+fn give_up(worker: Worker, request: Request, id: Str, run: Int, failure: Failure) -> Response {
+  database.write(request, worker.by, (state, _) => {
+    var found = worker.job(state, id, run)
+    found.progress.release(:gave_up(failure))
+    state.jobs.put(id, found)
+    http.empty(204)
   })
 }

@@ -2,6 +2,7 @@
 import error
 import server/saved_state
 import server/store
+import ./access { Role }
 import ./hardware { Hardware }
 import ./history { History }
 import ./job { Job }
@@ -99,7 +100,7 @@ pub State is saved_state.Stored {
       held = was.progress.current() else return true
       run = job.progress.runs.get(was.progress.runs.size - 1) else return false
       run.machine == held.machine and match run.ending {
-        none | some(:moved(_)) => true
+        none | some(:moved(_)) | some(:gave_up(_)) => true
         some(:finished) => job.progress.is_finished()
         some(:retired) => not machines.has(held.machine)
       }
@@ -107,6 +108,16 @@ pub State is saved_state.Stored {
 
     kept_reason = tx.keeps_rule("a job leaves its machine only for a reason", moves_for_reason)
     proved require kept_reason
+
+    by_its_machine = jobs.all_changes(before.jobs, (_, old_job, new_job) => {
+      (some(was), some(job)) = (old_job, new_job) else return true
+      is_untouched =
+        job.progress.uploaded == was.progress.uploaded and job.failures() == was.failures()
+      is_untouched
+        or was.progress.current().map(run => Role.machine.caller_id(run.machine)) == tx.user_id
+    })
+
+    tx.guard_rule("only a job's machine uploads to it, or gives it up", by_its_machine)
 
     within_quota = jobs.all_new_values(
       before.jobs,

@@ -3,7 +3,7 @@
 import server/attachments { fake_file }
 import ./examples { at, small_job }
 import ./move
-import ./progress { Ending }
+import ./progress { Ending, Failure }
 
 const noon = at(:monday, 12h)
 
@@ -18,8 +18,8 @@ fn uploaded(units: Int) -> Job {
 
 const enrolled = Machine { room: "lab", hardware: Hardware { link_bytes_per_second: 1 } }
 
-fn may_change(was: Job, now: Job) -> Bool {
-  var before = State {}, tx = saved_state.fake_tx("", noon)
+fn may_change(was: Job, now: Job, by: Str = "machine:a") -> Bool {
+  var before = State {}, tx = saved_state.fake_tx(by, noon)
   before.machines.put("a", enrolled)
   before.jobs.put("j", was)
   var after = copy before
@@ -41,10 +41,16 @@ fn released(take ending: Ending) -> Job {
   job
 }
 
-test "a job leaves a machine that's still enrolled only by a move" {
+test "a job leaves a machine that's still enrolled only by a move, or if that gives it up" {
   sooner = move.weigh(noon, noon + 1s) else panic("a restart is sooner")
   expect may_change(uploaded(30), released(:moved(sooner)))
   expect not may_change(uploaded(30), released(:retired))
+}
+
+test "only a job's machine uploads to it, or gives it up" {
+  changed = each(uploaded(31), released(:gave_up(Failure { reason: "" })))
+  expect may_change(uploaded(30), changed)
+  expect not may_change(uploaded(30), changed, by: each("machine:b", "researcher:a", ""))
 }
 
 test "a machine's room has a timetable" {
