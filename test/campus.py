@@ -1,0 +1,110 @@
+#!/usr/bin/env python3
+"""Runs the built server at a large campus's size, with the largest inputs that it allows."""
+import hashlib
+import http.client
+import json
+import os
+import subprocess
+import time
+from concurrent.futures import ThreadPoolExecutor
+
+ADMIN = "a-long-token-for-this-test"
+MACHINES = 1000
+MEBIBYTE = bytes(range(256)) * 4096
+DAYS = ["monday", "tuesday", "wednesday", "thursday", "friday", "saturday", "sunday"]
+
+
+def start():
+    env = dict(os.environ, ADMIN_TOKENS=f"registrar:{ADMIN}")
+    with open("server.log", "ab") as log:
+        server = subprocess.Popen([env["PROGRAM"]], env=env, stdout=subprocess.PIPE, stderr=log)
+    assert server.stdout.readline(), "the server didn't start"
+    return server
+
+
+def send(token, method, path, body=None, headers={}):
+    connection = http.client.HTTPConnection("127.0.0.1", int(os.environ["PORT"]), timeout=120)
+    connection.request(method, path, body, {"authorization": f"Bearer {token}", **headers})
+    reply = connection.getresponse()
+    assert reply.status < 300, (method, path, reply.status, reply.read())
+    return reply
+
+
+def call(token, method, path, body=None):
+    text = None if body is None else json.dumps(body)
+    reply = send(token, method, path, text, {"content-type": "application/json"}).read()
+    return json.loads(reply) if reply else None
+
+
+def for_each(what, work, items):
+    began = time.monotonic()
+    with ThreadPoolExecutor(16) as pool:
+        results = list(pool.map(work, items))
+    print(f"{what}: {len(results)} in {time.monotonic() - began:.1f} s")
+    return results
+
+
+def enroll(name, speed):
+    hardware = {"speed_percent": speed, "link_bytes_per_second": 10_000_000}
+    machine = {"name": name, "room": "lab", "hardware": hardware}
+    return call(ADMIN, "POST", "/machines", machine)["token"]
+
+
+def fill_campus():
+    # The most classes that a room can have. None is within a day of now, whatever the date.
+    day = time.gmtime(time.time() + 3 * 3600).tm_wday
+    clock = lambda minutes: f"{minutes // 60:02}:{minutes % 60:02}"
+    classes = [
+        {"day": DAYS[(day + 3) % 7], "starts": clock(i * 7), "ends": clock(i * 7 + 5)}
+        for i in range(200)
+    ]
+    call(ADMIN, "PUT", "/rooms/lab", {"classes": classes})
+
+    hana = call(ADMIN, "POST", "/researchers", {"name": "hana"})["token"]
+    job = {"title": "t" * 200, "command": "c" * 4000, "units": 1_000_000}
+    job.update(seconds_per_unit=60, checkpoint_bytes=1 << 30)
+    for_each("jobs submitted", lambda _: call(hana, "POST", "/jobs", job), range(MACHINES))
+    pcs = for_each("machines enrolled", lambda i: enroll(f"pc{i}", 100), range(MACHINES))
+    plans = for_each("jobs claimed", lambda pc: call(pc, "POST", "/check-in", {})["plan"], pcs)
+    assert len({plan["job"] for plan in plans}) == MACHINES, "each machine has a job of its own"
+    return hana, pcs, plans[0]["job"]
+
+
+# The slowest check-in is one that weighs a move for every job, and makes none.
+def weigh_every_job(pcs):
+    for_each("students arrived", lambda pc: call(pc, "POST", "/check-in", {"in_use": True}), pcs)
+    slow = enroll("slow", 50)
+    plans = for_each("all moves weighed", lambda _: call(slow, "POST", "/check-in", {}), range(100))
+    assert all(reply["plan"]["action"] == "idle" for reply in plans)
+
+
+def upload_largest(pc, job):
+    chunks = (MEBIBYTE for _ in range(1024))
+    path = f"/jobs/{job}/runs/1/checkpoint?units=500000"
+    return json.load(send(pc, "PUT", path, chunks, {"content-length": str(1 << 30)}))["sha256"]
+
+
+server = start()
+try:
+    hana, pcs, job = fill_campus()
+    weigh_every_job(pcs)
+    uploaded_hash = upload_largest(pcs[0], job)
+
+    server.kill()
+    server.wait()
+    server = start()
+    assert call(hana, "GET", f"/jobs/{job}")["uploaded_units"] == 500_000
+    assert len(call(hana, "GET", "/jobs?limit=200")["jobs"]) == 200
+    assert len(call(ADMIN, "GET", "/machines?limit=200")["machines"]) == 200
+
+    download, digest, size = send(hana, "GET", f"/jobs/{job}/checkpoint"), hashlib.sha256(), 0
+    while chunk := download.read(1 << 20):
+        digest.update(chunk)
+        size += len(chunk)
+    assert (size, digest.hexdigest()) == (1 << 30, uploaded_hash)
+
+    call(ADMIN, "DELETE", "/researchers/hana")
+    server.terminate()
+    assert server.wait(30) == 0
+finally:
+    server.kill()
