@@ -30,7 +30,24 @@ spec fn only_moves(before: State, after: State) -> Bool {
   }
 }
 
-pub fn check_in(edit state: State, name: Str, report: Report, times: Times) -> Plan {
+// Returns the id of the job that a machine would be given. This may weigh a move for every job, so
+// it's done before the check-in's change, where it doesn't hold up other machines.
+pub fn propose(state: State, name: Str, report: Report, times: Times) -> Text? {
+  machine = try state.machines.get(name)
+  is_in_class_now = free_until(state.classes_for(machine), times.now) == times.now
+  if is_in_class_now or report.in_use or state.job_on(name) is not none { return none }
+  offer = try find_offer(state, name, machine, times, from: "")
+  offer.id
+}
+
+// `proposed` only says where to start looking for a job. Whether to give it is decided here.
+pub fn check_in(
+  edit state: State,
+  name: Str,
+  report: Report,
+  times: Times,
+  proposed: Text?,
+) -> Plan {
   claim only_moves(old state, state)
 
   // No run is planned into a class in the machine's room.
@@ -50,7 +67,9 @@ pub fn check_in(edit state: State, name: Str, report: Report, times: Times) -> P
 
   availability.record_check_in(edit state, name, machine, report, times)
   record_local_save(edit state, name, report)
-  if obstacle is none and state.job_on(name) is none { claim_job(edit state, name, machine, times) }
+  if obstacle is none and state.job_on(name) is none and proposed is some(from) {
+    claim_job(edit state, name, machine, times, from)
+  }
 
   (id, job) = state.job_on(name) else return :idle
   number = job.progress.runs.size
@@ -96,10 +115,10 @@ fn record_local_save(edit state: State, name: Str, report: Report) {
   _ = state.jobs.update(id, job => job.progress.record_save(name, number, 0))
 }
 
-fn claim_job(edit state: State, name: Str, machine: Machine, times: Times) {
+fn claim_job(edit state: State, name: Str, machine: Machine, times: Times, from: Str) {
   claim only_moves(old state, state)
 
-  offer = find_offer(state, name, machine, times) else return
+  offer = find_offer(state, name, machine, times, from) else return
   _ = state.jobs.update(offer.id, job => {
     if offer.move is some(justified) { job.progress.release(:moved(justified)) }
     job.progress.start(name, times.now)
@@ -110,9 +129,9 @@ data Offer { id: Text, move: Move? }
 
 // Finds the oldest job that a free machine can begin now and can finish. If another machine has
 // that job, it has to be away, and a restart here has to be expected to finish sooner.
-fn find_offer(state: State, name: Str, machine: Machine, times: Times) -> Offer? {
+fn find_offer(state: State, name: Str, machine: Machine, times: Times, from: Str) -> Offer? {
   outlook = availability.outlook(state, name, machine, times.now)
-  for row in state.jobs.all_with_key(it => it.open, true) {
+  for row in state.jobs.all_with_key(it => it.open, true).from(from) {
     job = row.value()
     current = job.progress.current()
     if current is some(run) and availability.is_running(state, run, times) { continue }

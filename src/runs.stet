@@ -19,10 +19,13 @@ pub fn add_routes(edit router: http.Router<Text>) {
 data PlanReply is Json { now: Moment, plan: Plan }
 
 fn check_in(worker: Worker, request: Request, report: Report) -> Response {
+  asked = availability.times_at(Clock.now())
+  proposed = database.read(request, state => dispatch.propose(state, worker.name, report, asked))
+
   // A check-in is safe to repeat, and a stored plan could be out of date.
   database.write(request, rules.caller(worker.by).ignore_idempotency_key(), (state, tx) => {
     times = availability.times_at(tx.now)
-    plan = dispatch.check_in(edit state, worker.name, report, times)
+    plan = dispatch.check_in(edit state, worker.name, report, times, proposed)
     http.json_of(200, PlanReply { now: times.now, plan })
   })
 }

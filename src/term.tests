@@ -49,7 +49,8 @@ fn Campus.check_in(edit self, index: Int, minute: Int) -> plan.Plan {
   times = Times { now: opening + 1m * minute, up_since: opening }
   sent = Report { saved: pc.saved, in_use: minute < pc.in_use_until }
   before = copy @state
-  given = dispatch.check_in(edit @state, pc.name, sent, times)
+  proposed = dispatch.propose(@state, pc.name, sent, times)
+  given = dispatch.check_in(edit @state, pc.name, sent, times, proposed)
 
   if given is :run(order)
       and before.jobs.get(order.job) is some(job)
