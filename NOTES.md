@@ -18,3 +18,48 @@
 4. Each unit of my job counts once toward its completion, however many machines worked on it.
 5. When work is lost, I'm told how much.
 6. Only the machine that has my job can change its progress, and no other researcher can see it.
+
+## Other rules
+
+Giving out jobs
+- A free machine gets a job only in a usually quiet stretch with room for the download and one unit,
+  and only if it's expected to finish within 100 years. A job that suits no machine stays queued.
+- A machine keeps running the job that it has in a usually busy time, if it's free in fact.
+- A plan reaches a week ahead at most. A changed timetable reaches a machine at its next check-in.
+- A machine that gave a job up isn't given it again. The third to give it up makes it `failed`.
+
+Waiting or moving
+- A move is weighed whenever a free machine with no job checks in, so it's the first machine that
+  beats waiting which gets the job, and not the best. A tie means waiting.
+- A job never moves from a machine that's free and checking in, however slow that is.
+- A machine is silent after three minutes without a check-in, except in the three minutes after the
+  server starts.
+- One that left for a class or a usual interruption is expected when that ends. Otherwise it's
+  expected after the median of its past absences that were longer than this one. If none was, it's
+  expected to stay away as long again, and at least 30 minutes. Only usually quiet time is counted.
+- A forecast fits whole units and whole transfers into usual quiet stretches, and slows the work by
+  the share of that time which the machine has been losing.
+- If a machine is retired or gives up, there's nothing to wait for, and its job is queued again.
+
+Learning
+- A time of the week is usually busy, to five minutes, if the machine was silent or in use then in
+  two of the last three weeks. The latest 1,000 interruptions are remembered.
+- An absence that begins with a class counts from the end of the class. One of over three days forms
+  no habit. The server's own outage counts only against a machine that says it restarted, was in
+  use, or is still silent three minutes later.
+
+Uploads
+- A transfer is allowed a minute, plus a quarter more than the link should need for the latest
+  checkpoint, or for the researcher's estimate until there is one.
+- Uploads are √(2 × that time × the time between unexpected interruptions) apart, with one timed to
+  end as the quiet stretch does. A result goes at once, if it can be done before the next class.
+- An upload that isn't ahead of the last gets 409, even if it's a retry of one that was saved, unless
+  it repeats that one's `idempotency-key`. One that arrives during a class is accepted.
+- Lost work is what a machine had saved but not uploaded when its run ended, and whatever vanished
+  from its own disk. It goes up if the machine later says that it had got further.
+
+Limits
+- A name has up to 64 lower-case letters, digits, `-` and `_`. A room has up to 200 classes, and a
+  class can't cross midnight.
+- A job has up to 1,000,000 units of up to a day each, a title of 200 bytes, a command of 4,000 and
+  a checkpoint of 1 GiB. A researcher has up to 1,000 jobs and 100 GiB of checkpoints.

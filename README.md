@@ -1,3 +1,109 @@
 # Borrowing the Computer Room
 
-A job server for idle classroom computers. SPEC.md says what it's for.
+A job server for idle classroom computers. Researchers submit jobs, and machines claim them between
+classes, save progress on their own disks, and now and then upload it over a slow link. The server
+learns when each machine is usually quiet and tells it when to upload. When a machine disappears,
+the server waits for it unless another would finish sooner, and reports the work that's lost.
+
+This is only the server. The program on each computer, which runs the commands, is yours to write
+(see "What a machine does").
+
+## Running it
+
+Build it with `stet build`, and start it with a long token for each administrator:
+
+    ADMIN_TOKENS=registrar:choose-a-long-random-token tmp/main
+
+It listens on `HOST`:`PORT` (127.0.0.1:8080) and keeps its data in the folder `DATA` (data). Set
+`HOSTS` to the names that it's called by, put TLS in front of it, and see that its clock is right
+after a power cut, since every plan goes by it. In another shell:
+
+    call() { key=$1 path=$2; shift 2; curl -s -H "authorization: Bearer $key" "127.0.0.1:8080$path" "$@"; }
+    field() { sed "s/.*\"$1\":\"\([^\"]*\)\".*/\1/"; }
+    admin=choose-a-long-random-token
+
+    call $admin /rooms/lab -X PUT --json '{"classes":[{"day":"monday","starts":"08:00","ends":"10:00"}]}'
+    pc=$(call $admin /machines --json '{"name":"pc1","room":"lab","hardware":{"link_bytes_per_second":20000}}' | field token)
+    hana=$(call $admin /researchers --json '{"name":"hana"}' | field token)
+    job=$(call $hana /jobs --json '{"title":"Teff yields","command":"simulate --teff","units":600,"seconds_per_unit":60,"checkpoint_bytes":5000000}' | field id)
+
+    call $pc /check-in --json '{}'
+    call $pc "/jobs/$job/runs/1/checkpoint?units=40" -X PUT --data-binary 'the state after 40 units'
+    call $hana /jobs/$job
+    call $hana /jobs/$job/checkpoint
+
+## The API
+
+A *job* is a row of *units* that are done in order. A *run* is one machine's turn at it. A
+*checkpoint* is a file from which any machine can go on, and the one with every unit is the result.
+Timetables are in East Africa Time, and the times in replies are in UTC.
+
+| Caller | Route | What it does |
+|-|-|-|
+| Administrator | `PUT`, `GET /rooms/:name` | Sets or shows a weekly timetable |
+| | `POST /machines` | Enrolls a machine, and returns its `token`. `hardware.speed_percent` is 100 for an ordinary one |
+| | `GET /machines`, `/machines/:name` | Shows each one's `condition`, and one's `quiet_stretches` in the next week |
+| | `PUT /machines/:name/hardware` | Corrects its speed and its link |
+| | `DELETE /machines/:name` | Retires it, and puts its job back in the queue |
+| | `POST`, `GET /researchers` | Adds a researcher and returns their `token`, or lists them |
+| | `POST /researchers/:name/key` | Replaces their token |
+| | `DELETE /researchers/:name` | Removes them and their jobs |
+| Researcher | `POST /jobs` | Submits a job. `seconds_per_unit` is for an ordinary machine |
+| Its owner, or an administrator | `GET /jobs`, `/jobs/:id` | Shows progress and lost work. One job's report adds its forecast, its runs and why each ended |
+| | `GET /jobs/:id/checkpoint` | Downloads the latest checkpoint, or the result |
+| | `DELETE /jobs/:id` | Stops the job, and deletes it and its checkpoint |
+| Machine | `POST /check-in` | Reports its state, and gets a plan |
+| | `PUT /jobs/:id/runs/:run/checkpoint?units=N` | Uploads a checkpoint of the first N units. Add `&sha256=…` to have it checked |
+| | `GET /jobs/:id/runs/:run/checkpoint` | Downloads the one to resume from |
+| | `POST /jobs/:id/runs/:run/give-up` | Reports that the command failed, with a `reason` |
+| Anyone | `GET /healthz` | Says that the server is up |
+
+A job is `queued`, `running`, `waiting` for its machine, `finished` or `failed`. Lists of jobs and
+machines take `limit`, and `from`, which is the last page's `next`. An error has a code in `error`.
+
+### What a machine does
+
+It checks in every minute, even during a transfer, and one check-in at a time:
+
+    {"saved": {"job": "…", "run": 1, "units": 55}, "in_use": false, "restarted": false}
+
+`saved` is what's on its disk, and leaving it out means that nothing is. `in_use` says that someone
+is at the keyboard, and `restarted` that it has been off since its last check-in. The reply has the
+server's `now`, and a `plan` whose `action` is one of these:
+
+- `run`: Work on `command` from unit `resume_from`, after fetching the checkpoint if `download` is
+  true. Stop by `stop_at`, even if the server can't be reached. From `upload_at`, even between
+  check-ins, upload the newest save if it's ahead of the last upload, and go on computing meanwhile.
+  If there's no `upload_at`, don't start one. If `job` or `run` is new, discard the old save.
+- `pause`: There's a class or a student. Stop, and keep the save.
+- `idle`: It has no job. Stop, and discard any save.
+
+After a 409, it checks in for a new plan.
+
+## What's proved, and what's tested
+
+Proved, taking the store's library on trust:
+
+- No class in the room's timetable falls between a check-in and the `stop_at` of the plan that it
+  gets. That a free machine does get work is only tested.
+- A job leaves its machine only when it finishes, is removed or given up, the machine is retired, or
+  it moves. Every move records two forecasts, and the one for restarting is strictly earlier than
+  the one for waiting. The forecasts themselves, and that the right ones are compared, are only
+  tested.
+- While a job exists, its count of uploaded units never goes down, and its checkpoint is replaced
+  only when that count goes up.
+- Each uploaded unit is credited to exactly one run, and no other unit is credited to any.
+
+Checked at every change: only a job's machine uploads to it or gives it up, a machine has one job at
+a time, and a researcher stays within their number of jobs.
+
+Only tested:
+
+- Quiet stretches and forecasts, against slow, plain models, and learning and upload times, by
+  examples.
+- The work lost. On a simulated campus with random power cuts, every unit that a machine worked ends
+  up either credited or reported as lost.
+- Who may see and call what, races between machines, and uploads through crashes and disk faults.
+- The built server with 1,000 machines, 1,000 jobs and a 1 GiB checkpoint.
+
+The server takes a machine's word for how many units a checkpoint has, and can't make it obey a plan.
