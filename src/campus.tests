@@ -39,6 +39,11 @@ pub fn add_machine(name: Str, room: Str, speed_percent: Int = 100) -> TestClient
   as_user(name).with_login(admin().post("/machines", enrollment(name, room, speed_percent)))
 }
 
+pub fn set_link(machine: Str, bytes_per_second: Int) {
+  hardware = json.object().put("link_bytes_per_second", bytes_per_second).finish()
+  expect admin().put("/machines/{machine}/hardware", hardware).status() == 200
+}
+
 // Returns the JSON for a job whose units take a minute each.
 pub fn new_job(units: Int = 600, checkpoint_bytes: Int = 0) -> Text {
   json.object()
@@ -65,4 +70,10 @@ pub fn checkpoint_path(id: Str, run: Int) -> Text { "/jobs/{id}/runs/{run}/check
 
 pub fn upload_units(pc: TestClient, id: Str, run: Int, units: Int) -> Reply {
   pc.put("{checkpoint_path(id, run)}?units={units}", "state after {units}", :text)
+}
+
+// Uploads 4,800 bytes. At one byte a second, a transfer of that is allowed 101 minutes.
+pub fn upload_large(pc: TestClient, id: Str, run: Int, units: Int) {
+  path = "{checkpoint_path(id, run)}?units={units}"
+  expect pc.put(path, "x".repeat(4_800), :text).status() == 200
 }

@@ -1,6 +1,7 @@
 import tasks
 import server/scenarios { move_clock }
 import ./campus { add_machine, add_researcher, admin, class, report, set_room, submit, with_server }
+import ./campus { set_link, upload_large }
 
 with scenarios
 
@@ -42,6 +43,24 @@ test "a machine gets the oldest job, but not during a class or while it's in use
 
     expect hana.delete("/jobs/{older}").status() == 204
     expect report(pc, older, 1, 5).text_at("plan.job") == newer
+  })
+}
+
+// The older job needs 11 minutes for its download and one for a unit. The newer has no download.
+test "a machine passes over a job whose download and first unit don't fit before the next class" {
+  (next_class, has_room) = each(("12:11", false), ("12:12", true))
+  with_server(() => {
+    set_room("lab", [])
+    (first, hana) = (add_machine("first", "lab"), add_researcher("hana"))
+    (older, newer) = (submit(hana), submit(hana))
+    _ = first.post("/check-in", `{}`)
+    upload_large(first, older, 1, 100)
+    _ = admin().delete("/machines/first")
+
+    set_room("lab", [class("monday", next_class, "13:00")])
+    pc = add_machine("pc", "lab")
+    set_link("pc", 10)
+    expect pc.post("/check-in", `{}`).text_at("plan.job") == if has_room { older } else { newer }
   })
 }
 

@@ -1,7 +1,7 @@
 import tasks
 import server/scenarios { TestClient, kill, move_clock, start }
 import ./campus { add_machine, add_researcher, class, report, set_room, submit, upload_units }
-import ./campus { with_server }
+import ./campus { set_link, upload_large, with_server }
 
 with scenarios
 
@@ -9,11 +9,11 @@ data Scene { hana: TestClient, id: Text, first: TestClient, spare: TestClient }
 
 // It's noon. Of a job's 600 minutes, the machine in the lab has uploaded 100 and saved 160. The
 // spare one is in a room with no classes.
-fn under_way(spare_speed: Int = 100) -> Scene {
+fn under_way(spare_speed: Int = 100, estimated_bytes: Int = 0) -> Scene {
   set_room("lab", [])
   set_room("annex", [])
   (hana, first) = (add_researcher("hana"), add_machine("first", "lab"))
-  id = submit(hana)
+  id = submit(hana, checkpoint_bytes: estimated_bytes)
   _ = first.post("/check-in", `{}`)
   _ = upload_units(first, id, 1, 100)
   _ = report(first, id, 1, 160)
@@ -90,6 +90,62 @@ test "a job doesn't move to a room whose own classes would hold it up for longer
     set_room("lab", [class("monday", "12:00", "14:00")])
     set_room("annex", [class("monday", "15:00", "17:00")])
     expect not scene.moves_within(2)
+  })
+}
+
+// At the estimate of 1 GiB, the download alone would take a day and a half.
+test "a move goes by the size of the uploaded checkpoint, and not by the researcher's estimate" {
+  with_server(() => {
+    scene = under_way(estimated_bytes: 1 << 30)
+    set_room("lab", [class("monday", "12:00", "14:00")])
+    expect scene.moves_within(2)
+    expect scene.shown("runs.0.ending.finish_by_restarting").starts_with("2027-03-01T17:24")
+  })
+}
+
+// Waiting finishes at 22:21. A restart has 499 minutes of work between its two transfers.
+test "a restart's transfers go over the link of the machine that asks" {
+  with_server(() => {
+    scene = under_way()
+    upload_large(scene.first, scene.id, 1, 101)
+    set_room("lab", [class("monday", "12:00", "15:00")])
+    set_link("spare", 1)
+    expect not scene.moves_within(2)
+
+    set_link("spare", 2)
+    expect scene.moves_within(2)
+    expect scene.shown("runs.0.ending.finish_by_restarting").starts_with("2027-03-01T19:05")
+    expect scene.shown("runs.0.ending.finish_by_waiting").starts_with("2027-03-01T19:21")
+  })
+}
+
+// A restart finishes at 23:43. Waiting finishes at 23:00, or 101 minutes later with a download.
+test "waiting includes the download, if the job's own machine has lost its copy" {
+  with_server(() => {
+    scene = under_way()
+    upload_large(scene.first, scene.id, 1, 101)
+    for name in ["first", "spare"] { set_link(name, 1) }
+    set_room("lab", [class("monday", "12:00", "13:00")])
+    _ = report(scene.first, scene.id, 1, 101)
+    expect not scene.moves_within(2)
+
+    _ = scene.first.post("/check-in", `{}`)
+    expect scene.moves_within(2)
+    expect scene.shown("runs.0.ending.finish_by_waiting").starts_with("2027-03-01T21:41")
+  })
+}
+
+test "a student's time at a machine counts as one absence, though the machine keeps checking in" {
+  with_server(() => {
+    scene = under_way()
+    for _ in 0..30 {
+      _ = report(scene.first, scene.id, 1, 160, in_use: true)
+      expect not scene.moves_within(2)
+    }
+
+    _ = report(scene.first, scene.id, 1, 160, in_use: true)
+    expect scene.shown("machine_expected_back").starts_with("2027-03-01T11:00")
+    expect scene.moves_within(2)
   })
 }
 
