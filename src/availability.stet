@@ -74,7 +74,9 @@ pub fn forecast_stay(state: State, job: Job, run: Run, times: Times) -> Stay {
   resumes = if is_running(state, run, times) {
     some(times.now)
   } else {
-    expected.expected_return(presence.last_free, times.now)
+    // If only a class is in the way, any time since its last check-in was the server's own outage.
+    since = if presence.is_away(times) { presence.last_free } else { times.now }
+    expected.expected_return(since, times.now)
   }
 
   from = resumes else return Stay { resumes: none, finish: none }

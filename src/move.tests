@@ -160,6 +160,19 @@ test "after the server's own outage, a machine has time to check in before its j
   })
 }
 
+test "a server that comes back during a class doesn't hold its own outage against the machine" {
+  with_server(() => {
+    scene = under_way()
+    set_room("lab", [class("monday", "16:30", "17:30")])
+    kill()
+    move_clock(5h)
+    start([])
+    expect not scene.moves_within(2)
+    expect scene.shown("machine_expected_back") == "2027-03-01T14:30:00.000Z"
+    expect scene.moves_within(2)
+  })
+}
+
 test "if a machine returns just as another asks for its job, only one of them runs it" {
   with_server(() => {
     scene = under_way()

@@ -26,9 +26,12 @@ pub fn Presence.is_silent(self, times: Times) -> Bool {
   times.now - @last_seen > patience and not has_just_started
 }
 
+// Returns whether something that isn't on the timetable is keeping the machine from work.
+pub fn Presence.is_away(self, times: Times) -> Bool { @is_in_use or @is_silent(times) }
+
 // Returns the absence that this check-in ends, if there was one.
 pub fn Presence.check_in(edit self, report: Report, times: Times) -> Span? {
-  was_away = @is_in_use or @is_silent(times) or report.restarted
+  was_away = @is_away(times) or report.restarted
   absence = Span { start: @last_free, end: times.now }
   @last_seen = times.now
   @is_in_use = report.in_use
