@@ -96,9 +96,17 @@ pub Worker is verbs.Caller<Text> {
   }
 }
 
+// Returns the machine that a change is made for, or none if it's made for someone else.
+pub fn calling_machine(tx: Tx) -> Text? { copy try tx.user_id.strip_prefix(Role.machine.prefix) }
+
+// A change takes the machine's name from here. A proof can't tell that it's the same as a Worker's.
+pub fn worker_name(tx: Tx) -> Text {
+  calling_machine(tx) else panic("only a Worker's routes ask for this")
+}
+
 // A machine can reach only the job that it has now. It gets the same answer for one that has moved,
 // been removed or never existed.
-pub fn Worker.job(self, state: State, id: Str, run: Int) -> Job {
-  if state.jobs.get(id) is some(found) and found.progress.is_held_by(@name, run) { return found }
+pub fn held_job(state: State, machine: Str, id: Str, run: Int) -> Job {
+  if state.jobs.get(id) is some(found) and found.progress.is_held_by(machine, run) { return found }
   fail error.conflict("Check in for a new plan.", code: "not_your_run")
 }

@@ -37,7 +37,7 @@ fn upload(worker: Worker, edit out: Stream, request: Request, id: Str, run: Int,
     database,
     // This runs before the body is read, so that the slow link doesn't carry it in vain.
     (state, _) => {
-      found = worker.job(state, id, run)
+      found = access.held_job(state, worker.name, id, run)
       refusal = found.progress.upload_refusal(worker.name, run, sent.units)
       if refusal is some(reason) { fail refused(reason) }
       found.owner
@@ -47,8 +47,9 @@ fn upload(worker: Worker, edit out: Stream, request: Request, id: Str, run: Int,
         fail error.bad_request("The file doesn't match its sha256.", code: "damaged")
       }
 
-      var found = worker.job(state, id, run)
-      found.progress.record_upload(worker.name, run, sent.units, tx.now) catch e { fail refused(e) }
+      machine = access.worker_name(tx)
+      var found = access.held_job(state, machine, id, run)
+      found.progress.record_upload(machine, run, sent.units, tx.now) catch e { fail refused(e) }
       found.checkpoint = file
       state.jobs.put(id, found)
       http.json_of(200, Receipt { uploaded_units: sent.units, sha256: file.sha256 })
@@ -57,7 +58,11 @@ fn upload(worker: Worker, edit out: Stream, request: Request, id: Str, run: Int,
 }
 
 fn download_to_resume(worker: Worker, edit out: Stream, request: Request, id: Str, run: Int) {
-  send(request, database.read(request, state => worker.job(state, id, run)), edit out)
+  send(
+    request,
+    database.read(request, state => access.held_job(state, worker.name, id, run)),
+    edit out,
+  )
 }
 
 fn download(viewer: Viewer, edit out: Stream, request: Request, id: Str) {

@@ -6,6 +6,7 @@ import ./job { Job }
 import ./move { Move }
 import ./plan { Obstacle, Pause, Plan, Report, RunOrder }
 import ./presence { Times }
+import ./progress { Run }
 import ./state { Machine, State }
 import ./timetable { free_until, is_in_class }
 import ./upload_timing { next_upload, Situation }
@@ -30,6 +31,30 @@ spec fn only_moves(before: State, after: State) -> Bool {
   }
 }
 
+spec fn changes_own_part(was: Job, job: Job, name: Str) -> Bool {
+  job.progress.uploaded == was.progress.uploaded
+    and job.progress.runs.count(run => run.was_given_up())
+      == was.progress.runs.count(run => run.was_given_up())
+    and job.progress.runs.size >= was.progress.runs.size
+    and every i, run in job.progress.runs {
+      run.machine == name
+        or (was.progress.runs.get(i) is some(earlier)
+          and run == Run { ..earlier, ending: run.ending }
+          and (run.ending == earlier.ending
+            or (run.ending is some(:moved(_)) and job.progress.runs.size > was.progress.runs.size)))
+    }
+}
+
+// A check-in uploads nothing and gives nothing up. All that it does to another machine's run is to
+// take the job over.
+spec fn changes_own_parts(before: State, after: State, name: Str) -> Bool {
+  every id: Text {
+    if after.jobs.row(id) is some(job) {
+      before.jobs.row(id) is some(was) and changes_own_part(was, job, name)
+    }
+  }
+}
+
 // Returns the id of the job that a machine would be given. This may weigh a move for every job, so
 // it's done before the check-in's change, where it doesn't hold up other machines.
 pub fn propose(state: State, name: Str, report: Report, times: Times) -> Text? {
@@ -49,6 +74,7 @@ pub fn check_in(
   proposed: Text?,
 ) -> Plan {
   claim only_moves(old state, state)
+  claim changes_own_parts(old state, state, name)
 
   // No run is planned into a class in the machine's room.
   claim if succeeds and result is :run(order) {
@@ -117,6 +143,7 @@ fn record_local_save(edit state: State, name: Str, report: Report) {
 
 fn claim_job(edit state: State, name: Str, machine: Machine, times: Times, from: Str) {
   claim only_moves(old state, state)
+  claim changes_own_parts(old state, state, name)
 
   offer = find_offer(state, name, machine, times, from) else return
   _ = state.jobs.update(offer.id, job => {

@@ -104,6 +104,10 @@ pub fn Progress.record_save(edit self, machine: Str, number: Int, saved: Units) 
     run.machine == (old @runs)[i].machine and run.ending == (old @runs)[i].ending
   }
 
+  claim every i, run in @runs {
+    if i != number - 1 or run.machine != machine { run == (old @runs)[i] }
+  }
+
   if not 1 <= number <= @runs.size or @runs[number - 1].machine != machine { return }
   edit run = @runs[number - 1]
   if run.ending is not none {

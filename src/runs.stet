@@ -25,15 +25,15 @@ fn check_in(worker: Worker, request: Request, report: Report) -> Response {
   // A check-in is safe to repeat, and a stored plan could be out of date.
   database.write(request, rules.caller(worker.by).ignore_idempotency_key(), (state, tx) => {
     times = availability.times_at(tx.now)
-    plan = dispatch.check_in(edit state, worker.name, report, times, proposed)
+    plan = dispatch.check_in(edit state, access.worker_name(tx), report, times, proposed)
     http.json_of(200, PlanReply { now: times.now, plan })
   })
 }
 
 // A machine calls this if the job's command fails on it.
 fn give_up(worker: Worker, request: Request, id: Str, run: Int, failure: Failure) -> Response {
-  database.write(request, worker.by, (state, _) => {
-    var found = worker.job(state, id, run)
+  database.write(request, worker.by, (state, tx) => {
+    var found = access.held_job(state, access.worker_name(tx), id, run)
     found.progress.release(:gave_up(failure))
     state.jobs.put(id, found)
     http.empty(204)

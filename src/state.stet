@@ -2,11 +2,12 @@
 import error
 import server/saved_state
 import server/store
-import ./access { Role }
+import ./access
 import ./hardware { Hardware }
 import ./history { History }
 import ./job { Job }
 import ./presence { Presence }
+import ./progress { Run }
 import ./timetable { Timetable }
 
 const name_characters = ascii_set("abcdefghijklmnopqrstuvwxyz0123456789-_")
@@ -66,6 +67,19 @@ pub fn State.classes_for(self, machine: Machine) -> Timetable {
 // Returns the job that a machine has, with its id.
 pub fn State.job_on(self, machine: Str) -> (Text, Job)? { @jobs.find(it => it.machine, machine) }
 
+// Anyone but its own machine can only end a run, by retiring that machine or by taking the job over
+// in the same change.
+fn changes_only_own_runs(before: [Run], after: [Run], caller: Text?) -> Bool {
+  every i, run in after {
+    caller == run.machine
+      or (i < before.size
+        and run == Run { ..before[i], ending: run.ending }
+        and (run.ending == before[i].ending
+          or run.ending is some(:retired)
+          or (run.ending is some(:moved(_)) and after.size > before.size)))
+  }
+}
+
 pub State is saved_state.Stored {
   keeps_files = true
 
@@ -109,15 +123,26 @@ pub State is saved_state.Stored {
     kept_reason = tx.keeps_rule("a job leaves its machine only for a reason", moves_for_reason)
     proved require kept_reason
 
+    calling_machine = access.calling_machine(tx)
     by_its_machine = jobs.all_changes(before.jobs, (_, old_job, new_job) => {
       (some(was), some(job)) = (old_job, new_job) else return true
       is_untouched =
         job.progress.uploaded == was.progress.uploaded and job.failures() == was.failures()
-      is_untouched
-        or was.progress.current().map(run => Role.machine.caller_id(run.machine)) == tx.user_id
+      is_untouched or (was.progress.current() is some(run) and calling_machine == run.machine)
     })
 
-    tx.guard_rule("only a job's machine uploads to it, or gives it up", by_its_machine)
+    kept_by_machine =
+      tx.keeps_rule("only a job's machine uploads to it, or gives it up", by_its_machine)
+    proved require kept_by_machine
+
+    own_runs_only = jobs.all_changes(before.jobs, (_, old_job, new_job) => {
+      job = new_job else return true
+      was = old_job else return job.progress.runs.is_empty()
+      changes_only_own_runs(was.progress.runs, job.progress.runs, calling_machine)
+    })
+
+    kept_own_runs = tx.keeps_rule("only a run's machine begins it, or reports on it", own_runs_only)
+    proved require kept_own_runs
 
     within_quota = jobs.all_new_values(
       before.jobs,

@@ -35,6 +35,10 @@ test "uploaded progress never goes backward" {
   expect not may_change(uploaded(30), Job { ..uploaded(31), checkpoint: none })
 }
 
+fn sooner() -> move.Move {
+  move.weigh(noon, noon + 1s) else panic("a restart is sooner")
+}
+
 fn released(take ending: Ending) -> Job {
   var job = uploaded(30)
   job.progress.release(ending)
@@ -42,8 +46,7 @@ fn released(take ending: Ending) -> Job {
 }
 
 test "a job leaves a machine that's still enrolled only by a move, or if that gives it up" {
-  sooner = move.weigh(noon, noon + 1s) else panic("a restart is sooner")
-  expect may_change(uploaded(30), released(:moved(sooner)))
+  expect may_change(uploaded(30), released(:moved(sooner())))
   expect not may_change(uploaded(30), released(:retired))
 }
 
@@ -51,6 +54,34 @@ test "only a job's machine uploads to it, or gives it up" {
   changed = each(uploaded(31), released(:gave_up(Failure { reason: "" })))
   expect may_change(uploaded(30), changed)
   expect not may_change(uploaded(30), changed, by: each("machine:b", "researcher:a", ""))
+}
+
+fn saved(units: Int, take job: Job = uploaded(30)) -> Job {
+  job.progress.record_save("a", 1, units)
+  job
+}
+
+// The same job, once machine b has taken it over.
+fn moved() -> Job {
+  var job = released(:moved(sooner()))
+  job.progress.start("b", noon)
+  job
+}
+
+test "only a run's machine changes its saved and lost units, even after the job has moved" {
+  (was, now) = each(
+    (uploaded(30), saved(50)),
+    (saved(50), saved(40, saved(50))),
+    (moved(), saved(50, moved())),
+  )
+  expect may_change(was, now)
+  expect not may_change(was, now, by: each("machine:b", "researcher:a", "a", ""))
+}
+
+test "a machine takes a job only for itself, and moves it only by taking it" {
+  expect may_change(uploaded(30), moved(), by: "machine:b")
+  expect not may_change(uploaded(30), moved(), by: each("machine:a", "machine:c", ""))
+  expect not may_change(uploaded(30), released(:moved(sooner())), by: "machine:b")
 }
 
 test "a machine's room has a timetable" {
