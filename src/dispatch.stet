@@ -6,7 +6,7 @@ import ./job { Job }
 import ./move { Move }
 import ./plan { Obstacle, Pause, Plan, Report, RunOrder }
 import ./presence { Times }
-import ./progress { Run }
+import ./progress { has_heard, same_but_for_save, Run }
 import ./state { Machine, State }
 import ./timetable { free_until, is_in_class }
 import ./upload_timing { next_upload, Situation }
@@ -55,6 +55,25 @@ spec fn changes_own_parts(before: State, after: State, name: Str) -> Bool {
   }
 }
 
+// A machine has nothing of a run that it doesn't mention.
+spec fn on_disk(report: Report, id: Str, number: Int) -> Int {
+  if report.saved is some(save) and save.job == id and save.run == number { save.units } else { 0 }
+}
+
+// Each of the machine's runs, past or present, is brought up to date with its report.
+spec fn records_report(before: State, after: State, name: Str, report: Report) -> Bool {
+  every id: Text {
+    if before.jobs.row(id) is some(was) {
+      after.jobs.row(id) is some(job) and every i, earlier in was.progress.runs {
+        if earlier.machine == name {
+          job.progress.runs.get(i) is some(run)
+            and has_heard(earlier, run, on_disk(report, id, i + 1))
+        }
+      }
+    }
+  }
+}
+
 // Returns the id of the job that a machine would be given. This may weigh a move for every job, so
 // it's done before the check-in's change, where it doesn't hold up other machines.
 pub fn propose(state: State, name: Str, report: Report, times: Times) -> Text? {
@@ -75,6 +94,7 @@ pub fn check_in(
 ) -> Plan {
   claim only_moves(old state, state)
   claim changes_own_parts(old state, state, name)
+  claim if succeeds { records_report(old state, state, name, report) }
 
   // No run is planned into a class in the machine's room.
   claim if succeeds and result is :run(order) {
@@ -122,7 +142,23 @@ pub fn check_in(
   })
 }
 
+spec fn only_updates_saves(before: State, after: State) -> Bool {
+  every id: Text {
+    if before.jobs.row(id) is some(was) {
+      after.jobs.row(id) is some(job)
+        and job.progress.runs.size == was.progress.runs.size
+        and every i, earlier in was.progress.runs {
+          same_but_for_save(earlier, job.progress.runs[i])
+        }
+    }
+  }
+}
+
 fn record_local_save(edit state: State, name: Str, report: Report) {
+  claim only_updates_saves(old state, state)
+  claim changes_own_parts(old state, state, name)
+  claim if succeeds { records_report(old state, state, name, report) }
+
   // The job may have been removed, and then there's nothing to record.
   if report.saved is some(save) {
     _ = state.jobs.update(save.job, job => {
@@ -141,9 +177,20 @@ fn record_local_save(edit state: State, name: Str, report: Report) {
   _ = state.jobs.update(id, job => job.progress.record_save(name, number, 0))
 }
 
+spec fn only_ends_runs(before: State, after: State) -> Bool {
+  every id: Text {
+    if before.jobs.row(id) is some(was) {
+      after.jobs.row(id) is some(job) and every i, earlier in was.progress.runs {
+        job.progress.runs.get(i) is some(run) and run == Run { ..earlier, ending: run.ending }
+      }
+    }
+  }
+}
+
 fn claim_job(edit state: State, name: Str, machine: Machine, times: Times, from: Str) {
   claim only_moves(old state, state)
   claim changes_own_parts(old state, state, name)
+  claim only_ends_runs(old state, state)
 
   offer = find_offer(state, name, machine, times, from) else return
   _ = state.jobs.update(offer.id, job => {

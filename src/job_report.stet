@@ -4,7 +4,7 @@ import json { Json }
 import ./availability
 import ./job { Job }
 import ./presence { Times }
-import ./progress { Ending, Run }
+import ./progress { all_work_is_accounted_for, wasted, worked, Ending, Run }
 import ./state { State }
 
 pub type Status = queued | running | waiting | finished | failed
@@ -51,6 +51,16 @@ fn status(state: State, job: Job, times: Times) -> Status {
 }
 
 pub fn summary(state: State, id: Str, job: Job, times: Times) -> JobSummary {
+  // The researcher is told of every unit that was worked, and exactly how many of them were lost.
+  claim result.uploaded_units + result.unsent_units + result.lost_units
+      == job.progress.runs.sum(worked) by {
+    all_work_is_accounted_for(job.progress)
+  }
+
+  claim result.uploaded_units == job.progress.uploaded
+  claim result.lost_units == job.progress.runs.sum(wasted)
+  claim result.lost_seconds == result.lost_units * job.seconds_per_unit
+
   lost_units = job.progress.lost()
   JobSummary {
     id,
@@ -78,6 +88,12 @@ fn run_report(number: Int, run: Run) -> RunReport {
 }
 
 pub fn report(state: State, id: Str, job: Job, times: Times) -> JobReport {
+  claim result.runs.size == job.progress.runs.size
+  claim every i, run in job.progress.runs {
+    result.runs[i].lost_units == wasted(run)
+      and result.runs[i].credited_units == run.uploaded - run.from
+  }
+
   brief = summary(state, id, job, times)
   stay = job.progress.current().map(run => availability.forecast_stay(state, job, run, times))
   runs = job.progress.runs

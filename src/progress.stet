@@ -36,6 +36,32 @@ pub fn Run.lost(self) -> Int {
   @forgotten + if @ending is none { 0 } else { @unsent() }
 }
 
+// All that a machine is known to have done in a run, whether or not that came to anything.
+pub spec fn worked(run: Run) -> Int { run.saved - run.from + run.forgotten }
+
+// Work is lost if it wasn't uploaded, unless the job's machine has it on its disk.
+pub spec fn wasted(run: Run) -> Int {
+  kept_until = if run.ending is none { run.saved } else { run.uploaded }
+  worked(run) - (kept_until - run.from)
+}
+
+// Whether `run` is `was`, once its machine has said how many units are on its disk. Whatever has
+// gone from the disk is lost. So is any new work on a run that has ended.
+pub spec fn has_heard(was: Run, run: Run, on_disk: Int) -> Bool {
+  run.uploaded == was.uploaded
+    and worked(run) == worked(was) + max(on_disk - was.saved, 0)
+    and if was.ending is none {
+      run.saved == max(on_disk, was.uploaded) and run.needs_download == (on_disk < was.uploaded)
+    } else {
+      run.forgotten == was.forgotten
+    }
+}
+
+pub spec fn same_but_for_save(was: Run, run: Run) -> Bool {
+  run
+    == Run { ..was, saved: run.saved, forgotten: run.forgotten, needs_download: run.needs_download }
+}
+
 // Runs are numbered from 1. A machine names its run in each report and upload, so one that comes
 // late can't be taken for a newer run's.
 pub type Progress {
@@ -49,6 +75,7 @@ pub type Progress {
   claim every i in 1..@runs.size {
     @runs[i].from == @runs[i - 1].uploaded and @runs[i - 1].ending is not none
   }
+  claim every run in @runs { run.saved <= @units }
   claim every method { @uploaded >= old @uploaded and @units == old @units }
 
 pub Progress is store.Row
@@ -70,11 +97,16 @@ pub fn Progress.is_held_by(self, machine: Str, number: Int) -> Bool {
     and run.machine == machine
 }
 
-pub fn Progress.lost(self) -> Int { @runs.sum(run => run.lost()) }
+pub fn Progress.lost(self) -> Int {
+  claim result == @runs.sum(wasted)
+
+  @runs.sum(run => run.lost())
+}
 
 // Gives the job to a machine, which goes on from the uploaded progress.
 pub fn Progress.start(edit self, machine: Str, now: Moment) {
   require @current() is none and not @is_finished()
+  claim @runs.sum(worked) == (old @runs).sum(worked)
 
   @runs.push(Run {
     machine,
@@ -90,7 +122,7 @@ pub fn Progress.start(edit self, machine: Str, now: Moment) {
 // Takes an unfinished job from its machine, whose unsent work is lost.
 pub fn Progress.release(edit self, take ending: Ending) {
   require @current() is not none and ending is not :finished
-  claim @lost() == old @lost() + (old @runs)[@runs.size - 1].unsent()
+  claim @runs.sum(wasted) == (old @runs).sum(wasted) + (old @runs)[@runs.size - 1].unsent()
 
   @runs[@runs.size - 1].ending = ending
 }
@@ -100,12 +132,14 @@ pub fn Progress.release(edit self, take ending: Ending) {
 pub fn Progress.record_save(edit self, machine: Str, number: Int, saved: Units) {
   require saved <= @units
   claim @uploaded == old @uploaded and @runs.size == old @runs.size
+  claim @runs.count(run => run.was_given_up()) == (old @runs).count(run => run.was_given_up())
+  claim every i, run in @runs { same_but_for_save((old @runs)[i], run) }
   claim every i, run in @runs {
-    run.machine == (old @runs)[i].machine and run.ending == (old @runs)[i].ending
-  }
-
-  claim every i, run in @runs {
-    if i != number - 1 or run.machine != machine { run == (old @runs)[i] }
+    if i == number - 1 and run.machine == machine {
+      has_heard((old @runs)[i], run, saved)
+    } else {
+      run == (old @runs)[i]
+    }
   }
 
   if not 1 <= number <= @runs.size or @runs[number - 1].machine != machine { return }
@@ -134,6 +168,7 @@ pub fn Progress.upload_refusal(self, machine: Str, number: Int, units: Units) ->
 pub fn Progress.record_upload(edit self, machine: Str, number: Int, units: Units, now: Moment) {
   claim succeeds == ((old self).is_held_by(machine, number) and old @uploaded < units <= @units)
   claim if succeeds { @uploaded == units } else { identical(self, old self) }
+  claim @runs.sum(wasted) == (old @runs).sum(wasted)
 
   if @upload_refusal(machine, number, units) is some(refusal) { fail refusal }
   edit run = @runs[number - 1]
@@ -162,4 +197,26 @@ proof fn chain_credits_once(runs: [Run], unit: Int) {
   claim times_credited(runs, unit) == if 0 <= unit < (runs.last()?.uploaded else 0) { 1 } else { 0 }
 
   if not runs.is_empty() { chain_credits_once(runs[..runs.size - 1], unit) }
+}
+
+// Each unit that was worked is either uploaded, or on the disk of the job's machine, or lost.
+pub proof fn all_work_is_accounted_for(progress: Progress) {
+  claim progress.runs.sum(worked)
+    == progress.uploaded + (progress.current()?.unsent() else 0) + progress.runs.sum(wasted)
+
+  chain_adds_up(progress.runs)
+}
+
+proof fn chain_adds_up(runs: [Run]) {
+  require runs.is_empty() or runs[0].from == 0
+  require every i in 1..runs.size {
+    runs[i].from == runs[i - 1].uploaded and runs[i - 1].ending is not none
+  }
+
+  claim runs.sum(worked) - runs.sum(wasted) == match runs.last() {
+    some(run) => if run.ending is none { run.saved } else { run.uploaded }
+    none => 0
+  }
+
+  if not runs.is_empty() { chain_adds_up(runs[..runs.size - 1]) }
 }
