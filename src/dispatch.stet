@@ -7,7 +7,7 @@ import ./move { Move }
 import ./plan { Obstacle, Pause, Plan, Report, RunOrder }
 import ./presence { Times }
 import ./progress { has_heard, same_but_for_save, Run }
-import ./state { Machine, State }
+import ./state { is_same_job, keeps_record, Machine, State }
 import ./timetable { free_until, is_in_class }
 import ./upload_timing { next_upload, Situation }
 
@@ -55,6 +55,16 @@ spec fn changes_own_parts(before: State, after: State, name: Str) -> Bool {
   }
 }
 
+spec fn keeps_records(before: State, after: State) -> Bool {
+  every id: Text {
+    if before.jobs.row(id) is some(was) {
+      after.jobs.row(id) is some(job)
+        and is_same_job(was, job)
+        and keeps_record(was.progress.runs, job.progress.runs)
+    }
+  }
+}
+
 // A machine has nothing of a run that it doesn't mention.
 spec fn on_disk(report: Report, id: Str, number: Int) -> Int {
   if report.saved is some(save) and save.job == id and save.run == number { save.units } else { 0 }
@@ -94,6 +104,7 @@ pub fn check_in(
 ) -> Plan {
   claim only_moves(old state, state)
   claim changes_own_parts(old state, state, name)
+  claim keeps_records(old state, state)
   claim if succeeds { records_report(old state, state, name, report) }
 
   // No run is planned into a class in the machine's room.
@@ -157,6 +168,7 @@ spec fn only_updates_saves(before: State, after: State) -> Bool {
 fn record_local_save(edit state: State, name: Str, report: Report) {
   claim only_updates_saves(old state, state)
   claim changes_own_parts(old state, state, name)
+  claim keeps_records(old state, state)
   claim if succeeds { records_report(old state, state, name, report) }
 
   // The job may have been removed, and then there's nothing to record.
@@ -190,6 +202,7 @@ spec fn only_ends_runs(before: State, after: State) -> Bool {
 fn claim_job(edit state: State, name: Str, machine: Machine, times: Times, from: Str) {
   claim only_moves(old state, state)
   claim changes_own_parts(old state, state, name)
+  claim keeps_records(old state, state)
   claim only_ends_runs(old state, state)
 
   offer = find_offer(state, name, machine, times, from) else return

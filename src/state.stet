@@ -2,7 +2,7 @@
 import error
 import server/saved_state
 import server/store
-import ./access
+import ./access { Role }
 import ./hardware { Hardware }
 import ./history { History }
 import ./job { Job }
@@ -80,6 +80,25 @@ fn changes_only_own_runs(before: [Run], after: [Run], caller: Text?) -> Bool {
   }
 }
 
+// No run is dropped or reopened, and a unit leaves a machine's disk only by being counted as lost.
+pub fn keeps_record(before: [Run], after: [Run]) -> Bool {
+  every i, was in before {
+    after.get(i) is some(run)
+      and (run.machine == was.machine and run.started_at == was.started_at and run.from == was.from)
+      and (was.ending is none or (run.ending == was.ending and run.uploaded == was.uploaded))
+      and run.forgotten >= i128(was.forgotten) + max(was.saved - run.saved, 0)
+  }
+}
+
+pub fn is_same_job(was: Job, job: Job) -> Bool {
+  job.owner == was.owner
+    and job.title == was.title
+    and job.command == was.command
+    and job.seconds_per_unit == was.seconds_per_unit
+    and job.checkpoint_bytes == was.checkpoint_bytes
+    and job.progress.units == was.progress.units
+}
+
 pub State is saved_state.Stored {
   keeps_files = true
 
@@ -143,6 +162,31 @@ pub State is saved_state.Stored {
 
     kept_own_runs = tx.keeps_rule("only a run's machine begins it, or reports on it", own_runs_only)
     proved require kept_own_runs
+
+    stays_on_record = jobs.all_changes(before.jobs, (_, old_job, new_job) => {
+      (some(was), some(job)) = (old_job, new_job) else return true
+      keeps_record(was.progress.runs, job.progress.runs)
+    })
+
+    kept_record = tx.keeps_rule("work that was reported stays on record", stays_on_record)
+    proved require kept_record
+
+    as_submitted = jobs.all_changes(before.jobs, (_, old_job, new_job) => {
+      (some(was), some(job)) = (old_job, new_job) else return true
+      is_same_job(was, job)
+    })
+
+    kept_as_submitted = tx.keeps_rule("a job keeps its owner and its description", as_submitted)
+    proved require kept_as_submitted
+
+    by_its_owner = jobs.all_changes(before.jobs, (_, old_job, new_job) => match (old_job, new_job) {
+      (none, some(job)) => tx.user_id == Role.researcher.caller_id(job.owner)
+      (some(was), none) =>
+        tx.user_id == Role.researcher.caller_id(was.owner) or tx.role == Role.admin.rank
+      else => true
+    })
+
+    tx.guard_rule("only its owner adds a job, or they or an administrator remove it", by_its_owner)
 
     within_quota = jobs.all_new_values(
       before.jobs,

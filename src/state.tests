@@ -3,7 +3,7 @@
 import server/attachments { fake_file }
 import ./examples { at, small_job }
 import ./move
-import ./progress { Ending, Failure }
+import ./progress { Ending, Failure, Progress }
 
 const noon = at(:monday, 12h)
 
@@ -18,12 +18,12 @@ fn uploaded(units: Int) -> Job {
 
 const enrolled = Machine { room: "lab", hardware: Hardware { link_bytes_per_second: 1 } }
 
-fn may_change(was: Job, now: Job, by: Str = "machine:a") -> Bool {
-  var before = State {}, tx = saved_state.fake_tx(by, noon)
+fn may_change(was: Job?, now: Job?, by: Str = "machine:a", role: Int = 0) -> Bool {
+  var before = State {}, tx = saved_state.fake_tx(by, noon, role)
   before.machines.put("a", enrolled)
-  before.jobs.put("j", was)
+  if was is some(job) { before.jobs.put("j", job) }
   var after = copy before
-  after.jobs.put("j", now)
+  if now is some(job) { after.jobs.put("j", job) } else { after.jobs.remove("j") }
   saved_state.run_rules(before, after, edit tx)
   tx.broken_rule is none
 }
@@ -84,6 +84,39 @@ test "a machine takes a job only for itself, and moves it only by taking it" {
   expect not may_change(uploaded(30), released(:moved(sooner())), by: "machine:b")
 }
 
+test "not even its own machine can take reported work off the record, or reopen a run" {
+  wiped = saved(0, saved(50))
+  expect may_change(saved(50), wiped)
+  expect not may_change(each(saved(50), wiped), uploaded(30))
+  expect not may_change(released(:gave_up(Failure { reason: "" })), released(:moved(sooner())))
+  expect not may_change(moved(), released(:moved(sooner())), by: each("machine:a", "machine:b"))
+}
+
+test "a job keeps its owner and its description" {
+  job = small_job()
+  changed = each(
+    Job { ..job, owner: "dawit" },
+    Job { ..job, title: "another" },
+    Job { ..job, command: "another" },
+    Job { ..job, seconds_per_unit: 1 },
+    Job { ..job, checkpoint_bytes: 1 },
+    Job { ..job, progress: Progress(99) },
+  )
+
+  expect not may_change(job, changed, by: "researcher:hana")
+}
+
+test "only its owner adds a job, with no progress, and only they or an administrator remove it" {
+  expect may_change(none, small_job(), by: "researcher:hana")
+  expect may_change(small_job(), none, by: "researcher:hana")
+  expect may_change(small_job(), none, by: "registrar", role: Role.admin.rank)
+  expect not may_change(none, uploaded(30), by: "researcher:hana")
+
+  other = each("researcher:dawit", "machine:hana", "")
+  expect not may_change(none, small_job(), by: other)
+  expect not may_change(small_job(), none, by: other)
+}
+
 test "a machine's room has a timetable" {
   var after = State {}, tx = saved_state.fake_tx("", noon)
   after.machines.put("a", enrolled)
@@ -93,7 +126,7 @@ test "a machine's room has a timetable" {
 
 test "a researcher has at most 1,000 jobs" {
   count = each(1_000, 1_001)
-  var after = State {}, tx = saved_state.fake_tx("", noon)
+  var after = State {}, tx = saved_state.fake_tx("researcher:hana", noon)
   for i in 0..count { after.jobs.put("{i}", small_job()) }
   saved_state.run_rules(State {}, after, edit tx)
   expect (tx.broken_rule is none) == (count == 1_000)
