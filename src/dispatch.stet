@@ -1,4 +1,6 @@
 // What happens when a machine checks in. This is the only place where a job is given to a machine.
+part check_in_terms
+
 import error
 import ./availability
 import ./forecast
@@ -10,79 +12,6 @@ import ./progress { has_heard, same_but_for_save, Run }
 import ./state { is_same_job, keeps_record, Machine, State }
 import ./timetable { free_until, is_in_class }
 import ./upload_timing { next_upload, Situation }
-
-spec fn stays_or_moves(was: Job, job: Job) -> Bool {
-  last = was.progress.runs.size - 1
-  if was.progress.runs.get(last) is some(held) and held.ending is none {
-    job.progress.runs.get(last) is some(run)
-      and run.machine == held.machine
-      and run.ending is none | some(:moved(_))
-  } else {
-    true
-  }
-}
-
-// A check-in takes a job from its machine only by a move.
-spec fn only_moves(before: State, after: State) -> Bool {
-  every id: Text {
-    if before.jobs.row(id) is some(was) {
-      after.jobs.row(id) is some(job) and stays_or_moves(was, job)
-    }
-  }
-}
-
-spec fn changes_own_part(was: Job, job: Job, name: Str) -> Bool {
-  job.progress.uploaded == was.progress.uploaded
-    and job.progress.runs.count(run => run.was_given_up())
-      == was.progress.runs.count(run => run.was_given_up())
-    and job.progress.runs.size >= was.progress.runs.size
-    and every i, run in job.progress.runs {
-      run.machine == name
-        or (was.progress.runs.get(i) is some(earlier)
-          and run == Run { ..earlier, ending: run.ending }
-          and (run.ending == earlier.ending
-            or (run.ending is some(:moved(_)) and job.progress.runs.size > was.progress.runs.size)))
-    }
-}
-
-// A check-in uploads nothing and gives nothing up. All that it does to another machine's run is to
-// take the job over.
-spec fn changes_own_parts(before: State, after: State, name: Str) -> Bool {
-  every id: Text {
-    if after.jobs.row(id) is some(job) {
-      before.jobs.row(id) is some(was) and changes_own_part(was, job, name)
-    }
-  }
-}
-
-spec fn keeps_records(before: State, after: State) -> Bool {
-  every id: Text {
-    if before.jobs.row(id) is some(was) {
-      after.jobs.row(id) is some(job)
-        and is_same_job(was, job)
-        and keeps_record(was.progress.runs, job.progress.runs)
-    }
-  }
-}
-
-// A machine has nothing of a run that it doesn't mention.
-spec fn on_disk(report: Report, id: Str, number: Int) -> Int {
-  if report.saved is some(save) and save.job == id and save.run == number { save.units } else { 0 }
-}
-
-// Each of the machine's runs, past or present, is brought up to date with its report.
-spec fn records_report(before: State, after: State, name: Str, report: Report) -> Bool {
-  every id: Text {
-    if before.jobs.row(id) is some(was) {
-      after.jobs.row(id) is some(job) and every i, earlier in was.progress.runs {
-        if earlier.machine == name {
-          job.progress.runs.get(i) is some(run)
-            and has_heard(earlier, run, on_disk(report, id, i + 1))
-        }
-      }
-    }
-  }
-}
 
 // Returns the id of the job that a machine would be given. This may weigh a move for every job, so
 // it's done before the check-in's change, where it doesn't hold up other machines.
@@ -153,18 +82,6 @@ pub fn check_in(
   })
 }
 
-spec fn only_updates_saves(before: State, after: State) -> Bool {
-  every id: Text {
-    if before.jobs.row(id) is some(was) {
-      after.jobs.row(id) is some(job)
-        and job.progress.runs.size == was.progress.runs.size
-        and every i, earlier in was.progress.runs {
-          same_but_for_save(earlier, job.progress.runs[i])
-        }
-    }
-  }
-}
-
 fn record_local_save(edit state: State, name: Str, report: Report) {
   claim only_updates_saves(old state, state)
   claim changes_own_parts(old state, state, name)
@@ -187,16 +104,6 @@ fn record_local_save(edit state: State, name: Str, report: Report) {
   number = held.progress.runs.size
   if report.saved is some(save) and save.job == id and save.run == number { return }
   _ = state.jobs.update(id, job => job.progress.record_save(name, number, 0))
-}
-
-spec fn only_ends_runs(before: State, after: State) -> Bool {
-  every id: Text {
-    if before.jobs.row(id) is some(was) {
-      after.jobs.row(id) is some(job) and every i, earlier in was.progress.runs {
-        job.progress.runs.get(i) is some(run) and run == Run { ..earlier, ending: run.ending }
-      }
-    }
-  }
 }
 
 fn claim_job(edit state: State, name: Str, machine: Machine, times: Times, from: Str) {

@@ -1,0 +1,98 @@
+// The terms in which dispatch.stet's claims say what a check-in does. None of this is ever run.
+part of dispatch
+
+spec fn stays_or_moves(was: Job, job: Job) -> Bool {
+  last = was.progress.runs.size - 1
+  if was.progress.runs.get(last) is some(held) and held.ending is none {
+    job.progress.runs.get(last) is some(run)
+      and run.machine == held.machine
+      and run.ending is none | some(:moved(_))
+  } else {
+    true
+  }
+}
+
+// A check-in takes a job from its machine only by a move.
+spec fn only_moves(before: State, after: State) -> Bool {
+  every id: Text {
+    if before.jobs.row(id) is some(was) {
+      after.jobs.row(id) is some(job) and stays_or_moves(was, job)
+    }
+  }
+}
+
+spec fn changes_own_part(was: Job, job: Job, name: Str) -> Bool {
+  job.progress.uploaded == was.progress.uploaded
+    and job.progress.runs.count(run => run.was_given_up())
+      == was.progress.runs.count(run => run.was_given_up())
+    and job.progress.runs.size >= was.progress.runs.size
+    and every i, run in job.progress.runs {
+      run.machine == name
+        or (was.progress.runs.get(i) is some(earlier)
+          and run == Run { ..earlier, ending: run.ending }
+          and (run.ending == earlier.ending
+            or (run.ending is some(:moved(_)) and job.progress.runs.size > was.progress.runs.size)))
+    }
+}
+
+// A check-in uploads nothing and gives nothing up. All that it does to another machine's run is to
+// take the job over.
+spec fn changes_own_parts(before: State, after: State, name: Str) -> Bool {
+  every id: Text {
+    if after.jobs.row(id) is some(job) {
+      before.jobs.row(id) is some(was) and changes_own_part(was, job, name)
+    }
+  }
+}
+
+spec fn keeps_records(before: State, after: State) -> Bool {
+  every id: Text {
+    if before.jobs.row(id) is some(was) {
+      after.jobs.row(id) is some(job)
+        and is_same_job(was, job)
+        and keeps_record(was.progress.runs, job.progress.runs)
+    }
+  }
+}
+
+// A machine has nothing of a run that it doesn't mention.
+spec fn on_disk(report: Report, id: Str, number: Int) -> Int {
+  if report.saved is some(save) and save.job == id and save.run == number { save.units } else { 0 }
+}
+
+// Each of the machine's runs, past or present, is brought up to date with its report.
+spec fn records_report(before: State, after: State, name: Str, report: Report) -> Bool {
+  every id: Text {
+    if before.jobs.row(id) is some(was) {
+      after.jobs.row(id) is some(job) and every i, earlier in was.progress.runs {
+        if earlier.machine == name {
+          job.progress.runs.get(i) is some(run)
+            and has_heard(earlier, run, on_disk(report, id, i + 1))
+        }
+      }
+    }
+  }
+}
+
+// The two halves of a check-in each leave alone what the other changes.
+spec fn only_updates_saves(before: State, after: State) -> Bool {
+  every id: Text {
+    if before.jobs.row(id) is some(was) {
+      after.jobs.row(id) is some(job)
+        and job.progress.runs.size == was.progress.runs.size
+        and every i, earlier in was.progress.runs {
+          same_but_for_save(earlier, job.progress.runs[i])
+        }
+    }
+  }
+}
+
+spec fn only_ends_runs(before: State, after: State) -> Bool {
+  every id: Text {
+    if before.jobs.row(id) is some(was) {
+      after.jobs.row(id) is some(job) and every i, earlier in was.progress.runs {
+        job.progress.runs.get(i) is some(run) and run == Run { ..earlier, ending: run.ending }
+      }
+    }
+  }
+}
