@@ -1,6 +1,7 @@
 // What the stored data says about a machine: whether it's free now, and when it's expected to be.
 import settings
 import ./forecast
+import ./forecast_spec { finish_by_waiting, has_future, is_held_up }
 import ./history { History, Outlook }
 import ./job { Job }
 import ./plan { Report }
@@ -64,10 +65,19 @@ fn machine_of(state: State, run: Run) -> Machine {
 
 // Returns whether the machine of a job's current run is free to work on it.
 pub fn is_running(state: State, run: Run, times: Times) -> Bool {
+  claim if has_future(times.now) and state.machines.row(run.machine)?.presence is not none {
+    result == not is_held_up(state, run.machine, times)
+  }
+
   condition(state, machine_of(state, run), times) is :free
 }
 
 pub fn forecast_stay(state: State, job: Job, run: Run, times: Times) -> Stay {
+  claim state.machines.row(run.machine)?.presence is not none
+  claim if has_future(times.now) and is_held_up(state, run.machine, times) {
+    result.finish == finish_by_waiting(state, job, run, times)
+  }
+
   machine = machine_of(state, run)
   presence = machine.presence else panic("a machine that has a job has checked in")
   expected = outlook(state, run.machine, machine, times.now)

@@ -96,3 +96,33 @@ spec fn only_ends_runs(before: State, after: State) -> Bool {
     }
   }
 }
+
+spec fn is_same_machine(a: Machine, b: Machine) -> Bool {
+  a.room == b.room and a.hardware == b.hardware
+}
+
+// The run's machine is held up, and the move's two times are the forecasts for this job on that
+// machine and on the one that asks. A Move's own claim says that the restart's is earlier.
+spec fn justifies(state: State, job: Job, run: Run, name: Str, times: Times, made: Move) -> Bool {
+  is_held_up(state, run.machine, times)
+    and finish_by_restarting(state, job, name, times.now) == made.finish_by_restarting
+    and finish_by_waiting(state, job, run, times) == made.finish_by_waiting
+}
+
+// A machine is given only a job that it can begin and finish, and each move is justified.
+spec fn follows_forecasts(before: State, after: State, name: Str, times: Times) -> Bool {
+  every id: Text {
+    if before.jobs.row(id) is some(was) and after.jobs.row(id) is some(job) {
+      last = was.progress.runs.size - 1
+      (if job.progress.runs.size > was.progress.runs.size {
+        finish_by_restarting(after, job, name, times.now) is not none
+      })
+        and if was.progress.runs.get(last) is some(held)
+            and held.ending is none
+            and job.progress.runs.get(last) is some(run)
+            and run.ending is some(:moved(made)) {
+              justifies(after, job, run, name, times, made)
+            }
+    }
+  }
+}

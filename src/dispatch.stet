@@ -4,6 +4,7 @@ part check_in_terms
 import error
 import ./availability
 import ./forecast
+import ./forecast_spec { finish_by_restarting, finish_by_waiting, has_future, is_held_up }
 import ./job { Job }
 import ./move { Move }
 import ./plan { Obstacle, Pause, Plan, Report, RunOrder }
@@ -35,6 +36,7 @@ pub fn check_in(
   claim changes_own_parts(old state, state, name)
   claim keeps_records(old state, state)
   claim if succeeds { records_report(old state, state, name, report) }
+  claim follows_forecasts(old state, state, name, times)
 
   // No run is planned into a class in the machine's room.
   claim if succeeds and result is :run(order) {
@@ -107,10 +109,13 @@ fn record_local_save(edit state: State, name: Str, report: Report) {
 }
 
 fn claim_job(edit state: State, name: Str, machine: Machine, times: Times, from: Str) {
+  proved require has_future(times.now)
+  proved require state.machines.row(name) is some(row) and is_same_machine(row, machine)
   claim only_moves(old state, state)
   claim changes_own_parts(old state, state, name)
   claim keeps_records(old state, state)
   claim only_ends_runs(old state, state)
+  claim follows_forecasts(old state, state, name, times)
 
   offer = find_offer(state, name, machine, times, from) else return
   _ = state.jobs.update(offer.id, job => {
@@ -124,6 +129,16 @@ data Offer { id: Text, move: Move? }
 // Finds the oldest job that a free machine can begin now and can finish. If another machine has
 // that job, it has to be away, and a restart here has to be expected to finish sooner.
 fn find_offer(state: State, name: Str, machine: Machine, times: Times, from: Str) -> Offer? {
+  proved require has_future(times.now)
+  proved require state.machines.row(name) is some(row) and is_same_machine(row, machine)
+  claim if result is some(offer) {
+    state.jobs.row(offer.id) is some(job)
+      and finish_by_restarting(state, job, name, times.now) is not none
+      and if offer.move is some(made) {
+        job.progress.runs.last() is some(run) and justifies(state, job, run, name, times, made)
+      }
+  }
+
   outlook = availability.outlook(state, name, machine, times.now)
   for row in state.jobs.all_with_key(it => it.open, true).from(from) {
     job = row.value()
@@ -134,6 +149,8 @@ fn find_offer(state: State, name: Str, machine: Machine, times: Times, from: Str
     work = forecast.work_to_restart(job, machine.hardware, outlook)
     if not work.can_begin(outlook.usual_week, times.now) { continue }
     restarting = work.finish(outlook.usual_week, times.now) else continue
+    prove finish_by_restarting(state, job, name, times.now) == restarting
+    prove state.jobs.row(row.key()) is some(stored) and identical(stored, job)
     run = current else return Offer { id: row.key(), move: none }
 
     waiting = availability.forecast_stay(state, job, run, times).finish

@@ -1,5 +1,6 @@
 // When a machine would finish a job. Both sides of the choice between waiting and moving are
 // worked out here, in the same way.
+import ./forecast_spec { work_left }
 import ./hardware { Hardware }
 import ./history { Outlook }
 import ./job { Job }
@@ -33,11 +34,16 @@ fn work_after(
 
 // Returns the work for a machine that goes on from the uploaded progress.
 pub fn work_to_restart(job: Job, hardware: Hardware, outlook: Outlook) -> Work {
+  claim result
+    == work_left(job, job.progress.uploaded, job.progress.uploaded > 0, hardware, outlook.uptime)
+
   work_after(job.progress.uploaded, job.progress.uploaded > 0, job, hardware, outlook)
 }
 
 // Returns the work for the machine that has the job, which goes on from its own save.
 pub fn work_to_continue(job: Job, run: Run, hardware: Hardware, outlook: Outlook) -> Work {
+  claim result == work_left(job, run.saved, run.needs_download, hardware, outlook.uptime)
+
   work_after(run.saved, run.needs_download, job, hardware, outlook)
 }
 

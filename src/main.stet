@@ -10,8 +10,10 @@ import server/saved_state
 import ./access { Role }
 import ./availability { ServerStart }
 import ./checkpoints
+import ./dispatch
 import ./jobs
 import ./machines
+import ./progress
 import ./researchers
 import ./rooms
 import ./runs
@@ -21,6 +23,10 @@ import ./state { database }
 const store_options = saved_state.Options {
   files: attachments.Options { max_bytes_per_owner: 100 << 30 },
 }
+
+// Only a check-in begins a run, and the store allows no move without one. So the claims on
+// `check_in` cover every job that's given or moved.
+claim never uses progress.Progress.start except [dispatch.check_in]
 
 fn add_routes(edit router: http.Router<Text>) {
   rooms.add_routes(edit router)

@@ -1,0 +1,73 @@
+// What the two forecasts behind a move are, worded from NOTES.md for the claims in dispatch.stet.
+// This reads the stored rows itself, so that the code can't pick the wrong machine, link, size or
+// count unnoticed. It shares `History.outlook`, `Outlook.expected_return`, `Work.can_begin` and
+// `Work.finish` with the code, and those are only tested.
+import ./forecast { Work }
+import ./hardware { Hardware }
+import ./history { History, Outlook }
+import ./job { Job }
+import ./presence { Presence, Times }
+import ./progress { Run }
+import ./state { Machine, State }
+import ./timetable { is_in_class }
+
+// The work that's left after `done` units.
+pub spec fn work_left(
+  job: Job,
+  done: Int,
+  downloads: Bool,
+  hardware: Hardware,
+  uptime: Int,
+) -> Work {
+  bytes = if job.checkpoint is some(file) { file.blob.size } else { job.checkpoint_bytes }
+  transfer = 1m + 1s * (bytes * 5).ceil_div(hardware.link_bytes_per_second * 4)
+  Work {
+    download: if downloads { transfer } else { 0s },
+    units: job.progress.units - done,
+    unit_time: 1s * job.seconds_per_unit * 100 * 100 / (hardware.speed_percent * uptime),
+    upload: transfer,
+  }
+}
+
+pub spec fn learned(state: State, name: Str, now: Moment) -> Outlook? {
+  machine = try state.machines.row(name)
+  room = try state.rooms.row(machine.room)
+  history = state.histories.row(name) else History { watched_since: now }
+  history.outlook(room.classes, now)
+}
+
+// When a machine would finish a job from its uploaded progress, or none if it can't begin now.
+pub spec fn finish_by_restarting(state: State, job: Job, name: Str, now: Moment) -> Moment? {
+  machine = try state.machines.row(name)
+  outlook = try learned(state, name, now)
+  uploaded = job.progress.uploaded
+  work = work_left(job, uploaded, uploaded > 0, machine.hardware, outlook.uptime)
+  if work.can_begin(outlook.usual_week, now) { work.finish(outlook.usual_week, now) } else { none }
+}
+
+// Whether a student is at the machine, or it hasn't been heard from by a server that was listening.
+spec fn is_missing(presence: Presence, times: Times) -> Bool {
+  was_listening = times.now < times.up_since or times.now > times.up_since + 3m
+  presence.is_in_use or (times.now - presence.last_seen > 3m and was_listening)
+}
+
+// At the last Moment that there is, every room seems to be in class. No job is given out then.
+pub spec fn has_future(now: Moment) -> Bool { now < now + 1s }
+
+pub spec fn is_held_up(state: State, name: Str, times: Times) -> Bool {
+  state.machines.row(name) is some(machine)
+    and state.rooms.row(machine.room) is some(room)
+    and (is_in_class(room.classes, times.now)
+      or (machine.presence is some(presence) and is_missing(presence, times)))
+}
+
+// When a run's machine, which is held up, would finish the job from its own save.
+pub spec fn finish_by_waiting(state: State, job: Job, run: Run, times: Times) -> Moment? {
+  machine = try state.machines.row(run.machine)
+  presence = try machine.presence
+  outlook = try learned(state, run.machine, times.now)
+  left_at = if is_missing(presence, times) { presence.last_free } else { times.now }
+  back_at = try outlook.expected_return(left_at, times.now)
+  work = work_left(job, run.saved, run.needs_download, machine.hardware, outlook.uptime)
+  work.finish(outlook.usual_week, back_at)
+}
