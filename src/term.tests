@@ -1,13 +1,16 @@
 // Plays out weeks on a small campus, a minute at a time. Its machines do as their plans say, while
-// students and power cuts come at random, and it keeps its own books on what they really did.
+// students, power cuts and wiped disks come at random, and it keeps its own books on what they
+// really did.
 import random
 import server/attachments { fake_file }
 import ./availability
 import ./dispatch
 import ./examples { at, lecture, small_job }
 import ./hardware { Hardware }
+import ./history { History }
 import ./job { Job }
-import ./plan { LocalSave, Report }
+import ./plain_planner { choose, Choice, JobBook, MachineBook }
+import ./plan { LocalSave, Plan, Report, RunOrder }
 import ./presence { Times }
 import ./progress { Progress }
 import ./state { Machine, Room, State }
@@ -19,38 +22,89 @@ data Computer {
   name: Text,
   classes_from: Int,  // Its room has four hours of classes from this hour, every day.
   units_per_minute: Int,
+  bytes_per_minute: Int,
   saved: LocalSave? = none,
+  uploading: Int? = none,  // the units in the checkpoint that it's sending
+  bytes_moved: Int = 0,    // so far, in its upload or download
   off_until: Int = 0,
   in_use_until: Int = 0,
 }
 
-data Campus { state: State, computers: List<Computer>, units_worked: Int = 0, moves: Int = 0 }
-
-fn new_campus() -> Campus {
-  var state = State {}, computers = List<Computer>()
-  for i, hour in [8, 8, 11, 14] {
-    (name, speed) = ("pc{i}", 1 + i % 2)
-    classes = Day.all.map(day => lecture(day, 1h * hour, 1h * (hour + 4)))
-    state.rooms.put("room{hour}", Room { classes })
-    hardware = Hardware { speed_percent: 100 * speed, link_bytes_per_second: 10_000 }
-    state.machines.put(name, Machine { room: "room{hour}", hardware })
-    computers.push(Computer { name, classes_from: hour, units_per_minute: speed })
-  }
-
-  for i in 0..3 {
-    state.jobs.put("job{i}", Job { ..small_job(), checkpoint_bytes: 0, progress: Progress(4_000) })
-  }
-
-  Campus { state, computers }
+data Campus {
+  state: State = State {},
+  computers: List<Computer> = [],
+  machines: List<MachineBook> = [],
+  jobs: List<JobBook> = [],  // A job's id is its place here.
+  units_worked: Int = 0,
+  moves: Int = 0,
 }
 
-fn Campus.check_in(edit self, index: Int, minute: Int) -> plan.Plan {
+fn new_campus() -> Campus {
+  var campus = Campus {}
+  for i, (hour, link) in [(8, 200), (8, 25), (11, 10), (14, 60)] {
+    (name, speed) = ("pc{i}", 1 + i % 2)
+    classes = Day.all.map(day => lecture(day, 1h * hour, 1h * (hour + 4)))
+    campus.state.rooms.put("room{hour}", Room { classes })
+    hardware = Hardware { speed_percent: 100 * speed, link_bytes_per_second: link }
+    campus.state.machines.put(name, Machine { room: "room{hour}", hardware })
+    campus.computers.push(Computer {
+      name,
+      classes_from: hour,
+      units_per_minute: speed,
+      bytes_per_minute: 60 * link,
+    })
+
+    campus.machines.push(MachineBook {
+      classes,
+      speed_percent: 100 * speed,
+      link,
+      history: History { watched_since: opening },
+      last_seen: opening,
+      last_free: opening,
+    })
+  }
+
+  // The researchers' estimates are all wrong.
+  for i, bytes in [0, 5_000, 50_000] {
+    job = Job { ..small_job(), checkpoint_bytes: bytes, progress: Progress(4_000) }
+    campus.state.jobs.put("{i}", job)
+    campus.jobs.push(JobBook { units: 4_000, seconds_per_unit: 60, bytes })
+  }
+
+  campus
+}
+
+fn checkpoint_size(units: Int) -> Int { 1_000 + 5 * units }
+
+fn place_of(id: Str) -> Int { id.to_int() else panic("a job's id is a number") }
+
+// Enters a report in the books, and returns the job that the machine ought to be given for it.
+fn Campus.enter_report(edit self, index: Int, sent: Report, now: Moment) -> Choice? {
+  @machines[index].hear(now, sent.in_use)
+  if @jobs.find_where(job => job.machine == index) is some(held) {
+    @jobs[held].on_its_disk = sent.saved?.units else 0
+    return none
+  }
+
+  if sent.in_use or @machines[index].is_in_class(now) { return none }
+  choice = try choose(@jobs, @machines, index, now)
+  @jobs[choice.job].machine = index
+  @jobs[choice.job].on_its_disk = 0
+  choice
+}
+
+fn Campus.check_in(edit self, index: Int, minute: Int) -> Plan {
   pc = copy @computers[index]
   times = Times { now: opening + 1m * minute, up_since: opening }
   sent = Report { saved: pc.saved, in_use: minute < pc.in_use_until }
+  choice = @enter_report(index, sent, times.now)
   before = copy @state
   proposed = dispatch.propose(@state, pc.name, sent, times)
   given = dispatch.check_in(edit @state, pc.name, sent, times, proposed)
+
+  // Whether a job was given, moved or left, the server and the books agree on who has it.
+  has = @state.job_on(pc.name).map(((id, _)) => place_of(id))
+  expect has == @jobs.find_where(job => job.machine == index)
 
   if given is :run(order)
       and before.jobs.get(order.job) is some(job)
@@ -65,8 +119,20 @@ fn Campus.check_in(edit self, index: Int, minute: Int) -> plan.Plan {
       availability.forecast_stay(@state, moved, moved.progress.runs[order.run - 1], times).finish
     waiting = availability.forecast_stay(before, job, run, times).finish
     expect finish is some(sooner) and (waiting is none or waiting is some(later) and sooner < later)
+
+    expect moved.progress.runs[order.run - 2].ending is some(:moved(made))
+      and made.finish_by_restarting == choice?.restarting
+      and made.finish_by_waiting == choice?.waiting
   }
 
+  // A save is good only for the run that made it.
+  kept = match given {
+    :run(order) => pc.saved?.job == order.job and pc.saved?.run == order.run
+    :pause(_) => true
+    :idle => false
+  }
+
+  if not kept { @computers[index].saved = none }
   given
 }
 
@@ -74,20 +140,50 @@ fn Computer.is_in_class(self, minute: Int) -> Bool {
   @classes_from <= minute / 60 % 24 < @classes_from + 4
 }
 
+fn Computer.drop_transfer(edit self) {
+  @uploading = none
+  @bytes_moved = 0
+}
+
+// Carries on a transfer for a minute, and returns whether that completes it.
+fn Computer.transfer(edit self, units: Int) -> Bool {
+  @bytes_moved += @bytes_per_minute
+  if @bytes_moved < checkpoint_size(units) { return false }
+  @drop_transfer()
+  true
+}
+
+fn Campus.upload(edit self, index: Int, order: RunOrder, now: Moment) {
+  edit pc = @computers[index]
+  edit book = @jobs[place_of(order.job)]
+  is_due = order.upload_at is some(due) and due < now + 1m
+  if pc.uploading is none and is_due and order.resume_from > book.uploaded {
+    pc.uploading = order.resume_from
+  }
+
+  units = pc.uploading else return
+  if not pc.transfer(units) { return }
+  var job = @state.jobs.get(order.job) else panic("it's still there")
+  job.progress.record_upload(pc.name, order.run, units, now)
+  job.checkpoint = fake_file("x".repeat(checkpoint_size(units)))
+  @state.jobs.put(order.job, job)
+
+  book.uploaded = units
+  book.bytes = checkpoint_size(units)
+  if units == book.units { book.machine = none }
+}
+
 fn Campus.play_minute(edit self, index: Int, minute: Int) {
   given = @check_in(index, minute)
-  edit pc = @computers[index]
-  if given is :idle { pc.saved = none }
-  :run(order) = given else return
-  expect not pc.is_in_class(minute) and minute >= pc.in_use_until
+  :run(order) = given else return @computers[index].drop_transfer()
+  @upload(index, order, opening + 1m * minute)
 
-  now = opening + 1m * minute
-  var job = @state.jobs.get(order.job) else panic("it's still there")
-  if order.upload_at == now and order.resume_from > job.progress.uploaded {
-    job.progress.record_upload(pc.name, order.run, order.resume_from, now)
-    job.checkpoint = fake_file()
-    @state.jobs.put(order.job, job)
-  }
+  edit pc = @computers[index]
+  expect not pc.is_in_class(minute) and minute >= pc.in_use_until
+  uploaded = @jobs[place_of(order.job)].uploaded
+  expect order.resume_from == (pc.saved?.units else uploaded)
+  expect order.download == (pc.saved is none and uploaded > 0)
+  if order.download and not pc.transfer(uploaded) { return }
 
   units = min(order.resume_from + pc.units_per_minute, order.units)
   @units_worked += units - order.resume_from
@@ -96,7 +192,11 @@ fn Campus.play_minute(edit self, index: Int, minute: Int) {
 
 test "through classes and power cuts, every job finishes and every unit worked is accounted for" {
   set_time_limit(120s)
-  var rng = random.new(u64(each(0..8))), campus = new_campus(), minute = 0
+
+  // With seed 135, a student sits down at a machine in the minute that it's given a job.
+  seed = each(0, 1, 2, 3, 4, 5, 6, 7, 135)
+  var rng = random.new(u64(seed)), campus = new_campus(), minute = 0
+  for index in 0..campus.computers.size { _ = campus.check_in(index, minute) }
   while campus.state.jobs.all().values().any(job => job.is_open()) {
     expect minute < 14 * 24 * 60
     for index in 0..campus.computers.size {
@@ -104,10 +204,20 @@ test "through classes and power cuts, every job finishes and every unit worked i
       if minute < pc.off_until { continue }
       if rng.below(600) == 0 {
         pc.off_until = minute + 1 + rng.below(400)
+        pc.drop_transfer()
         continue
       }
 
       if rng.below(600) == 0 { pc.in_use_until = minute + 1 + rng.below(90) }
+
+      // A disk is wiped just after a check-in, since nobody could know of work that's never
+      // reported.
+      if rng.below(1_500) == 0 {
+        _ = campus.check_in(index, minute)
+        campus.computers[index].saved = none
+        campus.computers[index].drop_transfer()
+      }
+
       campus.play_minute(index, minute)
     }
 

@@ -1,0 +1,103 @@
+// A plain version of the rules for giving out and moving jobs, written from NOTES.md. It goes by
+// the simulated campus's own books, and never reads the server's rows. It shares only what's
+// learned from a History, which history.tests checks.
+import ./examples { at }
+import ./history { History, Outlook }
+import ./pattern { Span }
+import ./timetable { Class }
+
+// What has been heard from a machine.
+pub data MachineBook {
+  classes: List<Class>,
+  speed_percent: Int,
+  link: Int,
+  history: History,
+  last_seen: Moment,
+  last_free: Moment,
+  is_in_use: Bool = false,
+}
+
+pub data JobBook {
+  units: Int,
+  seconds_per_unit: Int,
+  bytes: Int,
+  uploaded: Int = 0,
+  machine: Int? = none,
+  on_its_disk: Int = 0,
+}
+
+pub fn MachineBook.hear(edit self, now: Moment, in_use: Bool) {
+  @last_seen = now
+  @is_in_use = in_use
+  if in_use { return }
+  if now - @last_free > 3m {
+    @history.record(Span { start: @last_free, end: now }, @classes)
+  }
+
+  @last_free = now
+}
+
+// Returns when some steps are done, one quiet stretch after another. Each has to fit in one.
+fn after_steps(outlook: Outlook, from: Moment, count: Int, length: Duration) -> Moment {
+  var now = from, left = count
+  while left > 0 {
+    stretch = outlook.usual_week.quiet_from(now) else panic("every room has quiet time")
+    done = min(left, stretch.length() / length)
+    left -= done
+    now = if left == 0 { stretch.start + length * done } else { stretch.end }
+  }
+
+  now
+}
+
+data Forecast { begins_at_once: Bool, finish: Moment }
+
+fn forecast(job: JobBook, pc: MachineBook, outlook: Outlook, has: Int, from: Moment) -> Forecast {
+  transfer = 1s * (60 + (job.bytes * 125).ceil_div(pc.link * 100))
+  unit = 1us * (job.seconds_per_unit * 10_000_000_000 / (pc.speed_percent * outlook.uptime))
+  downloads = if has < job.uploaded { 1 } else { 0 }
+  ready = after_steps(outlook, from, downloads, transfer)
+  computed = after_steps(outlook, ready, job.units - max(has, job.uploaded), unit)
+  Forecast {
+    begins_at_once: after_steps(outlook, from, 1, transfer * downloads + unit)
+      == from + transfer * downloads + unit,
+    finish: after_steps(outlook, computed, 1, transfer),
+  }
+}
+
+pub data Choice { job: Int, restarting: Moment, waiting: Moment? }
+
+// Returns the job that a free machine with none should get. `waiting` is none unless that's a move.
+pub fn choose(jobs: [JobBook], machines: [MachineBook], asker: Int, now: Moment) -> Choice? {
+  pc = machines[asker]
+  outlook = pc.history.outlook(pc.classes, now)
+  for index, job in jobs {
+    if job.uploaded == job.units { continue }
+    restart = forecast(job, pc, outlook, 0, now)
+    if not restart.begins_at_once { continue }
+    holder = job.machine
+      else return Choice { job: index, restarting: restart.finish, waiting: none }
+    waiting = finish_by_waiting(job, machines[holder], now) else continue
+    if restart.finish < waiting {
+      return Choice { job: index, restarting: restart.finish, waiting }
+    }
+  }
+
+  none
+}
+
+// Returns none if the machine is at work, and so there's no waiting to weigh.
+fn finish_by_waiting(job: JobBook, pc: MachineBook, now: Moment) -> Moment? {
+  if not pc.is_in_class(now) and not pc.is_in_use and now - pc.last_seen <= 3m { return none }
+  outlook = pc.history.outlook(pc.classes, now)
+  back = outlook.expected_return(pc.last_free, now) else panic("every room has quiet time")
+  forecast(job, pc, outlook, job.on_its_disk, back).finish
+}
+
+pub fn MachineBook.is_in_class(self, now: Moment) -> Bool {
+  minute = (now - at(:monday, 0s)) / 1m
+  @classes.any(class => {
+    Int(class.day) == minute / 1_440 % 7
+      and class.starts.minutes <= minute % 1_440 < class.ends.minutes
+  })
+}
