@@ -93,6 +93,8 @@ fn record_local_save(edit state: State, name: Str, report: Report) {
   // The job may have been removed, and then there's nothing to record.
   if report.saved is some(save) {
     _ = state.jobs.update(save.job, job => {
+      // A refusal would tell a stranger that the job exists, and how large it is.
+      if not job.progress.was_run_by(name, save.run) { return }
       if save.units > job.progress.units {
         fail error.bad_request("The job doesn't have that many units.", code: "too_many_units")
       }

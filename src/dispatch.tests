@@ -93,6 +93,18 @@ test "the work on a wiped or retired machine is reported as lost" {
   })
 }
 
+test "a machine can't learn the size of a job that it never had" {
+  with_server(() => {
+    set_room("lab", [])
+    (pc, other) = (add_machine("pc", "lab"), add_machine("other", "lab"))
+    id = submit(add_researcher("hana"))
+    _ = pc.post("/check-in", `{}`)
+    for units in [600, 601] {
+      expect report(other, id, 1, units).text_at("plan.action") == "idle"
+    }
+  })
+}
+
 // 7.2 MB takes 12 minutes on this link, and 16 are allowed.
 test "a machine is told to upload in time for the next class, or at once when it has the result" {
   with_server(() => {

@@ -97,6 +97,11 @@ pub fn Progress.is_held_by(self, machine: Str, number: Int) -> Bool {
     and run.machine == machine
 }
 
+// Returns whether a run is this machine's, even if it has ended.
+pub fn Progress.was_run_by(self, machine: Str, number: Int) -> Bool {
+  1 <= number <= @runs.size and @runs[number - 1].machine == machine
+}
+
 pub fn Progress.lost(self) -> Int {
   claim result == @runs.sum(wasted)
 
@@ -142,7 +147,7 @@ pub fn Progress.record_save(edit self, machine: Str, number: Int, saved: Units) 
     }
   }
 
-  if not 1 <= number <= @runs.size or @runs[number - 1].machine != machine { return }
+  if not @was_run_by(machine, number) { return }
   edit run = @runs[number - 1]
   if run.ending is not none {
     run.saved = max(run.saved, saved)
