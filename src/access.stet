@@ -71,6 +71,13 @@ pub Viewer is verbs.Caller<Text> {
   checks = ["researcher or admin"]
 
   fn admit(take by: SignedIn<Text>, _given: (), edit _tx: verbs.NoDatabase) -> Viewer {
+    claim if succeeds {
+      match result.only_owner {
+        some(owner) => by.id == Role.researcher.prefix + owner
+        none => by.role == Role.admin.rank
+      }
+    }
+
     if by.role == Role.admin.rank { return Viewer { by, only_owner: none } }
     name = name_in_role(by, :researcher)
     Viewer { by, only_owner: name }
@@ -79,6 +86,9 @@ pub Viewer is verbs.Caller<Text> {
 
 // Someone else's job gets 404, as if it didn't exist.
 pub fn Viewer.job(self, state: State, id: Str) -> Job {
+  claim succeeds
+    == (state.jobs.row(id) is some(job) and (@only_owner is none or @only_owner == job.owner))
+
   found = error.found(state.jobs.get(id))
   if @only_owner is some(owner) and owner != found.owner { fail error.not_found() }
   found

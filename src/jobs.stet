@@ -1,14 +1,16 @@
 // The routes by which researchers submit and follow their jobs.
 import json { Json }
 import server/http { Created, Reply, Request, Response }
+import server/store
 import server/verbs { Verbs }
 import ./access { Researcher, Viewer }
 import ./availability
 import ./job { CheckpointSize, Command, Job, SecondsPerUnit, Title }
 import ./job_report { JobReport, JobSummary }
 import ./paging { Wanted }
+import ./presence { Times }
 import ./progress { Progress, Units }
-import ./state { database }
+import ./state { database, State }
 
 pub fn add_routes(edit router: http.Router<Text>) {
   router.write("POST /jobs", add)
@@ -50,28 +52,34 @@ fn add(researcher: Researcher, request: Request, new: NewJob) -> Response {
 fn list(viewer: Viewer, request: Request, wanted: Wanted) -> JobPage {
   times = availability.times_at(Clock.now())
   database.read(request, state => {
-    page = match viewer.only_owner {
-      some(owner) => state.jobs
-        .all_with_key(it => it.owner, owner)
-        .page(
-          wanted.from,
-          wanted.limit,
-          (id, found) => some(job_report.summary(state, id, found, times)),
-        )
-      none => state.jobs.all().page(
-        wanted.from,
-        wanted.limit,
-        (id, found) => some(job_report.summary(state, id, found, times)),
-      )
-    }
-
-    JobPage { jobs: page.items, next: page.next }
+    page = page_for(viewer, state, wanted)
+    jobs = page.items.map(((id, found)) => job_report.summary(state, id, found, times))
+    JobPage { jobs, next: page.next }
   })
+}
+
+fn page_for(viewer: Viewer, state: State, wanted: Wanted) -> store.Page<(Text, Job)> {
+  claim if viewer.only_owner is some(owner) {
+    every item in result.items { item.1.owner == owner }
+  }
+
+  match viewer.only_owner {
+    some(owner) => state.jobs
+      .all_with_key(it => it.owner, owner)
+      .page(wanted.from, wanted.limit, (id, found) => some((copy id, copy found)))
+    none =>
+      state.jobs.all().page(wanted.from, wanted.limit, (id, found) => some((copy id, copy found)))
+  }
 }
 
 fn show(viewer: Viewer, request: Request, id: Str) -> JobReport {
   times = availability.times_at(Clock.now())
-  database.read(request, state => job_report.report(state, id, viewer.job(state, id), times))
+  database.read(request, state => report_for(viewer, state, id, times))
+}
+
+// privacy.stet's proof covers this and not `show`, so put any new logic here.
+pub fn report_for(viewer: Viewer, state: State, id: Str, times: Times) -> JobReport {
+  job_report.report(state, id, viewer.job(state, id), times)
 }
 
 fn remove(viewer: Viewer, request: Request, id: Str) -> Response {

@@ -13,6 +13,7 @@ import ./checkpoints
 import ./dispatch
 import ./jobs
 import ./machines
+import ./privacy
 import ./progress
 import ./researchers
 import ./rooms
