@@ -45,6 +45,18 @@ test "quiet stretches are learned from the timetable and from students who come 
   })
 }
 
+test "a machine that's switched off for a class isn't marked down, even once the class is dropped" {
+  with_server(() => {
+    set_room("lab", [class("monday", "12:01", "14:00")])
+    pc = add_machine("pc", "lab")
+    _ = pc.post("/check-in", `{}`)
+    move_clock(2h)
+    _ = pc.post("/check-in", `{"restarted":true}`)
+    set_room("lab", [])
+    expect shown("uptime_percent") == "100"
+  })
+}
+
 test "a power cut that stops the server counts only against machines that it stopped too" {
   with_server(() => {
     set_room("lab", [])

@@ -1,4 +1,6 @@
+import random
 import ./examples { at, lecture }
+import ./timetable { Day }
 
 const first_day = at(:monday, 0s)
 
@@ -72,4 +74,120 @@ test "an outlook can be made from any history, even if the clock jumped" (
   outlook = history.outlook(classes, now)
   expect outlook.time_between_surprises > 0s
   if outlook.expected_return(first_day, now) is some(back) { expect back >= now }
+}
+
+test "only the latest 1,000 interruptions are remembered" {
+  history = history_of(List.filled_by(1_001, i => (first_day + 10m * i, 5m)))
+  expect history.interruptions.size == 1_000 and history.interruptions[0].start == first_day + 10m
+}
+
+// The rest of this file is NOTES.md's rules for learning, worked out a minute at a time. Times are
+// in minutes from the first Monday, and the room has a class from 08:00 to 10:00 every day.
+const minutes_per_week = 7 * 1_440
+
+data Absence { start: Int, end: Int }
+
+fn has_class(minute: Int) -> Bool { 480 <= minute % 1_440 < 600 }
+
+fn Absence.is_ordinary(self) -> Bool { @end - @start <= 3 * 1_440 }
+
+data PlainOutlook { habits: Set<Int>, uptime: Int = 0, surprises: List<Int> = [] }
+
+fn PlainOutlook.is_quiet(self, minute: Int) -> Bool {
+  not has_class(minute) and not @habits.has(minute % minutes_per_week / 5)
+}
+
+fn PlainOutlook.quiet_minutes(self, from: Int, until: Int) -> Int {
+  var count = 0
+  for minute in from..until {
+    if @is_quiet(minute) { count += 1 }
+  }
+
+  count
+}
+
+fn plain_outlook(absences: [Absence], now: Int) -> PlainOutlook {
+  counted = absences.filter_map(absence => {
+    start = if has_class(absence.start + 3) {
+      absence.start / 1_440 * 1_440 + 600
+    } else {
+      absence.start
+    }
+
+    if absence.end - start > 3 { some(Absence { start, end: absence.end }) } else { none }
+  })
+
+  from = max(now - 3 * minutes_per_week, 0)
+  var steps_hit = Set<Int>(), weeks_hit = Map<Int, Int>()
+  for absence in counted.filter(it => it.is_ordinary()) {
+    for minute in max(absence.start, from)..absence.end { steps_hit.add(minute / 5) }
+  }
+
+  for step in steps_hit { weeks_hit.increment(step % (minutes_per_week / 5)) }
+  habits = Set.of(weeks_hit.keys().filter(step => weeks_hit.get(step) != 1))
+
+  var plain = PlainOutlook { habits }, ordinary_loss = 0
+  for absence in counted {
+    taken = plain.quiet_minutes(max(absence.start, from), absence.end)
+    if taken > 0 { plain.surprises.push(taken) }
+    if absence.is_ordinary() { ordinary_loss += taken }
+  }
+
+  kept = 480 + plain.quiet_minutes(from, now) - plain.surprises.sum()
+  plain.uptime = (100 * kept).ceil_div(kept + ordinary_loss)
+  plain
+}
+
+fn PlainOutlook.expected_return(self, since: Int, now: Int) -> Int {
+  away = @quiet_minutes(since, now)
+  var back = now
+  if away > 3 {
+    longer = @surprises.filter(length => length > away).sorted()
+    back += if longer.get(longer.size / 2) is some(median) { median - away } else { max(away, 30) }
+  }
+
+  while not @is_quiet(back) { back += 1 }
+  back
+}
+
+const lengths = [2, 3, 4, 10, 37, 60, 240]
+
+// Absences begin near a few times of day, so that they often form habits or meet a class.
+fn draw_absences(edit rng: random.Rng, days: Int) -> List<Absence> {
+  var absences = List<Absence>()
+  for day in 0..days {
+    for usual in [100, 477, 590, 1_435] {
+      start = day * 1_440 + usual + rng.below(7) - 3
+      if rng.below(3) > 0 or start < (absences.last()?.end else 0) { continue }
+      is_repair = rng.below(15) == 0
+      length = if is_repair { 3 * 1_440 + rng.below(2) } else { lengths[rng.below(lengths.size)] }
+      absences.push(Absence { start, end: start + length })
+    }
+  }
+
+  absences
+}
+
+test "what's learned agrees with counting each minute" {
+  var rng = random.new(u64(each(0..40)))
+  absences = draw_absences(edit rng, days: rng.below(35))
+  now = (absences.last()?.end else 0) + 240 + rng.below(3_000)
+  plain = plain_outlook(absences, now)
+
+  moment = first_day + 1m * now
+  classes = Day.all.map(day => lecture(day, 8h, 10h))
+  history =
+    history_of(absences.map(it => (first_day + 1m * it.start, 1m * (it.end - it.start))), classes)
+  outlook = history.outlook(classes, moment)
+  expect outlook.uptime == plain.uptime
+  expect outlook.surprises == plain.surprises.sorted().map(length => 1m * length)
+  for minute in 0..minutes_per_week by 5 {
+    start = first_day + 1m * minute
+    expect (outlook.usual_week.quiet_from(start)?.start == start) == plain.is_quiet(minute)
+  }
+
+  for away in lengths {
+    expect outlook.expected_return(moment - 1m * away, moment)
+      == first_day + 1m * plain.expected_return(now - away, now)
+  }
 }
