@@ -57,6 +57,17 @@ test "a machine that's switched off for a class isn't marked down, even once the
   })
 }
 
+test "a machine still goes silent if the clock is set back to before the server started" {
+  with_server(() => {
+    set_room("lab", [])
+    pc = add_machine("pc", "lab")
+    move_clock(-2h)
+    _ = pc.post("/check-in", `{}`)
+    move_clock(4m)
+    expect shown("condition") == "silent"
+  })
+}
+
 test "a power cut that stops the server counts only against machines that it stopped too" {
   with_server(() => {
     set_room("lab", [])

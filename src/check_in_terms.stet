@@ -37,7 +37,7 @@ spec fn changes_own_part(was: Job, job: Job, name: Str) -> Bool {
 
 // A check-in uploads nothing and gives nothing up. All that it does to another machine's run is to
 // take the job over.
-spec fn changes_own_parts(before: State, after: State, name: Str) -> Bool {
+pub spec fn changes_own_parts(before: State, after: State, name: Str) -> Bool {
   every id: Text {
     if after.jobs.row(id) is some(job) {
       before.jobs.row(id) is some(was) and changes_own_part(was, job, name)

@@ -48,6 +48,16 @@ pub fn check_in(
       }
   }
 
+  // Nor does a machine run while a student is at it. It's told to run only a job that it holds, and
+  // an upload is planned to end before the run does.
+  claim if succeeds and result is :run(order) {
+    not report.in_use
+      and state.jobs.row(order.job) is some(job)
+      and job.progress.is_held_by(name, order.run)
+      and order.resume_from >= job.progress.uploaded
+      and if order.upload_at is some(start) { times.now <= start < order.stop_at }
+  }
+
   now = times.now
   machine = error.found(state.machines.get(name))
   stop_at = free_until(state.classes_for(machine), now)
@@ -67,7 +77,7 @@ pub fn check_in(
   situation = Situation {
     now,
     stop_at,
-    last_upload: run.uploaded_at,
+    last_upload: run.uploaded_at.round_down(1s),
     transfer: machine.hardware.transfer_time(job.transfer_bytes()),
     has_result: run.saved == job.progress.units,
   }

@@ -1,7 +1,10 @@
 import tasks
 import server/scenarios { move_clock }
 import ./campus { add_machine, add_researcher, admin, class, report, set_room, submit, with_server }
-import ./campus { set_link, upload_large }
+import ./campus { set_link, upload_large, upload_units }
+import ./examples { at, lecture, small_job }
+import ./hardware { Hardware }
+import ./state { Room }
 
 with scenarios
 
@@ -118,4 +121,53 @@ test "a machine is told to upload in time for the next class, or at once when it
     move_clock(50m)
     expect not report(pc, id, 1, 600).contains("upload_at")
   })
+}
+
+// With a transfer of 11 minutes and no interruptions yet, uploads are about 103 minutes apart.
+test "the next upload is timed from the last one, and by the size that it had" {
+  with_server(() => {
+    set_room("lab", [])
+    (pc, id) = (add_machine("pc", "lab"), submit(add_researcher("hana")))
+    set_link("pc", 10)
+    _ = pc.post("/check-in", `{}`)
+    move_clock(2m)
+    upload_large(pc, id, 1, 2)
+    expect report(pc, id, 1, 2).text_at("plan.upload_at") == "2027-03-01T10:44:58.000Z"
+  })
+}
+
+test "a job that doesn't suit a machine doesn't hold up the ones behind it" {
+  with_server(() => {
+    set_room("lab", [])
+    (pc, hana) = (add_machine("pc", "lab", speed_percent: 1), add_researcher("hana"))
+
+    // At this speed, these would take 114 years, 1,000 hours and 95 years.
+    _ = submit(hana, units: 600_000)
+    (given_up, long) = (submit(hana), submit(hana, units: 500_000))
+    expect pc.post("/check-in", `{}`).text_at("plan.job") == given_up
+    _ = pc.post("/jobs/{given_up}/runs/1/give-up", `{"reason":""}`)
+    expect pc.post("/check-in", `{}`).text_at("plan.job") == long
+  })
+}
+
+test "a check-in that repeats an idempotency key isn't sent a plan that's out of date" {
+  with_server(() => {
+    set_room("lab", [])
+    pc = add_machine("pc", "lab").with_header("idempotency-key", "the-same-each-time")
+    _ = submit(add_researcher("hana"))
+    expect pc.post("/check-in", `{}`).text_at("plan.action") == "run"
+    set_room("lab", [class("monday", "12:00", "13:00")])
+    expect pc.post("/check-in", `{}`).text_at("plan.reason") == "class"
+  })
+}
+
+test "a job that was proposed isn't given if a class has begun since, or a student has come" {
+  var state = State {}
+  state.rooms.put("lab", Room { classes: [lecture(:monday, 8h, 10h)] })
+  state.machines.put("pc", Machine { room: "lab", hardware: Hardware { link_bytes_per_second: 1 } })
+  state.jobs.put("j", small_job())
+  (hour, in_use) = each((7, false), (7, true), (8, false))
+  times = Times { now: at(:monday, 1h * hour), up_since: at(:monday, 0s) }
+  given = check_in(edit state, "pc", Report { in_use }, times, proposed: "j")
+  expect (given is :idle) == (hour == 8 or in_use)
 }

@@ -2,13 +2,15 @@
 import json { Json }
 import server/http { Request, Response }
 import server/rules
+import server/saved_state { Tx }
 import server/verbs { Verbs }
 import ./access { Worker }
 import ./availability
 import ./dispatch
 import ./plan { Plan, Report }
 import ./progress { Failure }
-import ./state { database }
+import ./state { database, State }
+import ./timetable { is_in_class }
 
 pub fn add_routes(edit router: http.Router<Text>) {
   router.write("POST /check-in", check_in)
@@ -24,10 +26,27 @@ fn check_in(worker: Worker, request: Request, report: Report) -> Response {
 
   // A check-in is safe to repeat, and a stored plan could be out of date.
   database.write(request, rules.caller(worker.by).ignore_idempotency_key(), (state, tx) => {
-    times = availability.times_at(tx.now)
-    plan = dispatch.check_in(edit state, access.worker_name(tx), report, times, proposed)
-    http.json_of(200, PlanReply { now: times.now, plan })
+    http.json_of(200, make_plan(edit state, tx, report, proposed))
   })
+}
+
+fn make_plan(edit state: State, tx: Tx, report: Report, proposed: Text?) -> PlanReply {
+  claim access.calling_machine(tx) is some(name)
+    and dispatch.changes_own_parts(old state, state, name)
+
+  // The plan is for the caller's room, at the time of the change, however long that had to wait.
+  claim if succeeds and result.plan is :run(order) {
+    access.calling_machine(tx) is some(name)
+      and (old state).machines.row(name) is some(machine)
+      and (old state).rooms.row(machine.room) is some(room)
+      and every moment: Moment {
+        if tx.now <= moment < order.stop_at { not is_in_class(room.classes, moment) }
+      }
+  }
+
+  times = availability.times_at(tx.now)
+  plan = dispatch.check_in(edit state, access.worker_name(tx), report, times, proposed)
+  PlanReply { now: times.now, plan }
 }
 
 // A machine calls this if the job's command fails on it.
