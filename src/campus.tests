@@ -44,18 +44,18 @@ pub fn set_link(machine: Str, bytes_per_second: Int) {
   expect admin().put("/machines/{machine}/hardware", hardware).status() == 200
 }
 
-// Returns the JSON for a job whose units take a minute each.
-pub fn new_job(units: Int = 600, checkpoint_bytes: Int = 0) -> Text {
+// Returns the JSON for a job.
+pub fn new_job(units: Int = 600, checkpoint_bytes: Int = 0, seconds_per_unit: Int = 60) -> Text {
   json.object()
     .put("title", "teff yields")
     .put("command", "simulate --teff")
     .put("units", units)
-    .put("seconds_per_unit", 60)
+    .put("seconds_per_unit", seconds_per_unit)
     .put("checkpoint_bytes", checkpoint_bytes)
     .finish()
 }
 
-// Returns the job's id.
+// Submits a job whose units take a minute each, and returns its id.
 pub fn submit(researcher: TestClient, units: Int = 600, checkpoint_bytes: Int = 0) -> Text {
   researcher.post("/jobs", new_job(units, checkpoint_bytes)).text_at("id")
 }
