@@ -1,7 +1,7 @@
 import tasks
 import server/scenarios { TestClient, wait }
 import ./campus { add_machine, add_researcher, admin, checkpoint_path, set_room, submit }
-import ./campus { upload_units, with_server }
+import ./campus { class, report, upload_units, with_server }
 
 with scenarios
 
@@ -73,6 +73,56 @@ test "a slow upload that's overtaken doesn't take the progress back" {
 
     expect slow.status() == 409 and fast.status() == 200
     expect hana.get("/jobs/{id}/checkpoint").body == "state after 200"
+  })
+}
+
+test "an upload that isn't ahead is refused before the slow link has carried it" {
+  with_server(() => {
+    (_, pc, id) = start_job()
+    _ = upload_units(pc, id, 1, 100)
+    began = Clock.monotonic()
+    expect upload_units(pc.with_slow_body(40s), id, 1, 100).status() == 409
+    expect Clock.monotonic() - began < 40s
+  })
+}
+
+// The new machine has the job by the time the old one's upload arrives, under the very same name.
+// A much slower upload wouldn't arrive at all, since the library checks a stream's key as it goes.
+test "a retired machine's slow upload isn't taken for its successor's" {
+  with_server(() => {
+    (hana, pc, id) = start_job()
+    (slow, _) = tasks.all(
+      () => upload_units(pc.with_slow_body(4s), id, 1, 100),
+      () => {
+        wait(1s)
+        _ = admin().delete("/machines/pc")
+        expect add_machine("pc", "lab").post("/check-in", `{}`).int_at("plan.run") == 2
+      },
+    )
+
+    expect slow.status() == 401
+    expect hana.get("/jobs/{id}").int_at("uploaded_units") == 0
+  })
+}
+
+test "a slow upload is refused if the job moves before it has arrived" {
+  with_server(() => {
+    (hana, pc, id) = start_job()
+    set_room("annex", [])
+    spare = add_machine("spare", "annex")
+    (slow, _) = tasks.all(
+      () => upload_units(pc.with_slow_body(40s), id, 1, 100),
+      () => {
+        wait(10s)
+        set_room("lab", [class("monday", "12:00", "18:00")])
+        expect spare.post("/check-in", `{}`).int_at("plan.run") == 2
+      },
+    )
+
+    expect slow.text_at("error") == "not_your_run"
+    expect hana.get("/jobs/{id}").int_at("uploaded_units") == 0
+    _ = report(pc, id, 1, 100)
+    expect hana.get("/jobs/{id}").int_at("lost_units") == 100
   })
 }
 

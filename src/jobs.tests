@@ -41,3 +41,11 @@ test "a removed researcher's jobs go with them" {
     expect admin().get("/jobs").text_at("jobs.0.id") == kept
   })
 }
+
+test "a removed researcher's namesake isn't sent the reply that was stored for them" {
+  with_server(() => {
+    id = submit(add_researcher("hana").with_header("idempotency-key", "first-job"))
+    expect admin().delete("/researchers/hana").status() == 204
+    expect submit(add_researcher("hana").with_header("idempotency-key", "first-job")) != id
+  })
+}

@@ -1,4 +1,4 @@
-import server/scenarios
+import server/scenarios { move_clock }
 import ./campus { add_machine, admin, enrollment, set_room, with_server }
 
 with scenarios
@@ -34,5 +34,18 @@ test "a retired machine's key stops working" {
     expect admin().delete("/machines/pc1").status() == 204
     expect pc.get("/machines").status() == 401
     expect admin().get("/machines/pc1").status() == 404
+  })
+}
+
+test "a machine doesn't inherit the interruptions of a retired one with its name" {
+  with_server(() => {
+    set_room("lab", [])
+    pc = add_machine("pc1", "lab")
+    _ = pc.post("/check-in", `{}`)
+    move_clock(8h)
+    _ = pc.post("/check-in", `{}`)
+    _ = admin().delete("/machines/pc1")
+    _ = add_machine("pc1", "lab")
+    expect admin().get("/machines/pc1").int_at("uptime_percent") == 100
   })
 }
