@@ -46,3 +46,12 @@ test "a machine that loses its own save goes back to the upload, and no further"
   expect progress.lost() == 20 and progress.uploaded == 30
   expect progress.current() is some(run) and run.saved == 30 and run.needs_download
 }
+
+test "a machine that uploads has no download left to do, even if it hasn't checked in since" {
+  var progress = under_way()
+  progress.release(:retired)
+  progress.start("b", noon)
+  expect progress.current()?.needs_download == true
+  progress.record_upload("b", 2, 40, noon)
+  expect progress.current() is some(run) and run.saved == 40 and not run.needs_download
+}
