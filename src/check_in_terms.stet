@@ -6,7 +6,8 @@ spec fn stays_or_moves(was: Job, job: Job) -> Bool {
   if was.progress.runs.get(last) is some(held) and held.ending is none {
     job.progress.runs.get(last) is some(run)
       and run.machine == held.machine
-      and run.ending is none | some(:moved(_))
+      and (run.ending is none
+        or (run.ending is some(:moved(_)) and job.progress.runs.size > last + 1))
   } else {
     true
   }

@@ -49,7 +49,7 @@ pub fn check_in(
   }
 
   // Nor does a machine run while a student is at it. It's told to run only a job that it holds, and
-  // an upload is planned to end before the run does.
+  // any upload is planned within the run.
   claim if succeeds and result is :run(order) {
     not report.in_use
       and state.jobs.row(order.job) is some(job)

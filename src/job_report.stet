@@ -88,6 +88,7 @@ fn run_report(number: Int, run: Run) -> RunReport {
 }
 
 pub fn report(state: State, id: Str, job: Job, times: Times) -> JobReport {
+  claim result.summary.value == summary(state, id, job, times)
   claim result.runs.size == job.progress.runs.size
   claim every i, run in job.progress.runs {
     result.runs[i].lost_units == wasted(run)

@@ -133,7 +133,8 @@ pub State is saved_state.Stored {
       held = was.progress.current() else return true
       run = job.progress.runs.get(was.progress.runs.size - 1) else return false
       run.machine == held.machine and match run.ending {
-        none | some(:moved(_)) | some(:gave_up(_)) => true
+        none | some(:gave_up(_)) => true
+        some(:moved(_)) => job.progress.runs.size > was.progress.runs.size
         some(:finished) => job.progress.is_finished()
         some(:retired) => not machines.has(held.machine)
       }

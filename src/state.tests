@@ -46,7 +46,8 @@ fn released(take ending: Ending) -> Job {
 }
 
 test "a job leaves a machine that's still enrolled only by a move, or if that gives it up" {
-  expect may_change(uploaded(30), released(:moved(sooner())))
+  expect may_change(uploaded(30), moved(), by: "machine:b")
+  expect not may_change(uploaded(30), released(:moved(sooner())))
   expect not may_change(uploaded(30), released(:retired))
 }
 
