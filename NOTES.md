@@ -7,6 +7,8 @@
   administrator replaces the room's timetable, and later puts it back.
 - **Should a machine that returns after its job has moved be allowed to upload?** It isn't, even if
   it's ahead of the new machine. Its extra work is reported as lost.
+- **Is a machine that's enrolled under a retired one's name the same machine?** For lost work it is,
+  so it can still say how far the old one had got. It can't upload to the old one's runs.
 - **Whose job goes first?** The oldest that the machine can run. Researchers don't take turns.
 
 ## Rules that must always hold
@@ -17,7 +19,8 @@
 3. My uploaded progress never goes backward.
 4. Each unit of my job counts once toward its completion, however many machines worked on it.
 5. When work is lost, I'm told how much.
-6. Only the machine that has my job can change its progress, and no other researcher can see it.
+6. Only the machine that has my job can change its progress, and no other researcher can see it. A
+   machine that had it before can only add to the work that it lost.
 
 ## Other rules
 
@@ -33,7 +36,8 @@ Waiting or moving
   beats waiting which gets the job, and not the best. A tie means waiting.
 - A job never moves from a machine that's free and checking in, however slow that is.
 - A machine is silent after three minutes without a check-in, except in the three minutes after the
-  server starts.
+  server starts. In those, one that's in class is expected back when the class ends, unless it was
+  last in use.
 - One that left for a class or a usual interruption is expected when that ends. Otherwise it's
   expected after the median of its past absences that were longer than this one. If none was, it's
   expected to stay away as long again, and at least 30 minutes. Only usually quiet time is counted.
@@ -57,6 +61,7 @@ Uploads
   it repeats that one's `idempotency-key`. One that arrives during a class is accepted.
 - Lost work is what a machine had saved but not uploaded when its run ended, and whatever vanished
   from its own disk. It goes up if the machine later says that it had got further.
+- What a machine says of a run that was never its own is ignored.
 
 Limits
 - A name has up to 64 lower-case letters, digits, `-` and `_`. A room has up to 200 classes, and a

@@ -82,28 +82,62 @@ After a 409, it checks in for a new plan.
 
 ## What's proved, and what's tested
 
-Proved, taking the store's library on trust:
+The numbers are those of the rules in NOTES.md. The proofs take the store's library on trust, and
+stop at the functions that work out a reply. That each route sends that reply is only tested.
 
-- No class in the room's timetable falls between a check-in and the `stop_at` of the plan that it
-  gets. That a free machine does get work is only tested.
-- A job leaves its machine only when it finishes, is removed or given up, the machine is retired, or
-  it moves. Every move records two forecasts, and the one for restarting is strictly earlier than
-  the one for waiting. The forecasts themselves, and that the right ones are compared, are only
-  tested.
-- While a job exists, its count of uploaded units never goes down, and its checkpoint is replaced
-  only when that count goes up.
-- Each uploaded unit is credited to exactly one run, and no other unit is credited to any.
+Proved:
 
-Checked at every change: only a job's machine uploads to it or gives it up, a machine has one job at
-a time, and a researcher stays within their number of jobs.
+- **Classes (1).** No class in the room's timetable falls between a check-in and the `stop_at` of
+  the plan that it gets. A machine is told to run only a job that it holds, and never when it has
+  said that it's in use. That a free machine does get work, and the oldest job that suits it, is
+  only tested.
+- **Moves (2).** A job leaves its machine only when it finishes, is removed or given up, the machine
+  is retired, or it moves. It moves only in the check-in of the machine that takes it, and only if
+  its own is in class, in use or silent. The move records a forecast for restarting that's strictly
+  earlier than the one for waiting, unless waiting would never finish. Those are the forecasts for
+  that job on those two machines: each goes by that machine's link, speed, timetable and history,
+  the units that it would go on from, any download that it needs, and the size of the latest
+  checkpoint. The wait counts from when the old machine was last free. No machine is given a job
+  unless its forecast has room to begin now, and a finish.
+
+  That proof stops at the arithmetic. Noting a machine's absences, learning its usual week from them,
+  expecting its return and fitting work into quiet stretches are only tested, and so is that a job
+  does move when it should.
+- **Uploads (3).** While a job exists, its count of uploaded units never goes down, and its
+  checkpoint is replaced only when that count goes up.
+- **Counting (4).** Each uploaded unit is credited to exactly one run, and no other unit is credited
+  to any.
+- **Lost work (5).** A check-in that succeeds records what the machine says is on its disk, even for
+  a run that has ended. No later change drops a run, reopens it, or lowers the work on its record.
+  A job's `uploaded_units`, `unsent_units` and `lost_units` add up to all of that work, and the last
+  is exactly what's neither uploaded nor on the disk of the machine that has the job. Work that a
+  machine never reports can't be counted.
+- **Who changes a job (6).** Only the machine that has a job uploads to it or gives it up. Only a
+  run's own machine begins it, or changes its count of saved or vanished units. Anyone else can only
+  end the run, by taking the job over or retiring the machine. A job's owner and description never
+  change.
+- **Who sees a job (6).** A researcher's list has only their own jobs. Nobody else's job makes any
+  difference to the report that they get, to which job a download or a removal finds, or to a
+  refusal of those. That's for a given state of the machines, and says nothing of timing: a
+  researcher can tell from a wait that the machines are busy. That sign-in finds the right caller,
+  and that each route goes through these checks, is only tested.
+
+Checked at every change: only its owner adds a job, only they or an administrator remove it, a
+machine has one job at a time, and a researcher stays within their number of jobs.
 
 Only tested:
 
-- Quiet stretches and forecasts, against slow, plain models, and learning and upload times, by
+- Quiet stretches, learning and forecasts, each against a slow, plain model, and upload times, by
   examples.
-- The work lost. On a simulated campus with random power cuts, every unit that a machine worked ends
-  up either credited or reported as lost.
-- Who may see and call what, races between machines, and uploads through crashes and disk faults.
+- On a simulated campus with power cuts, students, wiped disks and unequal links, every choice to
+  give, move or leave a job matches a plain planner's. Every unit that a machine worked ends up
+  either credited or reported as lost.
+- A job's report, through the real server, against plain books, with late and out-of-turn calls.
+- Who may call what, and that a job leaves no trace in the replies to another researcher, or to a
+  machine that's busy with another job.
+- Races between machines, and uploads through moves, crashes and disk faults.
 - The built server with 1,000 machines, 1,000 jobs and a 1 GiB checkpoint.
+
+The limit of 100 GiB for each researcher is left to the library, and isn't tested here.
 
 The server takes a machine's word for how many units a checkpoint has, and can't make it obey a plan.
