@@ -1,7 +1,7 @@
 import tasks
 import server/scenarios { TestClient, kill, move_clock, start }
 import ./campus { add_machine, add_researcher, class, report, set_room, submit, upload_units }
-import ./campus { set_link, upload_large, with_server }
+import ./campus { admin, set_link, upload_large, with_server }
 
 with scenarios
 
@@ -170,6 +170,22 @@ test "a server that comes back during a class doesn't hold its own outage agains
     expect not scene.moves_within(2)
     expect scene.shown("machine_expected_back") == "2027-03-01T14:30:00.000Z"
     expect scene.moves_within(2)
+  })
+}
+
+// The machine finished the job while the server was down, and only has to upload the result.
+test "the server's outage doesn't count as time that a student has been at a machine" {
+  with_server(() => {
+    scene = under_way()
+    _ = upload_units(scene.first, scene.id, 1, 500)
+    kill()
+    move_clock(5h)
+    start([])
+    _ = report(scene.first, scene.id, 1, 600, in_use: true)
+    expect not scene.moves_within(2)
+
+    _ = report(scene.first, scene.id, 1, 600)
+    expect admin().get("/machines/first").int_at("uptime_percent") == 100
   })
 }
 
