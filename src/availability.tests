@@ -1,5 +1,9 @@
 import server/scenarios { kill, move_clock, start }
 import ./campus { add_machine, admin, class, set_room, with_server }
+import ./examples { at, lecture, small_job }
+import ./hardware { Hardware }
+import ./pattern { Span }
+import ./state { Room }
 
 with scenarios
 
@@ -83,4 +87,37 @@ test "a power cut that stops the server counts only against machines that it sto
     expect 80 <= admin().get("/machines/pc").int_at("uptime_percent") <= 81
     expect admin().get("/machines/other").int_at("uptime_percent") == 100
   })
+}
+
+// Returns what's expected of a job, and what has been learned, after each of a machine's check-ins.
+// It was free when the server stopped, and the server is back at noon.
+fn after_outage(outage: Duration, delay: Duration, in_use: [Bool]) -> List<(Moment?, List<Span>)> {
+  noon = at(:friday, 12h)
+  var state = State {}, job = small_job(), seen = List<(Moment?, List<Span>)>()
+  state.rooms.put("lab", Room { classes: [lecture(:friday, 12h + 10m, 13h)] })
+  var machine = Machine { room: "lab", hardware: Hardware { link_bytes_per_second: 1 } }
+  stopped = Times { now: noon - outage, up_since: at(:monday, 0s) }
+  record_check_in(edit state, "pc", machine, Report {}, stopped)
+  job.progress.start("pc", stopped.now)
+
+  for minute, is_in_use in in_use {
+    times = Times { now: noon + delay + 1m * minute, up_since: noon }
+    machine = machine_of(state, job.progress.runs[0])
+    record_check_in(edit state, "pc", machine, Report { in_use: is_in_use }, times)
+    stay = forecast_stay(state, job, job.progress.runs[0], times)
+    seen.push((stay.resumes, history_of(state, "pc", times.now).interruptions))
+  }
+
+  seen
+}
+
+type Minutes = Int where 0 <= it <= 5_000
+type Delay = Int where 0 <= it <= 180
+
+test "the server's outage makes no difference to a machine that stayed on, whatever it says next" (
+  outage: Minutes,
+  seconds: Delay,
+  in_use: List<Bool>,
+) {
+  expect after_outage(1m * outage, 1s * seconds, in_use) == after_outage(0s, 1s * seconds, in_use)
 }
