@@ -50,7 +50,7 @@ Learning
   two of the last three weeks. The latest 1,000 interruptions are remembered.
 - An absence that begins with a class counts from the end of the class. One of over three days forms
   no habit. The server's own outage counts only against a machine that says it restarted, was in
-  use, or is still silent three minutes later.
+  use before the outage, or is still silent three minutes after it.
 
 Uploads
 - A transfer is allowed a minute, plus a quarter more than the link should need for the latest

@@ -12,7 +12,7 @@ pub data Times {
 
 pub data Presence {
   last_seen: Moment,
-  last_free: Moment,  // the last check-in at which nobody was using it, or else the first
+  last_free: Moment,  // the last time that nobody was using it, or else its first check-in
   is_in_use: Bool,
 }
 
@@ -32,6 +32,10 @@ pub fn Presence.is_away(self, times: Times) -> Bool { @is_in_use or @is_silent(t
 // Returns the absence that this check-in ends, if there was one.
 pub fn Presence.check_in(edit self, report: Report, times: Times) -> Span? {
   was_away = @is_away(times) or report.restarted
+
+  // It's taken to have stayed free for as long as the server was stopped.
+  if not was_away and times.up_since <= times.now { @last_free = max(@last_free, times.up_since) }
+
   absence = Span { start: @last_free, end: times.now }
   @last_seen = times.now
   @is_in_use = report.in_use
