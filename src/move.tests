@@ -189,6 +189,21 @@ test "the server's outage doesn't count as time that a student has been at a mac
   })
 }
 
+// The server runs throughout, but nobody can reach it. The machine finishes the job meanwhile.
+test "when the network comes back, the first machine to check in doesn't take another's job" {
+  with_server(() => {
+    scene = under_way()
+    _ = upload_units(scene.first, scene.id, 1, 500)
+    expect not scene.moves_within(2)
+    move_clock(5h)
+    expect not scene.moves_within(2)
+
+    move_clock(30s)
+    expect report(scene.first, scene.id, 1, 600).text_at("plan.action") == "run"
+    expect scene.shown("lost_units") == "0"
+  })
+}
+
 test "if a machine returns just as another asks for its job, only one of them runs it" {
   with_server(() => {
     scene = under_way()
