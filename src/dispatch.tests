@@ -171,3 +171,43 @@ test "a job that was proposed isn't given if a class has begun since, or a stude
   given = check_in(edit state, "pc", Report { in_use }, times, proposed: "j")
   expect (given is :idle) == (hour == 8 or in_use)
 }
+
+type Minutes = Int where 4 <= it <= 5_000
+type Seconds = Int where 0 <= it <= 180
+
+// The fast machine has no job, and the others have one each. When the cut ends, each takes up to
+// three minutes to get through, and then checks in every minute. The last one never comes back.
+test "after a cut that stops every check-in, only a machine that stays away loses its job" (
+  cut: Minutes,
+  delays: [Seconds; 3],
+  stops_server: Bool,
+  restarted: Bool,
+) {
+  var state = State {}
+  state.rooms.put("lab", Room { classes: [] })
+  began = Times { now: at(:monday, 0s), up_since: at(:monday, 0s) }
+  for i in 0..3 { state.jobs.put("{i}", small_job()) }
+  for name in ["pc1", "pc2", "dead", "pc0"] {
+    speed_percent = if name == "pc0" { 10_000 } else { 100 }
+    hardware = Hardware { speed_percent, link_bytes_per_second: 1 }
+    state.machines.put(name, Machine { room: "lab", hardware })
+    _ = check_in(edit state, name, Report {}, began, proposed: "")
+  }
+
+  ended = began.now + 1m * cut
+  for second in 0..=7 * 60 {
+    times = Times {
+      now: ended + 1s * second,
+      up_since: if stops_server { ended } else { began.now },
+    }
+
+    for i, delay in delays {
+      if second < delay or (second - delay) % 60 != 0 { continue }
+      sent = Report { restarted: restarted and second == delay }
+      _ = check_in(edit state, "pc{i}", sent, times, propose(state, "pc{i}", sent, times))
+    }
+  }
+
+  expect state.jobs.all().values().map(job => job.progress.runs.map(run => copy run.machine))
+    == [["pc1"], ["pc2"], ["dead", "pc0"]]
+}
