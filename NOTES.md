@@ -38,6 +38,8 @@ Waiting or moving
 - A machine is silent after three minutes without a check-in, except in the three minutes after the
   server starts. In those, one that's in class is expected back when the class ends, unless it was
   last in use.
+- A machine that has itself been silent for over three minutes allows the others those same three
+  minutes before it takes a job from them, since one cut may have stopped them all.
 - One that left for a class or a usual interruption is expected when that ends. Otherwise it's
   expected after the median of its past absences that were longer than this one. If none was, it's
   expected to stay away as long again, and at least 30 minutes. Only usually quiet time is counted.

@@ -4,7 +4,9 @@ part check_in_terms
 import error
 import ./availability
 import ./forecast
-import ./forecast_spec { finish_by_restarting, finish_by_waiting, has_future, is_held_up }
+import ./forecast_spec {
+  as_seen_by, finish_by_restarting, finish_by_waiting, has_future, is_held_up,
+}
 import ./job { Job }
 import ./move { Move }
 import ./plan { Obstacle, Pause, Plan, Report, RunOrder }
@@ -20,7 +22,7 @@ pub fn propose(state: State, name: Str, report: Report, times: Times) -> Text? {
   machine = try state.machines.get(name)
   is_in_class_now = free_until(state.classes_for(machine), times.now) == times.now
   if is_in_class_now or report.in_use or state.job_on(name) is not none { return none }
-  offer = try find_offer(state, name, machine, times, from: "")
+  offer = try find_offer(state, name, machine, times_for(machine, times), from: "")
   offer.id
 }
 
@@ -36,7 +38,7 @@ pub fn check_in(
   claim changes_own_parts(old state, state, name)
   claim keeps_records(old state, state)
   claim if succeeds { records_report(old state, state, name, report) }
-  claim follows_forecasts(old state, state, name, times)
+  claim follows_forecasts(old state, state, name, as_seen_by(old state, name, times))
 
   // No run is planned into a class in the machine's room.
   claim if succeeds and result is :run(order) {
@@ -66,7 +68,7 @@ pub fn check_in(
   availability.record_check_in(edit state, name, machine, report, times)
   record_local_save(edit state, name, report)
   if obstacle is none and state.job_on(name) is none and proposed is some(from) {
-    claim_job(edit state, name, machine, times, from)
+    claim_job(edit state, name, machine, times_for(machine, times), from)
   }
 
   (id, job) = state.job_on(name) else return :idle
@@ -92,6 +94,11 @@ pub fn check_in(
     stop_at,
     upload_at: next_upload(situation, availability.outlook(state, name, machine, now)),
   })
+}
+
+// Returns the times by which a machine's check-in weighs moves.
+fn times_for(machine: Machine, times: Times) -> Times {
+  machine.presence?.allowing_for_cut(times) else times
 }
 
 fn record_local_save(edit state: State, name: Str, report: Report) {

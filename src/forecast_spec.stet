@@ -51,6 +51,15 @@ spec fn is_missing(presence: Presence, times: Times) -> Bool {
   presence.is_in_use or (times.now - presence.last_seen > 3m and was_listening)
 }
 
+// For three minutes after a machine ends a silence, its check-ins treat the server as just started.
+pub spec fn as_seen_by(state: State, name: Str, times: Times) -> Times {
+  presence = state.machines.row(name)?.presence else return times
+  if times.now - presence.last_seen > 3m { return Times { now: times.now, up_since: times.now } }
+  back_at = presence.back_at else return times
+  is_recent = back_at <= times.now and times.now <= back_at + 3m
+  Times { now: times.now, up_since: if is_recent { back_at } else { times.up_since } }
+}
+
 // At the last Moment that there is, every room seems to be in class. No job is given out then.
 pub spec fn has_future(now: Moment) -> Bool { now < now + 1s }
 

@@ -105,7 +105,14 @@ fn Books.take_step(edit self, edit rng: random.Rng) {
       power_loss()
       start([])
     }
-    else => move_clock(5h)
+    17 => move_clock(5h)
+    else => {
+      // Only a machine that has been back for a while takes a job from a silent one.
+      for gap in [5h, 2m, 2m] {
+        move_clock(gap)
+        @check_in(pc, run, units, in_use: false)
+      }
+    }
   }
 }
 

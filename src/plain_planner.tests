@@ -15,6 +15,7 @@ pub data MachineBook {
   last_seen: Moment,
   last_free: Moment,
   is_in_use: Bool = false,
+  back_at: Moment? = none,  // when it last ended a silence
 }
 
 pub data JobBook {
@@ -27,6 +28,7 @@ pub data JobBook {
 }
 
 pub fn MachineBook.hear(edit self, now: Moment, in_use: Bool) {
+  if now - @last_seen > 3m { @back_at = now }
   @last_seen = now
   @is_in_use = in_use
   if in_use { return }
@@ -71,13 +73,14 @@ pub data Choice { job: Int, restarting: Moment, waiting: Moment? }
 pub fn choose(jobs: [JobBook], machines: [MachineBook], asker: Int, now: Moment) -> Choice? {
   pc = machines[asker]
   outlook = pc.history.outlook(pc.classes, now)
+  excuses_silence = pc.back_at is some(back) and now - back <= 3m
   for index, job in jobs {
     if job.uploaded == job.units { continue }
     restart = forecast(job, pc, outlook, 0, now)
     if not restart.begins_at_once { continue }
     holder = job.machine
       else return Choice { job: index, restarting: restart.finish, waiting: none }
-    waiting = finish_by_waiting(job, machines[holder], now) else continue
+    waiting = finish_by_waiting(job, machines[holder], now, excuses_silence) else continue
     if restart.finish < waiting {
       return Choice { job: index, restarting: restart.finish, waiting }
     }
@@ -87,10 +90,12 @@ pub fn choose(jobs: [JobBook], machines: [MachineBook], asker: Int, now: Moment)
 }
 
 // Returns none if the machine is at work, and so there's no waiting to weigh.
-fn finish_by_waiting(job: JobBook, pc: MachineBook, now: Moment) -> Moment? {
-  if not pc.is_in_class(now) and not pc.is_in_use and now - pc.last_seen <= 3m { return none }
+fn finish_by_waiting(job: JobBook, pc: MachineBook, now: Moment, excuses_silence: Bool) -> Moment? {
+  is_away = pc.is_in_use or (now - pc.last_seen > 3m and not excuses_silence)
+  if not pc.is_in_class(now) and not is_away { return none }
   outlook = pc.history.outlook(pc.classes, now)
-  back = outlook.expected_return(pc.last_free, now) else panic("every room has quiet time")
+  left = if is_away { pc.last_free } else { now }
+  back = outlook.expected_return(left, now) else panic("every room has quiet time")
   forecast(job, pc, outlook, job.on_its_disk, back).finish
 }
 

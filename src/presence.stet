@@ -14,6 +14,7 @@ pub data Presence {
   last_seen: Moment,
   last_free: Moment,  // the last time that nobody was using it, or else its first check-in
   is_in_use: Bool,
+  back_at: Moment? = none,  // the last check-in that ended a silence
 }
 
 pub fn Presence.new(report: Report, now: Moment) -> Presence {
@@ -29,6 +30,23 @@ pub fn Presence.is_silent(self, times: Times) -> Bool {
 // Returns whether something that isn't on the timetable is keeping the machine from work.
 pub fn Presence.is_away(self, times: Times) -> Bool { @is_in_use or @is_silent(times) }
 
+// Returns when its latest silence ended, supposing that it checks in now.
+fn Presence.latest_return(self, now: Moment) -> Moment? {
+  if now - @last_seen > patience { now } else { @back_at }
+}
+
+// Returns the times by which to judge other machines, when this one checks in and may take a job
+// from them. Whatever cut it off may have cut them off too, so they get as long to follow it back
+// as they would after the server's start.
+pub fn Presence.allowing_for_cut(self, times: Times) -> Times {
+  back_at = @latest_return(times.now) else return times
+  if back_at <= times.now <= back_at + patience {
+    Times { ..times, up_since: back_at }
+  } else {
+    times
+  }
+}
+
 // Returns the absence that this check-in ends, if there was one.
 pub fn Presence.check_in(edit self, report: Report, times: Times) -> Span? {
   was_away = @is_away(times) or report.restarted
@@ -37,6 +55,7 @@ pub fn Presence.check_in(edit self, report: Report, times: Times) -> Span? {
   if not was_away and times.up_since <= times.now { @last_free = max(@last_free, times.up_since) }
 
   absence = Span { start: @last_free, end: times.now }
+  @back_at = @latest_return(times.now)
   @last_seen = times.now
   @is_in_use = report.in_use
   if report.in_use { return none }
