@@ -64,6 +64,14 @@ test "a machine that left for a class is expected when the class ends" {
   expect outlook.expected_return(at(:friday, 8h - 1m), now) == at(:friday, 10h)
 }
 
+// On Monday it was away from 06:00 to 15:00, which is five hours outside its class.
+test "a class doesn't use up the quiet time for which a machine is expected to stay away" {
+  classes = Day.all.map(day => lecture(day, 8h, 12h))
+  history = history_of([(at(:monday, 6h), 9h)], classes)
+  now = at(:tuesday, 6h + 10m)
+  expect history.outlook(classes, now).expected_return(at(:tuesday, 6h), now) == at(:tuesday, 15h)
+}
+
 test "an outlook can be made from any history, even if the clock jumped" (
   absences: List<(i16, u16)>,
   classes: List<Class>,
