@@ -72,6 +72,27 @@ test "a class doesn't use up the quiet time for which a machine is expected to s
   expect history.outlook(classes, now).expected_return(at(:tuesday, 6h), now) == at(:tuesday, 15h)
 }
 
+type Minute = Int where 0 <= it < 7 * 1_440
+type Length = Int where 4 <= it <= 3 * 1_440
+
+test "an absence that repeats last week's is expected to end as that one did" (
+  classes: List<Class>,
+  start: Minute,
+  length: Length,
+  so_far: Length,
+) {
+  history = history_of([(first_day + 1m * start, 1m * length)], classes)
+  past = history.interruptions.first() else return
+  left = past.start + one_week
+  (now, back) = (left + 1m * so_far, past.end + one_week)
+  outlook = history.outlook(classes, now)
+
+  // It has to have been missed, and not to have outlasted the other.
+  away = outlook.usual_week.quiet_in(Span { start: left, end: now })
+  if not (3m < away < outlook.usual_week.quiet_in(past)) { return }
+  expect outlook.expected_return(left, now) == outlook.usual_week.quiet_from(back)?.start
+}
+
 test "an outlook can be made from any history, even if the clock jumped" (
   absences: List<(i16, u16)>,
   classes: List<Class>,
@@ -151,7 +172,16 @@ fn PlainOutlook.expected_return(self, since: Int, now: Int) -> Int {
   var back = now
   if away > 3 {
     longer = @surprises.filter(length => length > away).sorted()
-    back += if longer.get(longer.size / 2) is some(median) { median - away } else { max(away, 30) }
+    var left = if longer.get(longer.size / 2) is some(median) {
+      median - away
+    } else {
+      max(away, 30)
+    }
+
+    while left > 0 {
+      if @is_quiet(back) { left -= 1 }
+      back += 1
+    }
   }
 
   while not @is_quiet(back) { back += 1 }
