@@ -117,5 +117,5 @@ pub fn Outlook.expected_return(self, since: Moment, now: Moment) -> Moment? {
     longer[longer.size / 2] - overdue
   }
 
-  @usual_week.quiet_from(now + further)?.start
+  @usual_week.after_quiet(now, further)
 }

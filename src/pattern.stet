@@ -58,6 +58,21 @@ pub fn Pattern.quiet_from(self, moment: Moment) -> Span? {
   Span { start, end: @next_busy(start).start }
 }
 
+// Returns the first quiet moment by which this much quiet time has gone by, or none if the whole
+// week is busy.
+pub fn Pattern.after_quiet(self, from: Moment, length: Duration) -> Moment? {
+  if @quiet_per_week() == 0s { return none }
+  whole_weeks = length / @quiet_per_week()
+  var left = length - @quiet_per_week() * whole_weeks
+  var stretch = try @quiet_from(from + one_week * whole_weeks)
+  while stretch.length() <= left {
+    left -= stretch.length()
+    stretch = try @quiet_from(stretch.end)
+  }
+
+  stretch.start + left
+}
+
 // Returns the quiet stretches in a span, cut to fit it.
 pub fn Pattern.stretches_in(self, span: Span) -> List<Span> {
   var found = List<Span>(), from = span.start

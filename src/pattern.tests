@@ -43,4 +43,5 @@ test "a pattern agrees with trying each half day" (
   start = at(:monday, 12h * Int(from))
   span = Span { start, end: start + 12h * Int(length) }
   expect pattern.stretches_in(span) == expected and pattern.quiet_in(span) == total
+  expect pattern.after_quiet(start, total) == pattern.quiet_from(span.end)?.start
 }
