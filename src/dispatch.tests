@@ -136,6 +136,20 @@ test "the next upload is timed from the last one, and by the size that it had" {
   })
 }
 
+// 1 GiB is allowed 93 hours on this link, so uploads are about 39 hours apart.
+test "an upload that takes days still comes due in a room with no classes" {
+  with_server(() => {
+    set_room("lab", [])
+    pc = add_machine("pc", "lab")
+    id = submit(add_researcher("hana"), units: 100_000, checkpoint_bytes: 1 << 30)
+    set_link("pc", 4_000)
+    _ = pc.post("/check-in", `{}`)
+    move_clock(48h)
+    plan = report(pc, id, 1, 2_880)
+    expect plan.text_at("plan.upload_at") == plan.text_at("now")
+  })
+}
+
 test "a job that doesn't suit a machine doesn't hold up the ones behind it" {
   with_server(() => {
     set_room("lab", [])
