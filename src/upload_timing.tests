@@ -1,5 +1,6 @@
-import ./examples { at }
+import ./examples { at, lecture }
 import ./pattern { Pattern }
+import ./timetable { free_until, Class, Day }
 import ./week { Slot }
 
 const situation = Situation {
@@ -33,4 +34,27 @@ test "an upload that would be cut off isn't started, though a result is risked b
   soon_busy = outlook(8h, [Slot { start: 1h + 5m, end: 5h }])
   expect next_upload(situation, soon_busy) is none
   expect next_upload(Situation { ..situation, has_result: true }, soon_busy) == situation.now
+}
+
+type Hours = Int where 1 <= it <= 200
+
+// Nothing changes but the time, so the machine isn't interrupted and makes no upload meanwhile.
+test "an upload is never put off once its time has come" (
+  class_day: Day?,
+  transfer: Hours,
+  between_surprises: Hours,
+  since_upload: Hours,
+) {
+  classes = if class_day is some(day) { [lecture(day, 8h, 10h)] } else { List<Class>() }
+  expected = outlook(1h * between_surprises, classes.map(class => class.slot()))
+  first = Situation {
+    ..situation,
+    stop_at: free_until(classes, situation.now),
+    last_upload: situation.now - 1h * since_upload,
+    transfer: 1h * transfer,
+  }
+
+  due = next_upload(first, expected) else return
+  later = Situation { ..first, now: due, stop_at: free_until(classes, due) }
+  expect next_upload(later, expected) == due
 }
