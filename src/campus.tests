@@ -10,6 +10,16 @@ pub fn with_server(scene: fn()) {
   scenarios.run(main.main, settings: ["ADMIN_TOKENS=registrar:{admin_token}"], scene)
 }
 
+// The same server, where a researcher may keep only 10,000 bytes of checkpoints.
+pub fn with_small_quota(scene: fn()) {
+  scenarios.run(serve_small_quota, settings: ["ADMIN_TOKENS=registrar:{admin_token}"], scene)
+}
+
+fn serve_small_quota() -> u8 {
+  main.serve(quota: 10_000) catch _ { return 1 }
+  0
+}
+
 pub fn admin() -> TestClient {
   as_user("registrar").with_header("authorization", "Bearer {admin_token}")
 }

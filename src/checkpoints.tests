@@ -1,7 +1,7 @@
 import tasks
 import server/scenarios { TestClient, wait }
 import ./campus { add_machine, add_researcher, admin, checkpoint_path, set_room, submit }
-import ./campus { class, report, upload_units, with_server }
+import ./campus { class, report, upload_large, upload_units, with_server, with_small_quota }
 
 with scenarios
 
@@ -123,6 +123,32 @@ test "a slow upload is refused if the job moves before it has arrived" {
     expect hana.get("/jobs/{id}").int_at("uploaded_units") == 0
     _ = report(pc, id, 1, 100)
     expect hana.get("/jobs/{id}").int_at("lost_units") == 100
+  })
+}
+
+// Two of these checkpoints fit in the quota, and three don't.
+test "a checkpoint counts against its job's researcher, until it's replaced or removed" {
+  with_small_quota(() => {
+    (hana, pc, first) = start_job()
+    dawit = add_researcher("dawit")
+    (second, his, third) = (submit(hana), submit(dawit), submit(hana))
+    upload_large(pc, first, 1, 600)
+    _ = pc.post("/check-in", `{}`)
+    for units in [100, 600] { upload_large(pc, second, 1, units) }
+    _ = pc.post("/check-in", `{}`)
+    upload_large(pc, his, 1, 600)
+
+    _ = pc.post("/check-in", `{}`)
+    refused = pc.put("{checkpoint_path(third, 1)}?units=600", "x".repeat(4_800), :text)
+    expect refused.status() == 403 and refused.text_at("error") == "over_quota"
+    expect hana.get("/jobs/{third}").int_at("uploaded_units") == 0
+
+    // The machine keeps the job and its result, and tries again.
+    plan = report(pc, third, 1, 600)
+    expect plan.text_at("plan.upload_at") == plan.text_at("now")
+    expect hana.get("/jobs/{third}").text_at("status") == "running"
+    expect hana.delete("/jobs/{first}").status() == 204
+    upload_large(pc, third, 1, 600)
   })
 }
 

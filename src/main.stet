@@ -21,9 +21,7 @@ import ./runs
 import ./state { database }
 
 // A checkpoint counts against the researcher whose job it is.
-const store_options = saved_state.Options {
-  files: attachments.Options { max_bytes_per_owner: 100 << 30 },
-}
+const max_bytes_per_researcher = 100 << 30
 
 // Only a check-in begins a run, and the store allows no move without one. So the claims on
 // `check_in` cover every job that's given or moved.
@@ -39,12 +37,15 @@ fn add_routes(edit router: http.Router<Text>) {
   router.health("/healthz", () => true)
 }
 
-fn main() {
+fn main() { serve(max_bytes_per_researcher) }
+
+pub fn serve(quota: Size) {
   system.private_file_modes()  // so that this machine's other users can't read what it saves
   host = settings.host("HOST") else "127.0.0.1"
   port = settings.port("PORT") else 8080
   admins = config.tokens_from_env("ADMIN_TOKENS")
   http_config = http.Config { max_body: 65_536, staff_role: Role.admin.rank }
+  store_options = saved_state.Options { files: attachments.Options { max_bytes_per_owner: quota } }
 
   // Check the settings first, since opening the data may upgrade it, and that can't be undone.
   http_config.validate(host)
