@@ -60,6 +60,25 @@ pub fn check_in(
       and if order.upload_at is some(start) { times.now <= start < order.stop_at }
   }
 
+  // A run goes on from what's on its machine's disk, so no unit is skipped or needlessly repeated.
+  claim if succeeds and result is :run(order) {
+    state.jobs.row(order.job) is some(job)
+      and job.progress.runs.last() is some(run)
+      and order.resume_from == run.saved
+      and order.download == run.needs_download
+      and order.units == job.progress.units
+      and order.command == job.command
+  }
+
+  // `idle`, or another run's number, makes a machine discard its save.
+  claim if succeeds {
+    match result {
+      :idle => state.job_on(name) is none
+      :pause(paused) => state.jobs.row(paused.job)?.progress.is_held_by(name, paused.run) == true
+      :run(_) => true
+    }
+  }
+
   now = times.now
   machine = error.found(state.machines.get(name))
   stop_at = free_until(state.classes_for(machine), now)
