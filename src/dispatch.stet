@@ -73,7 +73,11 @@ pub fn check_in(
   // `idle`, or another run's number, makes a machine discard its save.
   claim if succeeds {
     match result {
-      :idle => state.job_on(name) is none
+      :idle => every id: Text {
+        if state.jobs.row(id) is some(job) {
+          not job.progress.is_held_by(name, job.progress.runs.size)
+        }
+      }
       :pause(paused) => state.jobs.row(paused.job)?.progress.is_held_by(name, paused.run) == true
       :run(_) => true
     }
