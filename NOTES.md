@@ -6,10 +6,26 @@
   clock (08:00 is "two in the morning" by the Ethiopian count). For an exam week or a holiday, an
   administrator replaces the room's timetable, and later puts it back.
 - **Should a machine that returns after its job has moved be allowed to upload?** It isn't, even if
-  it's ahead of the new machine. Its extra work is reported as lost.
+  it has the finished result. Its extra work is reported as lost.
 - **Is a machine that's enrolled under a retired one's name the same machine?** For lost work it is,
-  so it can still say how far the old one had got. It can't upload to the old one's runs.
+  so it can still say how far the old one had got, truly or not. It can't upload to the old one's
+  runs. Enrolling again is the only way to give a machine a new key or room.
 - **Whose job goes first?** The oldest that the machine can run. Researchers don't take turns.
+- **Should a job whose uploads can't succeed keep its machine?** It does, and shows as `running`,
+  if its researcher is over their 100 GiB or its checkpoint is too large for the link. The machine
+  takes no other job, and the researcher isn't told why. The server could park such a job, which
+  would lose its unsent work.
+- **Should three broken machines be able to fail every job?** They can, within minutes, if each
+  gives up whatever it's given, and a failed job can't be started again. The server could stop
+  giving work to a machine that gives up several jobs in a row.
+- **Is a machine that comes back from a silence with a student at it still away?** It is, as one
+  long absence, so after a five-hour cut it's expected to stay away five more, and its job may move.
+  The student's time could count as a new absence.
+- **Should check-ins be numbered?** They aren't, so one that arrives after a later one looks like a
+  disk that went back, and the units between them are reported as lost. Numbers would change the
+  API.
+- **How long may a transfer stall?** A minute, and then an upload has to start again from its first
+  byte. A longer limit would suit a bad link, and would keep dead connections open for longer.
 
 ## Rules that must always hold
 
@@ -39,10 +55,12 @@ Waiting or moving
   server starts. In those, one that's in class is expected back when the class ends, unless it was
   last in use.
 - A machine that has itself been silent for over three minutes allows the others those same three
-  minutes before it takes a job from them, since one cut may have stopped them all.
-- One that left for a class or a usual interruption is expected when that ends. Otherwise it's
-  expected after the median of its past absences that were longer than this one. If none was, it's
-  expected to stay away as long again, and at least 30 minutes. Only usually quiet time is counted.
+  minutes before it takes a job from them, since one cut may have stopped them all. It may take a
+  newer job meanwhile.
+- One that left for a class or a usual interruption is expected when that ends, and one that has
+  been away for up to three minutes is expected at once. Otherwise it's expected after the median of
+  its past absences that were longer than this one. If none was, it's expected to stay away as long
+  again, and at least 30 minutes. Only usually quiet time is counted, in the past and to come.
 - A forecast fits whole units and whole transfers into usual quiet stretches, and slows the work by
   the share of that time which the machine has been losing.
 - If a machine is retired or gives up, there's nothing to wait for, and its job is queued again.
@@ -51,16 +69,18 @@ Learning
 - A time of the week is usually busy, to five minutes, if the machine was silent or in use then in
   two of the last three weeks. The latest 1,000 interruptions are remembered.
 - An absence that begins with a class counts from the end of the class. One of over three days forms
-  no habit. The server's own outage counts only against a machine that says it restarted, was in
-  use before the outage, or is still silent three minutes after it.
+  no habit. The time for which the server was stopped counts only against a machine that says it
+  restarted, was in use before then, or is still silent three minutes after. A network that's down
+  counts against every machine behind it.
+- If the clock is set back, a machine's interruptions after that time may be forgotten.
 
 Uploads
 - A transfer is allowed a minute, plus a quarter more than the link should need for the latest
   checkpoint, or for the researcher's estimate until there is one.
 - Uploads are √(2 × that time × the time between unexpected interruptions) apart, with one timed to
   end as the quiet stretch does. A result goes at once, if it can be done before the next class.
-- An upload that isn't ahead of the last gets 409, even if it's a retry of one that was saved, unless
-  it repeats that one's `idempotency-key`. One that arrives during a class is accepted.
+- An upload that isn't ahead of the last gets 409, even if it's a retry of one that was saved,
+  unless it repeats that one's `idempotency-key`. One that arrives during a class is accepted.
 - Lost work is what a machine had saved but not uploaded when its run ended, and whatever vanished
   from its own disk. It goes up if the machine later says that it had got further.
 - What a machine says of a run that was never its own is ignored.
@@ -70,3 +90,4 @@ Limits
   class can't cross midnight.
 - A job has up to 1,000,000 units of up to a day each, a title of 200 bytes, a command of 4,000 and
   a checkpoint of 1 GiB. A researcher has up to 1,000 jobs and 100 GiB of checkpoints.
+- The reason for giving a job up has up to 1,000 bytes.

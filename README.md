@@ -75,10 +75,13 @@ server's `now`, and a `plan` whose `action` is one of these:
   true. Stop by `stop_at`, even if the server can't be reached. From `upload_at`, even between
   check-ins, upload the newest save if it's ahead of the last upload, and go on computing meanwhile.
   If there's no `upload_at`, don't start one. If `job` or `run` is new, discard the old save.
+  If they aren't, and its save has reached `resume_from` since it checked in, go on from that save
+  and fetch nothing.
 - `pause`: There's a class or a student. Stop, and keep the save.
 - `idle`: It has no job. Stop, and discard any save.
 
-After a 409, it checks in for a new plan.
+After an upload is refused or cut off, it keeps its save and checks in for a new plan. A 403 means
+that the researcher has no room for it, until they remove a job.
 
 ## What's proved, and what's tested
 
@@ -97,16 +100,19 @@ Proved:
   earlier than the one for waiting, unless waiting would never finish. Those are the forecasts for
   that job on those two machines: each goes by that machine's link, speed, timetable and history,
   the units that it would go on from, any download that it needs, and the size of the latest
-  checkpoint. The wait counts from when the old machine was last free. No machine is given a job
-  unless its forecast has room to begin now, and a finish.
+  checkpoint. The wait counts from when the old machine was last free. Silence is no reason to move
+  in the three minutes after the server starts, or after the new machine ends a silence of its own.
+  No machine is given a job unless its forecast has room to begin now, and a finish.
 
-  That proof stops at the arithmetic. Noting a machine's absences, learning its usual week from them,
-  expecting its return and fitting work into quiet stretches are only tested, and so is that a job
-  does move when it should.
+  That proof stops at the arithmetic. Noting when a machine left and came back, learning its usual
+  week, expecting its return and fitting work into quiet stretches are only tested, and so is that a
+  job does move when it should.
 - **Uploads (3).** While a job exists, its count of uploaded units never goes down, and its
-  checkpoint is replaced only when that count goes up.
+  checkpoint is replaced only when that count goes up. That it's then the file which was sent is
+  only tested.
 - **Counting (4).** Each uploaded unit is credited to exactly one run, and no other unit is credited
-  to any.
+  to any. A plan resumes from the save that's on record for its run, and a machine that has a job is
+  never told that it's idle.
 - **Lost work (5).** A check-in that succeeds records what the machine says is on its disk, even for
   a run that has ended. No later change drops a run, reopens it, or lowers the work on its record.
   A job's `uploaded_units`, `unsent_units` and `lost_units` add up to all of that work, and the last
@@ -128,16 +134,16 @@ machine has one job at a time, and a researcher stays within their number of job
 Only tested:
 
 - Quiet stretches, learning and forecasts, each against a slow, plain model, and upload times, by
-  examples.
+  examples and by asking again when they come.
 - On a simulated campus with power cuts, students, wiped disks and unequal links, every choice to
   give, move or leave a job matches a plain planner's. Every unit that a machine worked ends up
   either credited or reported as lost.
 - A job's report, through the real server, against plain books, with late and out-of-turn calls.
 - Who may call what, and that a job leaves no trace in the replies to another researcher, or to a
   machine that's busy with another job.
-- Races between machines, and uploads through moves, crashes and disk faults.
+- Races between machines, the order in which they come back from a cut, and uploads through moves,
+  crashes and disk faults.
+- A researcher's limit on checkpoints, with 10 kB in place of 100 GiB.
 - The built server with 1,000 machines, 1,000 jobs and a 1 GiB checkpoint.
-
-The limit of 100 GiB for each researcher is left to the library, and isn't tested here.
 
 The server takes a machine's word for how many units a checkpoint has, and can't make it obey a plan.

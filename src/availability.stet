@@ -13,7 +13,7 @@ import ./timetable { free_until }
 // main gives this to the handlers.
 pub data ServerStart { at: Moment }
 
-// Plans and forecasts are in whole seconds.
+// Plans are in whole seconds.
 pub fn times_at(now: Moment) -> Times {
   Times { now: now.round_down(1s), up_since: settings.Given<ServerStart>.get().at.round_down(1s) }
 }

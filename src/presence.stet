@@ -6,7 +6,7 @@ import ./plan { Report }
 pub data Times {
   now: Moment,
   // A power cut may stop the server too, and the time for which it wasn't listening says nothing
-  // about the machines.
+  // about the machines. When a move is weighed, this may be when the asking machine came back.
   up_since: Moment,
 }
 
