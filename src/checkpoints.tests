@@ -6,10 +6,10 @@ import ./campus { class, report, upload_large, upload_units, with_server, with_s
 with scenarios
 
 // Returns a researcher, a machine, and the id of her job, which it's running.
-fn start_job() -> (TestClient, TestClient, Text) {
+fn start_job(checkpoint_bytes: Int = 0) -> (TestClient, TestClient, Text) {
   set_room("lab", [])
   (hana, pc) = (add_researcher("hana"), add_machine("pc", "lab"))
-  id = submit(hana)
+  id = submit(hana, checkpoint_bytes: checkpoint_bytes)
   expect pc.post("/check-in", `{}`).text_at("plan.job") == id
   (hana, pc, id)
 }
@@ -41,6 +41,38 @@ test "a damaged upload doesn't replace a good one" {
     expect pc.put(path, "state aft", :text).text_at("error") == "damaged"
     expect hana.get("/jobs/{id}").int_at("uploaded_units") == 100
     expect pc.put(path, "state after 100", :text).status() == 200
+  })
+}
+
+test "an empty upload doesn't replace a good one, and nor does one with a blank sha256" {
+  with_server(() => {
+    (hana, pc, id) = start_job(checkpoint_bytes: 1_000)
+    path = checkpoint_path(id, 1)
+    expect pc.put("{path}?units=40", "abcdef", :text).status() == 200
+    (query, body, code) = each(
+      ("units=55", "", "empty"),
+      ("units=600", "", "empty"),
+      ("units=56&sha256=", "gh", "damaged"),
+    )
+
+    refused = pc.put("{path}?{query}", body, :text)
+    expect refused.status() == 400 and refused.text_at("error") == code
+    shown = hana.get("/jobs/{id}")
+    expect shown.text_at("status") == "running" and shown.int_at("uploaded_units") == 40
+    expect hana.get("/jobs/{id}/checkpoint").body == "abcdef"
+  })
+}
+
+test "a job that was submitted with no checkpoint size may upload nothing, until it has sent more" {
+  with_server(() => {
+    (_, pc, id) = start_job(checkpoint_bytes: 0)
+    path = checkpoint_path(id, 1)
+    for (units, body) in [(10, ""), (20, ""), (30, "ab")] {
+      expect pc.put("{path}?units={units}", body, :text).status() == 200
+    }
+
+    refused = pc.put("{path}?units=40", "", :text)
+    expect refused.status() == 400 and refused.text_at("error") == "empty"
   })
 }
 
