@@ -1,3 +1,5 @@
+import codec
+import sha256
 import tasks
 import server/scenarios { TestClient, wait }
 import ./campus { add_machine, add_researcher, admin, checkpoint_path, set_room, submit }
@@ -73,6 +75,40 @@ test "a job that was submitted with no checkpoint size may upload nothing, until
 
     refused = pc.put("{path}?units=40", "", :text)
     expect refused.status() == 400 and refused.text_at("error") == "empty"
+  })
+}
+
+test "an upload is either stored as it was sent, or refused with nothing changed" {
+  (estimate, stored, body) = (each(0, 1), each(none, some(""), some("a")), each("", "b"))
+  if stored == "" and estimate > 0 { return }  // The scene couldn't store that.
+  with_server(() => {
+    (hana, pc, id) = start_job(checkpoint_bytes: estimate)
+    path = checkpoint_path(id, 1)
+    if stored is some(first) {
+      expect pc.put("{path}?units=1", first, :text).status() == 200
+    }
+
+    hash = codec.hex(sha256.sha256(body))
+    is_wrongly_empty = body == "" and (estimate > 0 or stored == "a")
+
+    for i, (query, is_intact) in [
+      ("&sha256", false),
+      ("&sha256=", false),
+      ("&sha256=%20", false),
+      ("&sha256={hash[..63]}", false),
+      ("&sha256={hash.upper_ascii()}", true),
+      ("", true),
+    ] {
+      was = (hana.get("/jobs/{id}").json_at("runs"), hana.get("/jobs/{id}/checkpoint").body)
+      reply = pc.put("{path}?units={10 + i}{query}", body, :text)
+      now = (hana.get("/jobs/{id}").json_at("runs"), hana.get("/jobs/{id}/checkpoint").body)
+      if is_intact and not is_wrongly_empty {
+        expect reply.status() == 200 and now.1 == body
+      } else {
+        expect reply.status() == 400 and now == was
+        expect reply.text_at("error") == if is_wrongly_empty { "empty" } else { "damaged" }
+      }
+    }
   })
 }
 

@@ -127,6 +127,14 @@ pub State is saved_state.Stored {
     kept_forward = tx.keeps_rule("uploaded progress never goes backward", goes_forward)
     proved require kept_forward
 
+    stays_filled = jobs.all_changes(before.jobs, (_, old_job, new_job) => {
+      (some(was), some(job)) = (old_job, new_job) else return true
+      (was.checkpoint?.blob.size else 0) == 0 or (job.checkpoint?.blob.size else 0) > 0
+    })
+
+    kept_filled = tx.keeps_rule("an empty file never replaces one that isn't", stays_filled)
+    proved require kept_filled
+
     // Whatever ends a run has to have a reason, and a Move exists only if restarting is sooner.
     moves_for_reason = jobs.all_changes(before.jobs, (_, old_job, new_job) => {
       (some(was), some(job)) = (old_job, new_job) else return true

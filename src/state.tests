@@ -35,6 +35,12 @@ test "uploaded progress never goes backward" {
   expect not may_change(uploaded(30), Job { ..uploaded(31), checkpoint: none })
 }
 
+test "an empty file replaces only a checkpoint that's empty too" {
+  emptied = Job { ..uploaded(31), checkpoint: fake_file("") }
+  expect not may_change(uploaded(30), emptied)
+  expect may_change(Job { ..uploaded(30), checkpoint: fake_file("") }, emptied)
+}
+
 fn sooner() -> move.Move {
   move.weigh(noon, noon + 1s) else panic("a restart is sooner")
 }
