@@ -37,6 +37,7 @@
 5. When work is lost, I'm told how much.
 6. Only the machine that has my job can change its progress, and no other researcher can see it. A
    machine that had it before can only add to the work that it lost.
+7. An empty file never replaces a checkpoint that has something in it.
 
 ## Other rules
 
@@ -81,6 +82,9 @@ Uploads
   end as the quiet stretch does. A result goes at once, if it can be done before the next class.
 - An upload that isn't ahead of the last gets 409, even if it's a retry of one that was saved,
   unless it repeats that one's `idempotency-key`. One that arrives during a class is accepted.
+- An empty upload gets 400 `empty`, whatever its `sha256`, unless the job was submitted with
+  `checkpoint_bytes` 0 and any stored checkpoint is empty too. Otherwise a wrong or blank `sha256`
+  gets 400 `damaged`. Neither changes anything.
 - Lost work is what a machine had saved but not uploaded when its run ended, and whatever vanished
   from its own disk. It goes up if the machine later says that it had got further.
 - What a machine says of a run that was never its own is ignored.

@@ -81,7 +81,8 @@ server's `now`, and a `plan` whose `action` is one of these:
 - `idle`: It has no job. Stop, and discard any save.
 
 After an upload is refused or cut off, it keeps its save and checks in for a new plan. A 403 means
-that the researcher has no room for it, until they remove a job.
+that the researcher has no room for it, until they remove a job. The exception is 400 `empty`: a
+power cut may have emptied that save, so the machine discards it before it checks in.
 
 ## What's proved, and what's tested
 
@@ -108,8 +109,9 @@ Proved:
   week, expecting its return and fitting work into quiet stretches are only tested, and so is that a
   job does move when it should.
 - **Uploads (3).** While a job exists, its count of uploaded units never goes down, and its
-  checkpoint is replaced only when that count goes up. That it's then the file which was sent is
-  only tested.
+  checkpoint is replaced only when that count goes up. An empty file never replaces one that has
+  something in it (7). That the checkpoint is the file which was sent, and which other uploads are
+  refused as `empty` or `damaged`, is only tested.
 - **Counting (4).** Each uploaded unit is credited to exactly one run, and no other unit is credited
   to any. A plan resumes from the save that's on record for its run, and a machine that has a job is
   never told that it's idle.

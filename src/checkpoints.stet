@@ -20,7 +20,9 @@ pub fn add_routes(edit router: http.Router<Text>) {
   router.stream("GET /jobs/:id/checkpoint", download)
 }
 
-data Upload is http.Query { units: Units, sha256: Text? = none }
+data Upload { units: Units, sha256: Text? = none }
+Upload is http.Query { null_is_none = false }  // A blank sha256 is a wrong one.
+
 data Receipt is Json { uploaded_units: Int, sha256: Text }
 
 fn refused(refusal: Refusal) -> error.Error {
@@ -43,12 +45,16 @@ fn upload(worker: Worker, edit out: Stream, request: Request, id: Str, run: Int,
       found.owner
     },
     (state, tx, file) => {
+      machine = access.worker_name(tx)
+      var found = access.held_job(state, machine, id, run)
+      if file.blob.size == 0 and not found.may_upload_nothing() {
+        fail error.bad_request("The file is empty. Discard that save.", code: "empty")
+      }
+
       if sent.sha256 is some(expected) and expected.lower_ascii() != file.sha256 {
         fail error.bad_request("The file doesn't match its sha256.", code: "damaged")
       }
 
-      machine = access.worker_name(tx)
-      var found = access.held_job(state, machine, id, run)
       found.progress.record_upload(machine, run, sent.units, tx.now) catch e { fail refused(e) }
       found.checkpoint = file
       state.jobs.put(id, found)

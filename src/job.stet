@@ -35,3 +35,7 @@ pub fn Job.is_open(self) -> Bool { not @progress.is_finished() and not @has_fail
 
 // Returns the size to expect of a checkpoint, which is the researcher's guess until there is one.
 pub fn Job.transfer_bytes(self) -> Int { @checkpoint?.blob.size else @checkpoint_bytes }
+
+// A power cut can leave a save empty, so an empty file is believed only of a job that has never
+// been said or seen to have more.
+pub fn Job.may_upload_nothing(self) -> Bool { @checkpoint_bytes == 0 and @transfer_bytes() == 0 }
