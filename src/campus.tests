@@ -1,7 +1,7 @@
 // What the scenes share. Each runs the real server on a simulated network, disk and clock, and
 // begins on Monday 2027-03-01 at 09:00 UTC, which is noon on campus.
 import json
-import server/scenarios { Reply, TestClient, as_user }
+import server/scenarios { Reply, TestClient, as_user, move_clock }
 import ./main
 
 const admin_token = "the-registrar's-long-token"
@@ -18,6 +18,11 @@ pub fn with_small_quota(scene: fn()) {
 fn serve_small_quota() -> u8 {
   main.serve(quota: 10_000) catch _ { return 1 }
   0
+}
+
+// Moves the clock to a time in UTC, counted from the midnight before the scene began.
+pub fn set_clock(time: Duration) {
+  move_clock(Moment.from_seconds(1_803_859_200) + time - Clock.now())
 }
 
 pub fn admin() -> TestClient {
@@ -71,9 +76,17 @@ pub fn submit(researcher: TestClient, units: Int = 600, checkpoint_bytes: Int = 
 }
 
 // Checks in with a local save.
-pub fn report(pc: TestClient, id: Str, run: Int, units: Int, in_use: Bool = false) -> Reply {
+pub fn report(
+  pc: TestClient,
+  id: Str,
+  run: Int,
+  units: Int,
+  in_use: Bool = false,
+  restarted: Bool = false,
+) -> Reply {
   saved = json.object().put("job", id).put("run", run).put("units", units)
-  pc.post("/check-in", json.object().object("saved", saved).put("in_use", in_use).finish())
+  body = json.object().object("saved", saved).put("in_use", in_use).put("restarted", restarted)
+  pc.post("/check-in", body.finish())
 }
 
 pub fn checkpoint_path(id: Str, run: Int) -> Text { "/jobs/{id}/runs/{run}/checkpoint" }

@@ -1,7 +1,7 @@
 import tasks
 import server/scenarios { TestClient, kill, move_clock, start }
 import ./campus { add_machine, add_researcher, class, report, set_room, submit, upload_units }
-import ./campus { admin, set_link, upload_large, with_server }
+import ./campus { admin, set_clock, set_link, upload_large, with_server }
 
 with scenarios
 
@@ -146,6 +146,33 @@ test "a student's time at a machine counts as one absence, though the machine ke
     _ = report(scene.first, scene.id, 1, 160, in_use: true)
     expect scene.shown("machine_expected_back").starts_with("2027-03-01T11:00")
     expect scene.moves_within(2)
+  })
+}
+
+// Its students have stayed 20 minutes each, and the power is off from 16:00 to 21:00.
+test "a student who switches a machine on after a cut is expected to stay as long as others do" {
+  with_server(() => {
+    set_room("lab", [])
+    (hana, pc1) = (add_researcher("hana"), add_machine("pc1", "lab"))
+    pc2 = add_machine("pc2", "lab")
+    for name in ["pc1", "pc2"] { set_link(name, 20_000) }
+    id = submit(hana, checkpoint_bytes: 1_000)
+    var units = 0
+    for minute in 0..=360 {
+      set_clock(10h + 1m * minute)
+      in_use = minute < 180 and 31 <= minute % 60 <= 49
+      if minute > 0 and not in_use { units = min(units + 1, 300) }
+      _ = report(pc1, id, 1, units, in_use)
+    }
+
+    for minute in 0..=10 {
+      set_clock(21h + 1m * minute)
+      _ = report(pc1, id, 1, 300, in_use: true, restarted: minute == 0)
+    }
+
+    expect hana.get("/jobs/{id}").text_at("machine_expected_back") == "2027-03-01T21:20:00.000Z"
+    expect pc2.post("/check-in", `{}`).text_at("plan.action") == "idle"
+    expect hana.get("/jobs/{id}").int_at("lost_units") == 0
   })
 }
 
