@@ -121,3 +121,42 @@ test "the server's outage makes no difference to a machine that stayed on, whate
 ) {
   expect after_outage(1m * outage, 1s * seconds, in_use) == after_outage(0s, 1s * seconds, in_use)
 }
+
+type Silence = Int where 7 <= it <= 5_000
+type Visit = Int where 4 <= it <= 90
+
+// `listening` is how long the server has been up when the machine returns, if it was stopped too.
+test "a silence and the student who ends it are two absences, in forecasts and in what's learned" (
+  silence: Silence,
+  visit: Visit,
+  was_in_use: Bool,
+  restarted: Bool,
+) {
+  listening = each(none, some(0s), some(3m), some(3m + 1s))
+  back = at(:friday, 12h)
+  (left, gone) = (back - 1m * silence, back + 1m * visit)
+  up_since = back - (listening else 168h)
+  is_excused = back - up_since <= 3m and not was_in_use and not restarted
+
+  var state = State {}, job = small_job()
+  state.rooms.put("lab", Room { classes: [] })
+  machine = Machine { room: "lab", hardware: Hardware { link_bytes_per_second: 1 } }
+  last_heard = Times { now: left, up_since: left - 168h }
+  record_check_in(edit state, "pc", machine, Report { in_use: was_in_use }, last_heard)
+  job.progress.start("pc", left)
+  run = job.progress.runs[0]
+
+  cuts: List<Span> = if is_excused { [] } else { [Span { start: left, end: back }] }
+  student = Span { start: if is_excused { up_since } else { back }, end: gone }
+  for minute in 0..=visit {
+    times = Times { now: back + 1m * minute, up_since }
+    sent = Report { in_use: minute < visit, restarted: restarted and minute == 0 }
+    record_check_in(edit state, "pc", machine_of(state, run), sent, times)
+    if not sent.in_use { break }
+    expected = History { watched_since: left, interruptions: cuts }.outlook([], times.now)
+    expect forecast_stay(state, job, run, times).resumes
+      == expected.expected_return(student.start, times.now)
+  }
+
+  expect history_of(state, "pc", gone).interruptions == cuts + [student]
+}

@@ -28,10 +28,11 @@ pub data JobBook {
 }
 
 pub fn MachineBook.hear(edit self, now: Moment, in_use: Bool) {
-  if now - @last_seen > 3m { @back_at = now }
+  was_silent = now - @last_seen > 3m
+  if was_silent { @back_at = now }
   @last_seen = now
   @is_in_use = in_use
-  if in_use { return }
+  if in_use and not was_silent { return }
   if now - @last_free > 3m {
     @history.record(Span { start: @last_free, end: now }, @classes)
   }
