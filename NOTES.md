@@ -18,9 +18,6 @@
 - **Should three broken machines be able to fail every job?** They can, within minutes, if each
   gives up whatever it's given, and a failed job can't be started again. The server could stop
   giving work to a machine that gives up several jobs in a row.
-- **Is a machine that comes back from a silence with a student at it still away?** It is, as one
-  long absence, so after a five-hour cut it's expected to stay away five more, and its job may move.
-  The student's time could count as a new absence.
 - **Should check-ins be numbered?** They aren't, so one that arrives after a later one looks like a
   disk that went back, and the units between them are reported as lost. Numbers would change the
   API.
@@ -69,6 +66,9 @@ Waiting or moving
 Learning
 - A time of the week is usually busy, to five minutes, if the machine was silent or in use then in
   two of the last three weeks. The latest 1,000 interruptions are remembered.
+- A check-in that ends a silence ends that absence, even if it says `in_use`, and so does one that
+  ends an outage of the server's that counts against the machine. The student's time is a new
+  absence from then, in forecasts too. A restart with no silence doesn't split a student's time.
 - An absence that begins with a class counts from the end of the class. One of over three days forms
   no habit. The time for which the server was stopped counts only against a machine that says it
   restarted, was in use before then, or is still silent three minutes after. A network that's down

@@ -101,9 +101,10 @@ Proved:
   earlier than the one for waiting, unless waiting would never finish. Those are the forecasts for
   that job on those two machines: each goes by that machine's link, speed, timetable and history,
   the units that it would go on from, any download that it needs, and the size of the latest
-  checkpoint. The wait counts from when the old machine was last free. Silence is no reason to move
-  in the three minutes after the server starts, or after the new machine ends a silence of its own.
-  No machine is given a job unless its forecast has room to begin now, and a finish.
+  checkpoint. The wait counts from the start of the old machine's absence, as that's on record.
+  Silence is no reason to move in the three minutes after the server starts, or after the new
+  machine ends a silence of its own. No machine is given a job unless its forecast has room to begin
+  now, and a finish.
 
   That proof stops at the arithmetic. Noting when a machine left and came back, learning its usual
   week, expecting its return and fitting work into quiet stretches are only tested, and so is that a

@@ -12,7 +12,9 @@ pub data Times {
 
 pub data Presence {
   last_seen: Moment,
-  last_free: Moment,  // the last time that nobody was using it, or else its first check-in
+  // An absence counts from here. It's the last time that nobody was using the machine, or when it
+  // was first heard or came back, if someone has been at it ever since.
+  last_free: Moment,
   is_in_use: Bool,
   back_at: Moment? = none,  // the last check-in that ended a silence
 }
@@ -50,6 +52,7 @@ pub fn Presence.allowing_for_cut(self, times: Times) -> Times {
 // Returns the absence that this check-in ends, if there was one.
 pub fn Presence.check_in(edit self, report: Report, times: Times) -> Span? {
   was_away = @is_away(times) or report.restarted
+  ends_silence = was_away and times.now - @last_seen > patience
 
   // It's taken to have stayed free for as long as the server was stopped.
   if not was_away and times.up_since <= times.now { @last_free = max(@last_free, times.up_since) }
@@ -58,7 +61,9 @@ pub fn Presence.check_in(edit self, report: Report, times: Times) -> Span? {
   @back_at = @latest_return(times.now)
   @last_seen = times.now
   @is_in_use = report.in_use
-  if report.in_use { return none }
+
+  // A student who's there when a silence ends begins an absence of their own.
+  if report.in_use and not ends_silence { return none }
 
   @last_free = times.now
   if was_away { absence } else { none }
