@@ -1,0 +1,131 @@
+// Three machines take, finish and give up two researchers' jobs at random. Each check-in has to get
+// the job that the books kept here say it should.
+import random
+import server/scenarios { power_loss, start, TestClient }
+import ./campus { add_machine, add_researcher, class, set_clock, set_room, submit, upload_units }
+import ./campus { with_server }
+import ./timetable { Day }
+
+with scenarios
+
+data Entry { id: Text, owner: Int, machine: Int? = none, runs: Int = 0, is_over: Bool = false }
+data GiveUp { pc: Int, job: Int, at: Duration }
+
+data Books {
+  researchers: List<TestClient>,
+  pcs: List<TestClient>,
+  now: Duration = 10h,
+  jobs: List<Entry> = [],  // oldest first
+  give_ups: List<GiveUp> = [],
+  // This machine's room has classes all week, so its job moves to any machine that may have it.
+  shut_out: Int? = none,
+}
+
+fn Books.has_failed(self, job: Int) -> Bool { @give_ups.count(it => it.job == job) == 3 }
+
+fn Books.may_have(self, pc: Int, job: Int) -> Bool {
+  entry = @jobs[job]
+  if entry.is_over or @has_failed(job) { return false }
+  if entry.machine is not none and entry.machine != @shut_out { return false }
+  @give_ups.filter(it => it.pc == pc).all(it => {
+    it.job != job and (@jobs[it.job].owner != entry.owner or @now - it.at >= 1h)
+  })
+}
+
+// Returns the job that the machine then has.
+fn Books.check_in(edit self, pc: Int) -> Int? {
+  reply = @pcs[pc].post("/check-in", `{}`)
+  if @shut_out != pc and not @jobs.any(entry => entry.machine == pc) {
+    if List.filled_by(@jobs.size, job => @may_have(pc, job)).find(true) is some(oldest) {
+      @jobs[oldest].machine = pc
+      @jobs[oldest].runs += 1
+    }
+  }
+
+  held = @jobs.find_where(entry => entry.machine == pc)
+  match held {
+    some(job) => expect reply.text_at("plan.job") == @jobs[job].id
+    none => expect reply.text_at("plan.action") == "idle"
+  }
+
+  held
+}
+
+fn Books.give_up(edit self, pc: Int, job: Int) {
+  path = "/jobs/{@jobs[job].id}/runs/{@jobs[job].runs}/give-up"
+  expect @pcs[pc].post(path, `{"reason":""}`).status() == 204
+  @jobs[job].machine = none
+  @give_ups.push(GiveUp { pc, job, at: @now })
+}
+
+fn Books.finish(edit self, pc: Int, job: Int) {
+  expect upload_units(@pcs[pc], @jobs[job].id, @jobs[job].runs, 600).status() == 200
+  @jobs[job].machine = none
+  @jobs[job].is_over = true
+}
+
+fn Books.add_job(edit self, owner: Int) {
+  @jobs.push(Entry { id: submit(@researchers[owner]), owner })
+}
+
+fn Books.remove(edit self, job: Int) {
+  edit entry = @jobs[job]
+  _ = @researchers[entry.owner].delete("/jobs/{entry.id}")
+  entry.machine = none
+  entry.is_over = true
+  @give_ups.retain(it => it.job != job)
+}
+
+fn Books.reopen(edit self) {
+  if @shut_out.take() is some(last) { set_room("room{last}", []) }
+}
+
+fn Books.shut_out_only(edit self, pc: Int) {
+  @reopen()
+  set_room("room{pc}", Day.all.map(day => class(day.name, "00:00", "24:00")))
+  @shut_out = pc
+}
+
+const gaps = [1s, 30m - 1s, 30m, 1h - 1s, 1h]
+
+// Every machine checks in once a round, so none is ever taken for silent.
+fn Books.play_round(edit self, edit rng: random.Rng) {
+  @now += gaps[rng.below(gaps.size)]
+  match rng.below(10) {
+    0..=2 => @add_job(rng.below(2))
+    3 => @remove(rng.below(@jobs.size))
+    4 | 5 => @shut_out_only(rng.below(3))
+    6 | 7 => @reopen()
+    8 => {
+      power_loss()
+      start([])
+    }
+    else => {}
+  }
+
+  for pc in 0..3 {
+    set_clock(@now + 500ms)
+    job = @check_in(pc) else continue
+    match rng.below(8) {
+      0..=4 => @give_up(pc, job)
+      5 => @finish(pc, job)
+      else => {}
+    }
+  }
+}
+
+test "a machine gets the oldest job that its give-ups allow, whether that's queued or has to move" {
+  set_time_limit(120s)
+  seed = each(0..12)
+  with_server(() => {
+    for pc in 0..3 { set_room("room{pc}", []) }
+    var books = Books {
+      researchers: [add_researcher("hana"), add_researcher("abel")],
+      pcs: List.filled_by(3, pc => add_machine("pc{pc}", "room{pc}")),
+    }
+
+    var rng = random.new(u64(seed))
+    for _ in 0..6 { books.add_job(rng.below(2)) }
+    for _ in 0..40 { books.play_round(edit rng) }
+  })
+}
