@@ -15,9 +15,6 @@
   if its researcher is over their 100 GiB or its checkpoint is too large for the link. The machine
   takes no other job, and the researcher isn't told why. The server could park such a job, which
   would lose its unsent work.
-- **Should three broken machines be able to fail every job?** They can, within minutes, if each
-  gives up whatever it's given, and a failed job can't be started again. The server could stop
-  giving work to a machine that gives up several jobs in a row.
 - **Should check-ins be numbered?** They aren't, so one that arrives after a later one looks like a
   disk that went back, and the units between them are reported as lost. Numbers would change the
   API.
@@ -44,6 +41,11 @@ Giving out jobs
 - A machine keeps running the job that it has in a usually busy time, if it's free in fact.
 - A plan reaches a week ahead at most. A changed timetable reaches a machine at its next check-in.
 - A machine that gave a job up isn't given it again. The third to give it up makes it `failed`.
+- For an hour after a machine gives up a job, it's given none of that researcher's jobs, whether
+  queued or by a move. It still takes other researchers'. Removing the job that it gave up ends the
+  wait from that give-up, and enrolling the machine again under the same name doesn't.
+- There's no wait while the clock is an hour or more before the give-up, or for a give-up that an
+  older build recorded, which has no time.
 
 Waiting or moving
 - A move is weighed whenever a free machine with no job checks in, so it's the first machine that

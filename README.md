@@ -61,6 +61,11 @@ Timetables are in East Africa Time, and the times in replies are in UTC.
 A job is `queued`, `running`, `waiting` for its machine, `finished` or `failed`. Lists of jobs and
 machines take `limit`, and `from`, which is the last page's `next`. An error has a code in `error`.
 
+A job fails when three machines have given it up. For an hour after a machine gives one up, it's
+given none of that researcher's jobs. The server can't tell a broken machine from a bad command, so
+this only slows the damage: three broken machines still fail one of each researcher's jobs an hour,
+until they're mended or retired.
+
 ### What a machine does
 
 It checks in every minute, even during a transfer, and one check-in at a time:
@@ -142,6 +147,7 @@ Only tested:
   give, move or leave a job matches a plain planner's. Every unit that a machine worked ends up
   either credited or reported as lost.
 - A job's report, through the real server, against plain books, with late and out-of-turn calls.
+- Which job a machine gets after give-ups, against plain books.
 - Who may call what, and that a job leaves no trace in the replies to another researcher, or to a
   machine that's busy with another job.
 - Races between machines, the order in which they come back from a cut, and uploads through moves,

@@ -166,6 +166,17 @@ fn claim_job(edit state: State, name: Str, machine: Machine, times: Times, from:
   })
 }
 
+// Returns the researchers whose jobs a machine may not have yet, because it gave one up.
+fn barred_owners(state: State, name: Str, now: Moment) -> Set<Text> {
+  var owners = Set<Text>()
+  for row in state.jobs.all_with_key(it => it.given_up_by, name) {
+    job = row.value()
+    if job.was_just_given_up_by(name, now) { owners.add(job.owner) }
+  }
+
+  owners
+}
+
 data Offer { id: Text, move: Move? }
 
 // Finds the oldest job that a free machine can begin now and can finish. If another machine has
@@ -182,11 +193,12 @@ fn find_offer(state: State, name: Str, machine: Machine, times: Times, from: Str
   }
 
   outlook = availability.outlook(state, name, machine, times.now)
+  barred = barred_owners(state, name, times.now)
   for row in state.jobs.all_with_key(it => it.open, true).from(from) {
     job = row.value()
     current = job.progress.current()
     if current is some(run) and availability.is_running(state, run, times) { continue }
-    if job.has_failed_on(name) { continue }
+    if job.has_failed_on(name) or barred.has(job.owner) { continue }
 
     work = forecast.work_to_restart(job, machine.hardware, outlook)
     if not work.can_begin(outlook.usual_week, times.now) { continue }

@@ -157,7 +157,7 @@ test "a job that doesn't suit a machine doesn't hold up the ones behind it" {
 
     // At this speed, these would take 114 years, 1,000 hours and 95 years.
     _ = submit(hana, units: 600_000)
-    (given_up, long) = (submit(hana), submit(hana, units: 500_000))
+    (given_up, long) = (submit(hana), submit(add_researcher("dawit"), units: 500_000))
     expect pc.post("/check-in", `{}`).text_at("plan.job") == given_up
     _ = pc.post("/jobs/{given_up}/runs/1/give-up", `{"reason":""}`)
     expect pc.post("/check-in", `{}`).text_at("plan.job") == long

@@ -30,6 +30,19 @@ pub fn Job.has_failed_on(self, machine: Str) -> Bool {
   @progress.runs.any(run => run.machine == machine and run.was_given_up())
 }
 
+// A broken machine gives up whatever it's given, so it waits before it's given another job of the
+// same researcher's.
+const wait_after_give_up = 1h
+
+// The clock may have been set back since the give-up, a little or by years.
+pub fn Job.was_just_given_up_by(self, machine: Str, now: Moment) -> Bool {
+  @progress.runs.any(run => {
+    run.machine == machine
+      and run.given_up_at is some(at)
+      and at - wait_after_give_up < now < at + wait_after_give_up
+  })
+}
+
 // Returns whether there's still work for machines to do.
 pub fn Job.is_open(self) -> Bool { not @progress.is_finished() and not @has_failed() }
 

@@ -24,6 +24,7 @@ pub data Run {
   needs_download: Bool,
   forgotten: Int = 0,  // Units that the machine had saved, and later no longer had.
   ending: Ending? = none,
+  given_up_at: Moment? = none,  // An older build's give-ups have no time.
 } where from <= uploaded <= saved
 
 pub fn Run.was_given_up(self) -> Bool { @ending is some(:gave_up(_)) }
@@ -130,6 +131,13 @@ pub fn Progress.release(edit self, take ending: Ending) {
   claim @runs.sum(wasted) == (old @runs).sum(wasted) + (old @runs)[@runs.size - 1].unsent()
 
   @runs[@runs.size - 1].ending = ending
+}
+
+pub fn Progress.give_up(edit self, take failure: Failure, now: Moment) {
+  require @current() is not none
+
+  @release(:gave_up(failure))
+  @runs[@runs.size - 1].given_up_at = now
 }
 
 // Records what a machine has on its own disk. If its run has ended, this only shows that more work

@@ -53,7 +53,7 @@ fn make_plan(edit state: State, tx: Tx, report: Report, proposed: Text?) -> Plan
 fn give_up(worker: Worker, request: Request, id: Str, run: Int, failure: Failure) -> Response {
   database.write(request, worker.by, (state, tx) => {
     var found = access.held_job(state, access.worker_name(tx), id, run)
-    found.progress.release(:gave_up(failure))
+    found.progress.give_up(failure, availability.times_at(tx.now).now)
     state.jobs.put(id, found)
     http.empty(204)
   })

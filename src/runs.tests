@@ -1,6 +1,6 @@
 import server/scenarios { Reply, TestClient, kill, start }
 import ./campus { add_machine, add_researcher, report, set_room, submit, upload_units, with_server }
-import ./campus { set_clock }
+import ./campus { admin, set_clock }
 
 with scenarios
 
@@ -102,5 +102,16 @@ test "a machine that gave a job up takes others' jobs, and its owner's once that
 
     expect queue.hana.delete("/jobs/{queue.ids[0]}").status() == 204
     expect queue.pcs[1].post("/check-in", `{}`).text_at("plan.job") == queue.ids[1]
+  })
+}
+
+test "a machine's wait outlasts its retirement, and a clock that's set back a little" {
+  (set_back, action) = each((0s, "idle"), (59m, "idle"), (1h, "run"))
+  with_server(() => {
+    queue = new_queue()
+    queue.break_down_at(10h)
+    set_clock(10h - set_back)
+    _ = admin().delete("/machines/pc1")
+    expect add_machine("pc1", "lab").post("/check-in", `{}`).text_at("plan.action") == action
   })
 }

@@ -32,12 +32,16 @@ pub data JobIndexes {
   owner: store.Index<Text>,
   machine: store.Index<Text>,
   open: store.Index<Bool>,
+  given_up_by: store.Index<Text>,
 }
 
 JobIndexes is store.Indexes<Text, Job> {
   fn add_keys(edit self, _id: Text, job: Job) {
     @owner.add(job.owner)
     @open.add(job.is_open())
+    for run in job.progress.runs {
+      if run.was_given_up() { @given_up_by.add(run.machine) }
+    }
 
     // A machine has one job at a time.
     if job.progress.current() is some(run) { @machine.add_unique(run.machine) }
