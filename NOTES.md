@@ -32,6 +32,7 @@
 6. Only the machine that has my job can change its progress, and no other researcher can see it. A
    machine that had it before can only add to the work that it lost.
 7. An empty file never replaces a checkpoint that has something in it.
+8. Retrying my job loses no uploaded progress, counts no unit twice and hides no lost work.
 
 ## Other rules
 
@@ -41,9 +42,10 @@ Giving out jobs
 - A machine keeps running the job that it has in a usually busy time, if it's free in fact.
 - A plan reaches a week ahead at most. A changed timetable reaches a machine at its next check-in.
 - A machine that gave a job up isn't given it again. The third to give it up makes it `failed`.
+  After a retry, earlier give-ups count for neither.
 - For an hour after a machine gives up a job, it's given none of that researcher's jobs, whether
-  queued or by a move. It still takes other researchers'. Removing the job that it gave up ends the
-  wait from that give-up, and enrolling the machine again under the same name doesn't.
+  queued or by a move. It still takes other researchers'. Removing or retrying the job that it gave
+  up ends the wait from that give-up, and enrolling the machine again under the same name doesn't.
 - There's no wait while the clock is an hour or more before the give-up, or for a give-up that an
   older build recorded, which has no time.
 

@@ -52,6 +52,7 @@ Timetables are in East Africa Time, and the times in replies are in UTC.
 | Its owner, or an administrator | `GET /jobs`, `/jobs/:id` | Shows progress and lost work. One job's report adds its forecast, its runs and why each ended |
 | | `GET /jobs/:id/checkpoint` | Downloads the latest checkpoint, or the result |
 | | `DELETE /jobs/:id` | Stops the job, and deletes it and its checkpoint |
+| | `POST /jobs/:id/retry` | Puts a `failed` job back in its old place in the queue, with its checkpoint, runs and lost work, and returns it as the list does. Any other job gets 409 `not_failed` |
 | Machine | `POST /check-in` | Reports its state, and gets a plan |
 | | `PUT /jobs/:id/runs/:run/checkpoint?units=N` | Uploads a checkpoint of the first N units. Add `&sha256=…` to have it checked |
 | | `GET /jobs/:id/runs/:run/checkpoint` | Downloads the one to resume from |
@@ -126,6 +127,9 @@ Proved:
   A job's `uploaded_units`, `unsent_units` and `lost_units` add up to all of that work, and the last
   is exactly what's neither uploaded nor on the disk of the machine that has the job. Work that a
   machine never reports can't be counted.
+- **Retries (8).** Only a failed job is retried. Its checkpoint and every one of its runs stay just
+  as they were, and all that's said above of uploads, counting and lost work holds across a retry.
+  That it's then given out again, in its old place, is only tested.
 - **Who changes a job (6).** Only the machine that has a job uploads to it or gives it up. Only a
   run's own machine begins it, or changes its count of saved or vanished units. Anyone else can only
   end the run, by taking the job over or retiring the machine. A job's owner and description never
@@ -136,8 +140,8 @@ Proved:
   researcher can tell from a wait that the machines are busy. That sign-in finds the right caller,
   and that each route goes through these checks, is only tested.
 
-Checked at every change: only its owner adds a job, only they or an administrator remove it, a
-machine has one job at a time, and a researcher stays within their number of jobs.
+Checked at every change: only its owner adds a job, only they or an administrator remove or
+retry it, a machine has one job at a time, and a researcher stays within their number of jobs.
 
 Only tested:
 
@@ -147,7 +151,7 @@ Only tested:
   give, move or leave a job matches a plain planner's. Every unit that a machine worked ends up
   either credited or reported as lost.
 - A job's report, through the real server, against plain books, with late and out-of-turn calls.
-- Which job a machine gets after give-ups, against plain books.
+- Which job a machine gets after give-ups, removals and retries, against plain books.
 - Who may call what, and that a job leaves no trace in the replies to another researcher, or to a
   machine that's busy with another job.
 - Races between machines, the order in which they come back from a cut, and uploads through moves,

@@ -64,7 +64,7 @@ pub Researcher is verbs.Caller<Text> {
   }
 }
 
-// Someone who may see and remove jobs. That's a researcher's own, or all for an administrator.
+// Someone who may see, retry and remove jobs: a researcher's own, or all for an administrator.
 pub check Viewer { pub readonly by: SignedIn<Text>, pub readonly only_owner: Text? }
 
 pub Viewer is verbs.Caller<Text> {

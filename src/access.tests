@@ -1,20 +1,38 @@
 // These find each route by themselves, including any that's added later.
 import server/access_test { Customer }
 import server/request_search
-import server/scenarios { anonymous }
+import server/scenarios { anonymous, TestClient }
 import server/two_worlds
 import ./campus {
   add_machine, add_researcher, admin, class, report, set_room, submit, upload_units,
 }
-import ./campus { new_job, with_server }
+import ./campus { crash, new_job, with_server }
 import ./timetable { Day }
 
 with scenarios
 
-// A researcher with a job that has a checkpoint, and the machine that's running it.
+// Has three machines give up the oldest job that's queued.
+fn fail_job(pcs: [TestClient]) {
+  for pc in pcs {
+    reply = pc.post("/check-in", `{}`)
+    _ = crash(pc, reply.text_at("plan.job"), reply.int_at("plan.run"))
+  }
+}
+
+fn add_broken_machines(room: Str) -> List<TestClient> {
+  List.filled_by(3, i => add_machine("{room}-broken{i}", room))
+}
+
+// A researcher with a job that has a checkpoint, and the machine that's running it. Another of
+// their jobs has been retried, and has failed again.
 fn set_up(name: Str) -> Customer {
   set_room("{name}-lab", Day.all.map(day => class(day.name, "08:00", "10:00")))
   (researcher, pc) = (add_researcher(name), add_machine("{name}-pc", "{name}-lab"))
+  (failed, broken) = (submit(researcher, units: 3), add_broken_machines("{name}-lab"))
+  fail_job([pc, broken[0], broken[1]])
+  _ = researcher.post("/jobs/{failed}/retry", "")
+  fail_job(broken)
+
   id = submit(researcher, units: 3)
   _ = pc.post("/check-in", `{}`)
   _ = upload_units(pc, id, 1, 1)
@@ -49,6 +67,11 @@ test "nobody else can tell that a researcher has a job, or how far it has got" {
     id = submit(dawit)
     _ = other.post("/check-in", `{}`)
     _ = upload_units(other, id, 1, 5)
+
+    (failed, broken) = (submit(dawit), add_broken_machines("lab"))
+    fail_job(broken)
+    _ = dawit.post("/jobs/{failed}/retry", "")
+    fail_job(broken)
 
     _ = worlds.secretly(owner: hana, outsiders: [dawit, other, anonymous()], () => {
       submitted = hana.post("/jobs", new_job())

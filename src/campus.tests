@@ -89,6 +89,10 @@ pub fn report(
   pc.post("/check-in", body.finish())
 }
 
+pub fn crash(pc: TestClient, id: Str, run: Int) -> Reply {
+  pc.post("/jobs/{id}/runs/{run}/give-up", `{"reason":"out of memory"}`)
+}
+
 pub fn checkpoint_path(id: Str, run: Int) -> Text { "/jobs/{id}/runs/{run}/checkpoint" }
 
 pub fn upload_units(pc: TestClient, id: Str, run: Int, units: Int) -> Reply {

@@ -1,14 +1,22 @@
-// Three machines take, finish and give up two researchers' jobs at random. Each check-in has to get
-// the job that the books kept here say it should.
+// Three machines take, finish and give up two researchers' jobs at random, and the researchers
+// remove and retry them. Each check-in has to get the job that the books kept here say it should.
 import random
 import server/scenarios { power_loss, start, TestClient }
 import ./campus { add_machine, add_researcher, class, set_clock, set_room, submit, upload_units }
-import ./campus { with_server }
+import ./campus { crash, with_server }
 import ./timetable { Day }
 
 with scenarios
 
-data Entry { id: Text, owner: Int, machine: Int? = none, runs: Int = 0, is_over: Bool = false }
+data Entry {
+  id: Text,
+  owner: Int,
+  machine: Int? = none,
+  runs: Int = 0,
+  is_finished: Bool = false,
+  is_removed: Bool = false,
+}
+
 data GiveUp { pc: Int, job: Int, at: Duration }
 
 data Books {
@@ -25,7 +33,7 @@ fn Books.has_failed(self, job: Int) -> Bool { @give_ups.count(it => it.job == jo
 
 fn Books.may_have(self, pc: Int, job: Int) -> Bool {
   entry = @jobs[job]
-  if entry.is_over or @has_failed(job) { return false }
+  if entry.is_finished or entry.is_removed or @has_failed(job) { return false }
   if entry.machine is not none and entry.machine != @shut_out { return false }
   @give_ups.filter(it => it.pc == pc).all(it => {
     it.job != job and (@jobs[it.job].owner != entry.owner or @now - it.at >= 1h)
@@ -52,8 +60,7 @@ fn Books.check_in(edit self, pc: Int) -> Int? {
 }
 
 fn Books.give_up(edit self, pc: Int, job: Int) {
-  path = "/jobs/{@jobs[job].id}/runs/{@jobs[job].runs}/give-up"
-  expect @pcs[pc].post(path, `{"reason":""}`).status() == 204
+  expect crash(@pcs[pc], @jobs[job].id, @jobs[job].runs).status() == 204
   @jobs[job].machine = none
   @give_ups.push(GiveUp { pc, job, at: @now })
 }
@@ -61,7 +68,7 @@ fn Books.give_up(edit self, pc: Int, job: Int) {
 fn Books.finish(edit self, pc: Int, job: Int) {
   expect upload_units(@pcs[pc], @jobs[job].id, @jobs[job].runs, 600).status() == 200
   @jobs[job].machine = none
-  @jobs[job].is_over = true
+  @jobs[job].is_finished = true
 }
 
 fn Books.add_job(edit self, owner: Int) {
@@ -72,7 +79,18 @@ fn Books.remove(edit self, job: Int) {
   edit entry = @jobs[job]
   _ = @researchers[entry.owner].delete("/jobs/{entry.id}")
   entry.machine = none
-  entry.is_over = true
+  entry.is_removed = true
+  @give_ups.retain(it => it.job != job)
+}
+
+fn Books.retry(edit self, job: Int) {
+  reply = @researchers[@jobs[job].owner].post("/jobs/{@jobs[job].id}/retry", "")
+  if not @has_failed(job) {
+    expect reply.status() == if @jobs[job].is_removed { 404 } else { 409 }
+    return
+  }
+
+  expect reply.text_at("status") == "queued"
   @give_ups.retain(it => it.job != job)
 }
 
@@ -91,7 +109,7 @@ const gaps = [1s, 30m - 1s, 30m, 1h - 1s, 1h]
 // Every machine checks in once a round, so none is ever taken for silent.
 fn Books.play_round(edit self, edit rng: random.Rng) {
   @now += gaps[rng.below(gaps.size)]
-  match rng.below(10) {
+  match rng.below(12) {
     0..=2 => @add_job(rng.below(2))
     3 => @remove(rng.below(@jobs.size))
     4 | 5 => @shut_out_only(rng.below(3))
@@ -99,6 +117,9 @@ fn Books.play_round(edit self, edit rng: random.Rng) {
     8 => {
       power_loss()
       start([])
+    }
+    9 | 10 => for job in 0..@jobs.size {
+      if rng.below(2) == 0 { @retry(job) }
     }
     else => {}
   }

@@ -22,12 +22,14 @@ pub data Job {
 // One machine's failure may be its own fault, so a job is tried on a few.
 const max_failures = 3
 
-pub fn Job.failures(self) -> Int { @progress.runs.count(run => run.was_given_up()) }
+pub fn Job.failures(self) -> Int {
+  @progress.runs_since_retry().count(run => run.was_given_up())
+}
 
 pub fn Job.has_failed(self) -> Bool { @failures() >= max_failures }
 
 pub fn Job.has_failed_on(self, machine: Str) -> Bool {
-  @progress.runs.any(run => run.machine == machine and run.was_given_up())
+  @progress.runs_since_retry().any(run => run.machine == machine and run.was_given_up())
 }
 
 // A broken machine gives up whatever it's given, so it waits before it's given another job of the
@@ -36,7 +38,7 @@ const wait_after_give_up = 1h
 
 // The clock may have been set back since the give-up, a little or by years.
 pub fn Job.was_just_given_up_by(self, machine: Str, now: Moment) -> Bool {
-  @progress.runs.any(run => {
+  @progress.runs_since_retry().any(run => {
     run.machine == machine
       and run.given_up_at is some(at)
       and at - wait_after_give_up < now < at + wait_after_give_up

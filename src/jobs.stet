@@ -1,4 +1,5 @@
 // The routes by which researchers submit and follow their jobs.
+import error
 import json { Json }
 import server/http { Created, Reply, Request, Response }
 import server/store
@@ -17,6 +18,7 @@ pub fn add_routes(edit router: http.Router<Text>) {
   router.read("GET /jobs", list)
   router.read("GET /jobs/:id", show)
   router.write("DELETE /jobs/:id", remove)
+  router.write("POST /jobs/:id/retry", retry)
 }
 
 data NewJob {
@@ -87,5 +89,19 @@ fn remove(viewer: Viewer, request: Request, id: Str) -> Response {
     _ = viewer.job(state, id)
     state.jobs.remove(id)
     http.empty(204)
+  })
+}
+
+// The job keeps its id, and so its place in the queue.
+fn retry(viewer: Viewer, request: Request, id: Str) -> Response {
+  database.write(request, viewer.by, (state, tx) => {
+    var found = viewer.job(state, id)
+    if not found.has_failed() {
+      fail error.conflict("Only a failed job can be retried.", code: "not_failed")
+    }
+
+    found.progress.retry()
+    state.jobs.put(id, found)
+    http.json_of(200, job_report.summary(state, id, found, availability.times_at(tx.now)))
   })
 }

@@ -69,6 +69,7 @@ pub type Progress {
   pub readonly units: Units,
   pub readonly uploaded: Units = 0,
   pub readonly runs: List<Run> = [],
+  pub readonly runs_before_retry: Size = 0,  // Give-ups in these no longer count.
 }
   claim @uploaded <= @units and @uploaded == (@runs.last()?.uploaded else 0)
   // Each run begins where the uploads before it ended, and only once the last has ended.
@@ -77,6 +78,7 @@ pub type Progress {
     @runs[i].from == @runs[i - 1].uploaded and @runs[i - 1].ending is not none
   }
   claim every run in @runs { run.saved <= @units }
+  claim @runs_before_retry <= @runs.size
   claim every method { @uploaded >= old @uploaded and @units == old @units }
 
 pub Progress is store.Row
@@ -139,6 +141,11 @@ pub fn Progress.give_up(edit self, take failure: Failure, now: Moment) {
   @release(:gave_up(failure))
   @runs[@runs.size - 1].given_up_at = now
 }
+
+pub fn Progress.runs_since_retry(self) -> [Run] { @runs[@runs_before_retry..] }
+
+// Lets the give-ups so far stop counting. The runs stay on record, with all that they did and lost.
+pub fn Progress.retry(edit self) { @runs_before_retry = @runs.size }
 
 // Records what a machine has on its own disk. If its run has ended, this only shows that more work
 // was lost than we knew of.

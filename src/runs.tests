@@ -1,12 +1,9 @@
-import server/scenarios { Reply, TestClient, kill, start }
+import tasks
+import server/scenarios { TestClient, kill, start }
 import ./campus { add_machine, add_researcher, report, set_room, submit, upload_units, with_server }
-import ./campus { admin, set_clock }
+import ./campus { admin, checkpoint_path, crash, set_clock }
 
 with scenarios
-
-fn crash(pc: TestClient, id: Str, run: Int) -> Reply {
-  pc.post("/jobs/{id}/runs/{run}/give-up", `{"reason":"out of memory"}`)
-}
 
 test "a job that one machine gives up goes to another, from its uploaded progress" {
   with_server(() => {
@@ -113,5 +110,68 @@ test "a machine's wait outlasts its retirement, and a clock that's set back a li
     set_clock(10h - set_back)
     _ = admin().delete("/machines/pc1")
     expect add_machine("pc1", "lab").post("/check-in", `{}`).text_at("plan.action") == action
+  })
+}
+
+test "a retried job goes on from its checkpoint, ahead of newer jobs, and has three more tries" {
+  with_server(() => {
+    set_room("lab", [])
+    hana = add_researcher("hana")
+    pcs = List.filled_by(3, i => add_machine("pc{i + 1}", "lab"))
+    id = submit(hana, checkpoint_bytes: 1_000)
+    for i, pc in pcs {
+      _ = pc.post("/check-in", `{}`)
+      if i == 0 {
+        _ = upload_units(pc, id, 1, 40)
+        _ = report(pc, id, 1, 55)
+      }
+
+      expect crash(pc, id, i + 1).status() == 204
+    }
+
+    _ = submit(hana)
+    stranger = add_researcher("abel").post("/jobs/{id}/retry", "")
+    expect stranger.status() == 404 and stranger.body == hana.post("/jobs/none/retry", "").body
+    runs = hana.get("/jobs/{id}").json_at("runs")
+    retried = hana.post("/jobs/{id}/retry", "")
+    expect retried.status() == 200 and retried.text_at("status") == "queued"
+    expect retried.int_at("uploaded_units") == 40 and retried.int_at("lost_units") == 15
+    expect retried.body == hana.get("/jobs").json_at("jobs.0")
+    expect hana.get("/jobs/{id}").json_at("runs") == runs
+    again = hana.post("/jobs/{id}/retry", "")
+    expect again.status() == 409 and again.text_at("error") == "not_failed"
+
+    for i, pc in pcs {
+      expect hana.get("/jobs/{id}").text_at("status") == "queued"
+      plan = pc.post("/check-in", `{}`)
+      expect plan.text_at("plan.job") == id and plan.int_at("plan.run") == 4 + i
+      expect plan.int_at("plan.resume_from") == 40 and plan.json_at("plan.download") == "true"
+      expect pc.get(checkpoint_path(id, 4 + i)).body == "state after 40"
+      expect crash(pc, id, 4 + i).status() == 204
+    }
+
+    expect hana.get("/jobs/{id}").text_at("status") == "failed"
+    expect admin().post("/jobs/{id}/retry", "").text_at("status") == "queued"
+  })
+}
+
+test "if a job's owner and an administrator retry it as a machine asks, it's retried once" {
+  with_server(() => {
+    queue = new_queue()
+    queue.break_down_at(10h)
+    path = "/jobs/{queue.ids[0]}/retry"
+    (owners, admins, asked) = simulate(
+      only: [],
+      () => tasks.all(
+        () => queue.hana.post(path, ""),
+        () => admin().post(path, ""),
+        () => queue.pcs[0].post("/check-in", `{}`),
+      ),
+    )
+
+    expect [owners.status(), admins.status()].sorted() == [200, 409]
+    expect asked.contains("idle") or asked.text_at("plan.job") == queue.ids[0]
+    plan = queue.pcs[0].post("/check-in", `{}`)
+    expect plan.text_at("plan.job") == queue.ids[0] and plan.int_at("plan.run") == 4
   })
 }

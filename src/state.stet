@@ -39,7 +39,7 @@ JobIndexes is store.Indexes<Text, Job> {
   fn add_keys(edit self, _id: Text, job: Job) {
     @owner.add(job.owner)
     @open.add(job.is_open())
-    for run in job.progress.runs {
+    for run in job.progress.runs_since_retry() {
       if run.was_given_up() { @given_up_by.add(run.machine) }
     }
 
@@ -103,6 +103,10 @@ pub fn is_same_job(was: Job, job: Job) -> Bool {
     and job.progress.units == was.progress.units
 }
 
+pub fn is_retry(was: Job, job: Job) -> Bool {
+  job.progress.runs_before_retry != was.progress.runs_before_retry
+}
+
 pub State is saved_state.Stored {
   keeps_files = true
 
@@ -158,8 +162,9 @@ pub State is saved_state.Stored {
     calling_machine = access.calling_machine(tx)
     by_its_machine = jobs.all_changes(before.jobs, (_, old_job, new_job) => {
       (some(was), some(job)) = (old_job, new_job) else return true
-      is_untouched =
-        job.progress.uploaded == was.progress.uploaded and job.failures() == was.failures()
+      is_untouched = job.progress.uploaded == was.progress.uploaded
+        and job.progress.runs.count(run => run.was_given_up())
+          == was.progress.runs.count(run => run.was_given_up())
       is_untouched or (was.progress.current() is some(run) and calling_machine == run.machine)
     })
 
@@ -192,14 +197,30 @@ pub State is saved_state.Stored {
     kept_as_submitted = tx.keeps_rule("a job keeps its owner and its description", as_submitted)
     proved require kept_as_submitted
 
+    only_retries = jobs.all_changes(before.jobs, (_, old_job, new_job) => {
+      (some(was), some(job)) = (old_job, new_job) else return true
+      if not is_retry(was, job) { return true }
+      was.has_failed()
+        and job.progress.runs_before_retry == was.progress.runs.size
+        and job.progress.runs == was.progress.runs
+        and job.checkpoint == was.checkpoint
+    })
+
+    kept_retry = tx.keeps_rule("only a failed job is retried, with all its work", only_retries)
+    proved require kept_retry
+
     by_its_owner = jobs.all_changes(before.jobs, (_, old_job, new_job) => match (old_job, new_job) {
       (none, some(job)) => tx.user_id == Role.researcher.caller_id(job.owner)
-      (some(was), none) =>
+      (some(was), some(job)) if not is_retry(was, job) => true
+      (some(was), _) =>
         tx.user_id == Role.researcher.caller_id(was.owner) or tx.role == Role.admin.rank
       else => true
     })
 
-    tx.guard_rule("only its owner adds a job, or they or an administrator remove it", by_its_owner)
+    tx.guard_rule(
+      "only its owner adds a job, or they or an administrator remove or retry it",
+      by_its_owner,
+    )
 
     within_quota = jobs.all_new_values(
       before.jobs,

@@ -124,6 +124,32 @@ test "only its owner adds a job, with no progress, and only they or an administr
   expect not may_change(small_job(), none, by: other)
 }
 
+// A job that's been given up this many times, with 30 units uploaded and 20 lost.
+fn given_up(times: Int) -> Job {
+  var job = saved(50)
+  for count in 0..times {
+    if count > 0 { job.progress.start("pc{count}", noon) }
+    job.progress.give_up(Failure { reason: "" }, noon)
+  }
+
+  job
+}
+
+fn retried(take job: Job) -> Job {
+  job.progress.retry()
+  job
+}
+
+test "only a failed job is retried, by its owner or an administrator, and nothing else changes" {
+  failed = given_up(3)
+  expect may_change(failed, retried(failed), by: "researcher:hana")
+  expect may_change(failed, retried(failed), by: "registrar", role: Role.admin.rank)
+  expect not may_change(failed, retried(failed), by: each("researcher:dawit", "machine:a", ""))
+  expect not may_change(given_up(2), retried(given_up(2)), by: "researcher:hana")
+  expect not may_change(retried(failed), failed, by: "researcher:hana")
+  expect not may_change(failed, retried(saved(60, failed)), role: Role.admin.rank)
+}
+
 test "a machine's room has a timetable" {
   var after = State {}, tx = saved_state.fake_tx("", noon)
   after.machines.put("a", enrolled)
