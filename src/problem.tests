@@ -1,7 +1,17 @@
 // What a researcher is told of a job that can't upload.
+import json
+import tasks
 import server/scenarios { kill, start, Reply, TestClient }
 import ./campus { add_machine, add_researcher, checkpoint_path, class, report, set_link, set_room }
-import ./campus { submit, upload_large, with_server, with_small_quota }
+import ./campus { admin, crash, submit, upload_large, with_server, with_small_quota }
+import ./examples { at, lecture, small_job }
+import ./hardware { Hardware }
+import ./history { History }
+import ./job { Job }
+import ./job_report
+import ./pattern { Span }
+import ./presence { Times }
+import ./state { Machine, Room, State }
 import ./timetable { Day }
 
 with scenarios
@@ -72,4 +82,112 @@ test "a job whose upload was refused for its researcher's limit says so, until o
     expect scene.upload(40, bytes: 1_000).status() == 200
     expect scene.problem() is none
   })
+}
+
+// The larger upload is over the whole limit, and is refused before it has arrived.
+test "no_room outlasts everything but an accepted upload and the end of its run" {
+  (bytes, event) = (each(401, 10_001), each("upload", "result", "give-up", "retirement", "move"))
+  with_small_quota(() => {
+    scene = nearly_full()
+    (pc, id) = (scene.pc, scene.id)
+    set_room("annex", [])
+    spare = add_machine("spare", "annex")
+    expect scene.upload(40, bytes).status() == 403
+
+    _ = pc.post("/check-in", `{"restarted":true}`)
+    expect scene.upload(50, bytes: 0).status() == 400
+    set_room("lab", Day.all.map(day => class(day.name, "00:01", "24:00")))
+    expect scene.problem() == "no_room" and scene.status() == "waiting"
+
+    reply = match event {
+      "upload" => scene.upload(50, bytes: 400)
+      "result" => scene.upload(600, bytes: 400)
+      "give-up" => crash(pc, id, 1)
+      "retirement" => admin().delete("/machines/pc1")
+      else => spare.post("/check-in", `{}`)
+    }
+
+    expect reply.status() < 300
+    if event == "upload" {
+      expect scene.problem() == "slow_link"  // The room is now free for a minute a day.
+    } else {
+      expect scene.problem() is none
+      _ = spare.post("/check-in", `{}`)
+      expect scene.problem() is none
+    }
+  })
+}
+
+test "an upload that's refused for another reason, or from another machine, is no problem" {
+  with_small_quota(() => {
+    scene = nearly_full()
+    expect scene.upload(40, bytes: 1).status() == 200
+    stranger = Scene { ..scene, pc: add_machine("other", "lab") }
+    (sender, units, bytes) =
+      each((scene, 40, 1_000), (scene, 601, 1_000), (scene, 50, 0), (stranger, 50, 10_001))
+    expect sender.upload(units, bytes).status() >= 400
+    expect scene.problem() is none
+  })
+}
+
+test "a refusal leaves no problem if an upload that's further on is accepted at the same time" {
+  with_small_quota(() => {
+    scene = nearly_full()
+    (refused, accepted) = simulate(
+      only: [],
+      () => tasks.all(() => scene.upload(40, bytes: 1_000), () => scene.upload(50, bytes: 1)),
+    )
+
+    expect refused.status() is 403 | 409 and accepted.status() == 200
+    expect scene.problem() is none
+  })
+}
+
+// Returns whether a job is said to have a slow link, if a transfer is allowed this long. The week
+// is cut into 14 halves of a day, in which the machine may have a class, or be away as a habit.
+fn has_slow_link(classes: [Int], habits: [Int], transfer: Duration) -> Bool {
+  (monday, now) = (at(:monday, 0s), at(:monday, 2 * 168h))
+  var history = History { watched_since: monday }
+  for half in 0..28 {
+    start = monday + 12h * half
+    if habits.has(half % 14) { history.record(Span { start, end: start + 12h }, []) }
+  }
+
+  // On this link, every four bytes add a second to the minute that any transfer is allowed.
+  var job = Job { ..small_job(), checkpoint_bytes: 4 * (transfer - 1m).seconds() }
+  job.progress.start("pc", now)
+  var state = State {}
+  timetable =
+    classes.map(half => lecture(Day.all[half / 2], 12h * (half % 2), 12h * (half % 2 + 1)))
+  state.rooms.put("lab", Room { classes: timetable })
+  state.machines.put("pc", Machine { room: "lab", hardware: Hardware { link_bytes_per_second: 5 } })
+  state.histories.put("pc", history)
+  summary = job_report.summary(state, "j", job, Times { now, up_since: monday })
+  json.encode(summary).contains("slow_link")
+}
+
+type Halves = Int where 0 <= it < 1 << 14
+
+fn listed(halves: Halves) -> List<Int> {
+  List.filled_by(14, half => half).filter(half => ((halves >> half) & 1) == 1)
+}
+
+test "a link is slow just when a transfer is longer than the longest usual stretch" (
+  class_halves: Halves,
+  habit_halves: Halves,
+) {
+  (classes, habits) = (listed(class_halves), listed(habit_halves))
+  var longest = 0s, stretch = 0s
+  for half in 0..28 {
+    stretch = if (classes + habits).has(half % 14) { 0s } else { stretch + 12h }
+    longest = max(longest, min(stretch, 168h))
+  }
+
+  if longest > 0s { expect not has_slow_link(classes, habits, longest) }
+  expect has_slow_link(classes, habits, max(longest, 1m) + 1s) == (longest > 0s)
+}
+
+test "a stretch counts as a week at most, and a machine that has none isn't blamed on its link" {
+  expect not has_slow_link([], [], 168h) and has_slow_link([], [], 168h + 1s)
+  expect not has_slow_link(List.filled_by(14, half => half), [], each(1m, 200h))
 }
