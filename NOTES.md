@@ -11,10 +11,6 @@
   so it can still say how far the old one had got, truly or not. It can't upload to the old one's
   runs. Enrolling again is the only way to give a machine a new key or room.
 - **Whose job goes first?** The oldest that the machine can run. Researchers don't take turns.
-- **Should a job whose uploads can't succeed keep its machine?** It does, and shows as `running`,
-  if its researcher is over their 100 GiB or its checkpoint is too large for the link. The machine
-  takes no other job, and the researcher isn't told why. The server could park such a job, which
-  would lose its unsent work.
 - **Should check-ins be numbered?** They aren't, so one that arrives after a later one looks like a
   disk that went back, and the units between them are reported as lost. Numbers would change the
   API.
@@ -89,6 +85,8 @@ Uploads
 - An empty upload gets 400 `empty`, whatever its `sha256`, unless the job was submitted with
   `checkpoint_bytes` 0 and any stored checkpoint is empty too. Otherwise a wrong or blank `sha256`
   gets 400 `damaged`. Neither changes anything.
+- A job that can't upload keeps its machine, and its `problem` changes no status, plan or move. Only
+  a 403 makes it `no_room`, and not a 503 for a researcher's uploads that are still under way.
 - Lost work is what a machine had saved but not uploaded when its run ended, and whatever vanished
   from its own disk. It goes up if the machine later says that it had got further.
 - What a machine says of a run that was never its own is ignored.

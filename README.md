@@ -62,6 +62,14 @@ Timetables are in East Africa Time, and the times in replies are in UTC.
 A job is `queued`, `running`, `waiting` for its machine, `finished` or `failed`. Lists of jobs and
 machines take `limit`, and `from`, which is the last page's `next`. An error has a code in `error`.
 
+A job whose machine can't upload it keeps that machine, and has a `problem` in the list and the
+report. Other jobs have no such field.
+
+- `no_room`: An upload was refused for its researcher's limit, so they should remove a job. It shows
+  until one of its uploads is accepted, or the run ends.
+- `slow_link`: Otherwise, its machine has usual quiet stretches, but each is shorter than the time
+  allowed for one transfer. A stretch counts as a week at most.
+
 A job fails when three machines have given it up. For an hour after a machine gives one up, it's
 given none of that researcher's jobs. The server can't tell a broken machine from a bad command, so
 this only slows the damage: three broken machines still fail one of each researcher's jobs an hour,
@@ -156,7 +164,8 @@ Only tested:
   machine that's busy with another job.
 - Races between machines, the order in which they come back from a cut, and uploads through moves,
   crashes and disk faults.
-- A researcher's limit on checkpoints, with 10 kB in place of 100 GiB.
+- A researcher's limit on checkpoints, with 10 kB in place of 100 GiB, and when a job has each
+  `problem`.
 - The built server with 1,000 machines, 1,000 jobs and a 1 GiB checkpoint.
 
 The server takes a machine's word for how many units a checkpoint has, and can't make it obey a plan.

@@ -72,6 +72,13 @@ pub fn is_running(state: State, run: Run, times: Times) -> Bool {
   condition(state, machine_of(state, run), times) is :free
 }
 
+// Returns whether a run's machine has usual quiet stretches, but none that a transfer fits in.
+pub fn has_slow_link(state: State, job: Job, run: Run, now: Moment) -> Bool {
+  machine = machine_of(state, run)
+  longest = outlook(state, run.machine, machine, now).usual_week.longest_quiet() else return false
+  longest < machine.hardware.transfer_time(job.transfer_bytes())
+}
+
 pub fn forecast_stay(state: State, job: Job, run: Run, times: Times) -> Stay {
   claim state.machines.row(run.machine)?.presence is not none
   claim if has_future(times.now) and is_held_up(state, run.machine, times) {

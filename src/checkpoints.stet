@@ -30,6 +30,20 @@ fn refused(refusal: Refusal) -> error.Error {
 }
 
 fn upload(worker: Worker, edit out: Stream, request: Request, id: Str, run: Int, sent: Upload) {
+  receive(worker, edit out, request, id, run, sent) catch e {
+    // The refusal undid the upload's own change, so it takes another to tell the researcher.
+    if e.client_code() == "over_quota" {
+      database.change(rules.caller(worker.by), (state, tx) => {
+        machine = access.worker_name(tx)
+        _ = state.jobs.update(id, job => job.progress.record_no_room(machine, run, sent.units))
+      })
+    }
+
+    fail e
+  }
+}
+
+fn receive(worker: Worker, edit out: Stream, request: Request, id: Str, run: Int, sent: Upload) {
   attachments.receive(
     request,
     rules.caller(worker.by),

@@ -9,11 +9,15 @@ import ./state { State }
 
 pub type Status = queued | running | waiting | finished | failed
 
+// Why the job's machine can't upload. Nothing but the researcher's report depends on this.
+pub type Problem = no_room | slow_link
+
 pub data JobSummary {
   id: Text,
   owner: Text,
   title: Text,
   status: Status,
+  problem: Problem?,
   units: Int,
   uploaded_units: Int,
   unsent_units: Int,  // These would be lost if the job moved now.
@@ -50,6 +54,12 @@ fn status(state: State, job: Job, times: Times) -> Status {
   if availability.is_running(state, run, times) { :running } else { :waiting }
 }
 
+fn problem(state: State, job: Job, now: Moment) -> Problem? {
+  run = try job.progress.current()
+  if run.has_no_room { return :no_room }
+  if availability.has_slow_link(state, job, run, now) { :slow_link } else { none }
+}
+
 pub fn summary(state: State, id: Str, job: Job, times: Times) -> JobSummary {
   // The researcher is told of every unit that was worked, and exactly how many of them were lost.
   claim result.uploaded_units + result.unsent_units + result.lost_units
@@ -67,6 +77,7 @@ pub fn summary(state: State, id: Str, job: Job, times: Times) -> JobSummary {
     owner: job.owner,
     title: job.title,
     status: status(state, job, times),
+    problem: problem(state, job, times.now),
     units: job.progress.units,
     uploaded_units: job.progress.uploaded,
     unsent_units: job.progress.current()?.unsent() else 0,

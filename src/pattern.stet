@@ -86,6 +86,12 @@ pub fn Pattern.stretches_in(self, span: Span) -> List<Span> {
   found
 }
 
+// Returns the length of the longest quiet stretch, up to a week, or none if the whole week is busy.
+pub fn Pattern.longest_quiet(self) -> Duration? {
+  if @busy.is_empty() { return one_week }
+  @busy.filter_map(slot => @quiet_from(a_monday + slot.end)?.length()).max()
+}
+
 // Returns how much of a span is quiet.
 pub fn Pattern.quiet_in(self, span: Span) -> Duration {
   if span.end <= span.start { return 0s }

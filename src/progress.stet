@@ -22,7 +22,8 @@ pub data Run {
   // How far the machine has got on its own disk, or will have once it downloads the checkpoint.
   saved: Units,
   needs_download: Bool,
-  forgotten: Int = 0,  // Units that the machine had saved, and later no longer had.
+  forgotten: Int = 0,         // Units that the machine had saved, and later no longer had.
+  has_no_room: Bool = false,  // An upload was over its researcher's limit, and none has fit since.
   ending: Ending? = none,
   given_up_at: Moment? = none,  // An older build's give-ups have no time.
 } where from <= uploaded <= saved
@@ -196,8 +197,14 @@ pub fn Progress.record_upload(edit self, machine: Str, number: Int, units: Units
   run.uploaded = units
   run.uploaded_at = now
   run.needs_download = false
+  run.has_no_room = false
   if units == @units { run.ending = :finished }
   @uploaded = units
+}
+
+// Notes that an upload was refused for the researcher's limit, unless it has been overtaken since.
+pub fn Progress.record_no_room(edit self, machine: Str, number: Int, units: Units) {
+  if @upload_refusal(machine, number, units) is none { @runs[number - 1].has_no_room = true }
 }
 
 spec fn times_credited(runs: [Run], unit: Int) -> Int {
