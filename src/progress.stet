@@ -132,6 +132,9 @@ pub fn Progress.start(edit self, machine: Str, now: Moment) {
 pub fn Progress.release(edit self, take ending: Ending) {
   require @current() is not none and ending is not :finished
   claim @runs.sum(wasted) == (old @runs).sum(wasted) + (old @runs)[@runs.size - 1].unsent()
+  claim every i, run in @runs {
+    run == if i == @runs.size - 1 { Run { ..(old @runs)[i], ending } } else { (old @runs)[i] }
+  }
 
   @runs[@runs.size - 1].ending = ending
 }

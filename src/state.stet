@@ -37,6 +37,23 @@ pub data JobIndexes {
 
 JobIndexes is store.Indexes<Text, Job> {
   fn add_keys(edit self, _id: Text, job: Job) {
+    // A proof can't see past the loop, so it needs these to know what each index finds.
+    claim every key: Text {
+      @owner.has(key) == ((old @owner).has(key) or key == job.owner)
+    }
+
+    claim every key: Bool {
+      @open.has(key) == ((old @open).has(key) or key == job.is_open())
+    }
+
+    claim every key: Text {
+      @machine.has(key) == ((old @machine).has(key) or job.progress.current()?.machine == key)
+    }
+
+    claim every key: Text {
+      @given_up_by.has(key) == ((old @given_up_by).has(key) or job.has_failed_on(key))
+    }
+
     @owner.add(job.owner)
     @open.add(job.is_open())
     for run in job.progress.runs_since_retry() {
