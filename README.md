@@ -135,6 +135,9 @@ Proved:
   A job's `uploaded_units`, `unsent_units` and `lost_units` add up to all of that work, and the last
   is exactly what's neither uploaded nor on the disk of the machine that has the job. Work that a
   machine never reports can't be counted.
+- **Give-ups.** For an hour after the time that's on record for a give-up, that machine is given none
+  of that researcher's jobs, queued or by a move, unless the job is removed or retried. That the
+  right time is recorded, and that the wait does end, is only tested.
 - **Retries (8).** Only a failed job is retried. Its checkpoint and every one of its runs stay just
   as they were, and all that's said above of uploads, counting and lost work holds across a retry.
   That it's then given out again, in its old place, is only tested.

@@ -81,6 +81,7 @@ spec fn only_updates_saves(before: State, after: State) -> Bool {
     if before.jobs.row(id) is some(was) {
       after.jobs.row(id) is some(job)
         and job.progress.runs.size == was.progress.runs.size
+        and job.progress.runs_before_retry == was.progress.runs_before_retry
         and every i, earlier in was.progress.runs {
           same_but_for_save(earlier, job.progress.runs[i])
         }
@@ -124,6 +125,33 @@ spec fn follows_forecasts(before: State, after: State, name: Str, times: Times) 
             and run.ending is some(:moved(made)) {
               justifies(after, job, run, name, times, made)
             }
+    }
+  }
+}
+
+// The machine gave this job up less than an hour ago, and it hasn't been retried since.
+spec fn gave_up_lately(job: Job, name: Str, now: Moment) -> Bool {
+  any i, run in job.progress.runs {
+    i >= job.progress.runs_before_retry
+      and run.machine == name
+      and run.was_given_up()
+      and run.given_up_at is some(at)
+      and 0s <= now - at < 1h
+  }
+}
+
+spec fn may_have_jobs_of(state: State, name: Str, owner: Str, now: Moment) -> Bool {
+  every id: Text {
+    if state.jobs.row(id) is some(job) and job.owner == owner { not gave_up_lately(job, name, now) }
+  }
+}
+
+// No run begins, from the queue or by a move, while its machine has to wait for the job's owner.
+spec fn waits_after_give_ups(before: State, after: State, name: Str, now: Moment) -> Bool {
+  every id: Text {
+    if before.jobs.row(id) is some(was) and after.jobs.row(id) is some(job) {
+      job.progress.runs.size == was.progress.runs.size
+        or may_have_jobs_of(before, name, was.owner, now)
     }
   }
 }

@@ -39,6 +39,7 @@ pub fn check_in(
   claim keeps_records(old state, state)
   claim if succeeds { records_report(old state, state, name, report) }
   claim follows_forecasts(old state, state, name, as_seen_by(old state, name, times))
+  claim waits_after_give_ups(old state, state, name, times.now)
 
   // No run is planned into a class in the machine's room.
   claim if succeeds and result is :run(order) {
@@ -158,6 +159,7 @@ fn claim_job(edit state: State, name: Str, machine: Machine, times: Times, from:
   claim keeps_records(old state, state)
   claim only_ends_runs(old state, state)
   claim follows_forecasts(old state, state, name, times)
+  claim waits_after_give_ups(old state, state, name, times.now)
 
   offer = find_offer(state, name, machine, times, from) else return
   _ = state.jobs.update(offer.id, job => {
@@ -168,8 +170,20 @@ fn claim_job(edit state: State, name: Str, machine: Machine, times: Times, from:
 
 // Returns the researchers whose jobs a machine may not have yet, because it gave one up.
 fn barred_owners(state: State, name: Str, now: Moment) -> Set<Text> {
+  claim every id: Text {
+    if state.jobs.row(id) is some(job) and gave_up_lately(job, name, now) { result.has(job.owner) }
+  }
+
   var owners = Set<Text>()
   for row in state.jobs.all_with_key(it => it.given_up_by, name) {
+    invariant every id: Text {
+      if state.jobs.row(id) is some(job)
+          and job.has_failed_on(name)
+          and job.was_just_given_up_by(name, now) {
+        _rest.rows_left().has(id) or owners.has(job.owner)
+      }
+    }
+
     job = row.value()
     if job.was_just_given_up_by(name, now) { owners.add(job.owner) }
   }
@@ -186,6 +200,7 @@ fn find_offer(state: State, name: Str, machine: Machine, times: Times, from: Str
   proved require state.machines.row(name) is some(row) and is_same_machine(row, machine)
   claim if result is some(offer) {
     state.jobs.row(offer.id) is some(job)
+      and may_have_jobs_of(state, name, job.owner, times.now)
       and finish_by_restarting(state, job, name, times.now) is not none
       and if offer.move is some(made) {
         job.progress.runs.last() is some(run) and justifies(state, job, run, name, times, made)

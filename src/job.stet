@@ -41,7 +41,7 @@ pub fn Job.was_just_given_up_by(self, machine: Str, now: Moment) -> Bool {
   @progress.runs_since_retry().any(run => {
     run.machine == machine
       and run.given_up_at is some(at)
-      and at - wait_after_give_up < now < at + wait_after_give_up
+      and -wait_after_give_up < now - at < wait_after_give_up
   })
 }
 
