@@ -2,20 +2,7 @@
 
 ## Open questions
 
-- **Is the timetable the same every week?** It's taken to be, in East Africa Time on the 24-hour
-  clock (08:00 is "two in the morning" by the Ethiopian count). For an exam week or a holiday, an
-  administrator replaces the room's timetable, and later puts it back.
-- **Should a machine that returns after its job has moved be allowed to upload?** It isn't, even if
-  it has the finished result. Its extra work is reported as lost.
-- **Is a machine that's enrolled under a retired one's name the same machine?** For lost work it is,
-  so it can still say how far the old one had got, truly or not. It can't upload to the old one's
-  runs. Enrolling again is the only way to give a machine a new key or room.
-- **Whose job goes first?** The oldest that the machine can run. Researchers don't take turns.
-- **Should check-ins be numbered?** They aren't, so one that arrives after a later one looks like a
-  disk that went back, and the units between them are reported as lost. Numbers would change the
-  API.
-- **How long may a transfer stall?** A minute, and then an upload has to start again from its first
-  byte. A longer limit would suit a bad link, and would keep dead connections open for longer.
+None.
 
 ## Rules that must always hold
 
@@ -33,9 +20,13 @@
 ## Other rules
 
 Giving out jobs
+- The oldest job that a machine can run goes first. Researchers don't take turns.
 - A free machine gets a job only in a usually quiet stretch with room for the download and one unit,
   and only if it's expected to finish within 100 years. A job that suits no machine stays queued.
 - A machine keeps running the job that it has in a usually busy time, if it's free in fact.
+- A timetable is the same every week, in East Africa Time on the 24-hour clock (08:00 is "two in the
+  morning" by the Ethiopian count). For an exam week or a holiday, an administrator replaces it, and
+  later puts it back.
 - A plan reaches a week ahead at most. A changed timetable reaches a machine at its next check-in.
 - A machine that gave a job up isn't given it again. The third to give it up makes it `failed`.
   After a retry, earlier give-ups count for neither.
@@ -80,6 +71,8 @@ Uploads
   checkpoint, or for the researcher's estimate until there is one.
 - Uploads are √(2 × that time × the time between unexpected interruptions) apart, with one timed to
   end as the quiet stretch does. A result goes at once, if it can be done before the next class.
+- A minute's stall ends a transfer, and an upload then has to start again from its first byte.
+- A machine can't upload once its job has moved, even if it has the result. Its extra work is lost.
 - An upload that isn't ahead of the last gets 409, even if it's a retry of one that was saved,
   unless it repeats that one's `idempotency-key`. One that arrives during a class is accepted.
 - An empty upload gets 400 `empty`, whatever its `sha256`, unless the job was submitted with
@@ -89,6 +82,9 @@ Uploads
   a 403 makes it `no_room`, and not a 503 for a researcher's uploads that are still under way.
 - Lost work is what a machine had saved but not uploaded when its run ended, and whatever vanished
   from its own disk. It goes up if the machine later says that it had got further.
+- A machine that's enrolled under a retired one's name can add to the old one's lost work, truly or
+  not, but can't upload to its runs. Enrolling again is the only way to get a new key or room.
+- Check-ins aren't numbered, so one that's overtaken is taken for a disk that went back.
 - What a machine says of a run that was never its own is ignored.
 
 Limits

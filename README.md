@@ -98,6 +98,10 @@ After an upload is refused or cut off, it keeps its save and checks in for a new
 that the researcher has no room for it, until they remove a job. The exception is 400 `empty`: a
 power cut may have emptied that save, so the machine discards it before it checks in.
 
+A download that gets 503 should be tried again, as its checkpoint may just have been replaced. That
+goes for a researcher's too. A check-in that arrives after a later one can overstate lost work,
+since it looks like a disk that went back.
+
 ## What's proved, and what's tested
 
 The numbers are those of the rules in NOTES.md. The proofs take the store's library on trust, and
@@ -146,8 +150,8 @@ Proved:
   end the run, by taking the job over or retiring the machine. A job's owner and description never
   change.
 - **Who sees a job (6).** A researcher's list has only their own jobs. Nobody else's job makes any
-  difference to the report that they get, to which job a download or a removal finds, or to a
-  refusal of those. That's for a given state of the machines, and says nothing of timing: a
+  difference to the report that they get, to which job a download, a retry or a removal finds, or
+  to whether they get 404. That's for a given state of the machines, and says nothing of timing: a
   researcher can tell from a wait that the machines are busy. That sign-in finds the right caller,
   and that each route goes through these checks, is only tested.
 

@@ -154,6 +154,16 @@ test "an upload that isn't ahead is refused before the slow link has carried it"
   })
 }
 
+test "a minute's stall ends an upload" {
+  (gap, is_saved) = each((55s, true), (65s, false))
+  with_server(() => {
+    (hana, pc, id) = start_job()
+    slow = pc.with_slow_body(gap).with_timeout(5m)
+    _ = slow.put("{checkpoint_path(id, 1)}?units=40", "x", :text)
+    expect hana.get("/jobs/{id}").int_at("uploaded_units") == if is_saved { 40 } else { 0 }
+  })
+}
+
 // The new machine has the job by the time the old one's upload arrives, under the very same name.
 // A much slower upload wouldn't arrive at all, since the library checks a stream's key as it goes.
 test "a retired machine's slow upload isn't taken for its successor's" {

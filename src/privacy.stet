@@ -14,7 +14,7 @@ fn outcome<T>(ask: fn() -> T fails error.Error) -> Outcome<T> {
   :replied(ask() catch refusal { return :refused(refusal) })
 }
 
-// A download and a removal go by the first of these, and `GET /jobs/:id` sends the second.
+// A download, a retry and a removal go by the first of these, and `GET /jobs/:id` sends the second.
 fn answers(
   state: State,
   viewer: Viewer,
