@@ -67,7 +67,10 @@ def fill_campus():
     pcs = for_each("machines enrolled", lambda i: enroll(f"pc{i}", 100), range(MACHINES))
     plans = for_each("jobs claimed", lambda pc: call(pc, "POST", "/check-in", {})["plan"], pcs)
     assert len({plan["job"] for plan in plans}) == MACHINES, "each machine has a job of its own"
-    return hana, pcs, plans[0]["job"]
+
+    # The machine that has the oldest job comes first.
+    claims = sorted((plan["job"], pc) for plan, pc in zip(plans, pcs))
+    return hana, [pc for _, pc in claims], claims[0][0]
 
 
 # The slowest check-in is one that weighs a move for every job, and makes none.
@@ -84,6 +87,25 @@ def upload_largest(pc, job):
     return json.load(send(pc, "PUT", path, chunks, {"content-length": str(1 << 30)}))["sha256"]
 
 
+def give_up(pc, job, run):
+    call(pc, "POST", f"/jobs/{job}/runs/{run}/give-up", {"reason": "r" * 1000})
+
+
+# Every machine gives its job up, and then has to pass over the whole queue.
+def give_up_and_retry(hana, pcs, job):
+    ask = lambda pc: call(pc, "POST", "/check-in", {})["plan"]
+    for_each("jobs given up", lambda pc: give_up(pc, ask(pc)["job"], 1), pcs)
+    assert all(plan["action"] == "idle" for plan in for_each("queues passed over", ask, pcs))
+
+    for run in [2, 3]:
+        pc = enroll(f"broken{run}", 100)
+        assert ask(pc)["job"] == job
+        give_up(pc, job, run)
+    assert call(hana, "POST", f"/jobs/{job}/retry")["status"] == "queued"
+    plan = ask(pcs[0])
+    assert (plan["job"], plan["run"], plan["resume_from"]) == (job, 4, 500_000)
+
+
 server = start()
 try:
     hana, pcs, job = fill_campus()
@@ -94,8 +116,11 @@ try:
     server.wait()
     server = start()
     assert call(hana, "GET", f"/jobs/{job}")["uploaded_units"] == 500_000
-    assert len(call(hana, "GET", "/jobs?limit=200")["jobs"]) == 200
+    pages = for_each("pages listed", lambda _: call(hana, "GET", "/jobs?limit=200"), range(100))
+    assert all(len(page["jobs"]) == 200 for page in pages)
     assert len(call(ADMIN, "GET", "/machines?limit=200")["machines"]) == 200
+
+    give_up_and_retry(hana, pcs, job)
 
     download, digest, size = send(hana, "GET", f"/jobs/{job}/checkpoint"), hashlib.sha256(), 0
     while chunk := download.read(1 << 20):
