@@ -77,7 +77,7 @@ Uploads
   unless it repeats that one's `idempotency-key`. One that arrives during a class is accepted.
 - An empty upload gets 400 `empty`, whatever its `sha256`, unless the job was submitted with
   `checkpoint_bytes` 0 and any stored checkpoint is empty too. Otherwise a wrong or blank `sha256`
-  gets 400 `damaged`. Neither changes anything.
+  gets 400 `damaged`. Neither changes anything. A wrong run or count of units is refused first.
 - A job that can't upload keeps its machine, and its `problem` changes no status, plan or move. Only
   a 403 makes it `no_room`, and not a 503 for a researcher's uploads that are still under way.
 - Lost work is what a machine had saved but not uploaded when its run ended, and whatever vanished

@@ -139,12 +139,12 @@ Proved:
   A job's `uploaded_units`, `unsent_units` and `lost_units` add up to all of that work, and the last
   is exactly what's neither uploaded nor on the disk of the machine that has the job. Work that a
   machine never reports can't be counted.
-- **Give-ups.** For an hour after the time that's on record for a give-up, that machine is given none
-  of that researcher's jobs, queued or by a move, unless the job is removed or retried. That the
-  right time is recorded, and that the wait does end, is only tested.
+- **Give-ups.** For an hour after the time that's on record for a give-up, that machine is given
+  none of that researcher's jobs, queued or by a move, unless the job is removed or retried. That
+  the right time is recorded, and that the wait does end, is only tested.
 - **Retries (8).** Only a failed job is retried. Its checkpoint and every one of its runs stay just
   as they were, and all that's said above of uploads, counting and lost work holds across a retry.
-  That it's then given out again, in its old place, is only tested.
+  When a job counts as failed, and that a retried one is given out in its turn, is only tested.
 - **Who changes a job (6).** Only the machine that has a job uploads to it or gives it up. Only a
   run's own machine begins it, or changes its count of saved or vanished units. Anyone else can only
   end the run, by taking the job over or retiring the machine. A job's owner and description never
@@ -173,6 +173,6 @@ Only tested:
   crashes and disk faults.
 - A researcher's limit on checkpoints, with 10 kB in place of 100 GiB, and when a job has each
   `problem`.
-- The built server with 1,000 machines, 1,000 jobs and a 1 GiB checkpoint.
+- The built server with 1,000 machines, 1,000 jobs, 1,000 give-ups and a 1 GiB checkpoint.
 
 The server takes a machine's word for how many units a checkpoint has, and can't make it obey a plan.

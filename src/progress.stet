@@ -139,6 +139,7 @@ pub fn Progress.release(edit self, take ending: Ending) {
   @runs[@runs.size - 1].ending = ending
 }
 
+// Releases the job and notes the time, from which its machine has to wait.
 pub fn Progress.give_up(edit self, take failure: Failure, now: Moment) {
   require @current() is not none
 

@@ -120,7 +120,7 @@ pub fn is_same_job(was: Job, job: Job) -> Bool {
     and job.progress.units == was.progress.units
 }
 
-pub fn is_retry(was: Job, job: Job) -> Bool {
+fn is_retry(was: Job, job: Job) -> Bool {
   job.progress.runs_before_retry != was.progress.runs_before_retry
 }
 
