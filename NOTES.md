@@ -2,13 +2,16 @@
 
 ## Open questions
 
-None.
+- Should the rest of an absence count if the calendar leaves three minutes of it or less? For now it
+  doesn't, like any absence that short. Otherwise the minute between a machine's last check-in and an
+  exam would be learned as a habit.
 
 ## Rules that must always hold
 
-1. No run is planned into a scheduled class.
+1. No run is planned into a dated class, whatever holiday overlaps it, or into a weekly class that no
+   holiday cancels.
 2. My job moves only when restarting from its uploaded progress is expected to finish sooner than
-   waiting for its machine.
+   waiting for its machine, with both rooms' calendars counted.
 3. My uploaded progress never goes backward.
 4. Each unit of my job counts once toward its completion, however many machines worked on it.
 5. When work is lost, I'm told how much.
@@ -25,9 +28,9 @@ Giving out jobs
   and only if it's expected to finish within 100 years. A job that suits no machine stays queued.
 - A machine keeps running the job that it has in a usually busy time, if it's free in fact.
 - A timetable is the same every week, in East Africa Time on the 24-hour clock (08:00 is "two in the
-  morning" by the Ethiopian count). For an exam week or a holiday, an administrator replaces it, and
-  later puts it back.
-- A plan reaches a week ahead at most. A changed timetable reaches a machine at its next check-in.
+  morning" by the Ethiopian count). Exams, holidays and announced power cuts go in the calendar.
+- A plan reaches a week ahead at most. A changed timetable or calendar shows in reports at once, and
+  reaches a machine at its next check-in. It ends no run by itself.
 - A machine that gave a job up isn't given it again. The third to give it up makes it `failed`.
   After a retry, earlier give-ups count for neither.
 - For an hour after a machine gives up a job, it's given none of that researcher's jobs, whether
@@ -35,6 +38,15 @@ Giving out jobs
   up ends the wait from that give-up, and enrolling the machine again under the same name doesn't.
 - There's no wait while the clock is an hour or more before the give-up, or for a give-up that an
   older build recorded, which has no time.
+
+The calendar
+- A dated class is a class like a weekly one. A holiday cancels weekly classes for just the time that
+  it covers, and never a dated class, a power cut or a machine's habits.
+- An announced power cut is usually busy time. It isn't a class, and doesn't shorten `stop_at`.
+- Quiet time goes by the real dates, however far ahead, and by the usual week outside them. That's so
+  for giving out jobs, moves, upload times and reports, but `slow_link` goes by the usual week alone.
+- As in a timetable, `24:00` is the end of a day. A null `rooms` is the same as leaving it out.
+- An entry that has several faults gets 400 first, then `unknown_room`, and then `calendar_full`.
 
 Waiting or moving
 - A move is weighed whenever a free machine with no job checks in, so it's the first machine that
@@ -49,7 +61,8 @@ Waiting or moving
 - One that left for a class or a usual interruption is expected when that ends, and one that has
   been away for up to three minutes is expected at once. Otherwise it's expected after the median of
   its past absences that were longer than this one. If none was, it's expected to stay away as long
-  again, and at least 30 minutes. Only usually quiet time is counted, in the past and to come.
+  again, and at least 30 minutes. Only usually quiet time is counted, in the past and to come. For
+  the absence that's going on now, that includes a holiday's.
 - A forecast fits whole units and whole transfers into usual quiet stretches, and slows the work by
   the share of that time which the machine has been losing.
 - If a machine is retired or gives up, there's nothing to wait for, and its job is queued again.
@@ -57,13 +70,17 @@ Waiting or moving
 Learning
 - A time of the week is usually busy, to five minutes, if the machine was silent or in use then in
   two of the last three weeks. The latest 1,000 interruptions are remembered.
+- Time that any entry in the calendar covers teaches nothing about its rooms' machines. It forms no
+  habit, and adds neither to the time that they were watched, nor to a past absence's length. The
+  rest of such an absence counts as one absence, if it's over three minutes. This goes by the
+  calendar as it stands, so an entry can be added or deleted afterward.
 - A check-in that ends a silence ends that absence, even if it says `in_use`, and so does one that
   ends an outage of the server's that counts against the machine. The student's time is a new
   absence from then, in forecasts too. A restart with no silence doesn't split a student's time.
-- An absence that begins with a class counts from the end of the class. One of over three days forms
-  no habit. The time for which the server was stopped counts only against a machine that says it
-  restarted, was in use before then, or is still silent three minutes after. A network that's down
-  counts against every machine behind it.
+- An absence that begins with a weekly class counts from the end of the class. One of over three
+  days forms no habit. The time for which the server was stopped counts only against a machine that
+  says it restarted, was in use before then, or is still silent three minutes after. A network
+  that's down counts against every machine behind it.
 - If the clock is set back, a machine's interruptions after that time may be forgotten.
 
 Uploads
@@ -90,6 +107,8 @@ Uploads
 Limits
 - A name has up to 64 lower-case letters, digits, `-` and `_`. A room has up to 200 classes, and a
   class can't cross midnight.
+- The calendar has up to 200 entries. An entry's times are within 730 days of when it's put, and it
+  stays until it's deleted.
 - A job has up to 1,000,000 units of up to a day each, a title of 200 bytes, a command of 4,000 and
   a checkpoint of 1 GiB. A researcher has up to 1,000 jobs and 100 GiB of checkpoints.
 - The reason for giving a job up has up to 1,000 bytes.
