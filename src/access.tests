@@ -6,7 +6,7 @@ import server/two_worlds
 import ./campus {
   add_machine, add_researcher, admin, class, report, set_room, submit, upload_units,
 }
-import ./campus { crash, new_job, with_server }
+import ./campus { crash, new_job, set_entry, with_server }
 import ./timetable { Day }
 
 with scenarios
@@ -27,6 +27,7 @@ fn add_broken_machines(room: Str) -> List<TestClient> {
 // their jobs has been retried, and has failed again.
 fn set_up(name: Str) -> Customer {
   set_room("{name}-lab", Day.all.map(day => class(day.name, "08:00", "10:00")))
+  set_entry("{name}-exam", "class", "2027-03-06T08:00", "2027-03-06T12:00", ["{name}-lab"])
   (researcher, pc) = (add_researcher(name), add_machine("{name}-pc", "{name}-lab"))
   (failed, broken) = (submit(researcher, units: 3), add_broken_machines("{name}-lab"))
   fail_job([pc, broken[0], broken[1]])
@@ -40,7 +41,9 @@ fn set_up(name: Str) -> Customer {
   Customer {
     people: [researcher],
     staff: [admin(), pc],
-    staff_only: ["/rooms/*", "/researchers/*", "/machines/*", "/check-in", "/jobs/:id/runs/*"],
+    staff_only: [
+      "/rooms/*", "/calendar/*", "/researchers/*", "/machines/*", "/check-in", "/jobs/:id/runs/*",
+    ],
     refused: [(pc, "/* except /check-in /jobs/:id/runs/* /healthz")],
   }
 }

@@ -40,6 +40,16 @@ pub fn set_room(name: Str, classes: [Text]) {
   expect admin().put("/rooms/{name}", timetable(classes)).status() == 200
 }
 
+// Returns the JSON for an entry in the calendar. With no rooms, it's for all of them.
+pub fn entry(kind: Str, starts: Str, ends: Str, rooms: [Text] = []) -> Text {
+  fields = json.object().put("kind", kind).put("starts", starts).put("ends", ends)
+  if rooms.is_empty() { fields.finish() } else { fields.put("rooms", rooms).finish() }
+}
+
+pub fn set_entry(name: Str, kind: Str, starts: Str, ends: Str, rooms: [Text] = []) {
+  expect admin().put("/calendar/{name}", entry(kind, starts, ends, rooms)).status() == 200
+}
+
 pub fn add_researcher(name: Str) -> TestClient {
   as_user(name).with_login(admin().post("/researchers", json.object().put("name", name).finish()))
 }

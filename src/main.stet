@@ -9,6 +9,7 @@ import server/http
 import server/saved_state
 import ./access { Role }
 import ./availability { ServerStart }
+import ./calendar_routes
 import ./checkpoints
 import ./dispatch
 import ./jobs
@@ -29,6 +30,7 @@ claim never uses progress.Progress.start except [dispatch.check_in]
 
 fn add_routes(edit router: http.Router<Text>) {
   rooms.add_routes(edit router)
+  calendar_routes.add_routes(edit router)
   researchers.add_routes(edit router)
   machines.add_routes(edit router)
   jobs.add_routes(edit router)

@@ -3,6 +3,7 @@ import error
 import server/saved_state
 import server/store
 import ./access { Role }
+import ./calendar { Entry }
 import ./hardware { Hardware }
 import ./history { History }
 import ./job { Job }
@@ -66,6 +67,7 @@ JobIndexes is store.Indexes<Text, Job> {
 }
 
 const max_jobs_per_researcher = 1_000
+pub const max_entries = 200
 
 pub type State {
   pub keys: store.Table<Text, Key, store.InMemory, KeyIndexes> = store.Table(),  // by caller's id
@@ -74,6 +76,7 @@ pub type State {
   // These are apart from the machines, whose rows are written again at every check-in.
   pub histories: store.Table<Text, History> = store.Table(),
   pub jobs: store.Table<Text, Job, store.InMemory, JobIndexes> = store.Table(),  // oldest first
+  pub calendar: store.Table<Text, Entry> = store.Table(),                        // by name
 }
 
 pub State is store.Tables
@@ -135,7 +138,7 @@ pub State is saved_state.Stored {
 
   fn rules(before: State, after: State, edit tx: saved_state.Tx) {
     // A new table won't compile until it's listed here. Give it a rule, or write `name: _`.
-    State { keys: _, rooms, machines, histories: _, jobs } = after
+    State { keys: _, rooms, machines, histories: _, jobs, calendar } = after
 
     has_timetable = machines.all_new_values(before.machines, it => it.room, room => rooms.has(room))
       and rooms.all_changes(before.rooms, (_, _, room) => room is not none)
@@ -252,5 +255,9 @@ pub State is saved_state.Stored {
       within_quota,
       message: "Remove some jobs first.",
     )
+
+    by_admin = calendar.all_changes(before.calendar, (_, _, _) => tx.role == Role.admin.rank)
+    tx.guard_rule("only an administrator changes the calendar", by_admin)
+    tx.guard_rule("the calendar's entries are limited", calendar.size() <= max_entries)
   }
 }

@@ -1,6 +1,7 @@
 // These tests break the rules in `State.rules` on purpose. The routes never do, so nothing else
 // would notice if one were weakened.
 import server/attachments { fake_file }
+import ./calendar { CampusTime }
 import ./examples { at, small_job }
 import ./move
 import ./progress { Ending, Failure, Progress }
@@ -163,4 +164,17 @@ test "a researcher has at most 1,000 jobs" {
   for i in 0..count { after.jobs.put("{i}", small_job()) }
   saved_state.run_rules(State {}, after, edit tx)
   expect (tx.broken_rule is none) == (count == 1_000)
+}
+
+test "only an administrator changes the calendar, which has at most 200 entries" {
+  (count, role) = (each(200, 201), each(Role.all))
+  starts = CampusTime.read("2027-03-02T00:00") else panic("that's a time")
+  ends = CampusTime.read("2027-03-03T00:00") else panic("that's a time")
+  var after = State {}, tx = saved_state.fake_tx("someone", noon, role.rank)
+  for i in 0..count {
+    after.calendar.put("{i}", Entry { kind: :holiday, starts, ends })
+  }
+
+  saved_state.run_rules(State {}, after, edit tx)
+  expect (tx.broken_rule is none) == (count == 200 and role is :admin)
 }

@@ -3,9 +3,10 @@
 
 pub const one_day = 24h
 pub const one_week = 168h
+pub const utc_offset = 3h
 
 // 1970-01-05 was a Monday.
-pub const a_monday = Moment.epoch() + one_day * 4 - 3h
+pub const a_monday = Moment.epoch() + one_day * 4 - utc_offset
 
 // Returns how far into its week a moment is.
 pub fn offset(moment: Moment) -> Duration {
