@@ -1,5 +1,6 @@
 // What the stored data says about a machine: whether it's free now, and when it's expected to be.
 import settings
+import ./calendar { has_class }
 import ./forecast
 import ./forecast_spec { finish_by_waiting, has_future, is_held_up }
 import ./history { History, Outlook }
@@ -8,7 +9,6 @@ import ./plan { Report }
 import ./presence { Presence, Times }
 import ./progress { Run }
 import ./state { Machine, State }
-import ./timetable { free_until }
 
 // main gives this to the handlers.
 pub data ServerStart { at: Moment }
@@ -21,7 +21,10 @@ pub fn times_at(now: Moment) -> Times {
 pub type Condition = free | in_class | in_use | silent
 
 pub fn condition(state: State, machine: Machine, times: Times) -> Condition {
-  if free_until(state.classes_for(machine), times.now) == times.now { return :in_class }
+  if has_class(state.classes_for(machine), state.periods_for(machine), times.now) {
+    return :in_class
+  }
+
   presence = machine.presence else return :silent
   if presence.is_silent(times) { :silent } else if presence.is_in_use { :in_use } else { :free }
 }

@@ -1,9 +1,11 @@
 // The dates on which a room departs from its weekly timetable.
 import json { Json }
 import time { Date }
+import server/store
+import ./pattern { Span }
 import ./state { Name }
-import ./timetable { ClockTime }
-import ./week { utc_offset }
+import ./timetable { Class, ClockTime }
+import ./week { one_week, utc_offset }
 
 // A date and a time in East Africa Time, written as 2027-03-06T08:00.
 pub data CampusTime { date: Date, clock: ClockTime }
@@ -32,3 +34,63 @@ pub data Entry { kind: Kind, starts: CampusTime, ends: CampusTime, rooms: RoomNa
   where starts.moment() < ends.moment(), "must end after it starts"
 
 pub Entry is Json
+
+// No room has this name.
+const every_room = ""
+
+// An entry may list thousands of rooms, and a check-in may look at every machine's.
+pub data EntryIndexes { room: store.Index<Text> }
+
+pub EntryIndexes is store.Indexes<Text, Entry> {
+  fn add_keys(edit self, _name: Text, entry: Entry) {
+    rooms = entry.rooms else return @room.add(every_room)
+    for room in rooms { @room.add(room) }
+  }
+}
+
+pub type Calendar = store.Table<Text, Entry, store.InMemory, EntryIndexes>
+
+// What an entry means for one of its rooms.
+pub data Period { kind: Kind, span: Span }
+
+fn Entry.period(self) -> Period {
+  Period { kind: @kind, span: Span { start: @starts.moment(), end: @ends.moment() } }
+}
+
+pub fn Period.covers(self, kind: Kind, moment: Moment) -> Bool {
+  @kind == kind and @span.start <= moment < @span.end
+}
+
+// Returns a room's periods, which may overlap and are in no order.
+pub fn periods_for(calendar: Calendar, room: Str) -> List<Period> {
+  periods_with_key(calendar, every_room) + periods_with_key(calendar, room)
+}
+
+fn periods_with_key(calendar: Calendar, key: Str) -> List<Period> {
+  calendar.all_with_key(it => it.room, key).map(row => row.read(entry => entry.period()))
+}
+
+// Returns whether a dated class is meeting, or a weekly one that no holiday cancels.
+pub fn has_class(classes: [Class], periods: [Period], now: Moment) -> Bool {
+  periods.any(it => it.covers(:class, now))
+    or (timetable.free_until(classes, now) == now
+      and not periods.any(it => it.covers(:holiday, now)))
+}
+
+// Returns when a class next meets, which is `now` during one. It looks a week ahead at most.
+pub fn next_class(classes: [Class], periods: [Period], now: Moment) -> Moment {
+  var limit = now + one_week
+  for period in periods {
+    if period.kind is :class and now < period.span.end {
+      limit = min(limit, max(now, period.span.start))
+    }
+  }
+
+  var from = now
+  loop {
+    weekly = timetable.free_until(classes, from)
+    if weekly >= limit { return limit }
+    holiday = periods.first_where(it => it.covers(:holiday, weekly)) else return weekly
+    from = holiday.span.end
+  }
+}

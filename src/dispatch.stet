@@ -3,6 +3,8 @@ part check_in_terms
 
 import error
 import ./availability
+import ./calendar { has_class, next_class }
+import ./calendar_spec { is_class_time }
 import ./forecast
 import ./forecast_spec {
   as_seen_by, finish_by_restarting, finish_by_waiting, has_future, is_held_up,
@@ -13,14 +15,13 @@ import ./plan { Obstacle, Pause, Plan, Report, RunOrder }
 import ./presence { Times }
 import ./progress { has_heard, same_but_for_save, Run }
 import ./state { is_same_job, keeps_record, Machine, State }
-import ./timetable { free_until, is_in_class }
 import ./upload_timing { next_upload, Situation }
 
 // Returns the id of the job that a machine would be given. This may weigh a move for every job, so
 // it's done before the check-in's change, where it doesn't hold up other machines.
 pub fn propose(state: State, name: Str, report: Report, times: Times) -> Text? {
   machine = try state.machines.get(name)
-  is_in_class_now = free_until(state.classes_for(machine), times.now) == times.now
+  is_in_class_now = has_class(state.classes_for(machine), state.periods_for(machine), times.now)
   if is_in_class_now or report.in_use or state.job_on(name) is not none { return none }
   offer = try find_offer(state, name, machine, times_for(machine, times), from: "")
   offer.id
@@ -47,7 +48,9 @@ pub fn check_in(
       and (old state).rooms.row(machine.room) is some(room)
       and times.now < order.stop_at
       and every moment: Moment {
-        if times.now <= moment < order.stop_at { not is_in_class(room.classes, moment) }
+        if times.now <= moment < order.stop_at {
+          not is_class_time(room.classes, (old state).calendar, machine.room, moment)
+        }
       }
   }
 
@@ -86,7 +89,7 @@ pub fn check_in(
 
   now = times.now
   machine = error.found(state.machines.get(name))
-  stop_at = free_until(state.classes_for(machine), now)
+  stop_at = next_class(state.classes_for(machine), state.periods_for(machine), now)
   obstacle: Obstacle? = if stop_at == now { :class } else if report.in_use { :in_use } else { none }
 
   availability.record_check_in(edit state, name, machine, report, times)

@@ -1,5 +1,7 @@
 // Values for the tests of the planning rules.
+import ./calendar { Kind, Period }
 import ./job { Job }
+import ./pattern { Span }
 import ./progress { Progress }
 import ./timetable { Class, ClockTime, Day }
 import ./week { one_day }
@@ -12,6 +14,10 @@ pub fn at(day: Day, time: Duration) -> Moment { first_midnight + one_day * Int(d
 
 pub fn lecture(day: Day, from: Duration, until: Duration) -> Class {
   Class { day, starts: ClockTime { minutes: from / 1m }, ends: ClockTime { minutes: until / 1m } }
+}
+
+pub fn dated(kind: Kind, start: Moment, end: Moment) -> Period {
+  Period { kind, span: Span { start, end } }
 }
 
 // A job of 100 units that take a minute each.

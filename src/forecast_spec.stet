@@ -2,6 +2,7 @@
 // This reads the stored rows itself, so that the code can't pick the wrong machine, link, size or
 // count unnoticed. It shares `History.outlook`, `Outlook.expected_return`, `Work.can_begin` and
 // `Work.finish` with the code, and those are only tested.
+import ./calendar_spec { is_class_time }
 import ./forecast { Work }
 import ./hardware { Hardware }
 import ./history { History, Outlook }
@@ -9,7 +10,6 @@ import ./job { Job }
 import ./presence { Presence, Times }
 import ./progress { Run }
 import ./state { Machine, State }
-import ./timetable { is_in_class }
 
 // The work that's left after `done` units.
 pub spec fn work_left(
@@ -66,7 +66,7 @@ pub spec fn has_future(now: Moment) -> Bool { now < now + 1s }
 pub spec fn is_held_up(state: State, name: Str, times: Times) -> Bool {
   state.machines.row(name) is some(machine)
     and state.rooms.row(machine.room) is some(room)
-    and (is_in_class(room.classes, times.now)
+    and (is_class_time(room.classes, state.calendar, machine.room, times.now)
       or (machine.presence is some(presence) and is_missing(presence, times)))
 }
 

@@ -6,11 +6,11 @@ import server/saved_state { Tx }
 import server/verbs { Verbs }
 import ./access { Worker }
 import ./availability
+import ./calendar_spec { is_class_time }
 import ./dispatch
 import ./plan { Plan, Report }
 import ./progress { Failure }
 import ./state { database, State }
-import ./timetable { is_in_class }
 
 pub fn add_routes(edit router: http.Router<Text>) {
   router.write("POST /check-in", check_in)
@@ -40,7 +40,9 @@ fn make_plan(edit state: State, tx: Tx, report: Report, proposed: Text?) -> Plan
       and (old state).machines.row(name) is some(machine)
       and (old state).rooms.row(machine.room) is some(room)
       and every moment: Moment {
-        if tx.now <= moment < order.stop_at { not is_in_class(room.classes, moment) }
+        if tx.now <= moment < order.stop_at {
+          not is_class_time(room.classes, (old state).calendar, machine.room, moment)
+        }
       }
   }
 

@@ -3,7 +3,7 @@ import error
 import server/saved_state
 import server/store
 import ./access { Role }
-import ./calendar { Entry }
+import ./calendar { periods_for, Calendar, Period }
 import ./hardware { Hardware }
 import ./history { History }
 import ./job { Job }
@@ -76,7 +76,7 @@ pub type State {
   // These are apart from the machines, whose rows are written again at every check-in.
   pub histories: store.Table<Text, History> = store.Table(),
   pub jobs: store.Table<Text, Job, store.InMemory, JobIndexes> = store.Table(),  // oldest first
-  pub calendar: store.Table<Text, Entry> = store.Table(),                        // by name
+  pub calendar: Calendar = store.Table(),                                        // by name
 }
 
 pub State is store.Tables
@@ -86,6 +86,10 @@ pub const database = saved_state.Database<State>.new()
 pub fn State.classes_for(self, machine: Machine) -> Timetable {
   room = @rooms.get(machine.room) else panic("a machine's room has a timetable")
   room.classes
+}
+
+pub fn State.periods_for(self, machine: Machine) -> List<Period> {
+  periods_for(@calendar, machine.room)
 }
 
 // Returns the job that a machine has, with its id.

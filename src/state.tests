@@ -1,7 +1,7 @@
 // These tests break the rules in `State.rules` on purpose. The routes never do, so nothing else
 // would notice if one were weakened.
 import server/attachments { fake_file }
-import ./calendar { CampusTime }
+import ./calendar { CampusTime, Entry }
 import ./examples { at, small_job }
 import ./move
 import ./progress { Ending, Failure, Progress }
