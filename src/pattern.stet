@@ -42,6 +42,11 @@ fn Pattern.next_busy(self, moment: Moment) -> Span {
   Span { start: monday + slot.start, end: monday + slot.end }
 }
 
+// Returns the first busy moment from this one on, or none if the whole week is quiet.
+pub fn Pattern.busy_from(self, moment: Moment) -> Moment? {
+  if @busy.is_empty() { none } else { max(moment, @next_busy(moment).start) }
+}
+
 // Returns the rest of the quiet stretch that this moment is in, or else the next one. That's none
 // if the whole week is busy, and lasts forever if none of it is.
 pub fn Pattern.quiet_from(self, moment: Moment) -> Span? {
