@@ -34,7 +34,7 @@ fn history_of(state: State, name: Str, now: Moment) -> History {
 }
 
 pub fn outlook(state: State, name: Str, machine: Machine, now: Moment) -> Outlook {
-  history_of(state, name, now).outlook(state.classes_for(machine), now)
+  history_of(state, name, now).outlook(state.classes_for(machine), state.periods_for(machine), now)
 }
 
 // Notes that a machine has checked in, and learns from any absence that this ends.
@@ -78,7 +78,8 @@ pub fn is_running(state: State, run: Run, times: Times) -> Bool {
 // Returns whether a run's machine has usual quiet stretches, but none that a transfer fits in.
 pub fn has_slow_link(state: State, job: Job, run: Run, now: Moment) -> Bool {
   machine = machine_of(state, run)
-  longest = outlook(state, run.machine, machine, now).usual_week.longest_quiet() else return false
+  expected = outlook(state, run.machine, machine, now)
+  longest = expected.schedule.usual_week().longest_quiet() else return false
   longest < machine.hardware.transfer_time(job.transfer_bytes())
 }
 
@@ -101,5 +102,5 @@ pub fn forecast_stay(state: State, job: Job, run: Run, times: Times) -> Stay {
 
   from = resumes else return Stay { resumes: none, finish: none }
   work = forecast.work_to_continue(job, run, machine.hardware, expected)
-  Stay { resumes, finish: work.finish(expected.usual_week, from) }
+  Stay { resumes, finish: work.finish(expected.schedule, from) }
 }

@@ -153,7 +153,7 @@ test "a silence and the student who ends it are two absences, in forecasts and i
     sent = Report { in_use: minute < visit, restarted: restarted and minute == 0 }
     record_check_in(edit state, "pc", machine_of(state, run), sent, times)
     if not sent.in_use { break }
-    expected = History { watched_since: left, interruptions: cuts }.outlook([], times.now)
+    expected = History { watched_since: left, interruptions: cuts }.outlook([], [], times.now)
     expect forecast_stay(state, job, run, times).resumes
       == expected.expected_return(student.start, times.now)
   }

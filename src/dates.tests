@@ -2,7 +2,7 @@
 // and replies show times three hours earlier.
 import server/scenarios { Reply, TestClient, move_clock }
 import ./campus { add_machine, add_researcher, admin, class, report, set_entry, set_link }
-import ./campus { new_job, set_room, with_server }
+import ./campus { new_job, set_clock, set_room, with_server }
 import ./timetable { Day }
 
 with scenarios
@@ -27,18 +27,23 @@ fn Scene.shown(self, id: Str, field: Str) -> Text { @hana.get("/jobs/{id}").text
 
 fn ask(pc: TestClient) -> Reply { pc.post("/check-in", `{}`) }
 
-// Has a machine check in each minute with one more unit saved, and returns its last plan.
+// Has a machine check in each minute from noon with one more unit saved, and returns its last plan.
+// Each call takes a little time, so it sets the clock, to the middle of a second.
 fn work(pc: TestClient, id: Str, minutes: Int) -> Reply {
   for units in 1..minutes {
-    move_clock(1m)
+    set_clock(9h + 1m * units + 500ms)
     expect report(pc, id, 1, units).text_at("plan.action") == "run"
   }
 
-  move_clock(1m)
+  set_clock(9h + 1m * minutes + 500ms)
   report(pc, id, 1, minutes)
 }
 
 fn machine(name: Str, field: Str) -> Text { admin().get("/machines/{name}").text_at(field) }
+
+fn stretch(name: Str, index: Int) -> (Text, Text) {
+  (machine(name, "quiet_stretches.{index}.start"), machine(name, "quiet_stretches.{index}.end"))
+}
 
 fn utc(time: Str) -> Text { "2027-{time}.000Z" }
 
@@ -48,11 +53,14 @@ test "a machine stops for a dated class in its room, and keeps its job" {
     set_entry("exam", "class", "2027-03-01T14:00", "2027-03-01T16:00", ["lab"])
     id = scene.submit()
     expect ask(scene.pc1).text_at("plan.stop_at") == utc("03-01T11:00:00")
+    expect scene.shown(id, "expected_finish") == utc("03-01T21:01:01")
 
     paused = work(scene.pc1, id, minutes: 120)
     expect paused.text_at("plan.action") == "pause" and paused.text_at("plan.reason") == "class"
     expect machine("pc1", "condition") == "in_class" and scene.shown(id, "status") == "waiting"
+    expect scene.shown(id, "machine_expected_back") == utc("03-01T13:00:00")
     expect machine("pc2", "condition") == "silent"
+    expect stretch("pc2", 0) == (utc("03-01T11:00:00"), utc("03-08T11:00:00"))
   })
 }
 
@@ -65,6 +73,7 @@ test "a holiday cancels weekly classes for the time that it covers, but not a da
 
     set_entry("exam", "class", "2027-03-02T09:00", "2027-03-02T11:00", ["lab"])
     expect ask(scene.pc1).text_at("plan.stop_at") == utc("03-02T06:00:00")
+    expect stretch("pc1", 1) == (utc("03-02T08:00:00"), utc("03-03T07:00:00"))
 
     for name in ["adwa", "exam"] { _ = admin().delete("/calendar/{name}") }
     expect ask(scene.pc1).text_at("plan.stop_at") == utc("03-02T05:00:00")
@@ -93,5 +102,101 @@ test "an entry for every room shows at once, even in a room that's added later" 
 
     _ = admin().delete("/calendar/exam")
     expect scene.shown(id, "status") == "running" and ask(scene.pc1).int_at("plan.run") == 1
+  })
+}
+
+test "a machine uploads before an announced cut, and keeps its job if the power stays on" {
+  with_server(() => {
+    scene = two_rooms()
+    set_entry("cut", "power_cut", "2027-03-01T12:30", "2027-03-01T18:00")
+    id = scene.submit()
+    first = ask(scene.pc1)
+    expect first.text_at("plan.upload_at") == utc("03-01T09:28:59")
+    expect first.text_at("plan.stop_at") == utc("03-02T05:00:00")
+
+    _ = work(scene.pc1, id, minutes: 29)
+    move_clock(31m)
+    expect scene.shown(id, "machine_expected_back") == utc("03-01T15:00:00")
+
+    move_clock(1m)
+    expect report(scene.pc1, id, 1, 29, restarted: true).text_at("plan.action") == "run"
+    expect scene.shown(id, "status") == "running"
+    _ = scene.submit()
+    expect ask(scene.pc2).text_at("plan.action") == "idle"
+  })
+}
+
+test "a move is weighed with both rooms' calendars" {
+  (ends, annex_has_class, moves) =
+    each(("22:00", false, false), ("22:01", false, true), ("22:01", true, false))
+  with_server(() => {
+    scene = two_rooms()
+    set_entry("exam", "class", "2027-03-01T17:00", "2027-03-01T{ends}", ["lab"])
+    if annex_has_class {
+      set_entry("night", "class", "2027-03-02T01:00", "2027-03-02T02:00", ["annex"])
+    }
+
+    id = scene.submit()
+    _ = ask(scene.pc1)
+    _ = work(scene.pc1, id, minutes: 300)
+    expect ask(scene.pc2).text_at("plan.action") == if moves { "run" } else { "idle" }
+    expect scene.shown(id, "lost_units") == if moves { "300" } else { "0" }
+    if not annex_has_class {
+      expect scene.shown(id, "expected_finish") == utc("03-02T00:01:01")
+    }
+  })
+}
+
+test "a machine that's silent in a holiday is overdue for all of it" {
+  with_server(() => {
+    scene = two_rooms()
+    set_entry("adwa", "holiday", "2027-03-02T00:00", "2027-03-03T00:00")
+    id = scene.submit(units: 6_000)
+    _ = ask(scene.pc1)
+    expect work(scene.pc1, id, minutes: 20 * 60).text_at("plan.action") == "run"
+    move_clock(3h)
+    expect scene.shown(id, "machine_expected_back") == utc("03-02T11:00:00")
+  })
+}
+
+test "a job that fits only in a holiday is given then, if it would finish" {
+  units = each(1, 2)
+  with_server(() => {
+    scene = two_rooms(class_days: 7)
+    id = scene.submit(units, seconds_per_unit: 86_400)
+    expect ask(scene.pc1).text_at("plan.action") == "idle"
+
+    set_entry("adwa", "holiday", "2027-03-02T00:00", "2027-03-03T00:00")
+    _ = ask(scene.pc1)
+    if units == 1 {
+      expect scene.shown(id, "expected_finish") == utc("03-02T09:01:01")
+    } else {
+      expect scene.shown(id, "status") == "queued"
+    }
+  })
+}
+
+test "a forecast goes by dates that are months ahead" {
+  with_server(() => {
+    scene = two_rooms()
+    id = scene.submit(units: 100_000)
+    _ = ask(scene.pc2)
+    expect scene.shown(id, "expected_finish") == utc("05-09T19:41:01")
+    set_entry("course", "class", "2027-04-01T00:00", "2027-07-30T00:00", ["annex"])
+    expect scene.shown(id, "expected_finish") == utc("09-06T19:41:01")
+  })
+}
+
+// At a byte a second, a transfer of 60,000 bytes is allowed nearly 21 hours.
+test "a link is slow or not by the usual week alone" {
+  (class_days, kind) = each((7, "holiday"), (5, "class"))
+  with_server(() => {
+    scene = two_rooms()
+    id = scene.hana.post("/jobs", new_job(checkpoint_bytes: 60_000)).text_at("id")
+    _ = ask(scene.pc1)
+    set_link("pc1", 1)
+    set_room("lab", Day.all.first_items(class_days).map(day => class(day.name, "08:00", "12:00")))
+    set_entry("month", kind, "2027-03-01T00:00", "2027-04-01T00:00")
+    expect scene.hana.get("/jobs/{id}").contains("slow_link") == (class_days == 7)
   })
 }

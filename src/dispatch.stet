@@ -219,8 +219,8 @@ fn find_offer(state: State, name: Str, machine: Machine, times: Times, from: Str
     if job.has_failed_on(name) or barred.has(job.owner) { continue }
 
     work = forecast.work_to_restart(job, machine.hardware, outlook)
-    if not work.can_begin(outlook.usual_week, times.now) { continue }
-    restarting = work.finish(outlook.usual_week, times.now) else continue
+    if not work.can_begin(outlook.schedule, times.now) { continue }
+    restarting = work.finish(outlook.schedule, times.now) else continue
     prove finish_by_restarting(state, job, name, times.now) == restarting
     prove state.jobs.row(row.key()) is some(stored) and identical(stored, job)
     run = current else return Offer { id: row.key(), move: none }

@@ -1,10 +1,12 @@
 // Values for the tests of the planning rules.
 import ./calendar { Kind, Period }
+import ./eras { Eras }
 import ./job { Job }
 import ./pattern { Span }
 import ./progress { Progress }
+import ./schedule { Schedule }
 import ./timetable { Class, ClockTime, Day }
-import ./week { one_day }
+import ./week { one_day, Slot }
 
 // Monday 2027-03-01, at 00:00 on campus.
 const first_midnight = Moment.from_seconds(1_803_848_400)
@@ -19,6 +21,8 @@ pub fn lecture(day: Day, from: Duration, until: Duration) -> Class {
 pub fn dated(kind: Kind, start: Moment, end: Moment) -> Period {
   Period { kind, span: Span { start, end } }
 }
+
+pub fn every_week(busy: [Slot]) -> Schedule { Schedule(busy, [], Eras([])) }
 
 // A job of 100 units that take a minute each.
 pub fn small_job() -> Job {

@@ -6,6 +6,7 @@ import ./history { Outlook }
 import ./job { Job }
 import ./pattern { Pattern, Span }
 import ./progress { Run }
+import ./schedule { Schedule }
 import ./week { one_week }
 
 // A finish that's further off than a hundred years counts as never.
@@ -48,24 +49,28 @@ pub fn work_to_continue(job: Job, run: Run, hardware: Hardware, outlook: Outlook
 }
 
 // Returns whether a unit would be done before the machine is next expected to be busy.
-pub fn Work.can_begin(self, week: Pattern, now: Moment) -> Bool {
-  week.quiet_from(now) is some(stretch)
+pub fn Work.can_begin(self, schedule: Schedule, now: Moment) -> Bool {
+  schedule.quiet_from(now) is some(stretch)
     and stretch.start == now
     and @download + @unit_time <= stretch.length()
 }
 
 // Returns when the result would have been uploaded, or none if it never would.
-pub fn Work.finish(self, week: Pattern, from: Moment) -> Moment? {
-  downloaded = try after_transfer(week, from, @download)
-  computed = try after_units(week, downloaded, @units, @unit_time)
+pub fn Work.finish(self, schedule: Schedule, from: Moment) -> Moment? {
+  downloaded = try after_transfer(schedule, from, @download)
+  computed = try after_units(schedule, downloaded, @units, @unit_time)
   if computed - from > horizon { return none }
-  after_transfer(week, computed, @upload)
+  after_transfer(schedule, computed, @upload)
 }
 
-fn after_transfer(week: Pattern, from: Moment, length: Duration) -> Moment? {
-  if length == 0s { return from }
+fn after_transfer(schedule: Schedule, start: Moment, length: Duration) -> Moment? {
+  if length == 0s { return start }
   if length > one_week { return none }  // No plan reaches further than that.
 
+  (from, left) = try schedule.work_through_dates(start, 1, length)
+  if left == 0 { return from }
+
+  week = schedule.usual_week()
   var stretch = try week.quiet_from(from)
   while stretch.length() < length {
     // After a week, the same stretches come again.
@@ -76,7 +81,12 @@ fn after_transfer(week: Pattern, from: Moment, length: Duration) -> Moment? {
   stretch.start + length
 }
 
-fn after_units(week: Pattern, from: Moment, units: Int, unit_time: Duration) -> Moment? {
+fn after_units(schedule: Schedule, from: Moment, units: Int, unit_time: Duration) -> Moment? {
+  (reached, left) = try schedule.work_through_dates(from, units, unit_time)
+  after_usual_units(schedule.usual_week(), reached, left, unit_time)
+}
+
+fn after_usual_units(week: Pattern, from: Moment, units: Int, unit_time: Duration) -> Moment? {
   if units == 0 { return from }
   first = try week.quiet_from(from)
   if first.length() / unit_time >= units { return first.start + unit_time * units }

@@ -1,5 +1,7 @@
-import ./examples { at, lecture, small_job }
+import random
+import ./examples { at, every_week, lecture, small_job }
 import ./history { History }
+import ./plain_schedule { draw_schedule, last_date, quarter_at, PlainSchedule }
 import ./week { Slot }
 
 test "a restart pays for the download and the repeated work, at the new machine's speed" {
@@ -11,7 +13,7 @@ test "a restart pays for the download and the repeated work, at the new machine'
   run = job.progress.runs[0]
 
   hardware = Hardware { speed_percent: 200, link_bytes_per_second: 1_000 }
-  outlook = History { watched_since: now }.outlook([], now)
+  outlook = History { watched_since: now }.outlook([], [], now)
   expect work_to_restart(job, hardware, outlook)
     == Work { download: 11m, units: 70, unit_time: 30s, upload: 11m }
   expect work_to_continue(job, run, hardware, Outlook { ..outlook, uptime: 75 })
@@ -19,7 +21,7 @@ test "a restart pays for the download and the repeated work, at the new machine'
 }
 
 test "work goes round a class, and isn't begun just before one" {
-  week = Pattern([lecture(:monday, 8h, 10h).slot()])
+  week = every_week([lecture(:monday, 8h, 10h).slot()])
   work = Work { download: 10m, units: 3, unit_time: 40m, upload: 10m }
   expect work.finish(week, at(:monday, 7h)) == at(:monday, 11h + 30m)
   expect work.can_begin(week, at(:monday, 7h + 10m))
@@ -27,7 +29,8 @@ test "work goes round a class, and isn't begun just before one" {
 }
 
 test "a finish that's out of sight is never" {
-  week = Pattern(if each(true, false) { [lecture(:monday, 8h, 10h).slot()] } else { List<Slot>() })
+  week =
+    every_week(if each(true, false) { [lecture(:monday, 8h, 10h).slot()] } else { List<Slot>() })
   now = at(:monday, 0s)
   endless = Work { download: 0s, units: 1_000_000, unit_time: each(24h, 240_000h), upload: 1m }
   expect endless.finish(week, now) is none
@@ -62,7 +65,7 @@ test "a forecast agrees with working through each quarter of a day" (
   unit_time: Few,
   upload: Few,
 ) {
-  week = Pattern(busy.map(quarter => Slot { start: 6h * quarter, end: 6h * (quarter + 1) }))
+  week = every_week(busy.map(quarter => Slot { start: 6h * quarter, end: 6h * (quarter + 1) }))
   work = Work {
     download: 6h * (download else 0),
     units: Int(units),
@@ -75,4 +78,39 @@ test "a forecast agrees with working through each quarter of a day" (
   steps.push(upload)
   expected = plain_finish(busy, from, steps).map(quarter => at(:monday, 6h * quarter))
   expect work.finish(week, at(:monday, 6h * from)) == expected
+}
+
+// The same by the real dates. A step that has had three usual weeks will never be done.
+fn plain_dated_finish(plain: PlainSchedule, from: Int, steps: [Int]) -> Int? {
+  var quarter = from
+  for length in steps {
+    deadline = max(quarter, last_date) + 3 * 28 + length
+    var done = 0
+    while done < length {
+      if quarter > deadline { return none }
+      done = if plain.is_quiet(quarter) { done + 1 } else { 0 }
+      quarter += 1
+    }
+  }
+
+  quarter
+}
+
+test "a forecast across the calendar agrees with working through each quarter of a day" {
+  var rng = random.new(u64(each(0..4_000)))
+  plain = draw_schedule(edit rng)
+  from = rng.below(4 * 28)
+  longest = [2, 5, 28][rng.below(3)]
+  (download, upload) = (rng.below(longest), 1 + rng.below(longest))
+  (units, unit_time) =
+    (rng.below([3, 40, 300][rng.below(3)]), 1 + rng.below([2, 5, 40][rng.below(3)]))
+  work = Work { download: 6h * download, units, unit_time: 6h * unit_time, upload: 6h * upload }
+
+  steps = [download] + List.filled(units, unit_time) + [upload]
+  expected = plain_dated_finish(plain, from, steps).map(quarter => quarter_at(quarter))
+  expect work.finish(plain.real(), quarter_at(from)) == expected
+
+  first_unit = List.filled_by(download + unit_time, i => from + i)
+  expect work.can_begin(plain.real(), quarter_at(from))
+    == first_unit.all(quarter => plain.is_quiet(quarter))
 }

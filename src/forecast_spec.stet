@@ -2,6 +2,7 @@
 // This reads the stored rows itself, so that the code can't pick the wrong machine, link, size or
 // count unnoticed. It shares `History.outlook`, `Outlook.expected_return`, `Work.can_begin` and
 // `Work.finish` with the code, and those are only tested.
+import ./calendar { periods_for }
 import ./calendar_spec { is_class_time }
 import ./forecast { Work }
 import ./hardware { Hardware }
@@ -33,7 +34,7 @@ pub spec fn learned(state: State, name: Str, now: Moment) -> Outlook? {
   machine = try state.machines.row(name)
   room = try state.rooms.row(machine.room)
   history = state.histories.row(name) else History { watched_since: now }
-  history.outlook(room.classes, now)
+  history.outlook(room.classes, periods_for(state.calendar, machine.room), now)
 }
 
 // When a machine would finish a job from its uploaded progress, or none if it can't begin now.
@@ -42,7 +43,7 @@ pub spec fn finish_by_restarting(state: State, job: Job, name: Str, now: Moment)
   outlook = try learned(state, name, now)
   uploaded = job.progress.uploaded
   work = work_left(job, uploaded, uploaded > 0, machine.hardware, outlook.uptime)
-  if work.can_begin(outlook.usual_week, now) { work.finish(outlook.usual_week, now) } else { none }
+  if work.can_begin(outlook.schedule, now) { work.finish(outlook.schedule, now) } else { none }
 }
 
 // Whether a student is at the machine, or it hasn't been heard from by a server that was listening.
@@ -78,5 +79,5 @@ pub spec fn finish_by_waiting(state: State, job: Job, run: Run, times: Times) ->
   left_at = if is_missing(presence, times) { presence.last_free } else { times.now }
   back_at = try outlook.expected_return(left_at, times.now)
   work = work_left(job, run.saved, run.needs_download, machine.hardware, outlook.uptime)
-  work.finish(outlook.usual_week, back_at)
+  work.finish(outlook.schedule, back_at)
 }

@@ -1,5 +1,8 @@
 // What the server learns about a machine from its past interruptions.
+import ./calendar { Period }
+import ./eras { Eras }
 import ./pattern { Pattern, Span }
+import ./schedule { Schedule }
 import ./timetable { Class }
 import ./week { a_monday, one_day, one_week, Slot }
 
@@ -76,22 +79,23 @@ pub type Percent = Int where 1 <= it <= 100
 
 // What's expected of a machine. A surprise is an interruption in a time that's usually quiet.
 pub data Outlook {
-  usual_week: Pattern,
+  schedule: Schedule,
   uptime: Percent,  // the share of its usual quiet time that surprises have left
   time_between_surprises: Duration,
   surprises: List<Duration>,  // the quiet time that each one took, shortest first
 }
 
-pub fn History.outlook(self, classes: [Class], now: Moment) -> Outlook {
+pub fn History.outlook(self, classes: [Class], periods: [Period], now: Moment) -> Outlook {
   window = Span { start: max(@watched_since, now - memory), end: now }
   ordinary = within(window, @interruptions.filter(it => it.length() <= longest_ordinary_absence))
-  usual_week = Pattern(classes.map(class => class.slot()) + habits(ordinary))
+  schedule = Schedule(classes.map(class => class.slot()), habits(ordinary), Eras(periods))
+  usual_week = schedule.usual_week()
 
   surprises = quiet_taken(usual_week, within(window, @interruptions))
   ordinary_surprises = quiet_taken(usual_week, ordinary)
   kept = assumed_quiet + usual_week.quiet_in(window) - total(surprises)
   Outlook {
-    usual_week,
+    schedule,
     uptime: (kept.seconds() * 100).ceil_div((kept + total(ordinary_surprises)).seconds()),
     time_between_surprises: kept / (ordinary_surprises.size + 1),
     surprises: surprises.sorted(),
@@ -106,7 +110,7 @@ fn total(lengths: [Duration]) -> Duration { lengths.sum(length => length.micros(
 
 // Returns when a machine that was last free at `since` is expected to be free again.
 pub fn Outlook.expected_return(self, since: Moment, now: Moment) -> Moment? {
-  overdue = @usual_week.quiet_in(Span { start: since, end: now })
+  overdue = @schedule.quiet_in(Span { start: since, end: now })
   longer = @surprises.filter(length => length > overdue)
   further = if overdue <= patience {
     0s
@@ -117,5 +121,5 @@ pub fn Outlook.expected_return(self, since: Moment, now: Moment) -> Moment? {
     longer[longer.size / 2] - overdue
   }
 
-  @usual_week.after_quiet(now, further)
+  @schedule.after_quiet(now, further)
 }

@@ -13,7 +13,7 @@ fn history_of(absences: [(Moment, Duration)], classes: [Class] = []) -> History 
 // Returns when the machine is next expected to be busy, as seen on the Monday of a later week.
 fn next_busy(history: History, weeks: Int) -> Duration? {
   monday = first_day + one_week * weeks
-  stretch = try history.outlook([], monday).usual_week.quiet_from(monday)
+  stretch = try history.outlook([], [], monday).schedule.quiet_from(monday)
   if stretch.length() > one_week { none } else { stretch.length() }
 }
 
@@ -41,11 +41,12 @@ test "a class leaves no habit, but students who stay after it do" {
 test "a long repair doesn't keep a machine out of work" {
   repaired = history_of([(first_day, one_day * 18)])
   expect next_busy(repaired, 3) is none
-  expect repaired.outlook([], first_day + one_day * each(18, 37)).uptime == 100
+  expect repaired.outlook([], [], first_day + one_day * each(18, 37)).uptime == 100
 }
 
 test "surprises lower a machine's uptime" {
-  outlook = history_of([(at(:monday, 3h), 4h), (at(:monday, 20h), 6h)]).outlook([], first_day + 32h)
+  outlook =
+    history_of([(at(:monday, 3h), 4h), (at(:monday, 20h), 6h)]).outlook([], [], first_day + 32h)
   expect outlook.uptime == 75 and outlook.time_between_surprises == 10h
 }
 
@@ -53,14 +54,15 @@ test "a machine is expected back after the middle one of its absences that were 
   history = history_of([(at(:monday, 1h), 10m), (at(:monday, 5h), 1h), (at(:monday, 9h), 5h)])
   left = at(:friday, 0s)
   for (away, expected) in [(5m, 1h), (2h, 5h), (6h, 12h)] {
-    expect history.outlook([], left + away).expected_return(left, left + away) == left + expected
+    expect history.outlook([], [], left + away).expected_return(left, left + away)
+      == left + expected
   }
 }
 
 test "a machine that left for a class is expected when the class ends" {
   history = history_of([(at(:monday, 1h), 5h)])
   now = at(:friday, 9h)
-  outlook = history.outlook([lecture(:friday, 8h, 10h)], now)
+  outlook = history.outlook([lecture(:friday, 8h, 10h)], [], now)
   expect outlook.expected_return(at(:friday, 8h - 1m), now) == at(:friday, 10h)
 }
 
@@ -69,7 +71,8 @@ test "a class doesn't use up the quiet time for which a machine is expected to s
   classes = Day.all.map(day => lecture(day, 8h, 12h))
   history = history_of([(at(:monday, 6h), 9h)], classes)
   now = at(:tuesday, 6h + 10m)
-  expect history.outlook(classes, now).expected_return(at(:tuesday, 6h), now) == at(:tuesday, 15h)
+  expect history.outlook(classes, [], now).expected_return(at(:tuesday, 6h), now)
+    == at(:tuesday, 15h)
 }
 
 type Minute = Int where 0 <= it < 7 * 1_440
@@ -85,12 +88,12 @@ test "an absence that repeats last week's is expected to end as that one did" (
   past = history.interruptions.first() else return
   left = past.start + one_week
   (now, back) = (left + 1m * so_far, past.end + one_week)
-  outlook = history.outlook(classes, now)
+  outlook = history.outlook(classes, [], now)
 
   // It has to have been missed, and not to have outlasted the other.
-  away = outlook.usual_week.quiet_in(Span { start: left, end: now })
-  if not (3m < away < outlook.usual_week.quiet_in(past)) { return }
-  expect outlook.expected_return(left, now) == outlook.usual_week.quiet_from(back)?.start
+  away = outlook.schedule.quiet_in(Span { start: left, end: now })
+  if not (3m < away < outlook.schedule.quiet_in(past)) { return }
+  expect outlook.expected_return(left, now) == outlook.schedule.quiet_from(back)?.start
 }
 
 test "an outlook can be made from any history, even if the clock jumped" (
@@ -100,7 +103,7 @@ test "an outlook can be made from any history, even if the clock jumped" (
 ) {
   history = history_of(absences.map(((at, n)) => (first_day + 1m * Int(at), 1m * Int(n))), classes)
   now = first_day + 1m * Int(minutes)
-  outlook = history.outlook(classes, now)
+  outlook = history.outlook(classes, [], now)
   expect outlook.time_between_surprises > 0s
   if outlook.expected_return(first_day, now) is some(back) { expect back >= now }
 }
@@ -216,12 +219,12 @@ test "what's learned agrees with counting each minute" {
   classes = Day.all.map(day => lecture(day, 8h, 10h))
   history =
     history_of(absences.map(it => (first_day + 1m * it.start, 1m * (it.end - it.start))), classes)
-  outlook = history.outlook(classes, moment)
+  outlook = history.outlook(classes, [], moment)
   expect outlook.uptime == plain.uptime
   expect outlook.surprises == plain.surprises.sorted().map(length => 1m * length)
   for minute in 0..minutes_per_week by 5 {
     start = first_day + 1m * minute
-    expect (outlook.usual_week.quiet_from(start)?.start == start) == plain.is_quiet(minute)
+    expect (outlook.schedule.quiet_from(start)?.start == start) == plain.is_quiet(minute)
   }
 
   for away in lengths {

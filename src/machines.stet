@@ -90,7 +90,7 @@ fn show(_: Admin, request: Request, name: Name) -> MachineDetails {
     MachineDetails {
       machine: format.Flat(view(state, name, machine, times)),
       uptime_percent: outlook.uptime,
-      quiet_stretches: outlook.usual_week.stretches_in(next_week),
+      quiet_stretches: outlook.schedule.stretches_in(next_week),
     }
   })
 }

@@ -26,7 +26,7 @@ pub fn next_upload(run: Situation, outlook: Outlook) -> Moment? {
   if run.has_result { return run.now }
 
   var quiet_until = run.stop_at
-  if outlook.usual_week.quiet_from(run.now) is some(stretch) and stretch.start == run.now {
+  if outlook.schedule.quiet_from(run.now) is some(stretch) and stretch.start == run.now {
     quiet_until = min(quiet_until, stretch.end)
   }
 

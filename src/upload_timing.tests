@@ -1,5 +1,4 @@
-import ./examples { at, lecture }
-import ./pattern { Pattern }
+import ./examples { at, every_week, lecture }
 import ./timetable { free_until, Class, Day }
 import ./week { Slot }
 
@@ -12,7 +11,7 @@ const situation = Situation {
 }
 
 fn outlook(time_between_surprises: Duration, busy: [Slot] = []) -> Outlook {
-  Outlook { usual_week: Pattern(busy), uptime: 100, time_between_surprises, surprises: [] }
+  Outlook { schedule: every_week(busy), uptime: 100, time_between_surprises, surprises: [] }
 }
 
 test "a machine that's interrupted more often uploads more often" {
