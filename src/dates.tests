@@ -200,3 +200,29 @@ test "a link is slow or not by the usual week alone" {
     expect scene.hana.get("/jobs/{id}").contains("slow_link") == (class_days == 7)
   })
 }
+
+// It checks in every third minute, which is as good as every minute, and makes the test cheaper.
+test "absences that are entered afterward are no longer learned from" {
+  set_time_limit(120s)
+  with_server(() => {
+    scene = two_rooms()
+    for minute in 12 * 60..=(14 * 24 + 12) * 60 by 3 {
+      if minute / 1_440 is 1 | 8 and 13 * 60 < minute % 1_440 < 17 * 60 { continue }
+      set_clock(1m * minute - 3h + 500ms)
+      _ = ask(scene.pc2)
+    }
+
+    for kind in ["class", "holiday", "power_cut"] {
+      expect stretch("pc2", 0).1 == utc("03-16T10:00:00")
+      expect stretch("pc2", 1).0 == utc("03-16T14:00:00")
+
+      set_entry("first", kind, "2027-03-02T13:00", "2027-03-02T17:00")
+      expect stretch("pc2", 0) == (utc("03-15T09:00:00"), utc("03-22T09:00:00"))
+      expect machine("pc2", "uptime_percent") == "99"
+      set_entry("second", kind, "2027-03-09T13:00", "2027-03-09T17:00", ["annex"])
+      expect machine("pc2", "uptime_percent") == "100"
+
+      for name in ["first", "second"] { _ = admin().delete("/calendar/{name}") }
+    }
+  })
+}

@@ -50,3 +50,20 @@ pub fn Eras.each_part(self, span: Span, visit: fn(Mode, Span)) {
 
   visit(:usual, Span { start, end: span.end })
 }
+
+// Returns how much of a span no entry covers.
+pub fn Eras.usual_time_in(self, span: Span) -> Duration {
+  var total = 0s
+  @each_part(span, (mode, part) => if mode is :usual { total += part.length() })
+  total
+}
+
+// Returns the parts of some spans that no entry covers.
+pub fn Eras.usual_parts(self, spans: [Span]) -> List<Span> {
+  var parts = List<Span>()
+  for span in spans {
+    @each_part(span, (mode, part) => if mode is :usual { parts.push(part) })
+  }
+
+  parts
+}

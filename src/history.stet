@@ -32,8 +32,8 @@ pub data History {
   interruptions: List<Span> = [],  // in order, and not overlapping
 }
 
-// Remembers an absence that has ended. If it began with a class, only the time after that counts,
-// so a class leaves no habit behind when it's taken off the timetable.
+// Remembers an absence that has ended. If it began with a weekly class, only the time after that
+// counts, so a class leaves no habit behind when it's taken off the timetable.
 pub fn History.record(edit self, absence: Span, classes: [Class]) {
   missed_at = absence.start + patience
   free = Pattern(classes.map(class => class.slot())).quiet_from(missed_at) else return
@@ -85,15 +85,20 @@ pub data Outlook {
   surprises: List<Duration>,  // the quiet time that each one took, shortest first
 }
 
+// Time that a period covers teaches nothing. It's left out here, and not when an absence is
+// recorded, since the calendar may be changed afterward.
 pub fn History.outlook(self, classes: [Class], periods: [Period], now: Moment) -> Outlook {
+  eras = Eras(periods)
   window = Span { start: max(@watched_since, now - memory), end: now }
-  ordinary = within(window, @interruptions.filter(it => it.length() <= longest_ordinary_absence))
-  schedule = Schedule(classes.map(class => class.slot()), habits(ordinary), Eras(periods))
-  usual_week = schedule.usual_week()
+  counted = @interruptions.filter(it => eras.usual_time_in(it) > patience)
+  ordinary =
+    within(window, counted.filter(it => eras.usual_time_in(it) <= longest_ordinary_absence))
+  usually_away = habits(eras.usual_parts(ordinary))
+  schedule = Schedule(classes.map(class => class.slot()), usually_away, eras)
 
-  surprises = quiet_taken(usual_week, within(window, @interruptions))
-  ordinary_surprises = quiet_taken(usual_week, ordinary)
-  kept = assumed_quiet + usual_week.quiet_in(window) - total(surprises)
+  surprises = quiet_taken(schedule, within(window, counted))
+  ordinary_surprises = quiet_taken(schedule, ordinary)
+  kept = assumed_quiet + schedule.usual_quiet_in(window) - total(surprises)
   Outlook {
     schedule,
     uptime: (kept.seconds() * 100).ceil_div((kept + total(ordinary_surprises)).seconds()),
@@ -102,8 +107,8 @@ pub fn History.outlook(self, classes: [Class], periods: [Period], now: Moment) -
   }
 }
 
-fn quiet_taken(usual_week: Pattern, interruptions: [Span]) -> List<Duration> {
-  interruptions.map(past => usual_week.quiet_in(past)).filter(taken => taken > 0s)
+fn quiet_taken(schedule: Schedule, interruptions: [Span]) -> List<Duration> {
+  interruptions.map(past => schedule.usual_quiet_in(past)).filter(taken => taken > 0s)
 }
 
 fn total(lengths: [Duration]) -> Duration { lengths.sum(length => length.micros()) * 1us }

@@ -1,5 +1,6 @@
 import random
-import ./examples { at, lecture }
+import ./calendar { Kind }
+import ./examples { at, dated, lecture }
 import ./timetable { Day }
 
 const first_day = at(:monday, 0s)
@@ -75,6 +76,22 @@ test "a class doesn't use up the quiet time for which a machine is expected to s
     == at(:tuesday, 15h)
 }
 
+test "a weekly exam leaves no habit, though the machine was last heard a minute before it" {
+  exam = at(:tuesday, 8h)
+  history = history_of([(exam - 1m, 4h + 2m), (exam + one_week - 1m, 4h + 2m)])
+  exams = [0s, one_week].map(later => dated(:class, exam + later, exam + later + 4h))
+  outlook = history.outlook([], exams, first_day + one_week * 2)
+  expect outlook.schedule.usual_week().longest_quiet() == one_week and outlook.surprises.is_empty()
+}
+
+test "what an entry leaves of an absence is one absence, and may be an ordinary one" {
+  history = history_of([(at(:monday, 7h), one_day * 5 + 3h)])
+  covered = dated(each(Kind.all), at(:monday, 8h), at(:saturday, 8h))
+  outlook = history.outlook([], [covered], at(:saturday, 12h))
+  expect outlook.surprises == [3h] and outlook.time_between_surprises == 8h + 30m
+  expect outlook.uptime == 85
+}
+
 type Minute = Int where 0 <= it < 7 * 1_440
 type Length = Int where 4 <= it <= 3 * 1_440
 
@@ -99,11 +116,16 @@ test "an absence that repeats last week's is expected to end as that one did" (
 test "an outlook can be made from any history, even if the clock jumped" (
   absences: List<(i16, u16)>,
   classes: List<Class>,
+  entries: List<(Kind, i16, u16)>,
   minutes: i16,
 ) {
   history = history_of(absences.map(((at, n)) => (first_day + 1m * Int(at), 1m * Int(n))), classes)
   now = first_day + 1m * Int(minutes)
-  outlook = history.outlook(classes, [], now)
+  periods = entries.map(((kind, at, n)) => {
+    dated(kind, first_day + 1m * Int(at), first_day + 1m * (Int(at) + Int(n) + 1))
+  })
+
+  outlook = history.outlook(classes, periods, now)
   expect outlook.time_between_surprises > 0s
   if outlook.expected_return(first_day, now) is some(back) { expect back >= now }
 }
@@ -121,12 +143,38 @@ data Absence { start: Int, end: Int }
 
 fn has_class(minute: Int) -> Bool { 480 <= minute % 1_440 < 600 }
 
-fn Absence.is_ordinary(self) -> Bool { @end - @start <= 3 * 1_440 }
+data Dated { kind: Kind, start: Int, end: Int }
 
-data PlainOutlook { habits: Set<Int>, uptime: Int = 0, surprises: List<Int> = [] }
+data PlainOutlook {
+  entries: List<Dated>,
+  habits: Set<Int> = Set(),
+  uptime: Int = 0,
+  surprises: List<Int> = [],
+}
+
+fn PlainOutlook.has(self, kind: Kind, minute: Int) -> Bool {
+  @entries.any(it => it.kind == kind and it.start <= minute < it.end)
+}
+
+// Returns the minutes that no entry covers, which are the only ones to teach anything.
+fn PlainOutlook.uncovered(self, from: Int, until: Int) -> List<Int> {
+  List
+    .filled_by(max(until - from, 0), i => from + i)
+    .filter(minute => not @entries.any(it => it.start <= minute < it.end))
+}
+
+fn PlainOutlook.is_ordinary(self, absence: Absence) -> Bool {
+  @uncovered(absence.start, absence.end).size <= 3 * 1_440
+}
+
+fn PlainOutlook.watched_minutes(self, from: Int, until: Int) -> Int {
+  @uncovered(from, until).count(minute => @is_quiet(minute))
+}
 
 fn PlainOutlook.is_quiet(self, minute: Int) -> Bool {
-  not has_class(minute) and not @habits.has(minute % minutes_per_week / 5)
+  if @has(:class, minute) or @has(:power_cut, minute) { return false }
+  (@has(:holiday, minute) or not has_class(minute))
+    and not @habits.has(minute % minutes_per_week / 5)
 }
 
 fn PlainOutlook.quiet_minutes(self, from: Int, until: Int) -> Int {
@@ -138,7 +186,8 @@ fn PlainOutlook.quiet_minutes(self, from: Int, until: Int) -> Int {
   count
 }
 
-fn plain_outlook(absences: [Absence], now: Int) -> PlainOutlook {
+fn plain_outlook(absences: [Absence], entries: [Dated], now: Int) -> PlainOutlook {
+  var plain = PlainOutlook { entries }
   counted = absences.filter_map(absence => {
     start = if has_class(absence.start + 3) {
       absence.start / 1_440 * 1_440 + 600
@@ -146,26 +195,29 @@ fn plain_outlook(absences: [Absence], now: Int) -> PlainOutlook {
       absence.start
     }
 
-    if absence.end - start > 3 { some(Absence { start, end: absence.end }) } else { none }
+    is_long_enough = plain.uncovered(start, absence.end).size > 3
+    if is_long_enough { some(Absence { start, end: absence.end }) } else { none }
   })
 
   from = max(now - 3 * minutes_per_week, 0)
   var steps_hit = Set<Int>(), weeks_hit = Map<Int, Int>()
-  for absence in counted.filter(it => it.is_ordinary()) {
-    for minute in max(absence.start, from)..absence.end { steps_hit.add(minute / 5) }
+  for absence in counted.filter(it => plain.is_ordinary(it)) {
+    for minute in plain.uncovered(max(absence.start, from), absence.end) {
+      steps_hit.add(minute / 5)
+    }
   }
 
   for step in steps_hit { weeks_hit.increment(step % (minutes_per_week / 5)) }
-  habits = Set.of(weeks_hit.keys().filter(step => weeks_hit.get(step) != 1))
+  plain.habits = Set.of(weeks_hit.keys().filter(step => weeks_hit.get(step) != 1))
 
-  var plain = PlainOutlook { habits }, ordinary_loss = 0
+  var ordinary_loss = 0
   for absence in counted {
-    taken = plain.quiet_minutes(max(absence.start, from), absence.end)
+    taken = plain.watched_minutes(max(absence.start, from), absence.end)
     if taken > 0 { plain.surprises.push(taken) }
-    if absence.is_ordinary() { ordinary_loss += taken }
+    if plain.is_ordinary(absence) { ordinary_loss += taken }
   }
 
-  kept = 480 + plain.quiet_minutes(from, now) - plain.surprises.sum()
+  kept = 480 + plain.watched_minutes(from, now) - plain.surprises.sum()
   plain.uptime = (100 * kept).ceil_div(kept + ordinary_loss)
   plain
 }
@@ -209,20 +261,33 @@ fn draw_absences(edit rng: random.Rng, days: Int) -> List<Absence> {
   absences
 }
 
+// Entries begin near absences, so that they often cover all of one, or all but a little.
+fn draw_entries(edit rng: random.Rng, absences: [Absence], now: Int) -> List<Dated> {
+  starts = absences.map(it => it.start) + [now - 200, now - 20, now + 10]
+  List.filled_by(1 + rng.below(12), _ => {
+    start = starts[rng.below(starts.size)] + rng.below(7) - 3
+    length = if rng.below(5) == 0 { 1 + rng.below(5_000) } else { lengths[rng.below(lengths.size)] }
+    Dated { kind: Kind.all[rng.below(3)], start, end: start + length }
+  })
+}
+
 test "what's learned agrees with counting each minute" {
-  var rng = random.new(u64(each(0..40)))
+  (seed, has_calendar) = (each(0..40), each(false, true))
+  var rng = random.new(u64(seed))
   absences = draw_absences(edit rng, days: rng.below(35))
   now = (absences.last()?.end else 0) + 240 + rng.below(3_000)
-  plain = plain_outlook(absences, now)
+  entries = if has_calendar { draw_entries(edit rng, absences, now) } else { List<Dated>() }
+  plain = plain_outlook(absences, entries, now)
 
   moment = first_day + 1m * now
   classes = Day.all.map(day => lecture(day, 8h, 10h))
   history =
     history_of(absences.map(it => (first_day + 1m * it.start, 1m * (it.end - it.start))), classes)
-  outlook = history.outlook(classes, [], moment)
+  periods = entries.map(it => dated(it.kind, first_day + 1m * it.start, first_day + 1m * it.end))
+  outlook = history.outlook(classes, periods, moment)
   expect outlook.uptime == plain.uptime
   expect outlook.surprises == plain.surprises.sorted().map(length => 1m * length)
-  for minute in 0..minutes_per_week by 5 {
+  for minute in 0..now + minutes_per_week by 5 {
     start = first_day + 1m * minute
     expect (outlook.schedule.quiet_from(start)?.start == start) == plain.is_quiet(minute)
   }

@@ -83,6 +83,13 @@ pub fn Schedule.quiet_in(self, span: Span) -> Duration {
   total
 }
 
+// The same, leaving out all the time that an entry covers.
+pub fn Schedule.usual_quiet_in(self, span: Span) -> Duration {
+  var total = 0s
+  @eras.each_part(span, (mode, part) => if mode is :usual { total += @usual_week().quiet_in(part) })
+  total
+}
+
 // Does steps of one length, each within a quiet stretch, until they're done or the calendar's last
 // date has passed. Returns when that is and how many are left, or none if no quiet time ever comes.
 pub fn Schedule.work_through_dates(
