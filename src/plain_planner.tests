@@ -1,6 +1,8 @@
 // A plain version of the rules for giving out and moving jobs, written from NOTES.md. It goes by
 // the simulated campus's own books, and never reads the server's rows. It shares only what's
-// learned from a History, which history.tests checks.
+// learned from a History and when that makes a machine quiet, which history.tests and
+// schedule.tests check.
+import ./calendar { Period }
 import ./examples { at }
 import ./history { History, Outlook }
 import ./pattern { Span }
@@ -9,6 +11,7 @@ import ./timetable { Class }
 // What has been heard from a machine.
 pub data MachineBook {
   classes: List<Class>,
+  periods: List<Period> = [],  // the entries for its room
   speed_percent: Int,
   link: Int,
   history: History,
@@ -73,7 +76,7 @@ pub data Choice { job: Int, restarting: Moment, waiting: Moment? }
 // Returns the job that a free machine with none should get. `waiting` is none unless that's a move.
 pub fn choose(jobs: [JobBook], machines: [MachineBook], asker: Int, now: Moment) -> Choice? {
   pc = machines[asker]
-  outlook = pc.history.outlook(pc.classes, [], now)
+  outlook = pc.history.outlook(pc.classes, pc.periods, now)
   excuses_silence = pc.back_at is some(back) and now - back <= 3m
   for index, job in jobs {
     if job.uploaded == job.units { continue }
@@ -94,13 +97,16 @@ pub fn choose(jobs: [JobBook], machines: [MachineBook], asker: Int, now: Moment)
 fn finish_by_waiting(job: JobBook, pc: MachineBook, now: Moment, excuses_silence: Bool) -> Moment? {
   is_away = pc.is_in_use or (now - pc.last_seen > 3m and not excuses_silence)
   if not pc.is_in_class(now) and not is_away { return none }
-  outlook = pc.history.outlook(pc.classes, [], now)
+  outlook = pc.history.outlook(pc.classes, pc.periods, now)
   left = if is_away { pc.last_free } else { now }
   back = outlook.expected_return(left, now) else panic("every room has quiet time")
   forecast(job, pc, outlook, job.on_its_disk, back).finish
 }
 
 pub fn MachineBook.is_in_class(self, now: Moment) -> Bool {
+  under_way = @periods.filter(it => it.span.start <= now < it.span.end).map(it => it.kind)
+  if under_way.has(:class) { return true }
+  if under_way.has(:holiday) { return false }
   minute = (now - at(:monday, 0s)) / 1m
   @classes.any(class => {
     Int(class.day) == minute / 1_440 % 7

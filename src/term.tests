@@ -1,11 +1,12 @@
 // Plays out weeks on a small campus, a minute at a time. Its machines do as their plans say, while
-// students, power cuts and wiped disks come at random, and it keeps its own books on what they
-// really did.
+// students, power cuts, wiped disks and entries in the calendar come at random, and it keeps its
+// own books on what they really did.
 import random
 import server/attachments { fake_file }
 import ./availability
+import ./calendar { CampusTime, Entry, Kind }
 import ./dispatch
-import ./examples { at, lecture, small_job }
+import ./examples { at, dated, lecture, small_job }
 import ./hardware { Hardware }
 import ./history { History }
 import ./job { Job }
@@ -74,6 +75,27 @@ fn new_campus() -> Campus {
   campus
 }
 
+fn campus_time(minute: Int) -> CampusTime {
+  clock = "{(minute / 60 % 24).zero_pad(2)}:{(minute % 60).zero_pad(2)}"
+  CampusTime.read("2027-03-{(1 + minute / 1_440).zero_pad(2)}T{clock}") else panic("it's in March")
+}
+
+// Adds an entry for one room or all of them. It may be for a time that has begun, or has passed.
+fn Campus.announce(edit self, edit rng: random.Rng, minute: Int) {
+  kind = Kind.all[rng.below(3)]
+  first = max(minute - 300 + rng.below(1_500), 0)
+  end = first + 1 + rng.below(if kind is :holiday { 2_000 } else { 300 })
+  hour = [none, some(8), some(11), some(14)][rng.below(4)]
+  var entry = Entry { kind, starts: campus_time(first), ends: campus_time(end) }
+  if hour is some(from) { entry.rooms = ["room{from}"] }
+  @state.calendar.put("{minute}", entry)
+
+  for index, pc in @computers {
+    if hour is some(from) and from != pc.classes_from { continue }
+    @machines[index].periods.push(dated(kind, opening + 1m * first, opening + 1m * end))
+  }
+}
+
 fn checkpoint_size(units: Int) -> Int { 1_000 + 5 * units }
 
 fn place_of(id: Str) -> Int { id.to_int() else panic("a job's id is a number") }
@@ -112,8 +134,10 @@ fn Campus.check_in(edit self, index: Int, minute: Int) -> Plan {
       and run.machine != pc.name {
     // It has moved. The old machine wasn't at work, and the report now promises an earlier finish.
     @moves += 1
-    from = @computers.first_where(it => it.name == run.machine) else panic("it's on campus")
-    expect from.is_in_class(minute) or minute <= max(from.off_until, from.in_use_until)
+    place = @computers.find_where(it => it.name == run.machine) else panic("it's on campus")
+    from = @computers[place]
+    expect @machines[place].is_in_class(times.now)
+      or minute <= max(from.off_until, from.in_use_until)
     moved = @state.jobs.get(order.job) else panic("it's still there")
     finish =
       availability.forecast_stay(@state, moved, moved.progress.runs[order.run - 1], times).finish
@@ -134,10 +158,6 @@ fn Campus.check_in(edit self, index: Int, minute: Int) -> Plan {
 
   if not kept { @computers[index].saved = none }
   given
-}
-
-fn Computer.is_in_class(self, minute: Int) -> Bool {
-  @classes_from <= minute / 60 % 24 < @classes_from + 4
 }
 
 fn Computer.drop_transfer(edit self) {
@@ -179,7 +199,9 @@ fn Campus.play_minute(edit self, index: Int, minute: Int) {
   @upload(index, order, opening + 1m * minute)
 
   edit pc = @computers[index]
-  expect not pc.is_in_class(minute) and minute >= pc.in_use_until
+  book = @machines[index]
+  expect not book.is_in_class(opening + 1m * minute) and minute >= pc.in_use_until
+  expect book.is_in_class(order.stop_at) and not book.is_in_class(order.stop_at - 1s)
   uploaded = @jobs[place_of(order.job)].uploaded
   expect order.resume_from == (pc.saved?.units else uploaded)
   expect order.download == (pc.saved is none and uploaded > 0)
@@ -195,10 +217,12 @@ test "through classes and power cuts, every job finishes and every unit worked i
 
   // With seed 135, a student sits down at a machine in the minute that it's given a job.
   seed = each(0, 1, 2, 3, 4, 5, 6, 7, 135)
+  has_calendar = each(false, true)
   var rng = random.new(u64(seed)), campus = new_campus(), minute = 0
   for index in 0..campus.computers.size { _ = campus.check_in(index, minute) }
   while campus.state.jobs.all().values().any(job => job.is_open()) {
     expect minute < 14 * 24 * 60
+    if has_calendar and rng.below(300) == 0 { campus.announce(edit rng, minute) }
     for index in 0..campus.computers.size {
       edit pc = campus.computers[index]
       if minute < pc.off_until { continue }
