@@ -7,9 +7,11 @@ import os
 import subprocess
 import time
 from concurrent.futures import ThreadPoolExecutor
+from datetime import datetime, timedelta, timezone
 
 ADMIN = "a-long-token-for-this-test"
 MACHINES = 1000
+ROOMS = ["lab"] + [f"{i:060}" for i in range(1, MACHINES)]  # Their names fill a request's body.
 MEBIBYTE = bytes(range(256)) * 4096
 DAYS = ["monday", "tuesday", "wednesday", "thursday", "friday", "saturday", "sunday"]
 
@@ -44,9 +46,9 @@ def for_each(what, work, items):
     return results
 
 
-def enroll(name, speed):
+def enroll(name, speed, room="lab"):
     hardware = {"speed_percent": speed, "link_bytes_per_second": 10_000_000}
-    machine = {"name": name, "room": "lab", "hardware": hardware}
+    machine = {"name": name, "room": room, "hardware": hardware}
     return call(ADMIN, "POST", "/machines", machine)["token"]
 
 
@@ -58,13 +60,13 @@ def fill_campus():
         {"day": DAYS[(day + 3) % 7], "starts": clock(i * 7), "ends": clock(i * 7 + 5)}
         for i in range(200)
     ]
-    call(ADMIN, "PUT", "/rooms/lab", {"classes": classes})
+    for_each("rooms set", lambda room: call(ADMIN, "PUT", f"/rooms/{room}", {"classes": classes}), ROOMS)
 
     hana = call(ADMIN, "POST", "/researchers", {"name": "hana"})["token"]
     job = {"title": "t" * 200, "command": "c" * 4000, "units": 1_000_000}
     job.update(seconds_per_unit=60, checkpoint_bytes=1 << 30)
     for_each("jobs submitted", lambda _: call(hana, "POST", "/jobs", job), range(MACHINES))
-    pcs = for_each("machines enrolled", lambda i: enroll(f"pc{i}", 100), range(MACHINES))
+    pcs = for_each("machines enrolled", lambda i: enroll(f"pc{i}", 100, ROOMS[i]), range(MACHINES))
     plans = for_each("jobs claimed", lambda pc: call(pc, "POST", "/check-in", {})["plan"], pcs)
     assert len({plan["job"] for plan in plans}) == MACHINES, "each machine has a job of its own"
 
@@ -79,6 +81,30 @@ def weigh_every_job(pcs):
     slow = enroll("slow", 50)
     plans = for_each("all moves weighed", lambda _: call(slow, "POST", "/check-in", {}), range(100))
     assert all(reply["plan"]["action"] == "idle" for reply in plans)
+
+
+# The most entries that there can be, each for 1,000 rooms, spread over the next two years.
+def fill_calendar():
+    now = datetime.now(timezone(timedelta(hours=3)))
+    date = lambda hours: (now + timedelta(hours=hours)).strftime("%Y-%m-%dT%H:%M")
+
+    def put(i):
+        entry = {"kind": ["holiday", "class", "power_cut"][i % 3], "rooms": ROOMS}
+        entry.update(starts=date(48 + 87 * i), ends=date(78 + 87 * i))
+        call(ADMIN, "PUT", f"/calendar/entry{i}", entry)
+
+    for_each("entries put", put, range(200))
+    assert len(call(ADMIN, "GET", "/calendar")["entries"]) == 200
+
+
+def weigh_with_calendar():
+    slow, times = enroll("slower", 50), []
+    for _ in range(5):
+        began = time.monotonic()
+        assert call(slow, "POST", "/check-in", {})["plan"]["action"] == "idle"
+        times.append(time.monotonic() - began)
+    print(f"all moves weighed with a full calendar: {min(times):.2f} to {max(times):.2f} s each")
+    assert min(times) < 1
 
 
 def upload_largest(pc, job):
@@ -110,6 +136,8 @@ server = start()
 try:
     hana, pcs, job = fill_campus()
     weigh_every_job(pcs)
+    fill_calendar()
+    weigh_with_calendar()
     uploaded_hash = upload_largest(pcs[0], job)
 
     server.kill()
@@ -119,8 +147,10 @@ try:
     pages = for_each("pages listed", lambda _: call(hana, "GET", "/jobs?limit=200"), range(100))
     assert all(len(page["jobs"]) == 200 for page in pages)
     assert len(call(ADMIN, "GET", "/machines?limit=200")["machines"]) == 200
+    assert len(call(ADMIN, "GET", "/calendar")["entries"]) == 200
 
     give_up_and_retry(hana, pcs, job)
+    for_each("entries deleted", lambda i: call(ADMIN, "DELETE", f"/calendar/entry{i}"), range(200))
 
     download, digest, size = send(hana, "GET", f"/jobs/{job}/checkpoint"), hashlib.sha256(), 0
     while chunk := download.read(1 << 20):
