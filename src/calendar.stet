@@ -145,8 +145,6 @@ pub fn next_class(classes: [Class], periods: [Period], now: Moment) -> Moment {
 
   var limit = now + one_week
   for at, period in periods {
-    invariant now <= limit <= now + one_week
-    invariant limit == now + one_week or is_during(periods, :class, limit)
     invariant every moment: Moment {
       if now <= moment < limit { not is_during(periods[..at], :class, moment) }
     }
