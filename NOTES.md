@@ -3,8 +3,11 @@
 ## Open questions
 
 - Should the rest of an absence count if the calendar leaves three minutes of it or less? For now it
-  doesn't, like any absence that short. Otherwise the minute between a machine's last check-in and an
-  exam would be learned as a habit.
+  doesn't, like any absence that short. Otherwise the minute between a machine's last check-in and
+  an exam would be learned as a habit.
+- If an absence runs from a dated class straight into a weekly one, should the weekly one be left
+  out too? For now all that no entry covers counts, as the ticket says. So if that happens in two
+  weeks, the weekly class's time becomes a habit, which holds in a holiday that follows.
 
 ## Rules that must always hold
 

@@ -36,11 +36,13 @@ after a power cut, since every plan goes by it. In another shell:
 
 A *job* is a row of *units* that are done in order. A *run* is one machine's turn at it. A
 *checkpoint* is a file from which any machine can go on, and the one with every unit is the result.
-Timetables are in East Africa Time, and the times in replies are in UTC.
+Timetables and the calendar are in East Africa Time, and the times in other replies are in UTC.
 
 | Caller | Route | What it does |
 |-|-|-|
 | Administrator | `PUT`, `GET /rooms/:name` | Sets or shows a weekly timetable |
+| | `PUT`, `DELETE /calendar/:name` | Adds, replaces or deletes an exam, a holiday or a power cut (see "The calendar") |
+| | `GET /calendar` | Lists its `entries` as they were sent, by `starts` and then `name` |
 | | `POST /machines` | Enrolls a machine, and returns its `token`. `hardware.speed_percent` is 100 for an ordinary one |
 | | `GET /machines`, `/machines/:name` | Shows each one's `condition`, and one's `quiet_stretches` in the next week |
 | | `PUT /machines/:name/hardware` | Corrects its speed and its link |
@@ -68,12 +70,32 @@ report. Other jobs have no such field.
 - `no_room`: An upload was refused for its researcher's limit, so they should remove a job. It shows
   until one of its uploads is accepted, or the run ends.
 - `slow_link`: Otherwise, its machine has usual quiet stretches, but each is shorter than the time
-  allowed for one transfer. A stretch counts as a week at most.
+  allowed for one transfer. A stretch counts as a week at most. This goes by the usual week alone.
 
 A job fails when three machines have given it up. For an hour after a machine gives one up, it's
 given none of that researcher's jobs. The server can't tell a broken machine from a bad command, so
 this only slows the damage: three broken machines still fail one of each researcher's jobs an hour,
 until they're mended or retired.
+
+### The calendar
+
+Leave a room's timetable as it is in an ordinary week, and put the exceptions in the calendar:
+
+    call $admin /calendar/exam -X PUT --json '{"kind":"class","starts":"2027-03-06T08:00","ends":"2027-03-06T12:00","rooms":["lab"]}'
+
+An entry covers from `starts` until just before `ends`. Without `rooms`, it's for every room, even
+one that's added later. Entries may overlap, and stay until they're deleted.
+
+- `class` is an exam or an extra lesson. Machines stop for it, whatever holiday overlaps it.
+- `holiday` cancels the weekly classes, for just the time that it covers.
+- `power_cut` is an announced one. Machines upload before it, get no job in it, and are expected
+  back when it ends. One that still has power goes on with its job.
+
+Forecasts go by these dates, however far ahead. Nothing is learned about a machine from time that an
+entry covers, even one that's added afterward, so keep an entry for three weeks after it ends.
+
+Dates are Gregorian, and a time that's over 730 days from now gets 400. An unknown room gets 409
+`unknown_room`, and a 201st entry gets 409 `calendar_full`.
 
 ### What a machine does
 
@@ -109,24 +131,26 @@ stop at the functions that work out a reply. That each route sends that reply is
 
 Proved:
 
-- **Classes (1).** No class in the room's timetable falls between a check-in and the `stop_at` of
-  the plan that it gets. A machine is told to run only a job that it holds, and never when it has
-  said that it's in use. That a free machine does get work, and the oldest job that suits it, is
-  only tested.
+- **Classes (1).** Between a check-in and the `stop_at` of the plan that it gets, the room has no
+  dated class, whatever holiday overlaps it, and no weekly class that a holiday doesn't cancel. A
+  machine is told to run only a job that it holds, and never when it has said that it's in use.
+  Reading an entry's dates as East Africa Time is only tested, and so is that a free machine does
+  get work, and the oldest job that suits it.
 - **Moves (2).** A job leaves its machine only when it finishes, is removed or given up, the machine
   is retired, or it moves. It moves only in the check-in of the machine that takes it, and only if
   its own is in class, in use or silent. The move records a forecast for restarting that's strictly
   earlier than the one for waiting, unless waiting would never finish. Those are the forecasts for
   that job on those two machines: each goes by that machine's link, speed, timetable and history,
-  the units that it would go on from, any download that it needs, and the size of the latest
-  checkpoint. The wait counts from the start of the old machine's absence, as that's on record.
-  Silence is no reason to move in the three minutes after the server starts, or after the new
-  machine ends a silence of its own. No machine is given a job unless its forecast has room to begin
-  now, and a finish.
+  its own room's calendar, the units that it would go on from, any download that it needs, and the
+  size of the latest checkpoint. The wait counts from the start of the old machine's absence, as
+  that's on record. Silence is no reason to move in the three minutes after the server starts, or
+  after the new machine ends a silence of its own. No machine is given a job unless its forecast has
+  room to begin now, and a finish.
 
   That proof stops at the arithmetic. Noting when a machine left and came back, learning its usual
-  week, expecting its return and fitting work into quiet stretches are only tested, and so is that a
-  job does move when it should.
+  week, turning that and the calendar into quiet stretches, expecting its return and fitting work
+  into them are only tested. So is that no job is given in an announced power cut, and that a job
+  does move when it should.
 - **Uploads (3).** While a job exists, its count of uploaded units never goes down, and its
   checkpoint is replaced only when that count goes up. An empty file never replaces one that has
   something in it (7). That the checkpoint is the file which was sent, and which other uploads are
@@ -156,15 +180,17 @@ Proved:
   and that each route goes through these checks, is only tested.
 
 Checked at every change: only its owner adds a job, only they or an administrator remove or
-retry it, a machine has one job at a time, and a researcher stays within their number of jobs.
+retry it, a machine has one job at a time, and a researcher stays within their number of jobs. Only
+an administrator changes the calendar, which stays within its 200 entries.
 
 Only tested:
 
-- Quiet stretches, learning and forecasts, each against a slow, plain model, and upload times, by
-  examples and by asking again when they come.
-- On a simulated campus with power cuts, students, wiped disks and unequal links, every choice to
-  give, move or leave a job matches a plain planner's. Every unit that a machine worked ends up
-  either credited or reported as lost.
+- Quiet stretches, learning and forecasts, each against a slow, plain model, with and without a
+  calendar, and upload times, by examples and by asking again when they come.
+- On a simulated campus with power cuts, students, wiped disks, unequal links and a growing
+  calendar, every choice to give, move or leave a job matches a plain planner's. Every unit that a
+  machine worked ends up either credited or reported as lost.
+- Which calendar entries are refused, and how they're listed.
 - A job's report, through the real server, against plain books, with late and out-of-turn calls.
 - Which job a machine gets after give-ups, removals and retries, against plain books.
 - Who may call what, and that a job leaves no trace in the replies to another researcher, or to a
@@ -173,6 +199,7 @@ Only tested:
   crashes and disk faults.
 - A researcher's limit on checkpoints, with 10 kB in place of 100 GiB, and when a job has each
   `problem`.
-- The built server with 1,000 machines, 1,000 jobs, 1,000 give-ups and a 1 GiB checkpoint.
+- The built server with 1,000 machines, 1,000 jobs, 1,000 give-ups, a full calendar and a 1 GiB
+  checkpoint. A check-in that weighs a move for every job takes under a second.
 
 The server takes a machine's word for how many units a checkpoint has, and can't make it obey a plan.

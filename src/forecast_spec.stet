@@ -1,7 +1,8 @@
 // What the two forecasts behind a move are, worded from NOTES.md for the claims in dispatch.stet.
 // This reads the stored rows itself, so that the code can't pick the wrong machine, link, size or
 // count unnoticed. It shares `History.outlook`, `Outlook.expected_return`, `Work.can_begin` and
-// `Work.finish` with the code, and those are only tested.
+// `Work.finish` with the code, and those are only tested. It shares `periods_for` too, which is
+// proved against the calendar's rows.
 import ./calendar { periods_for }
 import ./calendar_spec { is_class_time }
 import ./forecast { Work }
