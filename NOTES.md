@@ -11,8 +11,8 @@
 
 ## Rules that must always hold
 
-1. No run is planned into a dated class, whatever holiday overlaps it, or into a weekly class that no
-   holiday cancels.
+1. No run is planned into a dated class, whatever holiday overlaps it, or into a weekly class that
+   no holiday cancels.
 2. My job moves only when restarting from its uploaded progress is expected to finish sooner than
    waiting for its machine, with both rooms' calendars counted.
 3. My uploaded progress never goes backward.
@@ -43,11 +43,12 @@ Giving out jobs
   older build recorded, which has no time.
 
 The calendar
-- A dated class is a class like a weekly one. A holiday cancels weekly classes for just the time that
-  it covers, and never a dated class, a power cut or a machine's habits.
+- A dated class is a class like a weekly one. A holiday cancels weekly classes for just the time
+  that it covers, and never a dated class, a power cut or a machine's habits.
 - An announced power cut is usually busy time. It isn't a class, and doesn't shorten `stop_at`.
-- Quiet time goes by the real dates, however far ahead, and by the usual week outside them. That's so
-  for giving out jobs, moves, upload times and reports, but `slow_link` goes by the usual week alone.
+- Quiet time goes by the real dates, however far ahead, and by the usual week outside them. That's
+  so for giving out jobs, moves, upload times and reports, but `slow_link` goes by the usual week
+  alone.
 - As in a timetable, `24:00` is the end of a day. A null `rooms` is the same as leaving it out.
 - An entry that has several faults gets 400 first, then `unknown_room`, and then `calendar_full`.
 
