@@ -2,12 +2,14 @@
 
 ## Open questions
 
-- Should the rest of an absence count if the calendar leaves three minutes of it or less? For now it
-  doesn't, like any absence that short. Otherwise the minute between a machine's last check-in and
-  an exam would be learned as a habit.
-- If an absence runs from a dated class straight into a weekly one, should the weekly one be left
-  out too? For now all that no entry covers counts, as the ticket says. So if that happens in two
-  weeks, the weekly class's time becomes a habit, which holds in a holiday that follows.
+- Should a lowered limit take machines away from a researcher? The ticket wants her within it "as
+  soon as she can be", but a job that's taken off its machine would restart elsewhere, and later,
+  which rule 2 forbids. So for now her runs go on, and none of her queued jobs starts until she has
+  fewer machines than her limit. With long jobs, that can take days. To free a machine sooner, she
+  or an administrator can download a job's checkpoint and remove the job.
+- May a job move while its researcher is over a lowered limit? For now it may, since she gives up a
+  machine for the one that she gets, and is expected to be within her limit sooner. Otherwise two
+  jobs on dead machines would block each other for good under a limit of 1.
 
 ## Rules that must always hold
 
@@ -22,11 +24,17 @@
    machine that had it before can only add to the work that it lost.
 7. An empty file never replaces a checkpoint that has something in it.
 8. Retrying my job loses no uploaded progress, counts no unit twice and hides no lost work.
+9. No researcher is given more machines than their limit allows: the number that they have never
+   goes up to more than it.
+10. One researcher's limit never makes a machine pass over another's job.
 
 ## Other rules
 
 Giving out jobs
-- The oldest job that a machine can run goes first. Researchers don't take turns.
+- The oldest job that a machine can run goes first. Researchers don't take turns, but a machine
+  passes over the queued jobs of one whose limit is used up. Those keep their places.
+- A researcher's limit counts their `running` and `waiting` jobs. A change to it applies at once to
+  their queued jobs, and ends no run. A move adds no machine, so no limit stops one.
 - A free machine gets a job only in a usually quiet stretch with room for the download and one unit,
   and only if it's expected to finish within 100 years. A job that suits no machine stays queued.
 - A machine keeps running the job that it has in a usually busy time, if it's free in fact.
@@ -44,7 +52,9 @@ Giving out jobs
 
 The calendar
 - A dated class is a class like a weekly one. A holiday cancels weekly classes for just the time
-  that it covers, and never a dated class, a power cut or a machine's habits.
+  that it covers, and never a dated class or a power cut.
+- In a holiday, the time of a cancelled weekly class is quiet even if a machine's habit covers it.
+  Habits hold at all other times.
 - An announced power cut is usually busy time. It isn't a class, and doesn't shorten `stop_at`.
 - Quiet time goes by the real dates, however far ahead, and by the usual week outside them. That's
   so for giving out jobs, moves, upload times and reports, but `slow_link` goes by the usual week
@@ -76,8 +86,9 @@ Learning
   two of the last three weeks. The latest 1,000 interruptions are remembered.
 - Time that any entry in the calendar covers teaches nothing about its rooms' machines. It forms no
   habit, and adds neither to the time that they were watched, nor to a past absence's length. The
-  rest of such an absence counts as one absence, if it's over three minutes. This goes by the
-  calendar as it stands, so an entry can be added or deleted afterward.
+  rest of such an absence counts as one absence, if it's over three minutes, even where it runs from
+  a dated class straight into a weekly one. This goes by the calendar as it stands, so an entry can
+  be added or deleted afterward.
 - A check-in that ends a silence ends that absence, even if it says `in_use`, and so does one that
   ends an outage of the server's that counts against the machine. The student's time is a new
   absence from then, in forecasts too. A restart with no silence doesn't split a student's time.
