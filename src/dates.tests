@@ -226,3 +226,30 @@ test "absences that are entered afterward are no longer learned from" {
     }
   })
 }
+
+// pc1 checks in every minute on the two Tuesday mornings, and otherwise every third, to be cheaper.
+test "a holiday frees a class's time from a habit that covers it, and leaves the rest of the habit" {
+  set_time_limit(120s)
+  with_server(() => {
+    scene = two_rooms()
+    for minute in 12 * 60..=(15 * 24 + 9) * 60 {
+      (day, clock) = (1 + minute / 1_440, minute % 1_440)
+      in_use = day is 2 | 9 and 7 * 60 + 50 < clock < 13 * 60
+      if minute % 3 != 0 and not (day is 2 | 9 and 7 * 60 <= clock <= 13 * 60) { continue }
+      set_clock(1m * minute - 3h + 500ms)
+      _ = scene.pc1.post("/check-in", "\{\"in_use\":{in_use}}")
+      if day != 15 or clock != 12 * 60 { continue }
+
+      expect stretch("pc1", 0) == (utc("03-15T09:00:00"), utc("03-16T04:50:00"))
+      expect stretch("pc1", 1) == (utc("03-16T10:00:00"), utc("03-17T05:00:00"))
+      set_entry("break", "holiday", "2027-03-16T00:00", "2027-03-17T00:00")
+      expect stretch("pc1", 0) == (utc("03-15T09:00:00"), utc("03-16T04:50:00"))
+      expect stretch("pc1", 1) == (utc("03-16T05:00:00"), utc("03-16T09:00:00"))
+      expect stretch("pc1", 2) == (utc("03-16T10:00:00"), utc("03-17T05:00:00"))
+    }
+
+    id = scene.submit()
+    move_clock(1m)
+    expect ask(scene.pc1).text_at("plan.job") == id
+  })
+}

@@ -173,8 +173,8 @@ fn PlainOutlook.watched_minutes(self, from: Int, until: Int) -> Int {
 
 fn PlainOutlook.is_quiet(self, minute: Int) -> Bool {
   if @has(:class, minute) or @has(:power_cut, minute) { return false }
-  (@has(:holiday, minute) or not has_class(minute))
-    and not @habits.has(minute % minutes_per_week / 5)
+  if has_class(minute) { return @has(:holiday, minute) }
+  not @habits.has(minute % minutes_per_week / 5)
 }
 
 fn PlainOutlook.quiet_minutes(self, from: Int, until: Int) -> Int {

@@ -91,6 +91,18 @@ pub fn Pattern.stretches_in(self, span: Span) -> List<Span> {
   found
 }
 
+// Returns the parts of some slots that none of the others covers.
+pub fn without(slots: [Slot], others: [Slot]) -> List<Slot> {
+  if slots.is_empty() { return [] }  // This saves sorting the others.
+  covered = Pattern(others)
+  slots
+    .flat_map(slot => covered.stretches_in(Span {
+      start: a_monday + slot.start,
+      end: a_monday + slot.end,
+    }))
+    .map(part => Slot { start: part.start - a_monday, end: part.end - a_monday })
+}
+
 // Returns the length of the longest quiet stretch, up to a week, or none if the whole week is busy.
 pub fn Pattern.longest_quiet(self) -> Duration? {
   if @busy.is_empty() { return one_week }

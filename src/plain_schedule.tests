@@ -36,11 +36,9 @@ fn PlainSchedule.has(self, kind: Kind, quarter: Int) -> Bool {
 }
 
 pub fn PlainSchedule.is_quiet(self, quarter: Int) -> Bool {
-  if @has(:class, quarter) or @has(:power_cut, quarter) or @habits.has(quarter % 28) {
-    return false
-  }
-
-  @has(:holiday, quarter) or not @classes.has(quarter % 28)
+  if @has(:class, quarter) or @has(:power_cut, quarter) { return false }
+  if @classes.has(quarter % 28) { return @has(:holiday, quarter) }
+  not @habits.has(quarter % 28)
 }
 
 fn slots(quarters: [Int]) -> List<Slot> {

@@ -1,6 +1,6 @@
 // When a machine is expected to be quiet: by the real dates, and by its usual week outside them.
 import ./eras { Eras, Mode }
-import ./pattern { Pace, Pattern, Span }
+import ./pattern { without, Pace, Pattern, Span }
 import ./week { one_week, Slot }
 
 pub type Schedule {
@@ -8,10 +8,12 @@ pub type Schedule {
   weeks: [Pattern; 3],  // the one that applies in each Mode
 }
 
-// A holiday cancels the classes, and leaves the machine's habits.
+// A holiday frees the classes' time, even from a habit, and leaves the rest of the machine's
+// habits.
 pub fn Schedule.new(classes: [Slot], habits: [Slot], take eras: Eras) -> Schedule {
   all_week = Slot { start: 0s, end: one_week }
-  Schedule { eras, weeks: [Pattern(classes + habits), Pattern(habits), Pattern([all_week])] }
+  holiday = Pattern(without(habits, classes))
+  Schedule { eras, weeks: [Pattern(classes + habits), holiday, Pattern([all_week])] }
 }
 
 fn Schedule.week_in(self, mode: Mode) -> read Pattern { @weeks[Int(mode)] }
