@@ -6,7 +6,7 @@ import server/two_worlds
 import ./campus {
   add_machine, add_researcher, admin, class, report, set_room, submit, upload_units,
 }
-import ./campus { crash, new_job, set_entry, with_server }
+import ./campus { crash, new_job, set_entry, set_limit, with_server }
 import ./timetable { Day }
 
 with scenarios
@@ -24,7 +24,7 @@ fn add_broken_machines(room: Str) -> List<TestClient> {
 }
 
 // A researcher with a job that has a checkpoint, and the machine that's running it. Another of
-// their jobs has been retried, and has failed again.
+// their jobs has been retried, and has failed again. Their limit is used up.
 fn set_up(name: Str) -> Customer {
   set_room("{name}-lab", Day.all.map(day => class(day.name, "08:00", "10:00")))
   set_entry("{name}-exam", "class", "2027-03-06T08:00", "2027-03-06T12:00", ["{name}-lab"])
@@ -38,6 +38,7 @@ fn set_up(name: Str) -> Customer {
   _ = pc.post("/check-in", `{}`)
   _ = upload_units(pc, id, 1, 1)
   _ = report(pc, id, 1, 2)
+  set_limit(name, 1)
   Customer {
     people: [researcher],
     staff: [admin(), pc],

@@ -54,6 +54,12 @@ pub fn add_researcher(name: Str) -> TestClient {
   as_user(name).with_login(admin().post("/researchers", json.object().put("name", name).finish()))
 }
 
+// None lifts the limit.
+pub fn set_limit(researcher: Str, max_machines: Int?) {
+  body = if max_machines is some(most) { "\{\"max_machines\":{most}}" } else { "\{}" }
+  expect admin().put("/researchers/{researcher}/limit", body).status() == 200
+}
+
 // Returns the JSON that enrolls a machine, whose link carries 10 kB a second.
 pub fn enrollment(name: Str, room: Str, speed_percent: Int = 100) -> Text {
   hardware = json.object().put("speed_percent", speed_percent).put("link_bytes_per_second", 10_000)

@@ -34,6 +34,7 @@ pub data JobIndexes {
   machine: store.Index<Text>,
   open: store.Index<Bool>,
   given_up_by: store.Index<Text>,
+  held_for: store.Index<Text>,  // its owner, while a machine has it
 }
 
 JobIndexes is store.Indexes<Text, Job> {
@@ -55,19 +56,28 @@ JobIndexes is store.Indexes<Text, Job> {
       @given_up_by.has(key) == ((old @given_up_by).has(key) or job.has_failed_on(key))
     }
 
+    claim every key: Text {
+      @held_for.has(key)
+        == ((old @held_for).has(key) or (key == job.owner and job.progress.current() is not none))
+    }
+
     @owner.add(job.owner)
     @open.add(job.is_open())
     for run in job.progress.runs_since_retry() {
       if run.was_given_up() { @given_up_by.add(run.machine) }
     }
 
-    // A machine has one job at a time.
-    if job.progress.current() is some(run) { @machine.add_unique(run.machine) }
+    if job.progress.current() is some(run) {
+      @machine.add_unique(run.machine)  // A machine has one job at a time.
+      @held_for.add(job.owner)
+    }
   }
 }
 
 const max_jobs_per_researcher = 1_000
 pub const max_entries = 200
+
+pub type MaxMachines = Int where 1 <= it <= 1_000
 
 pub type State {
   pub keys: store.Table<Text, Key, store.InMemory, KeyIndexes> = store.Table(),  // by caller's id
@@ -77,6 +87,7 @@ pub type State {
   pub histories: store.Table<Text, History> = store.Table(),
   pub jobs: store.Table<Text, Job, store.InMemory, JobIndexes> = store.Table(),  // oldest first
   pub calendar: Calendar = store.Table(),                                        // by name
+  pub limits: store.Table<Text, MaxMachines> = store.Table(),                    // by researcher
 }
 
 pub State is store.Tables
@@ -94,6 +105,11 @@ pub fn State.periods_for(self, machine: Machine) -> List<Period> {
 
 // Returns the job that a machine has, with its id.
 pub fn State.job_on(self, machine: Str) -> (Text, Job)? { @jobs.find(it => it.machine, machine) }
+
+// Returns how many of a researcher's jobs are running, or waiting for their machine.
+pub fn State.machines_of(self, researcher: Str) -> Int {
+  @jobs.count_by(it => it.held_for, researcher)
+}
 
 // Anyone but its own machine can only end a run, by retiring that machine or by taking the job over
 // in the same change.
@@ -142,7 +158,7 @@ pub State is saved_state.Stored {
 
   fn rules(before: State, after: State, edit tx: saved_state.Tx) {
     // A new table won't compile until it's listed here. Give it a rule, or write `name: _`.
-    State { keys: _, rooms, machines, histories: _, jobs, calendar } = after
+    State { keys: _, rooms, machines, histories: _, jobs, calendar, limits } = after
 
     has_timetable = machines.all_new_values(before.machines, it => it.room, room => rooms.has(room))
       and rooms.all_changes(before.rooms, (_, _, room) => room is not none)
@@ -263,5 +279,8 @@ pub State is saved_state.Stored {
     by_admin = calendar.all_changes(before.calendar, (_, _, _) => tx.role == Role.admin.rank)
     tx.guard_rule("only an administrator changes the calendar", by_admin)
     tx.guard_rule("the calendar's entries are limited", calendar.size() <= max_entries)
+
+    set_by_admin = limits.all_changes(before.limits, (_, _, _) => tx.role == Role.admin.rank)
+    tx.guard_rule("only an administrator changes a researcher's limit", set_by_admin)
   }
 }

@@ -178,3 +178,13 @@ test "only an administrator changes the calendar, which has at most 200 entries"
   saved_state.run_rules(State {}, after, edit tx)
   expect (tx.broken_rule is none) == (count == 200 and role is :admin)
 }
+
+test "only an administrator sets, changes or lifts a limit" {
+  (was, now) = each((none, some(1)), (some(1), some(2)), (some(1), none))
+  role = each(Role.all)
+  var before = State {}, after = State {}, tx = saved_state.fake_tx("someone", noon, role.rank)
+  if was is some(most) { before.limits.put("hana", most) }
+  if now is some(most) { after.limits.put("hana", most) }
+  saved_state.run_rules(before, after, edit tx)
+  expect (tx.broken_rule is none) == (role is :admin)
+}
