@@ -197,7 +197,8 @@ fn barred_owners(state: State, name: Str, now: Moment) -> Set<Text> {
 data Offer { id: Text, move: Move? }
 
 // Finds the oldest job that a free machine can begin now and can finish. If another machine has
-// that job, it has to be away, and a restart here has to be expected to finish sooner.
+// that job, it has to be away, and a restart here has to be expected to finish sooner. If none has,
+// its owner has to be under their limit.
 fn find_offer(state: State, name: Str, machine: Machine, times: Times, from: Str) -> Offer? {
   proved require has_future(times.now)
   proved require state.machines.row(name) is some(row) and is_same_machine(row, machine)
@@ -217,6 +218,7 @@ fn find_offer(state: State, name: Str, machine: Machine, times: Times, from: Str
     current = job.progress.current()
     if current is some(run) and availability.is_running(state, run, times) { continue }
     if job.has_failed_on(name) or barred.has(job.owner) { continue }
+    if current is none and state.is_at_limit(job.owner) { continue }
 
     work = forecast.work_to_restart(job, machine.hardware, outlook)
     if not work.can_begin(outlook.schedule, times.now) { continue }

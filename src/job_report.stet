@@ -9,8 +9,9 @@ import ./state { State }
 
 pub type Status = queued | running | waiting | finished | failed
 
-// Why the job's machine can't upload. Nothing but the researcher's report depends on this.
-pub type Problem = no_room | slow_link
+// Why the job's machine can't upload, or why it's given none. Nothing but the researcher's report
+// depends on this.
+pub type Problem = no_room | slow_link | at_limit
 
 pub data JobSummary {
   id: Text,
@@ -55,7 +56,10 @@ fn status(state: State, job: Job, times: Times) -> Status {
 }
 
 fn problem(state: State, job: Job, now: Moment) -> Problem? {
-  run = try job.progress.current()
+  run = job.progress.current() else {
+    return if job.is_open() and state.is_at_limit(job.owner) { :at_limit } else { none }
+  }
+
   if run.has_no_room { return :no_room }
   if availability.has_slow_link(state, job, run, now) { :slow_link } else { none }
 }

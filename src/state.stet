@@ -111,6 +111,11 @@ pub fn State.machines_of(self, researcher: Str) -> Int {
   @jobs.count_by(it => it.held_for, researcher)
 }
 
+// A limit that has been lowered may be less than the machines that the researcher has.
+pub fn State.is_at_limit(self, researcher: Str) -> Bool {
+  @limits.get(researcher) is some(most) and @machines_of(researcher) >= most
+}
+
 // Anyone but its own machine can only end a run, by retiring that machine or by taking the job over
 // in the same change.
 fn changes_only_own_runs(before: [Run], after: [Run], caller: Text?) -> Bool {
@@ -279,6 +284,15 @@ pub State is saved_state.Stored {
     by_admin = calendar.all_changes(before.calendar, (_, _, _) => tx.role == Role.admin.rank)
     tx.guard_rule("only an administrator changes the calendar", by_admin)
     tx.guard_rule("the calendar's entries are limited", calendar.size() <= max_entries)
+
+    // A move adds no machine, and a lowered limit takes none away.
+    within_limit = jobs.all_changes(before.jobs, (_, _, new_job) => {
+      job = new_job else return true
+      most = limits.get(job.owner) else return true
+      after.machines_of(job.owner) <= max(most, before.machines_of(job.owner))
+    })
+
+    tx.guard_rule("no researcher is given more machines than their limit", within_limit)
 
     set_by_admin = limits.all_changes(before.limits, (_, _, _) => tx.role == Role.admin.rank)
     tx.guard_rule("only an administrator changes a researcher's limit", set_by_admin)

@@ -179,6 +179,37 @@ test "only an administrator changes the calendar, which has at most 200 entries"
   expect (tx.broken_rule is none) == (count == 200 and role is :admin)
 }
 
+// Hana has three jobs and a limit, and these machines have the first of them.
+fn limited(most: MaxMachines, machines: [Str]) -> State {
+  var state = State {}
+  state.limits.put("hana", most)
+  for i in 0..3 {
+    var job = small_job()
+    if machines.get(i) is some(name) { job.progress.start(name, noon) }
+    state.jobs.put("{i}", job)
+  }
+
+  state
+}
+
+test "a researcher is given a machine only under their limit, but a job may move even over it" {
+  most = each(1, 2, 3)
+  before = limited(most, ["a", "b"])
+  var tx = saved_state.fake_tx("machine:c", noon)
+  saved_state.run_rules(before, limited(most, ["a", "b", "c"]), edit tx)
+  expect (tx.broken_rule is none) == (most == 3)
+
+  var after = copy before
+  _ = after.jobs.update("0", job => {
+    job.progress.release(:moved(sooner()))
+    job.progress.start("c", noon)
+  })
+
+  tx = saved_state.fake_tx("machine:c", noon)
+  saved_state.run_rules(before, after, edit tx)
+  expect tx.broken_rule is none
+}
+
 test "only an administrator sets, changes or lifts a limit" {
   (was, now) = each((none, some(1)), (some(1), some(2)), (some(1), none))
   role = each(Role.all)
