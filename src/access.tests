@@ -76,6 +76,7 @@ test "nobody else can tell that a researcher has a job, or how far it has got" {
     fail_job(broken)
     _ = dawit.post("/jobs/{failed}/retry", "")
     fail_job(broken)
+    set_limit("dawit", 2)  // Hana's machine would use this up, if it were counted.
 
     _ = worlds.secretly(owner: hana, outsiders: [dawit, other, anonymous()], () => {
       submitted = hana.post("/jobs", new_job())

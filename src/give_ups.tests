@@ -1,9 +1,10 @@
 // Three machines take, finish and give up two researchers' jobs at random, and the researchers
-// remove and retry them. Each check-in has to get the job that the books kept here say it should.
+// remove and retry them, while their limits change. Each check-in has to get the job that the books
+// kept here say it should.
 import random
 import server/scenarios { power_loss, start, TestClient }
 import ./campus { add_machine, add_researcher, class, set_clock, set_room, submit, upload_units }
-import ./campus { crash, with_server }
+import ./campus { admin, crash, set_limit, with_server }
 import ./timetable { Day }
 
 with scenarios
@@ -27,14 +28,28 @@ data Books {
   give_ups: List<GiveUp> = [],
   // This machine's room has classes all week, so its job moves to any machine that may have it.
   shut_out: Int? = none,
+  limits: List<Int?> = [none, none],
 }
 
+const names = ["hana", "abel"]
+
 fn Books.has_failed(self, job: Int) -> Bool { @give_ups.count(it => it.job == job) == 3 }
+
+fn Books.machines_of(self, owner: Int) -> Int {
+  @jobs.count(entry => entry.owner == owner and entry.machine is not none)
+}
+
+fn Books.is_held_back(self, job: Int) -> Bool {
+  entry = @jobs[job]
+  is_queued = entry.machine is none and not entry.is_finished and not @has_failed(job)
+  is_queued and @limits[entry.owner] is some(most) and @machines_of(entry.owner) >= most
+}
 
 fn Books.may_have(self, pc: Int, job: Int) -> Bool {
   entry = @jobs[job]
   if entry.is_finished or entry.is_removed or @has_failed(job) { return false }
   if entry.machine is not none and entry.machine != @shut_out { return false }
+  if @is_held_back(job) { return false }
   @give_ups.filter(it => it.pc == pc).all(it => {
     it.job != job and (@jobs[it.job].owner != entry.owner or @now - it.at >= 1h)
   })
@@ -104,6 +119,22 @@ fn Books.shut_out_only(edit self, pc: Int) {
   @shut_out = pc
 }
 
+fn Books.change_limit(edit self, owner: Int, most: Int?) {
+  set_limit(names[owner], most)
+  @limits[owner] = most
+}
+
+fn Books.check_limit(self, owner: Int) {
+  expect admin().get("/researchers/{names[owner]}/limit").int_at("machines") == @machines_of(owner)
+  listed = @researchers[owner].get("/jobs")
+  var place = 0
+  for job, entry in @jobs {
+    if entry.owner != owner or entry.is_removed { continue }
+    expect listed.json_at("jobs.{place}").contains("at_limit") == @is_held_back(job)
+    place += 1
+  }
+}
+
 const gaps = [1s, 30m - 1s, 30m, 1h - 1s, 1h]
 
 // Every machine checks in once a round, so none is ever taken for silent.
@@ -135,18 +166,25 @@ fn Books.play_round(edit self, edit rng: random.Rng) {
   }
 }
 
-test "a machine gets the oldest job that its give-ups allow, whether that's queued or has to move" {
+test "a machine gets the oldest job that give-ups and limits allow, whether queued or by a move" {
   set_time_limit(120s)
-  seed = each(0..12)
+  (seed, has_limits) = (each(0..12), each(false, true))
   with_server(() => {
     for pc in 0..3 { set_room("room{pc}", []) }
     var books = Books {
-      researchers: [add_researcher("hana"), add_researcher("abel")],
+      researchers: names.map(name => add_researcher(name)),
       pcs: List.filled_by(3, pc => add_machine("pc{pc}", "room{pc}")),
     }
 
     var rng = random.new(u64(seed))
     for _ in 0..6 { books.add_job(rng.below(2)) }
-    for _ in 0..40 { books.play_round(edit rng) }
+    for _ in 0..40 {
+      if has_limits and rng.below(3) == 0 {
+        books.change_limit(rng.below(2), [none, some(1), some(1), some(2)][rng.below(4)])
+      }
+
+      books.play_round(edit rng)
+      if has_limits { books.check_limit(rng.below(2)) }
+    }
   })
 }
