@@ -132,9 +132,37 @@ def give_up_and_retry(hana, pcs, job):
     assert (plan["job"], plan["run"], plan["resume_from"]) == (job, 4, 500_000)
 
 
+def set_limit(name, most):
+    return call(ADMIN, "PUT", f"/researchers/{name}/limit", {"max_machines": most})
+
+
+# Ten researchers each have a full queue and a limit of 20, and every machine asks for a job.
+def share_campus(pcs):
+    job = {"title": "t" * 200, "command": "c" * 4000, "units": 600}
+    job.update(seconds_per_unit=60, checkpoint_bytes=1000)
+    names = [f"researcher{i}" for i in range(10)]
+    for name in names:
+        token = call(ADMIN, "POST", "/researchers", {"name": name})["token"]
+        set_limit(name, 20)
+        for_each("jobs submitted", lambda _: call(token, "POST", "/jobs", job), range(1000))
+
+    ask = lambda pc: call(pc, "POST", "/check-in", {})["plan"]["action"]
+    actions = for_each("limits used up", ask, pcs)
+    assert actions.count("run") == 200
+    assert all(call(ADMIN, "GET", f"/researchers/{name}/limit")["machines"] == 20 for name in names)
+    listed = call(token, "GET", "/jobs?limit=200")["jobs"]
+    assert [job.get("problem") for job in listed] == [None] * 20 + ["at_limit"] * 180
+
+    idle = [pc for pc, action in zip(pcs, actions) if action == "idle"]
+    began = time.monotonic()
+    assert set(for_each("limited queues passed over", ask, idle)) == {"idle"}
+    assert time.monotonic() - began < 60, "every machine can check in each minute"
+
+
 server = start()
 try:
     hana, pcs, job = fill_campus()
+    assert set_limit("hana", 1000)["machines"] == MACHINES
     weigh_every_job(pcs)
     fill_calendar()
     weigh_with_calendar()
@@ -159,6 +187,7 @@ try:
     assert (size, digest.hexdigest()) == (1 << 30, uploaded_hash)
 
     call(ADMIN, "DELETE", "/researchers/hana")
+    share_campus(pcs)
     server.terminate()
     assert server.wait(30) == 0
 finally:
