@@ -94,13 +94,20 @@ pub fn Pattern.stretches_in(self, span: Span) -> List<Span> {
 // Returns the parts of some slots that none of the others covers.
 pub fn without(slots: [Slot], others: [Slot]) -> List<Slot> {
   if slots.is_empty() { return [] }  // This saves sorting the others.
-  covered = Pattern(others)
-  slots
-    .flat_map(slot => covered.stretches_in(Span {
-      start: a_monday + slot.start,
-      end: a_monday + slot.end,
-    }))
-    .map(part => Slot { start: part.start - a_monday, end: part.end - a_monday })
+  covers = Pattern(others).busy
+  var parts = List<Slot>()
+  for slot in slots {
+    var start = slot.start
+    for cover in covers[covers.partition_point(it => it.end <= slot.start)..] {
+      if cover.start >= slot.end { break }
+      if start < cover.start { parts.push(Slot { start, end: cover.start }) }
+      start = cover.end
+    }
+
+    if start < slot.end { parts.push(Slot { start, end: slot.end }) }
+  }
+
+  parts
 }
 
 // Returns the length of the longest quiet stretch, up to a week, or none if the whole week is busy.

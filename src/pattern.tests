@@ -45,3 +45,20 @@ test "a pattern agrees with trying each half day" (
   expect pattern.stretches_in(span) == expected and pattern.quiet_in(span) == total
   expect pattern.after_quiet(start, total) == pattern.quiet_from(span.end)?.start
 }
+
+fn slots_of(pairs: [(Half, Half)]) -> List<Slot> {
+  pairs.map(((a, b)) => Slot { start: 12h * min(a, b), end: 12h * (max(a, b) + 1) })
+}
+
+fn covers(slots: [Slot], half: Int) -> Bool { slots.any(it => it.start <= 12h * half < it.end) }
+
+test "taking some slots out of others agrees with trying each half day" (
+  kept: List<(Half, Half)>,
+  taken: List<(Half, Half)>,
+) {
+  (slots, others) = (slots_of(kept), slots_of(taken))
+  left = without(slots, others)
+  for half in 0..14 {
+    expect covers(left, half) == (covers(slots, half) and not covers(others, half))
+  }
+}
