@@ -155,3 +155,21 @@ spec fn waits_after_give_ups(before: State, after: State, name: Str, now: Moment
     }
   }
 }
+
+// `add_keys` claims that these are just the researcher's jobs which have a run that hasn't ended.
+spec fn machines_held(state: State, owner: Str) -> Int {
+  state.jobs.rows_with(it => it.held_for, owner).size()
+}
+
+spec fn is_under_limit(state: State, owner: Str) -> Bool {
+  if state.limits.row(owner) is some(most) { machines_held(state, owner) < most }
+}
+
+// The number of machines that a researcher has never goes up to more than their limit.
+spec fn keeps_to_limits(before: State, after: State) -> Bool {
+  every owner: Text {
+    if before.limits.row(owner) is some(most) {
+      machines_held(after, owner) <= max(most, machines_held(before, owner))
+    }
+  }
+}

@@ -42,6 +42,13 @@ pub fn check_in(
   claim follows_forecasts(old state, state, name, as_seen_by(old state, name, times))
   claim waits_after_give_ups(old state, state, name, times.now)
 
+  // The number of machines that a researcher has never goes up to more than their limit.
+  claim every owner: Text {
+    if succeeds and (old state).limits.row(owner) is some(most) {
+      state.machines_of(owner) <= max(most, (old state).machines_of(owner))
+    }
+  }
+
   // No run is planned into a class in the machine's room.
   claim if succeeds and result is :run(order) {
     (old state).machines.row(name) is some(machine)
@@ -134,6 +141,14 @@ fn record_local_save(edit state: State, name: Str, report: Report) {
   claim keeps_records(old state, state)
   claim if succeeds { records_report(old state, state, name, report) }
 
+  // Nobody gains or loses a machine. A proof knows an index's rows only once a lookup has returned,
+  // and the store counts them only up to 2^50.
+  claim every owner: Text {
+    if state.job_on(name) returns _ {
+      min(machines_held(state, owner), 1 << 50) == (old state).machines_of(owner)
+    }
+  }
+
   // The job may have been removed, and then there's nothing to record.
   if report.saved is some(save) {
     _ = state.jobs.update(save.job, job => {
@@ -163,12 +178,26 @@ fn claim_job(edit state: State, name: Str, machine: Machine, times: Times, from:
   claim only_ends_runs(old state, state)
   claim follows_forecasts(old state, state, name, times)
   claim waits_after_give_ups(old state, state, name, times.now)
+  claim keeps_to_limits(old state, state)
 
   offer = find_offer(state, name, machine, times, from) else return
   _ = state.jobs.update(offer.id, job => {
     if offer.move is some(justified) { job.progress.release(:moved(justified)) }
     job.progress.start(name, times.now)
   })
+
+  prove (old state).jobs.row(offer.id) is some(was)
+    and state.jobs.row(offer.id) is some(job)
+    and job.owner == was.owner
+    and job.progress.current() is not none
+    and (was.progress.current() is none) == (offer.move is none)
+  prove every owner: Text {
+    if (old state).jobs.row(offer.id) is some(was)
+        and was.owner == owner
+        and was.progress.current() is not none {
+      (old state).jobs.rows_with(it => it.held_for, owner).has(offer.id)
+    }
+  }
 }
 
 // Returns the researchers whose jobs a machine may not have yet, because it gave one up.
@@ -208,6 +237,8 @@ fn find_offer(state: State, name: Str, machine: Machine, times: Times, from: Str
       and finish_by_restarting(state, job, name, times.now) is not none
       and if offer.move is some(made) {
         job.progress.runs.last() is some(run) and justifies(state, job, run, name, times, made)
+      } else {
+        job.progress.current() is none and is_under_limit(state, job.owner)
       }
   }
 

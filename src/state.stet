@@ -292,7 +292,8 @@ pub State is saved_state.Stored {
       after.machines_of(job.owner) <= max(most, before.machines_of(job.owner))
     })
 
-    tx.guard_rule("no researcher is given more machines than their limit", within_limit)
+    kept_limit = tx.keeps_rule("nobody is given more machines than their limit", within_limit)
+    proved require kept_limit
 
     set_by_admin = limits.all_changes(before.limits, (_, _, _) => tx.role == Role.admin.rank)
     tx.guard_rule("only an administrator changes a researcher's limit", set_by_admin)
