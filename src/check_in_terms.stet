@@ -173,3 +173,19 @@ spec fn keeps_to_limits(before: State, after: State) -> Bool {
     }
   }
 }
+
+spec fn has_to_wait(state: State, name: Str, owner: Str, now: Moment) -> Bool {
+  any id: Text {
+    state.jobs.row(id) is some(job) and job.owner == owner and job.was_just_given_up_by(name, now)
+  }
+}
+
+// The job is queued, and nothing keeps it from this machine. No limit counts but its owner's.
+spec fn is_due(state: State, job: Job, name: Str, now: Moment) -> Bool {
+  job.is_open()
+    and job.progress.current() is none
+    and is_under_limit(state, job.owner)
+    and not job.has_failed_on(name)
+    and not has_to_wait(state, name, job.owner, now)
+    and finish_by_restarting(state, job, name, now) is not none
+}

@@ -206,8 +206,16 @@ fn barred_owners(state: State, name: Str, now: Moment) -> Set<Text> {
     if state.jobs.row(id) is some(job) and gave_up_lately(job, name, now) { result.has(job.owner) }
   }
 
+  claim every owner: Text {
+    if result.has(owner) { has_to_wait(state, name, owner, now) }
+  }
+
   var owners = Set<Text>()
   for row in state.jobs.all_with_key(it => it.given_up_by, name) {
+    invariant every owner: Text {
+      if owners.has(owner) { has_to_wait(state, name, owner, now) }
+    }
+
     invariant every id: Text {
       if state.jobs.row(id) is some(job)
           and job.has_failed_on(name)
@@ -242,20 +250,41 @@ fn find_offer(state: State, name: Str, machine: Machine, times: Times, from: Str
       }
   }
 
+  // It passes over no queued job that's due to it, whatever anyone else's limit is.
+  claim every id: Text {
+    if id >= from and state.jobs.row(id) is some(job) and is_due(state, job, name, times.now) {
+      result is some(offer) and offer.id <= id
+    }
+  }
+
   outlook = availability.outlook(state, name, machine, times.now)
   barred = barred_owners(state, name, times.now)
   for row in state.jobs.all_with_key(it => it.open, true).from(from) {
+    invariant every id: Text {
+      if id >= from and state.jobs.row(id) is some(job) and job.is_open() {
+        _rest.rows_left().has(id) or not is_due(state, job, name, times.now)
+      }
+    }
+
     job = row.value()
+    prove state.jobs.row(row.key()) is some(stored) and identical(stored, job)
     current = job.progress.current()
     if current is some(run) and availability.is_running(state, run, times) { continue }
     if job.has_failed_on(name) or barred.has(job.owner) { continue }
     if current is none and state.is_at_limit(job.owner) { continue }
 
     work = forecast.work_to_restart(job, machine.hardware, outlook)
-    if not work.can_begin(outlook.schedule, times.now) { continue }
-    restarting = work.finish(outlook.schedule, times.now) else continue
+    if not work.can_begin(outlook.schedule, times.now) {
+      prove finish_by_restarting(state, job, name, times.now) is none
+      continue
+    }
+
+    restarting = work.finish(outlook.schedule, times.now) else {
+      prove finish_by_restarting(state, job, name, times.now) is none
+      continue
+    }
+
     prove finish_by_restarting(state, job, name, times.now) == restarting
-    prove state.jobs.row(row.key()) is some(stored) and identical(stored, job)
     run = current else return Offer { id: row.key(), move: none }
 
     waiting = availability.forecast_stay(state, job, run, times).finish
