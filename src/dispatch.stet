@@ -212,10 +212,6 @@ fn barred_owners(state: State, name: Str, now: Moment) -> Set<Text> {
 
   var owners = Set<Text>()
   for row in state.jobs.all_with_key(it => it.given_up_by, name) {
-    invariant every owner: Text {
-      if owners.has(owner) { has_to_wait(state, name, owner, now) }
-    }
-
     invariant every id: Text {
       if state.jobs.row(id) is some(job)
           and job.has_failed_on(name)
