@@ -49,7 +49,8 @@ Timetables and the calendar are in East Africa Time, and the times in other repl
 | | `DELETE /machines/:name` | Retires it, and puts its job back in the queue |
 | | `POST`, `GET /researchers` | Adds a researcher and returns their `token`, or lists them |
 | | `POST /researchers/:name/key` | Replaces their token |
-| | `DELETE /researchers/:name` | Removes them and their jobs |
+| | `PUT`, `GET /researchers/:name/limit` | Sets or shows how many machines they may have (see "Sharing the machines") |
+| | `DELETE /researchers/:name` | Removes them, their jobs and their limit |
 | Researcher | `POST /jobs` | Submits a job. `seconds_per_unit` is for an ordinary machine |
 | Its owner, or an administrator | `GET /jobs`, `/jobs/:id` | Shows progress and lost work. One job's report adds its forecast, its runs and why each ended |
 | | `GET /jobs/:id/checkpoint` | Downloads the latest checkpoint, or the result |
@@ -65,17 +66,32 @@ A job is `queued`, `running`, `waiting` for its machine, `finished` or `failed`.
 machines take `limit`, and `from`, which is the last page's `next`. An error has a code in `error`.
 
 A job whose machine can't upload it keeps that machine, and has a `problem` in the list and the
-report. Other jobs have no such field.
+report. So does one that's held back by its researcher's limit. Other jobs have no such field.
 
-- `no_room`: An upload was refused for its researcher's limit, so they should remove a job. It shows
-  until one of its uploads is accepted, or the run ends.
+- `no_room`: An upload was refused for its researcher's limit on checkpoints, so they should remove
+  a job. It shows until one of its uploads is accepted, or the run ends.
 - `slow_link`: Otherwise, its machine has usual quiet stretches, but each is shorter than the time
   allowed for one transfer. A stretch counts as a week at most. This goes by the usual week alone.
+- `at_limit`: It's `queued`, and its researcher has all the machines that they may.
 
 A job fails when three machines have given it up. For an hour after a machine gives one up, it's
 given none of that researcher's jobs. The server can't tell a broken machine from a bad command, so
 this only slows the damage: three broken machines still fail one of each researcher's jobs an hour,
 until they're mended or retired.
+
+### Sharing the machines
+
+The oldest job goes first, so one researcher can fill the campus, unless you give them a limit:
+
+    call $admin /researchers/hana/limit -X PUT --json '{"max_machines":2}'
+
+That's a whole number from 1 to 1,000, and a null or `{}` lifts it. Nobody has one at first. The
+reply has her `name`, any `max_machines`, and `machines`, which counts her `running` and `waiting`
+jobs. While her limit is used up, machines pass over her queued jobs, which keep their places.
+
+Lowering a limit takes no machine from her, since a job moves only to finish sooner. She comes
+within it as her runs end, and until then `machines` is over `max_machines`. A waiting job of hers
+can still move, as that swaps one machine for another.
 
 ### The calendar
 
@@ -87,7 +103,8 @@ An entry covers from `starts` until just before `ends`. Without `rooms`, it's fo
 one that's added later. Entries may overlap, and stay until they're deleted.
 
 - `class` is an exam or an extra lesson. Machines stop for it, whatever holiday overlaps it.
-- `holiday` cancels the weekly classes, for just the time that it covers.
+- `holiday` cancels the weekly classes, for just the time that it covers. Their time is then quiet
+  even on a machine that's usually in use through them. Its habits hold at all other times.
 - `power_cut` is an announced one. Machines upload before it, get no job in it, and are expected
   back when it ends. One that still has power goes on with its job.
 
@@ -135,7 +152,7 @@ Proved:
   dated class, whatever holiday overlaps it, and no weekly class that a holiday doesn't cancel. A
   machine is told to run only a job that it holds, and never when it has said that it's in use.
   Reading an entry's dates as East Africa Time is only tested, and so is that a free machine does
-  get work, and the oldest job that suits it.
+  get work, and the oldest job that suits it, beyond what's said of limits below.
 - **Moves (2).** A job leaves its machine only when it finishes, is removed or given up, the machine
   is retired, or it moves. It moves only in the check-in of the machine that takes it, and only if
   its own is in class, in use or silent. The move records a forecast for restarting that's strictly
@@ -169,6 +186,11 @@ Proved:
 - **Retries (8).** Only a failed job is retried. Its checkpoint and every one of its runs stay just
   as they were, and all that's said above of uploads, counting and lost work holds across a retry.
   When a job counts as failed, and that a retried one is given out in its turn, is only tested.
+- **Limits (9, 10).** No change raises the number of a researcher's jobs that are on machines to
+  more than their limit. The search for a machine's next job passes over no queued job that the
+  machine could begin and finish, unless that job's own researcher is at their limit, or the
+  machine's give-ups rule it out. That a check-in then gives the job that was found, that no limit
+  stops a move, and when a job shows `at_limit`, is only tested.
 - **Who changes a job (6).** Only the machine that has a job uploads to it or gives it up. Only a
   run's own machine begins it, or changes its count of saved or vanished units. Anyone else can only
   end the run, by taking the job over or retiring the machine. A job's owner and description never
@@ -181,7 +203,7 @@ Proved:
 
 Checked at every change: only its owner adds a job, only they or an administrator remove or
 retry it, a machine has one job at a time, and a researcher stays within their number of jobs. Only
-an administrator changes the calendar, which stays within its 200 entries.
+an administrator changes a researcher's limit, or the calendar, which stays within its 200 entries.
 
 Only tested:
 
@@ -192,7 +214,9 @@ Only tested:
   machine worked ends up either credited or reported as lost.
 - Which calendar entries are refused, and how they're listed.
 - A job's report, through the real server, against plain books, with late and out-of-turn calls.
-- Which job a machine gets after give-ups, removals and retries, against plain books.
+- Which job a machine gets after give-ups, removals, retries and changes of limit, against plain
+  books.
+- Which limits are refused, and that one outlasts a restart and a new key, but not its researcher.
 - Who may call what, and that a job leaves no trace in the replies to another researcher, or to a
   machine that's busy with another job.
 - Races between machines, the order in which they come back from a cut, and uploads through moves,
@@ -200,6 +224,7 @@ Only tested:
 - A researcher's limit on checkpoints, with 10 kB in place of 100 GiB, and when a job has each
   `problem`.
 - The built server with 1,000 machines, 1,000 jobs, 1,000 give-ups, a full calendar and a 1 GiB
-  checkpoint. A check-in that weighs a move for every job takes under a second.
+  checkpoint. A check-in that weighs a move for every job takes under a second. With ten researchers
+  at their limits and 10,000 jobs between them, every machine can still check in each minute.
 
 The server takes a machine's word for how many units a checkpoint has, and can't make it obey a plan.
