@@ -189,8 +189,8 @@ Proved:
 - **Limits (9, 10).** No change raises the number of a researcher's jobs that are on machines to
   more than their limit. The search for a machine's next job passes over no queued job that the
   machine could begin and finish, unless that job's own researcher is at their limit, or the
-  machine's give-ups rule it out. That a check-in then gives the job that was found, that no limit
-  stops a move, and when a job shows `at_limit`, is only tested.
+  machine's give-ups rule it out. That a check-in searches from the oldest job and gives the one
+  that it finds, that no limit stops a move, and when a job shows `at_limit`, is only tested.
 - **Who changes a job (6).** Only the machine that has a job uploads to it or gives it up. Only a
   run's own machine begins it, or changes its count of saved or vanished units. Anyone else can only
   end the run, by taking the job over or retiring the machine. A job's owner and description never

@@ -228,7 +228,7 @@ test "absences that are entered afterward are no longer learned from" {
 }
 
 // pc1 checks in every minute on the two Tuesday mornings, and otherwise every third, to be cheaper.
-test "a holiday frees a class's time from a habit that covers it, and leaves the rest of the habit" {
+test "a holiday frees a class's time from a habit, and leaves the rest of the habit" {
   set_time_limit(120s)
   with_server(() => {
     scene = two_rooms()

@@ -106,7 +106,7 @@ test "a give-up frees a place, and a limit that's raised or lifted applies at on
   })
 }
 
-test "a lowered limit ends no run, and each machine that comes free goes to others until she's under it" {
+test "a lowered limit ends no run, and others get her machines until she's under it" {
   with_server(() => {
     scene = four_machines(limit: none, ["A", "B", "C", "D"])
     expect scene.ask(1) == "A" and scene.ask(2) == "B"
