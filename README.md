@@ -143,31 +143,33 @@ since it looks like a disk that went back.
 
 ## What's proved, and what's tested
 
-The numbers are those of the rules in NOTES.md. The proofs take the store's library on trust, and
-stop at the functions that work out a reply. That each route sends that reply is only tested.
+The numbers are those of the rules in NOTES.md. All the proofs share these gaps:
+
+- They go by what's on record. Finding who the caller is, reading a request (with its dates and
+  times), storing the timetable, entry or limit that you sent, and sending the reply are only
+  tested.
+- They take the store's library and the server's clock on trust.
+- The server takes a machine's word for how many units a save or a checkpoint has, and can't make it
+  obey a plan.
 
 Proved:
 
 - **Classes (1).** Between a check-in and the `stop_at` of the plan that it gets, the room has no
   dated class, whatever holiday overlaps it, and no weekly class that a holiday doesn't cancel. A
   machine is told to run only a job that it holds, and never when it has said that it's in use.
-  Reading an entry's dates as East Africa Time is only tested, and so is that a free machine does
-  get work, and the oldest job that suits it, beyond what's said of limits below.
+  That a free machine does get work is only tested.
 - **Moves (2).** A job leaves its machine only when it finishes, is removed or given up, the machine
-  is retired, or it moves. It moves only in the check-in of the machine that takes it, and only if
-  its own is in class, in use or silent. The move records a forecast for restarting that's strictly
-  earlier than the one for waiting, unless waiting would never finish. Those are the forecasts for
-  that job on those two machines: each goes by that machine's link, speed, timetable and history,
-  its own room's calendar, the units that it would go on from, any download that it needs, and the
-  size of the latest checkpoint. The wait counts from the start of the old machine's absence, as
-  that's on record. Silence is no reason to move in the three minutes after the server starts, or
-  after the new machine ends a silence of its own. No machine is given a job unless its forecast has
-  room to begin now, and a finish.
+  is retired, or it moves. It moves only if its machine is in class, in use or silent, and a restart
+  is forecast to finish strictly sooner than waiting, or waiting would never finish. Each forecast
+  goes by that machine's own link, speed, timetable, calendar and history, the units that it would
+  go on from, and the size of the latest checkpoint. Silence is no reason to move in the three
+  minutes after the server starts, or after the new machine ends a silence of its own. No machine is
+  given a job unless it's forecast to have room to begin now, and to finish.
 
-  That proof stops at the arithmetic. Noting when a machine left and came back, learning its usual
-  week, turning that and the calendar into quiet stretches, expecting its return and fitting work
-  into them are only tested. So is that no job is given in an announced power cut, and that a job
-  does move when it should.
+  That the forecasts are right is only tested. That covers noting when the server started and when a
+  machine left and came back, learning its habits, finding its quiet stretches, expecting its return
+  and fitting work into them. It's also only tested that no job is given in an announced power cut,
+  and that a job does move when it should.
 - **Uploads (3).** While a job exists, its count of uploaded units never goes down, and its
   checkpoint is replaced only when that count goes up. An empty file never replaces one that has
   something in it (7). That the checkpoint is the file which was sent, and which other uploads are
@@ -186,20 +188,21 @@ Proved:
 - **Retries (8).** Only a failed job is retried. Its checkpoint and every one of its runs stay just
   as they were, and all that's said above of uploads, counting and lost work holds across a retry.
   When a job counts as failed, and that a retried one is given out in its turn, is only tested.
-- **Limits (9, 10).** No change raises the number of a researcher's jobs that are on machines to
-  more than their limit. The search for a machine's next job passes over no queued job that the
-  machine could begin and finish, unless that job's own researcher is at their limit, or the
-  machine's give-ups rule it out. That a check-in searches from the oldest job and gives the one
-  that it finds, that no limit stops a move, and when a job shows `at_limit`, is only tested.
+- **Limits (9, 10).** The number of machines that a researcher has never goes up to more than their
+  limit. It can stay above a limit that's been lowered, even through a move. Nobody else's limit
+  makes the search for a machine's next job skip a queued job that it could run. It's only tested
+  that a check-in searches from the oldest job and gives the one that it finds, that no limit stops
+  a move, and when a job shows `at_limit`.
 - **Who changes a job (6).** Only the machine that has a job uploads to it or gives it up. Only a
   run's own machine begins it, or changes its count of saved or vanished units. Anyone else can only
   end the run, by taking the job over or retiring the machine. A job's owner and description never
-  change.
+  change. A machine is known by its name, so one that's enrolled under a retired one's name can add
+  to the old one's lost work.
 - **Who sees a job (6).** A researcher's list has only their own jobs. Nobody else's job makes any
   difference to the report that they get, to which job a download, a retry or a removal finds, or
   to whether they get 404. That's for a given state of the machines, and says nothing of timing: a
-  researcher can tell from a wait that the machines are busy. That sign-in finds the right caller,
-  and that each route goes through these checks, is only tested.
+  researcher can tell from a wait that the machines are busy. That each route goes through these
+  checks is only tested.
 
 Checked at every change: only its owner adds a job, only they or an administrator remove or
 retry it, a machine has one job at a time, and a researcher stays within their number of jobs. Only
@@ -226,5 +229,3 @@ Only tested:
 - The built server with 1,000 machines, 1,000 jobs, 1,000 give-ups, a full calendar and a 1 GiB
   checkpoint. A check-in that weighs a move for every job takes under a second. With ten researchers
   at their limits and 10,000 jobs between them, every machine can still check in each minute.
-
-The server takes a machine's word for how many units a checkpoint has, and can't make it obey a plan.
