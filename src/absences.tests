@@ -1,0 +1,87 @@
+// Plans and reports around a machine's absences, through the real server. Times are campus times.
+import time
+import server/scenarios { Reply, TestClient, kill, move_clock, start }
+import ./campus { add_machine, add_researcher, admin, new_job, report, set_entry, set_room }
+import ./campus { checkpoint_path, with_server }
+import ./examples { at }
+import ./week { one_day }
+
+with scenarios
+
+fn march(day: Int, clock: Duration) -> Moment { at(:monday, one_day * (day - 1) + clock) }
+
+const opening = march(1, 12h)
+
+// Each call takes a little time, so this goes to the middle of a second.
+fn go_to(moment: Moment) { move_clock(moment + 500ms - Clock.now()) }
+
+// A transfer of a job's checkpoint is allowed 61 seconds on its link.
+fn new_machine(name: Str, speed_percent: Int = 100) -> TestClient {
+  set_room("lab", [])
+  pc = add_machine(name, "lab", speed_percent)
+  hardware = "\{\"speed_percent\":{speed_percent},\"link_bytes_per_second\":20000}"
+  expect admin().put("/machines/{name}/hardware", hardware).status() == 200
+  pc
+}
+
+fn submit(researcher: TestClient, units: Int) -> Text {
+  researcher.post("/jobs", new_job(units, checkpoint_bytes: 1_000)).text_at("id")
+}
+
+fn ask(pc: TestClient, now: Moment) -> Reply {
+  go_to(now)
+  pc.post("/check-in", `{}`)
+}
+
+fn moment_in(reply: Reply, field: Str) -> Moment? { time.parse(reply.text_at(field)) }
+
+// The server's outage isn't held against a machine that stays on. So this is as good as checking in
+// every minute until then, and far cheaper.
+fn stay_free(pc: TestClient, until: Moment) {
+  kill()
+  go_to(until)
+  start([])
+  _ = ask(pc, until)
+}
+
+// Has a machine be free from the opening, but silent from 13:00 to 17:00 on some days.
+fn miss_afternoons(pc: TestClient, days: [Int]) {
+  _ = ask(pc, opening)
+  for day in days {
+    stay_free(pc, until: march(day, 13h))
+    _ = ask(pc, march(day, 17h))
+  }
+}
+
+// Has a machine take a job, save a unit a minute and upload when it's told to. Returns its last
+// plan.
+fn work(pc: TestClient, id: Str, from: Moment, until: Moment) -> Reply {
+  var plan = ask(pc, from)
+  for units in 1..=(until - from) / 1m {
+    now = from + 1m * units
+    if plan.contains("upload_at") and moment_in(plan, "plan.upload_at") is some(due) and due < now {
+      go_to(due)
+      path = "{checkpoint_path(id, 1)}?units={units - 1}"
+      expect pc.put(path, "x".repeat(1_000), :text).status() == 200
+    }
+
+    go_to(now)
+    plan = report(pc, id, 1, units)
+  }
+
+  plan
+}
+
+test "an upload ends as an announced cut begins, in a usually busy time or just as one ends" {
+  hour = each(16, 17)
+  with_server(() => {
+    (pc1, hana) = (new_machine("pc1"), add_researcher("hana"))
+    set_entry("cut", "power_cut", "2027-03-16T{hour}:00", "2027-03-17T12:00")
+    miss_afternoons(pc1, days: [2, 9])
+    stay_free(pc1, until: march(16, 9h))
+
+    cut = march(16, 1h * hour)
+    plan = work(pc1, submit(hana, 1_200), from: march(16, 9h), until: cut - 10m)
+    expect moment_in(plan, "plan.upload_at") == cut - 61s
+  })
+}
