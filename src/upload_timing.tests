@@ -1,4 +1,13 @@
-import ./examples { at, every_week, lecture }
+import random
+import ./calendar { CampusTime, Entry }
+import ./dispatch
+import ./examples { at, every_week, lecture, small_job }
+import ./hardware { Hardware }
+import ./history { History }
+import ./pattern { Span }
+import ./plan { Report }
+import ./presence { Presence, Times }
+import ./state { Machine, Room, State }
 import ./timetable { free_until, Class, Day }
 import ./week { Slot }
 
@@ -56,4 +65,58 @@ test "an upload is never put off once its time has come" (
   due = next_upload(first, expected) else return
   later = Situation { ..first, now: due, stop_at: free_until(classes, due) }
   expect next_upload(later, expected) == due
+}
+
+fn on_third_monday(minute: Int) -> CampusTime {
+  clock = "{(minute / 60).zero_pad(2)}:{(minute % 60).zero_pad(2)}"
+  CampusTime.read("2027-03-15T{clock}") else panic("it's in that day")
+}
+
+// All of it falls in two hours, so that habits and cuts often touch, overlap or nearly do.
+test "whatever its habits, a working machine is told to upload before each announced cut" {
+  var rng = random.new(u64(each(0..150))), state = State {}, job = small_job()
+  var history = History { watched_since: at(:monday, 0s) }
+  usually_off = List.filled_by(24, step => step).filter(_ => rng.below(3) == 0)
+  for week in 0..2 {
+    for step in usually_off {
+      start = at(:monday, one_week * week + 5m * step)
+      history.record(Span { start, end: start + 5m }, [])
+    }
+  }
+
+  var cuts = List<Moment>()
+  for i in 0..=rng.below(3) {
+    first = 1 + rng.below(120)
+    (starts, ends) = (on_third_monday(first), on_third_monday(first + 1 + rng.below(40)))
+    state.calendar.put("{i}", Entry { kind: :power_cut, starts, ends })
+    cuts.push(starts.moment())
+  }
+
+  midnight = on_third_monday(0).moment()
+  hardware = Hardware { link_bytes_per_second: 1 }
+  job.checkpoint_bytes = [0, 1, 100, 720][rng.below(4)]
+  transfer = hardware.transfer_time(job.checkpoint_bytes)
+  job.progress.start("pc", midnight - 1m * rng.below(300))
+  state.jobs.put("j", job)
+  state.rooms.put("lab", Room { classes: [] })
+  state.machines.put("pc", Machine {
+    room: "lab",
+    hardware,
+    presence: Presence(Report {}, midnight),
+  })
+
+  state.histories.put("pc", history)
+
+  // It checks in every minute, and also at the last moment for each upload.
+  second = rng.below(60)
+  check_ins =
+    List.filled_by(120, i => midnight + 1m * i + 1s * second) + cuts.map(cut => cut - transfer)
+  for now in check_ins.filter(it => it >= midnight).sorted() {
+    times = Times { now, up_since: at(:monday, 0s) }
+    :run(order) = dispatch.check_in(edit state, "pc", Report {}, times, proposed: none)
+      else panic("it's free, and has a job")
+    cut = cuts.filter(it => it > now).min() else break
+    if order.upload_at is some(start) { expect start + transfer <= cut }
+    if now <= cut - transfer <= now + 3m { expect order.upload_at is not none }
+  }
 }
