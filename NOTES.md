@@ -27,6 +27,8 @@
 9. No researcher is given more machines than their limit allows: the number that they have never
    goes up to more than it.
 10. One researcher's limit never makes a machine pass over another's job.
+11. A machine that's working as an announced power cut nears is told to upload before it, if there's
+    time, whatever its habits.
 
 ## Other rules
 
@@ -103,6 +105,8 @@ Uploads
   checkpoint, or for the researcher's estimate until there is one.
 - Uploads are √(2 × that time × the time between unexpected interruptions) apart, with one timed to
   end as the quiet stretch does. A result goes at once, if it can be done before the next class.
+- An upload is also timed to end as each announced power cut begins, even in a usually busy time or
+  just as one ends. None but a result is planned to run into the start of one.
 - A minute's stall ends a transfer, and an upload then has to start again from its first byte.
 - A machine can't upload once its job has moved, even if it has the result. Its extra work is lost.
 - An upload that isn't ahead of the last gets 409, even if it's a retry of one that was saved,

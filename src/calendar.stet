@@ -134,6 +134,11 @@ pub fn has_class(classes: [Class], periods: [Period], now: Moment) -> Bool {
       and not periods.any(it => it.covers(:holiday, now)))
 }
 
+// Returns when an announced power cut next begins, even if another is under way.
+pub fn next_cut(periods: [Period], now: Moment) -> Moment? {
+  periods.filter(it => it.kind is :power_cut and it.span.start > now).map(it => it.span.start).min()
+}
+
 // Returns when a class next meets, which is `now` during one. It looks a week ahead at most.
 pub fn next_class(classes: [Class], periods: [Period], now: Moment) -> Moment {
   claim every moment: Moment {

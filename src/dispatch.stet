@@ -3,7 +3,7 @@ part check_in_terms
 
 import error
 import ./availability
-import ./calendar { has_class, next_class }
+import ./calendar { has_class, next_class, next_cut }
 import ./calendar_spec { is_class_time }
 import ./forecast
 import ./forecast_spec {
@@ -96,7 +96,8 @@ pub fn check_in(
 
   now = times.now
   machine = error.found(state.machines.get(name))
-  stop_at = next_class(state.classes_for(machine), state.periods_for(machine), now)
+  periods = state.periods_for(machine)
+  stop_at = next_class(state.classes_for(machine), periods, now)
   obstacle: Obstacle? = if stop_at == now { :class } else if report.in_use { :in_use } else { none }
 
   availability.record_check_in(edit state, name, machine, report, times)
@@ -113,6 +114,7 @@ pub fn check_in(
   situation = Situation {
     now,
     stop_at,
+    next_cut: next_cut(periods, now),
     last_upload: run.uploaded_at.round_down(1s),
     transfer: machine.hardware.transfer_time(job.transfer_bytes()),
     has_result: run.saved == job.progress.units,

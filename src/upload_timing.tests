@@ -14,6 +14,7 @@ import ./week { Slot }
 const situation = Situation {
   now: at(:monday, 1h),
   stop_at: at(:monday, 8h),
+  next_cut: none,
   last_upload: at(:monday, 1h),
   transfer: 15m,
   has_result: false,
@@ -42,6 +43,21 @@ test "an upload that would be cut off isn't started, though a result is risked b
   soon_busy = outlook(8h, [Slot { start: 1h + 5m, end: 5h }])
   expect next_upload(situation, soon_busy) is none
   expect next_upload(Situation { ..situation, has_result: true }, soon_busy) == situation.now
+}
+
+// The machine is usually off from 02:00 to 05:00.
+fn upload_before_cut(now: Duration, cut: Duration) -> Moment? {
+  run = Situation { ..situation, now: at(:monday, now), next_cut: at(:monday, cut) }
+  next_upload(run, outlook(8h, [Slot { start: 2h, end: 5h }]))
+}
+
+test "a cut within a habit leaves the upload before the habit, and gets one of its own" {
+  expect upload_before_cut(now: 1h, cut: 2h + 5m) == at(:monday, 1h + 45m)
+  expect upload_before_cut(now: 1h + 46m, cut: 2h + 5m) == at(:monday, 1h + 50m)
+  expect upload_before_cut(now: 1h + 51m, cut: 2h + 5m) is none
+  expect upload_before_cut(now: 1h + 46m, cut: 3h) is none
+  expect upload_before_cut(now: 2h, cut: 3h) == at(:monday, 2h + 45m)
+  expect upload_before_cut(now: 2h, cut: 4h) == at(:monday, 3h)
 }
 
 type Hours = Int where 1 <= it <= 200
