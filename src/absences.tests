@@ -85,3 +85,28 @@ test "an upload ends as an announced cut begins, in a usually busy time or just 
     expect moment_in(plan, "plan.upload_at") == cut - 61s
   })
 }
+
+// Once its second absence has ended, pc2's afternoons off are a habit, and no longer lower its
+// uptime.
+test "the check-in that ends an absence gets the oldest job, by what's known once it has ended" {
+  has_newer_job = each(true, false)
+  with_server(() => {
+    (pc1, pc2) = (new_machine("pc1"), new_machine("pc2", speed_percent: 101))
+    hana = add_researcher("hana")
+    miss_afternoons(pc2, days: [2])
+    stay_free(pc2, until: march(9, 13h))
+
+    go_to(march(9, 16h + 59m))
+    older = submit(hana, 1_200)
+    expect ask(pc1, march(9, 16h + 59m)).text_at("plan.job") == older
+    go_to(march(9, 17h))
+    _ = pc1.post("/check-in", `{"in_use":true}`)
+    expect moment_in(hana.get("/jobs/{older}"), "expected_finish") == march(10, 13h + 61s)
+
+    newer = if has_newer_job { some(submit(hana, 600)) } else { none }
+    plan = ask(pc2, march(9, 17h))
+    expect plan.text_at("plan.job") == older and plan.int_at("plan.run") == 2
+    expect moment_in(hana.get("/jobs/{older}"), "expected_finish") == march(10, 12h + 49m + 8s)
+    if newer is some(id) { expect hana.get("/jobs/{id}").text_at("status") == "queued" }
+  })
+}
