@@ -1,10 +1,17 @@
+import random
 import tasks
 import server/scenarios { move_clock }
 import ./campus { add_machine, add_researcher, admin, class, report, set_room, submit, with_server }
 import ./campus { set_link, upload_large, upload_units }
 import ./examples { at, lecture, small_job }
 import ./hardware { Hardware }
+import ./history { History }
+import ./pattern { Span }
+import ./plain_planner { choose, JobBook, MachineBook }
+import ./presence { Presence }
+import ./progress { Progress }
 import ./state { Room }
+import ./week { one_week }
 
 with scenarios
 
@@ -224,4 +231,55 @@ test "after a cut that stops every check-in, only a machine that stays away lose
 
   expect state.jobs.all().values().map(job => job.progress.runs.map(run => copy run.machine))
     == [["pc1"], ["pc2"], ["dead", "pc0"]]
+}
+
+// pc0 was away at about this time in some earlier weeks, so the absence that's ending may form a
+// habit or lower its uptime. Each of the others has a job, and is silent or in use.
+test "the check-in that ends an absence gets the job that the plain planner chooses" {
+  var rng = random.new(u64(each(0..200))), state = State {}, machines = List<MachineBook>()
+  opening = at(:monday, 0s)
+  now = opening + one_week * (1 + rng.below(3)) + 17h
+  state.rooms.put("lab", Room { classes: [] })
+  for i in 0..3 {
+    var history = History { watched_since: opening }
+    for weeks_ago in reverse 1..=3 {
+      end = now - one_week * weeks_ago + 10m * rng.below(3)
+      if i == 0 and end > opening and rng.below(2) == 0 {
+        history.record(Span { start: end - 4h, end }, [])
+      }
+    }
+
+    (speed_percent, is_in_use) = (99 + rng.below(4), rng.below(2) == 0)
+    last_free = now - if i == 0 { 1h * (1 + rng.below(5)) } else { 1m * (1 + rng.below(5)) }
+    last_seen = if is_in_use { now - 1m } else { last_free }
+    hardware = Hardware { speed_percent, link_bytes_per_second: 1 }
+    presence = Presence { last_seen, last_free, is_in_use }
+    state.machines.put("pc{i}", Machine { room: "lab", hardware, presence })
+    state.histories.put("pc{i}", history)
+    machines.push(MachineBook {
+      classes: [],
+      speed_percent,
+      link: 1,
+      history,
+      last_seen,
+      last_free,
+      is_in_use,
+    })
+  }
+
+  var jobs = List<JobBook>()
+  for i in 0..2 + rng.below(2) {
+    units = 600 * (1 + rng.below(4))
+    var job = Job { ..small_job(), progress: Progress(units) }
+    machine = if i < 2 { some(i + 1) } else { none }
+    if machine is some(holder) { job.progress.start("pc{holder}", opening) }
+    state.jobs.put("{i}", job)
+    jobs.push(JobBook { units, seconds_per_unit: 60, bytes: 0, machine })
+  }
+
+  times = Times { now, up_since: opening }
+  _ = check_in(edit state, "pc0", Report {}, times, propose(state, "pc0", Report {}, times))
+  machines[0].hear(now, in_use: false)
+  expect state.job_on("pc0").map(((id, _)) => copy id)
+    == choose(jobs, machines, 0, now).map(choice => "{choice.job}")
 }
