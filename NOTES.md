@@ -29,12 +29,15 @@
 10. One researcher's limit never makes a machine pass over another's job.
 11. A machine that's working as an announced power cut nears is told to upload before it, if there's
     time, whatever its habits.
+12. A free machine gets the oldest job that it can run, even on the check-in that ends its absence.
 
 ## Other rules
 
 Giving out jobs
 - The oldest job that a machine can run goes first. Researchers don't take turns, but a machine
   passes over the queued jobs of one whose limit is used up. Those keep their places.
+- A check-in that ends an absence gets its job, queued or by a move, by all that's known of the
+  machine once that absence has ended.
 - A researcher's limit counts their `running` and `waiting` jobs. A change to it applies at once to
   their queued jobs, and ends no run. A move adds no machine, so no limit stops one.
 - A free machine gets a job only in a usually quiet stretch with room for the download and one unit,

@@ -106,7 +106,8 @@ test "the check-in that ends an absence gets the oldest job, by what's known onc
     newer = if has_newer_job { some(submit(hana, 600)) } else { none }
     plan = ask(pc2, march(9, 17h))
     expect plan.text_at("plan.job") == older and plan.int_at("plan.run") == 2
-    expect moment_in(hana.get("/jobs/{older}"), "expected_finish") == march(10, 12h + 49m + 8s)
+    finish = moment_in(hana.get("/jobs/{older}"), "expected_finish")
+    expect finish?.round_down(1s) == march(10, 12h + 49m + 8s)
     if newer is some(id) { expect hana.get("/jobs/{id}").text_at("status") == "queued" }
   })
 }

@@ -23,7 +23,13 @@ pub fn propose(state: State, name: Str, report: Report, times: Times) -> Text? {
   machine = try state.machines.get(name)
   is_in_class_now = has_class(state.classes_for(machine), state.periods_for(machine), times.now)
   if is_in_class_now or report.in_use or state.job_on(name) is not none { return none }
-  offer = try find_offer(state, name, machine, times_for(machine, times), from: "")
+
+  // The check-in may end an absence, so this goes by a copy that has learned from it.
+  var heard = copy state
+
+  // allow(lost-edit): `check_in` is what records it.
+  availability.record_check_in(edit heard, name, machine, report, times)
+  offer = try find_offer(heard, name, machine, times_for(machine, times), from: "")
   offer.id
 }
 
