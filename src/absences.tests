@@ -111,3 +111,69 @@ test "the check-in that ends an absence gets the oldest job, by what's known onc
     if newer is some(id) { expect hana.get("/jobs/{id}").text_at("status") == "queued" }
   })
 }
+
+test "a machine that leaves for its usual interruption is expected when that ends, throughout" {
+  was_holiday = each(false, true)
+  with_server(() => {
+    (pc1, pc2) = (new_machine("pc1"), new_machine("pc2", speed_percent: 90))
+    hana = add_researcher("hana")
+    if was_holiday {
+      set_entry("break", "holiday", "2027-03-16T00:00", "2027-03-17T00:00")
+    }
+
+    miss_afternoons(pc1, days: if was_holiday { [2, 9, 16] } else { [2, 9] })
+    stay_free(pc1, until: march(23, 9h))
+    id = submit(hana, 1_200)
+    _ = work(pc1, id, from: march(23, 9h), until: march(23, 13h))
+
+    for clock in [13h + 5m, 14h, 16h + 30m] {
+      go_to(march(23, clock))
+      shown = hana.get("/jobs/{id}")
+      expect moment_in(shown, "machine_expected_back") == march(23, 17h)
+      expect moment_in(shown, "expected_finish") == march(24, 9h + 61s)
+    }
+
+    expect ask(pc2, march(23, 16h + 30m)).text_at("plan.action") == "idle"
+  })
+}
+
+fn uptime_of(name: Str) -> Int { admin().get("/machines/{name}").int_at("uptime_percent") }
+
+// Has a machine miss its first eight hours, and then take a job of 100 hours. Returns the job's id.
+fn take_long_job(pc: TestClient, researcher: TestClient) -> Text {
+  _ = ask(pc, opening)
+  id = submit(researcher, 6_000)
+  expect ask(pc, march(1, 20h)).text_at("plan.job") == id
+  id
+}
+
+test "a dead machine's uptime stays as it was, until it comes back" {
+  with_server(() => {
+    (pc1, hana) = (new_machine("pc1"), add_researcher("hana"))
+    id = take_long_job(pc1, hana)
+    expect uptime_of("pc1") == 50
+    expect moment_in(hana.get("/jobs/{id}"), "expected_finish") == march(10, 4h + 61s)
+
+    go_to(march(2, 8h))
+    shown = hana.get("/jobs/{id}")
+    expect uptime_of("pc1") == 50 and moment_in(shown, "machine_expected_back") == march(2, 20h)
+    expect moment_in(shown, "expected_finish") == march(11, 4h + 61s)
+
+    go_to(march(4, 19h))
+    expect uptime_of("pc1") == 50
+    _ = ask(pc1, march(4, 19h))
+    expect uptime_of("pc1") == 10
+  })
+}
+
+test "a dead machine's job moves as soon as a slower machine would finish first" {
+  with_server(() => {
+    (pc1, pc2) = (new_machine("pc1"), new_machine("pc2", speed_percent: 48))
+    id = take_long_job(pc1, add_researcher("hana"))
+    for minute in 0..=8 * 60 + 20 {
+      expect ask(pc2, march(1, 20h + 1m * minute)).text_at("plan.action") == "idle"
+    }
+
+    expect ask(pc2, march(2, 4h + 21m)).text_at("plan.job") == id
+  })
+}
