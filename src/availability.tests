@@ -1,9 +1,11 @@
+import random
 import server/scenarios { kill, move_clock, start }
 import ./campus { add_machine, admin, class, set_room, with_server }
 import ./examples { at, lecture, small_job }
 import ./hardware { Hardware }
 import ./pattern { Span }
 import ./state { Room }
+import ./week { one_week }
 
 with scenarios
 
@@ -159,4 +161,45 @@ test "a silence and the student who ends it are two absences, in forecasts and i
   }
 
   expect history_of(state, "pc", gone).interruptions == cuts + [student]
+}
+
+// Its past absences come at about the time of day that it leaves, so some of them are habits that
+// are about to be forgotten. It's in use for a while, which may be no time at all, and then silent.
+test "staying away changes nothing that's been learned of a machine" {
+  var rng = random.new(u64(each(0..60))), state = State {}, job = small_job()
+  opening = at(:monday, 0s)
+  classes = [lecture(:tuesday, 14h, 15h)].filter(_ => rng.below(2) == 0)
+  var history = History { watched_since: opening }
+  days = 1 + rng.below(35)
+  for day in 0..days {
+    start = opening + 24h * day + 13h + 1m * rng.below(10)
+    if rng.below(2) == 0 {
+      history.record(Span { start, end: start + 1m * rng.below(600) }, classes)
+    }
+  }
+
+  left = opening + 24h * days + 13h
+  known = history.outlook(classes, [], left)
+  hardware = Hardware { link_bytes_per_second: 1 }
+  state.rooms.put("lab", Room { classes })
+  state.machines.put("pc", Machine { room: "lab", hardware, presence: Presence(Report {}, left) })
+  state.histories.put("pc", history)
+  job.progress.start("pc", left)
+  run = job.progress.runs[0]
+
+  visit = [0, 2, 30][rng.below(3)]
+  for away in List.filled_by(35, i => 1m * (i + 1)) + [4h, 71h, one_week, one_week * 5] {
+    times = Times { now: left + away, up_since: opening }
+    if away <= 1m * visit {
+      record_check_in(edit state, "pc", machine_of(state, run), Report { in_use: true }, times)
+    }
+
+    seen = outlook(state, "pc", machine_of(state, run), times.now)
+    expect seen.uptime == known.uptime and seen.surprises == known.surprises
+    next_week = Span { start: times.now, end: times.now + one_week }
+    expect seen.schedule.stretches_in(next_week) == known.schedule.stretches_in(next_week)
+    if away > 3m {
+      expect forecast_stay(state, job, run, times).resumes == known.expected_return(left, times.now)
+    }
+  }
 }

@@ -31,17 +31,20 @@ pub spec fn work_left(
   }
 }
 
-pub spec fn learned(state: State, name: Str, now: Moment) -> Outlook? {
+// What was known of a machine when it was last free, under the timetable and calendar as they
+// stand.
+pub spec fn learned(state: State, name: Str) -> Outlook? {
   machine = try state.machines.row(name)
   room = try state.rooms.row(machine.room)
-  history = state.histories.row(name) else History { watched_since: now }
-  history.outlook(room.classes, periods_for(state.calendar, machine.room), now)
+  left_at = if machine.presence is some(presence) { presence.last_free } else { Moment.epoch() }
+  history = state.histories.row(name) else History { watched_since: left_at }
+  history.outlook(room.classes, periods_for(state.calendar, machine.room), left_at)
 }
 
 // When a machine would finish a job from its uploaded progress, or none if it can't begin now.
 pub spec fn finish_by_restarting(state: State, job: Job, name: Str, now: Moment) -> Moment? {
   machine = try state.machines.row(name)
-  outlook = try learned(state, name, now)
+  outlook = try learned(state, name)
   uploaded = job.progress.uploaded
   work = work_left(job, uploaded, uploaded > 0, machine.hardware, outlook.uptime)
   if work.can_begin(outlook.schedule, now) { work.finish(outlook.schedule, now) } else { none }
@@ -76,7 +79,7 @@ pub spec fn is_held_up(state: State, name: Str, times: Times) -> Bool {
 pub spec fn finish_by_waiting(state: State, job: Job, run: Run, times: Times) -> Moment? {
   machine = try state.machines.row(run.machine)
   presence = try machine.presence
-  outlook = try learned(state, run.machine, times.now)
+  outlook = try learned(state, run.machine)
   left_at = if is_missing(presence, times) { presence.last_free } else { times.now }
   back_at = try outlook.expected_return(left_at, times.now)
   work = work_left(job, run.saved, run.needs_download, machine.hardware, outlook.uptime)

@@ -76,7 +76,7 @@ pub data Choice { job: Int, restarting: Moment, waiting: Moment? }
 // Returns the job that a free machine with none should get. `waiting` is none unless that's a move.
 pub fn choose(jobs: [JobBook], machines: [MachineBook], asker: Int, now: Moment) -> Choice? {
   pc = machines[asker]
-  outlook = pc.history.outlook(pc.classes, pc.periods, now)
+  outlook = pc.history.outlook(pc.classes, pc.periods, pc.last_free)
   excuses_silence = pc.back_at is some(back) and now - back <= 3m
   for index, job in jobs {
     if job.uploaded == job.units { continue }
@@ -97,7 +97,7 @@ pub fn choose(jobs: [JobBook], machines: [MachineBook], asker: Int, now: Moment)
 fn finish_by_waiting(job: JobBook, pc: MachineBook, now: Moment, excuses_silence: Bool) -> Moment? {
   is_away = pc.is_in_use or (now - pc.last_seen > 3m and not excuses_silence)
   if not pc.is_in_class(now) and not is_away { return none }
-  outlook = pc.history.outlook(pc.classes, pc.periods, now)
+  outlook = pc.history.outlook(pc.classes, pc.periods, pc.last_free)
   left = if is_away { pc.last_free } else { now }
   back = outlook.expected_return(left, now) else panic("every room has quiet time")
   forecast(job, pc, outlook, job.on_its_disk, back).finish
