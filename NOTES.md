@@ -30,6 +30,7 @@
 11. A machine that's working as an announced power cut nears is told to upload before it, if there's
     time, whatever its habits.
 12. A free machine gets the oldest job that it can run, even on the check-in that ends its absence.
+13. Staying away changes nothing that's been learned of a machine, until the absence ends.
 
 ## Other rules
 
@@ -89,6 +90,10 @@ Waiting or moving
 Learning
 - A time of the week is usually busy, to five minutes, if the machine was silent or in use then in
   two of the last three weeks. The latest 1,000 interruptions are remembered.
+- A machine's habits, `uptime_percent` and past absences are those of when it was last known to be
+  free, in reports and moves alike. So they stay as they were while it's silent or in use, even in
+  the first three minutes, and are brought up to date when the absence ends. The timetable and the
+  calendar apply as they stand.
 - Time that any entry in the calendar covers teaches nothing about its rooms' machines. It forms no
   habit, and adds neither to the time that they were watched, nor to a past absence's length. The
   rest of such an absence counts as one absence, if it's over three minutes, even where it runs from

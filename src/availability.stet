@@ -33,8 +33,15 @@ fn history_of(state: State, name: Str, now: Moment) -> History {
   state.histories.get(name) else History { watched_since: now }
 }
 
-pub fn outlook(state: State, name: Str, machine: Machine, now: Moment) -> Outlook {
-  history_of(state, name, now).outlook(state.classes_for(machine), state.periods_for(machine), now)
+// Returns what was known of a machine when it was last free, under the timetable and the calendar
+// as they stand. It isn't given the time, so that staying away can't change it.
+pub fn outlook(state: State, name: Str) -> Outlook {
+  machine = state.machines.get(name) else panic("only an enrolled machine is asked about")
+
+  // One that has never checked in has nothing to learn from, at any time.
+  until = machine.presence?.last_free else Moment.epoch()
+  history_of(state, name, until)
+    .outlook(state.classes_for(machine), state.periods_for(machine), until)
 }
 
 // Notes that a machine has checked in, and learns from any absence that this ends.
@@ -76,9 +83,9 @@ pub fn is_running(state: State, run: Run, times: Times) -> Bool {
 }
 
 // Returns whether a run's machine has usual quiet stretches, but none that a transfer fits in.
-pub fn has_slow_link(state: State, job: Job, run: Run, now: Moment) -> Bool {
+pub fn has_slow_link(state: State, job: Job, run: Run) -> Bool {
   machine = machine_of(state, run)
-  expected = outlook(state, run.machine, machine, now)
+  expected = outlook(state, run.machine)
   longest = expected.schedule.usual_week().longest_quiet() else return false
   longest < machine.hardware.transfer_time(job.transfer_bytes())
 }
@@ -91,7 +98,7 @@ pub fn forecast_stay(state: State, job: Job, run: Run, times: Times) -> Stay {
 
   machine = machine_of(state, run)
   presence = machine.presence else panic("a machine that has a job has checked in")
-  expected = outlook(state, run.machine, machine, times.now)
+  expected = outlook(state, run.machine)
   resumes = if is_running(state, run, times) {
     some(times.now)
   } else {

@@ -194,7 +194,7 @@ test "staying away changes nothing that's been learned of a machine" {
       record_check_in(edit state, "pc", machine_of(state, run), Report { in_use: true }, times)
     }
 
-    seen = outlook(state, "pc", machine_of(state, run), times.now)
+    seen = outlook(state, "pc")
     expect seen.uptime == known.uptime and seen.surprises == known.surprises
     next_week = Span { start: times.now, end: times.now + one_week }
     expect seen.schedule.stretches_in(next_week) == known.schedule.stretches_in(next_week)

@@ -134,7 +134,7 @@ pub fn check_in(
     resume_from: run.saved,
     download: run.needs_download,
     stop_at,
-    upload_at: next_upload(situation, availability.outlook(state, name, machine, now)),
+    upload_at: next_upload(situation, availability.outlook(state, name)),
   })
 }
 
@@ -261,7 +261,7 @@ fn find_offer(state: State, name: Str, machine: Machine, times: Times, from: Str
     }
   }
 
-  outlook = availability.outlook(state, name, machine, times.now)
+  outlook = availability.outlook(state, name)
   barred = barred_owners(state, name, times.now)
   for row in state.jobs.all_with_key(it => it.open, true).from(from) {
     invariant every id: Text {

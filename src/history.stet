@@ -85,11 +85,12 @@ pub data Outlook {
   surprises: List<Duration>,  // the quiet time that each one took, shortest first
 }
 
-// Time that a period covers teaches nothing. It's left out here, and not when an absence is
-// recorded, since the calendar may be changed afterward.
-pub fn History.outlook(self, classes: [Class], periods: [Period], now: Moment) -> Outlook {
+// Learns from the weeks before `until`, by which every absence has to have been recorded. Time that
+// a period covers teaches nothing. It's left out here, and not when an absence is recorded, since
+// the calendar may be changed afterward.
+pub fn History.outlook(self, classes: [Class], periods: [Period], until: Moment) -> Outlook {
   eras = Eras(periods)
-  window = Span { start: max(@watched_since, now - memory), end: now }
+  window = Span { start: max(@watched_since, until - memory), end: until }
   counted = @interruptions.filter(it => eras.usual_time_in(it) > patience)
   ordinary =
     within(window, counted.filter(it => eras.usual_time_in(it) <= longest_ordinary_absence))

@@ -55,13 +55,13 @@ fn status(state: State, job: Job, times: Times) -> Status {
   if availability.is_running(state, run, times) { :running } else { :waiting }
 }
 
-fn problem(state: State, job: Job, now: Moment) -> Problem? {
+fn problem(state: State, job: Job) -> Problem? {
   run = job.progress.current() else {
     return if job.is_open() and state.is_at_limit(job.owner) { :at_limit } else { none }
   }
 
   if run.has_no_room { return :no_room }
-  if availability.has_slow_link(state, job, run, now) { :slow_link } else { none }
+  if availability.has_slow_link(state, job, run) { :slow_link } else { none }
 }
 
 pub fn summary(state: State, id: Str, job: Job, times: Times) -> JobSummary {
@@ -81,7 +81,7 @@ pub fn summary(state: State, id: Str, job: Job, times: Times) -> JobSummary {
     owner: job.owner,
     title: job.title,
     status: status(state, job, times),
-    problem: problem(state, job, times.now),
+    problem: problem(state, job),
     units: job.progress.units,
     uploaded_units: job.progress.uploaded,
     unsent_units: job.progress.current()?.unsent() else 0,

@@ -85,7 +85,7 @@ fn show(_: Admin, request: Request, name: Name) -> MachineDetails {
   times = availability.times_at(Clock.now())
   database.read(request, state => {
     machine = error.found(state.machines.get(name))
-    outlook = availability.outlook(state, name, machine, times.now)
+    outlook = availability.outlook(state, name)
     next_week = Span { start: times.now, end: times.now + one_week }
     MachineDetails {
       machine: format.Flat(view(state, name, machine, times)),

@@ -10,7 +10,8 @@ import ./history { History }
 import ./job { Job }
 import ./job_report
 import ./pattern { Span }
-import ./presence { Times }
+import ./plan { Report }
+import ./presence { Presence, Times }
 import ./state { Machine, Room, State }
 import ./timetable { Day }
 
@@ -160,7 +161,8 @@ fn has_slow_link(classes: [Int], habits: [Int], transfer: Duration) -> Bool {
   timetable =
     classes.map(half => lecture(Day.all[half / 2], 12h * (half % 2), 12h * (half % 2 + 1)))
   state.rooms.put("lab", Room { classes: timetable })
-  state.machines.put("pc", Machine { room: "lab", hardware: Hardware { link_bytes_per_second: 5 } })
+  hardware = Hardware { link_bytes_per_second: 5 }
+  state.machines.put("pc", Machine { room: "lab", hardware, presence: Presence(Report {}, now) })
   state.histories.put("pc", history)
   summary = job_report.summary(state, "j", job, Times { now, up_since: monday })
   json.encode(summary).contains("slow_link")
