@@ -177,3 +177,19 @@ test "a dead machine's job moves as soon as a slower machine would finish first"
     expect ask(pc2, march(2, 4h + 21m)).text_at("plan.job") == id
   })
 }
+
+test "a silence that the server had watched outlasts a kill, and one that it hadn't is excused" {
+  (last_heard, killed, uptime) = each((19h + 58m, 19h + 59m, 50), (12h + 2m, 12h + 2m, 100))
+  with_server(() => {
+    (pc1, pc2) = (new_machine("pc1"), new_machine("pc2"))
+    _ = ask(pc1, opening)
+    for minute in 0..=(last_heard - 12h) / 1m { _ = ask(pc2, opening + 1m * minute) }
+    go_to(march(1, killed))
+    kill()
+    go_to(march(1, 19h + 59m))
+    start([])
+
+    _ = ask(pc1, march(1, 20h))
+    expect uptime_of("pc1") == uptime
+  })
+}
