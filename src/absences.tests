@@ -1,9 +1,12 @@
 // Plans and reports around a machine's absences, through the real server. Times are campus times.
+import random
 import time
-import server/scenarios { Reply, TestClient, kill, move_clock, start }
+import server/scenarios { Reply, TestClient, kill, move_clock, power_loss, send_sigterm, start }
 import ./campus { add_machine, add_researcher, admin, new_job, report, set_entry, set_room }
 import ./campus { checkpoint_path, with_server }
 import ./examples { at }
+import ./history { History }
+import ./pattern { Span }
 import ./week { one_day }
 
 with scenarios
@@ -191,5 +194,59 @@ test "a silence that the server had watched outlasts a kill, and one that it had
 
     _ = ask(pc1, march(1, 20h))
     expect uptime_of("pc1") == uptime
+  })
+}
+
+// Plain books on one machine's silences.
+data Watch { pc: TestClient, history: History, last_seen: Moment, is_silent: Bool = false }
+
+// The server finds out who's silent at each check-in, and when it's told to stop. It finds nobody
+// silent in the three minutes after it starts.
+fn look(edit watches: List<Watch>, now: Moment, started: Moment) {
+  for edit watch in watches {
+    if now - watch.last_seen > 3m and now - started > 3m { watch.is_silent = true }
+  }
+}
+
+// The passer-by is retired after its one check-in, so that no machine's row shows when that was.
+test "through any restarts, a gap between check-ins counts just if the machine was seen silent" {
+  seed = each(0..25)
+  with_server(() => {
+    var rng = random.new(u64(seed)), now = opening, started = opening
+    var watches = List.filled_by(2, i => {
+      Watch { pc: new_machine("pc{i}"), history: History { watched_since: now }, last_seen: now }
+    })
+
+    for watch in watches { _ = ask(watch.pc, now) }
+    for _ in 0..30 {
+      now += [1m, 1m, 2m, 3m, 4m, 2h][rng.below(6)]
+      go_to(now)
+      step = rng.below(6)
+      if step != 3 and step != 4 { look(edit watches, now, started) }
+      match step {
+        0 | 1 => {
+          edit watch = watches[step]
+          _ = ask(watch.pc, now)
+          if watch.is_silent {
+            watch.history.record(Span { start: watch.last_seen, end: now }, [])
+          }
+
+          watch.last_seen = now
+          watch.is_silent = false
+          expect uptime_of("pc{step}") == watch.history.outlook([], [], now).uptime
+        }
+        2 => {
+          _ = ask(new_machine("passer-by"), now)
+          expect admin().delete("/machines/passer-by").status() == 204
+        }
+        else => {
+          if step == 3 { kill() } else if step == 4 { power_loss() } else { send_sigterm() }
+          now += [1m, 2h][rng.below(2)]
+          go_to(now)
+          start([])
+          started = now
+        }
+      }
+    }
   })
 }
