@@ -104,8 +104,9 @@ Learning
   absence from then, in forecasts too. A restart with no silence doesn't split a student's time.
 - An absence that begins with a weekly class counts from the end of the class. One of over three
   days forms no habit. The time for which the server was stopped counts only against a machine that
-  says it restarted, was in use before then, or is still silent three minutes after. A network
-  that's down counts against every machine behind it.
+  says it restarted, was silent or in use before then, or is still silent three minutes after. Its
+  whole absence then counts, however many restarts fall in it. A network that's down counts against
+  every machine behind it.
 - If the clock is set back, a machine's interruptions after that time may be forgotten.
 
 Uploads

@@ -44,6 +44,22 @@ pub fn outlook(state: State, name: Str) -> Outlook {
     .outlook(state.classes_for(machine), state.periods_for(machine), until)
 }
 
+// Older data doesn't have this, so it goes by the last check-in.
+fn watched_until(state: State) -> Moment {
+  if state.watched_until is some(moment) { return moment }
+  state.machines.all().values().filter_map(it => it.presence?.last_seen).max() else Moment.epoch()
+}
+
+// Notes that the server is up, so that a machine that's silent now isn't excused if it stops. Just
+// after a start, nobody is newly silent, and the time moves only if the clock was set back.
+pub fn record_watch(edit state: State, times: Times) {
+  state.watched_until = if times.has_just_started() {
+    min(watched_until(state), times.now)
+  } else {
+    times.now
+  }
+}
+
 // Notes that a machine has checked in, and learns from any absence that this ends.
 pub fn record_check_in(
   edit state: State,
@@ -52,8 +68,9 @@ pub fn record_check_in(
   report: Report,
   times: Times,
 ) {
+  record_watch(edit state, times)
   if edit machine.presence is some(presence) {
-    if presence.check_in(report, times) is some(absence) {
+    if presence.check_in(report, times, watched_until(state)) is some(absence) {
       var history = history_of(state, name, times.now)
       history.record(absence, state.classes_for(machine))
       state.histories.put(name, history)

@@ -203,3 +203,26 @@ test "staying away changes nothing that's been learned of a machine" {
     }
   }
 }
+
+test "data from before the server noted its watch goes by the last check-in from any machine" {
+  (heard_after, counts) = each((3m, false), (3m + 1s, true))
+  (left, back) = (at(:monday, 12h), at(:monday, 20h))
+  var state = State {}
+  state.rooms.put("lab", Room { classes: [] })
+  hardware = Hardware { link_bytes_per_second: 1 }
+  for (name, heard) in [("other", left + heard_after), ("pc", left)] {
+    state.machines.put(name, Machine {
+      room: "lab",
+      hardware,
+      presence: Presence(Report {}, heard),
+    })
+  }
+
+  // The other machine's check-in overwrites its last one.
+  for (name, machine) in state.machines.all().to_list() {
+    record_check_in(edit state, name, machine, Report {}, Times { now: back, up_since: back - 1m })
+  }
+
+  expect history_of(state, "pc", back).interruptions.has(Span { start: left, end: back }) == counts
+  expect history_of(state, "other", back).interruptions.is_empty()
+}

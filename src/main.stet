@@ -3,9 +3,11 @@
 import cores
 import settings
 import system
+import tasks
 import server/attachments
 import server/config
 import server/http
+import server/rules
 import server/saved_state
 import ./access { Role }
 import ./availability { ServerStart }
@@ -37,6 +39,17 @@ fn add_routes(edit router: http.Router<Text>) {
   runs.add_routes(edit router)
   checkpoints.add_routes(edit router)
   router.health("/healthz", () => true)
+  router.background(record_stop)
+}
+
+// A shutdown ends the sleep. A server that's killed has only its last check-in to go by.
+fn record_stop() {
+  _ = tasks.sleep(forever)
+  tasks.uncanceled(1s, () => {
+    database.change(rules.no_caller(), (state, tx) => {
+      availability.record_watch(edit state, availability.times_at(tx.now))
+    })
+  })
 }
 
 fn main() { serve(max_bytes_per_researcher) }

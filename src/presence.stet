@@ -10,6 +10,9 @@ pub data Times {
   up_since: Moment,
 }
 
+// If the clock has been set back to before the start, the start is no reason to wait.
+pub fn Times.has_just_started(self) -> Bool { @up_since <= @now <= @up_since + patience }
+
 pub data Presence {
   last_seen: Moment,
   // An absence counts from here. It's the last time that nobody was using the machine, or when it
@@ -24,9 +27,7 @@ pub fn Presence.new(report: Report, now: Moment) -> Presence {
 }
 
 pub fn Presence.is_silent(self, times: Times) -> Bool {
-  // If the clock has been set back to before the start, the start is no reason to wait.
-  has_just_started = times.up_since <= times.now <= times.up_since + patience
-  times.now - @last_seen > patience and not has_just_started
+  times.now - @last_seen > patience and not times.has_just_started()
 }
 
 // Returns whether something that isn't on the timetable is keeping the machine from work.
@@ -49,9 +50,10 @@ pub fn Presence.allowing_for_cut(self, times: Times) -> Times {
   }
 }
 
-// Returns the absence that this check-in ends, if there was one.
-pub fn Presence.check_in(edit self, report: Report, times: Times) -> Span? {
-  was_away = @is_away(times) or report.restarted
+// Returns the absence that this check-in ends, if there was one. `watched_until` is the State's,
+// and shows a silence that was seen before the server last stopped.
+pub fn Presence.check_in(edit self, report: Report, times: Times, watched_until: Moment) -> Span? {
+  was_away = @is_away(times) or report.restarted or watched_until - @last_seen > patience
   ends_silence = was_away and times.now - @last_seen > patience
 
   // It's taken to have stayed free for as long as the server was stopped.

@@ -88,6 +88,8 @@ pub type State {
   pub jobs: store.Table<Text, Job, store.InMemory, JobIndexes> = store.Table(),  // oldest first
   pub calendar: Calendar = store.Table(),                                        // by name
   pub limits: store.Table<Text, MaxMachines> = store.Table(),                    // by researcher
+  // The last time that the server is known to have been able to tell which machines were silent.
+  pub watched_until: Moment? = none,
 }
 
 pub State is store.Tables
@@ -163,7 +165,8 @@ pub State is saved_state.Stored {
 
   fn rules(before: State, after: State, edit tx: saved_state.Tx) {
     // A new table won't compile until it's listed here. Give it a rule, or write `name: _`.
-    State { keys: _, rooms, machines, histories: _, jobs, calendar, limits } = after
+    State { keys: _, rooms, machines, histories: _, jobs, calendar, limits, watched_until: _ } =
+      after
 
     has_timetable = machines.all_new_values(before.machines, it => it.room, room => rooms.has(room))
       and rooms.all_changes(before.rooms, (_, _, room) => room is not none)
