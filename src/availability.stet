@@ -2,7 +2,7 @@
 import settings
 import ./calendar { has_class }
 import ./forecast
-import ./forecast_spec { finish_by_waiting, has_future, is_held_up }
+import ./forecast_spec { finish_by_waiting, has_future, is_held_up, learned }
 import ./history { History, Outlook }
 import ./job { Job }
 import ./plan { Report }
@@ -36,6 +36,8 @@ fn history_of(state: State, name: Str, now: Moment) -> History {
 // Returns what was known of a machine when it was last free, under the timetable and the calendar
 // as they stand. It isn't given the time, so that staying away can't change it.
 pub fn outlook(state: State, name: Str) -> Outlook {
+  claim learned(state, name) is some(known) and identical(result, known)
+
   machine = state.machines.get(name) else panic("only an enrolled machine is asked about")
 
   // One that has never checked in has nothing to learn from, at any time.
@@ -68,6 +70,15 @@ pub fn record_check_in(
   report: Report,
   times: Times,
 ) {
+  // While a student stays at a machine, its check-ins change nothing that `outlook` goes by.
+  claim if report.in_use
+      and (old machine).presence is some(was)
+      and was.is_in_use
+      and times.now - was.last_seen <= 3m {
+    state.machines.row(name)?.presence?.last_free == was.last_free
+      and state.histories.row(name) == (old state).histories.row(name)
+  }
+
   record_watch(edit state, times)
   if edit machine.presence is some(presence) {
     if presence.check_in(report, times, watched_until(state)) is some(absence) {
