@@ -2,14 +2,7 @@
 
 ## Open questions
 
-- Should a lowered limit take machines away from a researcher? The ticket wants her within it "as
-  soon as she can be", but a job that's taken off its machine would restart elsewhere, and later,
-  which rule 2 forbids. So for now her runs go on, and none of her queued jobs starts until she has
-  fewer machines than her limit. With long jobs, that can take days. To free a machine sooner, she
-  or an administrator can download a job's checkpoint and remove the job.
-- May a job move while its researcher is over a lowered limit? For now it may, since she gives up a
-  machine for the one that she gets, and is expected to be within her limit sooner. Otherwise two
-  jobs on dead machines would block each other for good under a limit of 1.
+None.
 
 ## Rules that must always hold
 
@@ -40,7 +33,8 @@ Giving out jobs
 - A check-in that ends an absence gets its job, queued or by a move, by all that's known of the
   machine once that absence has ended.
 - A researcher's limit counts their `running` and `waiting` jobs. A change to it applies at once to
-  their queued jobs, and ends no run. A move adds no machine, so no limit stops one.
+  their queued jobs, and ends no run, even if it's lowered. A move adds no machine, so no limit
+  stops one, even while its researcher is over theirs.
 - A free machine gets a job only in a usually quiet stretch with room for the download and one unit,
   and only if it's expected to finish within 100 years. A job that suits no machine stays queued.
 - A machine keeps running the job that it has in a usually busy time, if it's free in fact.
