@@ -112,8 +112,8 @@ one that's added later. Entries may overlap, and stay until they're deleted.
 - `class` is an exam or an extra lesson. Machines stop for it, whatever holiday overlaps it.
 - `holiday` cancels the weekly classes, for just the time that it covers. Their time is then quiet
   even on a machine that's usually in use through them. Its habits hold at all other times.
-- `power_cut` is an announced one. Machines upload before it, get no job in it, and are expected
-  back when it ends. One that still has power goes on with its job.
+- `power_cut` is an announced one. Machines upload before it, whatever their habits, get no job in
+  it, and are expected back when it ends. One that still has power goes on with its job.
 
 Forecasts go by these dates, however far ahead. Nothing is learned about a machine from time that an
 entry covers, even one that's added afterward, so keep an entry for three weeks after it ends.
@@ -200,6 +200,14 @@ Proved:
   makes the search for a machine's next job skip a queued job that it could run. It's only tested
   that a check-in searches from the oldest job and gives the one that it finds, that no limit stops
   a move, and when a job shows `at_limit`.
+- **Announced cuts (11).** No upload but a result is timed to run into the start of the next cut.
+  In the last three minutes in which an upload could begin and be over by then, one is always given
+  a time, whatever the machine's habits, unless a class leaves no time or the cut is a week or more
+  away. Finding the next cut, and putting that time in the plan, is only tested.
+- **Absences (13).** A machine's habits, uptime and past absences are worked out from its recorded
+  history, when it was last free, its timetable and its calendar, and not from the present time. A
+  check-in that finds it still in use, with no silence since the last, changes neither of the first
+  two. That nothing else changes them while it's away is only tested.
 - **Who changes a job (6).** Only the machine that has a job uploads to it or gives it up. Only a
   run's own machine begins it, or changes its count of saved or vanished units. Anyone else can only
   end the run, by taking the job over or retiring the machine. A job's owner and description never
@@ -218,10 +226,13 @@ an administrator changes a researcher's limit, or the calendar, which stays with
 Only tested:
 
 - Quiet stretches, learning and forecasts, each against a slow, plain model, with and without a
-  calendar, and upload times, by examples and by asking again when they come.
+  calendar, and upload times, by examples, by asking again when they come, and among drawn habits
+  and cuts.
 - On a simulated campus with power cuts, students, wiped disks, unequal links and a growing
   calendar, every choice to give, move or leave a job matches a plain planner's. Every unit that a
   machine worked ends up either credited or reported as lost.
+- Which job a machine gets on the check-in that ends its absence (12), against the plain planner.
+- Which silences count through kills, power losses and clean stops, against plain books.
 - Which calendar entries are refused, and how they're listed.
 - A job's report, through the real server, against plain books, with late and out-of-turn calls.
 - Which job a machine gets after give-ups, removals, retries and changes of limit, against plain
