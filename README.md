@@ -34,10 +34,10 @@ after a power cut, since every plan goes by it. In another shell:
 
 A restart doesn't count against a machine that stays on, but one that was already silent when the
 server stopped has its whole absence counted. A server that's killed or loses power can't know just
-when it stopped, and takes that to be the last check-in that it had from any machine. So if a machine
-wasn't yet silent then, its silence is forgotten, provided that it's back within three minutes of
-the start and doesn't say that it restarted. That can happen when the whole network is down, so
-stop the server with SIGTERM or Ctrl-C if you can.
+when it stopped, and takes that to be the last check-in that it had from any machine. So if a
+machine wasn't yet silent then, its silence is forgotten, provided that it's back within three
+minutes of the start and doesn't say that it restarted. That can happen when the whole network is
+down, so stop the server with SIGTERM or Ctrl-C if you can.
 
 ## The API
 
