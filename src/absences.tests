@@ -1,22 +1,17 @@
-// Plans and reports around a machine's absences, through the real server. Times are campus times.
+// Plans and reports around a machine's absences, through the real server.
 import random
-import time
-import server/scenarios { Reply, TestClient, kill, move_clock, power_loss, send_sigterm, start }
-import ./campus { add_machine, add_researcher, admin, new_job, report, set_entry, set_room }
-import ./campus { checkpoint_path, with_server }
-import ./examples { at }
+import server/scenarios { Reply, TestClient, kill, power_loss, send_sigterm, start }
+import ./campus {
+  add_machine, add_researcher, admin, checkpoint_path, go_to, new_job, report, set_entry, set_room,
+  shown_time, time_in, with_server,
+}
+import ./examples { march }
 import ./history { History }
 import ./pattern { Span }
-import ./week { one_day }
 
 with scenarios
 
-fn march(day: Int, clock: Duration) -> Moment { at(:monday, one_day * (day - 1) + clock) }
-
 const opening = march(1, 12h)
-
-// Each call takes a little time, so this goes to the middle of a second.
-fn go_to(moment: Moment) { move_clock(moment + 500ms - Clock.now()) }
 
 // A transfer of a job's checkpoint is allowed 61 seconds on its link.
 fn new_machine(name: Str, speed_percent: Int = 100) -> TestClient {
@@ -35,8 +30,6 @@ fn ask(pc: TestClient, now: Moment) -> Reply {
   go_to(now)
   pc.post("/check-in", `{}`)
 }
-
-fn moment_in(reply: Reply, field: Str) -> Moment? { time.parse(reply.text_at(field)) }
 
 // The server's outage isn't held against a machine that stays on. So this is as good as checking in
 // every minute until then, and far cheaper.
@@ -62,8 +55,8 @@ fn work(pc: TestClient, id: Str, from: Moment, until: Moment) -> Reply {
   var plan = ask(pc, from)
   for units in 1..=(until - from) / 1m {
     now = from + 1m * units
-    if plan.contains("upload_at") and moment_in(plan, "plan.upload_at") is some(due) and due < now {
-      go_to(due)
+    if plan.contains("upload_at") and time_in(plan, "plan.upload_at") < now {
+      go_to(time_in(plan, "plan.upload_at"))
       path = "{checkpoint_path(id, 1)}?units={units - 1}"
       expect pc.put(path, "x".repeat(1_000), :text).status() == 200
     }
@@ -85,7 +78,7 @@ test "an upload ends as an announced cut begins, in a usually busy time or just 
 
     cut = march(16, 1h * hour)
     plan = work(pc1, submit(hana, 1_200), from: march(16, 9h), until: cut - 10m)
-    expect moment_in(plan, "plan.upload_at") == cut - 61s
+    expect time_in(plan, "plan.upload_at") == cut - 61s
   })
 }
 
@@ -104,13 +97,13 @@ test "the check-in that ends an absence gets the oldest job, by what's known onc
     expect ask(pc1, march(9, 16h + 59m)).text_at("plan.job") == older
     go_to(march(9, 17h))
     _ = pc1.post("/check-in", `{"in_use":true}`)
-    expect moment_in(hana.get("/jobs/{older}"), "expected_finish") == march(10, 13h + 61s)
+    expect shown_time(hana, older, "expected_finish") == march(10, 13h + 61s)
 
     newer = if has_newer_job { some(submit(hana, 600)) } else { none }
     plan = ask(pc2, march(9, 17h))
     expect plan.text_at("plan.job") == older and plan.int_at("plan.run") == 2
-    finish = moment_in(hana.get("/jobs/{older}"), "expected_finish")
-    expect finish?.round_down(1s) == march(10, 12h + 49m + 8s)
+    finish = shown_time(hana, older, "expected_finish")
+    expect finish.round_down(1s) == march(10, 12h + 49m + 8s)
     if newer is some(id) { expect hana.get("/jobs/{id}").text_at("status") == "queued" }
   })
 }
@@ -132,8 +125,8 @@ test "a machine that leaves for its usual interruption is expected when that end
     for clock in [13h + 5m, 14h, 16h + 30m] {
       go_to(march(23, clock))
       shown = hana.get("/jobs/{id}")
-      expect moment_in(shown, "machine_expected_back") == march(23, 17h)
-      expect moment_in(shown, "expected_finish") == march(24, 9h + 61s)
+      expect time_in(shown, "machine_expected_back") == march(23, 17h)
+      expect time_in(shown, "expected_finish") == march(24, 9h + 61s)
     }
 
     expect ask(pc2, march(23, 16h + 30m)).text_at("plan.action") == "idle"
@@ -155,12 +148,12 @@ test "a dead machine's uptime stays as it was, until it comes back" {
     (pc1, hana) = (new_machine("pc1"), add_researcher("hana"))
     id = take_long_job(pc1, hana)
     expect uptime_of("pc1") == 50
-    expect moment_in(hana.get("/jobs/{id}"), "expected_finish") == march(10, 4h + 61s)
+    expect shown_time(hana, id, "expected_finish") == march(10, 4h + 61s)
 
     go_to(march(2, 8h))
     shown = hana.get("/jobs/{id}")
-    expect uptime_of("pc1") == 50 and moment_in(shown, "machine_expected_back") == march(2, 20h)
-    expect moment_in(shown, "expected_finish") == march(11, 4h + 61s)
+    expect uptime_of("pc1") == 50 and time_in(shown, "machine_expected_back") == march(2, 20h)
+    expect time_in(shown, "expected_finish") == march(11, 4h + 61s)
 
     go_to(march(4, 19h))
     expect uptime_of("pc1") == 50

@@ -4,9 +4,9 @@ import server/request_search
 import server/scenarios { anonymous, TestClient }
 import server/two_worlds
 import ./campus {
-  add_machine, add_researcher, admin, class, report, set_room, submit, upload_units,
+  add_machine, add_researcher, admin, class, crash, new_job, report, set_entry, set_limit, set_room,
+  submit, upload_units, with_server,
 }
-import ./campus { crash, new_job, set_entry, set_limit, with_server }
 import ./timetable { Day }
 
 with scenarios

@@ -1,7 +1,7 @@
 import random
 import server/scenarios { kill, move_clock, start }
-import ./campus { add_machine, admin, class, set_room, with_server }
-import ./examples { at, lecture, small_job }
+import ./campus { add_machine, admin, class, quiet_stretch, set_room, with_server }
+import ./examples { at, lecture, march, small_job }
 import ./hardware { Hardware }
 import ./pattern { Span }
 import ./state { Room }
@@ -32,8 +32,8 @@ test "quiet stretches are learned from the timetable and from students who come 
     set_room("lab", [class("monday", "14:00", "16:00")])
     pc = add_machine("pc", "lab")
     _ = pc.post("/check-in", `{}`)
-    expect shown("quiet_stretches.0.start").starts_with("2027-03-01T09:00")
-    expect shown("quiet_stretches.0.end") == "2027-03-01T11:00:00.000Z"
+    expect quiet_stretch("pc", 0).start.round_down(1m) == march(1, 12h)
+    expect quiet_stretch("pc", 0).end == march(1, 14h)
 
     // The server is down for the rest of each week, so that the machine needn't keep checking in.
     for _ in 0..2 {
@@ -46,8 +46,8 @@ test "quiet stretches are learned from the timetable and from students who come 
       _ = pc.post("/check-in", `{}`)
     }
 
-    expect shown("quiet_stretches.0.start") == "2027-03-15T09:30:00.000Z"
-    expect shown("quiet_stretches.0.end") == "2027-03-15T11:00:00.000Z"
+    expect quiet_stretch("pc", 0).start == march(15, 12h + 30m)
+    expect quiet_stretch("pc", 0).end == march(15, 14h)
   })
 }
 

@@ -1,4 +1,4 @@
-import ./examples { at, dated, lecture }
+import ./examples { at, calendar_time, dated, lecture, march }
 import ./timetable { Day }
 
 test "a campus time reads back from its text" (time: CampusTime) {
@@ -11,8 +11,7 @@ test "a campus time is in East Africa Time" {
 }
 
 test "a room has its own entries once each, and those for every room" {
-  starts = CampusTime.read("2027-03-02T00:00") else panic("that's a time")
-  ends = CampusTime.read("2027-03-03T00:00") else panic("that's a time")
+  (starts, ends) = (calendar_time(march(2, 0s)), calendar_time(march(3, 0s)))
   var calendar: Calendar = store.Table()
   calendar.put("a", Entry { kind: :holiday, starts, ends })
   calendar.put("b", Entry { kind: :class, starts, ends, rooms: ["lab", "annex", "lab"] })

@@ -1,8 +1,10 @@
 // What the scenes share. Each runs the real server on a simulated network, disk and clock, and
-// begins on Monday 2027-03-01 at 09:00 UTC, which is noon on campus.
+// begins on Monday 2027-03-01 at noon. Scenes tell time as the campus does, by `march`.
 import json
+import time
 import server/scenarios { Reply, TestClient, as_user, move_clock }
 import ./main
+import ./pattern { Span }
 
 const admin_token = "the-registrar's-long-token"
 
@@ -20,9 +22,15 @@ fn serve_small_quota() -> u8 {
   0
 }
 
-// Moves the clock to a time in UTC, counted from the midnight before the scene began.
-pub fn set_clock(time: Duration) {
-  move_clock(Moment.from_seconds(1_803_859_200) + time - Clock.now())
+// Sets the clock. Each call takes a little time, so this goes to the middle of the second.
+pub fn go_to(moment: Moment) { move_clock(moment + 500ms - Clock.now()) }
+
+// Reads a time from a reply, which has to give it in UTC and with a fraction.
+pub fn time_in(reply: Reply, field: Str) -> Moment {
+  text = reply.text_at(field)
+  moment = time.parse(text) else panic("{field} is a time")
+  expect text == "{moment}"
+  moment
 }
 
 pub fn admin() -> TestClient {
@@ -70,6 +78,12 @@ pub fn add_machine(name: Str, room: Str, speed_percent: Int = 100) -> TestClient
   as_user(name).with_login(admin().post("/machines", enrollment(name, room, speed_percent)))
 }
 
+// Returns one of the quiet stretches that a machine is expected to have in the next week.
+pub fn quiet_stretch(machine: Str, index: Int) -> Span {
+  (shown, path) = (admin().get("/machines/{machine}"), "quiet_stretches.{index}")
+  Span { start: time_in(shown, "{path}.start"), end: time_in(shown, "{path}.end") }
+}
+
 pub fn set_link(machine: Str, bytes_per_second: Int) {
   hardware = json.object().put("link_bytes_per_second", bytes_per_second).finish()
   expect admin().put("/machines/{machine}/hardware", hardware).status() == 200
@@ -89,6 +103,11 @@ pub fn new_job(units: Int = 600, checkpoint_bytes: Int = 0, seconds_per_unit: In
 // Submits a job whose units take a minute each, and returns its id.
 pub fn submit(researcher: TestClient, units: Int = 600, checkpoint_bytes: Int = 0) -> Text {
   researcher.post("/jobs", new_job(units, checkpoint_bytes)).text_at("id")
+}
+
+// Returns a time in a job's report.
+pub fn shown_time(owner: TestClient, id: Str, field: Str) -> Moment {
+  time_in(owner.get("/jobs/{id}"), field)
 }
 
 // Checks in with a local save.

@@ -2,8 +2,10 @@ import codec
 import sha256
 import tasks
 import server/scenarios { TestClient, wait }
-import ./campus { add_machine, add_researcher, admin, checkpoint_path, set_room, submit }
-import ./campus { class, report, upload_large, upload_units, with_server, with_small_quota }
+import ./campus {
+  add_machine, add_researcher, admin, checkpoint_path, class, report, set_room, submit,
+  upload_large, upload_units, with_server, with_small_quota,
+}
 
 with scenarios
 

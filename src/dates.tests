@@ -1,8 +1,12 @@
-// How the calendar changes plans and reports, through the real server. Entries are in campus time,
-// and replies show times three hours earlier.
+// How the calendar changes plans and reports, through the real server.
+import time
 import server/scenarios { Reply, TestClient, move_clock }
-import ./campus { add_machine, add_researcher, admin, class, report, set_entry, set_link }
-import ./campus { new_job, set_clock, set_room, with_server }
+import ./campus {
+  add_machine, add_researcher, admin, class, go_to, new_job, quiet_stretch, report, set_entry,
+  set_link, set_room, shown_time, time_in, with_server,
+}
+import ./examples { march }
+import ./pattern { Span }
 import ./timetable { Day }
 
 with scenarios
@@ -28,39 +32,34 @@ fn Scene.shown(self, id: Str, field: Str) -> Text { @hana.get("/jobs/{id}").text
 fn ask(pc: TestClient) -> Reply { pc.post("/check-in", `{}`) }
 
 // Has a machine check in each minute from noon with one more unit saved, and returns its last plan.
-// Each call takes a little time, so it sets the clock, to the middle of a second.
 fn work(pc: TestClient, id: Str, minutes: Int) -> Reply {
   for units in 1..minutes {
-    set_clock(9h + 1m * units + 500ms)
+    go_to(march(1, 12h + 1m * units))
     expect report(pc, id, 1, units).text_at("plan.action") == "run"
   }
 
-  set_clock(9h + 1m * minutes + 500ms)
+  go_to(march(1, 12h + 1m * minutes))
   report(pc, id, 1, minutes)
 }
 
 fn machine(name: Str, field: Str) -> Text { admin().get("/machines/{name}").text_at(field) }
 
-fn stretch(name: Str, index: Int) -> (Text, Text) {
-  (machine(name, "quiet_stretches.{index}.start"), machine(name, "quiet_stretches.{index}.end"))
-}
-
-fn utc(time: Str) -> Text { "2027-{time}.000Z" }
+fn span(start: Moment, end: Moment) -> Span { Span { start, end } }
 
 test "a machine stops for a dated class in its room, and keeps its job" {
   with_server(() => {
     scene = two_rooms()
     set_entry("exam", "class", "2027-03-01T14:00", "2027-03-01T16:00", ["lab"])
     id = scene.submit()
-    expect ask(scene.pc1).text_at("plan.stop_at") == utc("03-01T11:00:00")
-    expect scene.shown(id, "expected_finish") == utc("03-01T21:01:01")
+    expect time_in(ask(scene.pc1), "plan.stop_at") == march(1, 14h)
+    expect shown_time(scene.hana, id, "expected_finish") == march(2, 1m + 1s)
 
     paused = work(scene.pc1, id, minutes: 120)
     expect paused.text_at("plan.action") == "pause" and paused.text_at("plan.reason") == "class"
     expect machine("pc1", "condition") == "in_class" and scene.shown(id, "status") == "waiting"
-    expect scene.shown(id, "machine_expected_back") == utc("03-01T13:00:00")
+    expect shown_time(scene.hana, id, "machine_expected_back") == march(1, 16h)
     expect machine("pc2", "condition") == "silent"
-    expect stretch("pc2", 0) == (utc("03-01T11:00:00"), utc("03-08T11:00:00"))
+    expect quiet_stretch("pc2", 0) == span(march(1, 14h), march(8, 14h))
   })
 }
 
@@ -69,14 +68,14 @@ test "a holiday cancels weekly classes for the time that it covers, but not a da
     scene = two_rooms()
     set_entry("adwa", "holiday", "2027-03-02T00:00", "2027-03-03T10:00")
     _ = scene.submit()
-    expect ask(scene.pc1).text_at("plan.stop_at") == utc("03-03T07:00:00")
+    expect time_in(ask(scene.pc1), "plan.stop_at") == march(3, 10h)
 
     set_entry("exam", "class", "2027-03-02T09:00", "2027-03-02T11:00", ["lab"])
-    expect ask(scene.pc1).text_at("plan.stop_at") == utc("03-02T06:00:00")
-    expect stretch("pc1", 1) == (utc("03-02T08:00:00"), utc("03-03T07:00:00"))
+    expect time_in(ask(scene.pc1), "plan.stop_at") == march(2, 9h)
+    expect quiet_stretch("pc1", 1) == span(march(2, 11h), march(3, 10h))
 
     for name in ["adwa", "exam"] { _ = admin().delete("/calendar/{name}") }
-    expect ask(scene.pc1).text_at("plan.stop_at") == utc("03-02T05:00:00")
+    expect time_in(ask(scene.pc1), "plan.stop_at") == march(2, 8h)
   })
 }
 
@@ -85,7 +84,7 @@ test "a plan in a long break reaches a week ahead" {
     scene = two_rooms()
     set_entry("break", "holiday", "2027-03-01T00:00", "2027-06-01T00:00")
     _ = scene.submit()
-    expect ask(scene.pc1).text_at("plan.stop_at") == utc("03-08T09:00:00")
+    expect time_in(ask(scene.pc1), "plan.stop_at") == march(8, 12h)
   })
 }
 
@@ -111,12 +110,12 @@ test "a machine uploads before an announced cut, and keeps its job if the power 
     set_entry("cut", "power_cut", "2027-03-01T12:30", "2027-03-01T18:00")
     id = scene.submit()
     first = ask(scene.pc1)
-    expect first.text_at("plan.upload_at") == utc("03-01T09:28:59")
-    expect first.text_at("plan.stop_at") == utc("03-02T05:00:00")
+    expect time_in(first, "plan.upload_at") == march(1, 12h + 28m + 59s)
+    expect time_in(first, "plan.stop_at") == march(2, 8h)
 
     _ = work(scene.pc1, id, minutes: 29)
     move_clock(31m)
-    expect scene.shown(id, "machine_expected_back") == utc("03-01T15:00:00")
+    expect shown_time(scene.hana, id, "machine_expected_back") == march(1, 18h)
 
     move_clock(1m)
     expect report(scene.pc1, id, 1, 29, restarted: true).text_at("plan.action") == "run"
@@ -142,7 +141,7 @@ test "a move is weighed with both rooms' calendars" {
     expect ask(scene.pc2).text_at("plan.action") == if moves { "run" } else { "idle" }
     expect scene.shown(id, "lost_units") == if moves { "300" } else { "0" }
     if not annex_has_class {
-      expect scene.shown(id, "expected_finish") == utc("03-02T00:01:01")
+      expect shown_time(scene.hana, id, "expected_finish") == march(2, 3h + 1m + 1s)
     }
   })
 }
@@ -155,7 +154,7 @@ test "a machine that's silent in a holiday is overdue for all of it" {
     _ = ask(scene.pc1)
     expect work(scene.pc1, id, minutes: 20 * 60).text_at("plan.action") == "run"
     move_clock(3h)
-    expect scene.shown(id, "machine_expected_back") == utc("03-02T11:00:00")
+    expect shown_time(scene.hana, id, "machine_expected_back") == march(2, 14h)
   })
 }
 
@@ -169,7 +168,7 @@ test "a job that fits only in a holiday is given then, if it would finish" {
     set_entry("adwa", "holiday", "2027-03-02T00:00", "2027-03-03T00:00")
     _ = ask(scene.pc1)
     if units == 1 {
-      expect scene.shown(id, "expected_finish") == utc("03-02T09:01:01")
+      expect shown_time(scene.hana, id, "expected_finish") == march(2, 12h + 1m + 1s)
     } else {
       expect scene.shown(id, "status") == "queued"
     }
@@ -181,9 +180,9 @@ test "a forecast goes by dates that are months ahead" {
     scene = two_rooms()
     id = scene.submit(units: 100_000)
     _ = ask(scene.pc2)
-    expect scene.shown(id, "expected_finish") == utc("05-09T19:41:01")
+    expect shown_time(scene.hana, id, "expected_finish") == time.parse("2027-05-09T22:41:01+03:00")
     set_entry("course", "class", "2027-04-01T00:00", "2027-07-30T00:00", ["annex"])
-    expect scene.shown(id, "expected_finish") == utc("09-06T19:41:01")
+    expect shown_time(scene.hana, id, "expected_finish") == time.parse("2027-09-06T22:41:01+03:00")
   })
 }
 
@@ -208,16 +207,16 @@ test "absences that are entered afterward are no longer learned from" {
     scene = two_rooms()
     for minute in 12 * 60..=(14 * 24 + 12) * 60 by 3 {
       if minute / 1_440 is 1 | 8 and 13 * 60 < minute % 1_440 < 17 * 60 { continue }
-      set_clock(1m * minute - 3h + 500ms)
+      go_to(march(1, 1m * minute))
       _ = ask(scene.pc2)
     }
 
     for kind in ["class", "holiday", "power_cut"] {
-      expect stretch("pc2", 0).1 == utc("03-16T10:00:00")
-      expect stretch("pc2", 1).0 == utc("03-16T14:00:00")
+      expect quiet_stretch("pc2", 0).end == march(16, 13h)
+      expect quiet_stretch("pc2", 1).start == march(16, 17h)
 
       set_entry("first", kind, "2027-03-02T13:00", "2027-03-02T17:00")
-      expect stretch("pc2", 0) == (utc("03-15T09:00:00"), utc("03-22T09:00:00"))
+      expect quiet_stretch("pc2", 0) == span(march(15, 12h), march(22, 12h))
       expect machine("pc2", "uptime_percent") == "99"
       set_entry("second", kind, "2027-03-09T13:00", "2027-03-09T17:00", ["annex"])
       expect machine("pc2", "uptime_percent") == "100"
@@ -236,16 +235,16 @@ test "a holiday frees a class's time from a habit, and leaves the rest of the ha
       (day, clock) = (1 + minute / 1_440, minute % 1_440)
       in_use = day is 2 | 9 and 7 * 60 + 50 < clock < 13 * 60
       if minute % 3 != 0 and not (day is 2 | 9 and 7 * 60 <= clock <= 13 * 60) { continue }
-      set_clock(1m * minute - 3h + 500ms)
+      go_to(march(1, 1m * minute))
       _ = scene.pc1.post("/check-in", "\{\"in_use\":{in_use}}")
       if day != 15 or clock != 12 * 60 { continue }
 
-      expect stretch("pc1", 0) == (utc("03-15T09:00:00"), utc("03-16T04:50:00"))
-      expect stretch("pc1", 1) == (utc("03-16T10:00:00"), utc("03-17T05:00:00"))
+      expect quiet_stretch("pc1", 0) == span(march(15, 12h), march(16, 7h + 50m))
+      expect quiet_stretch("pc1", 1) == span(march(16, 13h), march(17, 8h))
       set_entry("break", "holiday", "2027-03-16T00:00", "2027-03-17T00:00")
-      expect stretch("pc1", 0) == (utc("03-15T09:00:00"), utc("03-16T04:50:00"))
-      expect stretch("pc1", 1) == (utc("03-16T05:00:00"), utc("03-16T09:00:00"))
-      expect stretch("pc1", 2) == (utc("03-16T10:00:00"), utc("03-17T05:00:00"))
+      expect quiet_stretch("pc1", 0) == span(march(15, 12h), march(16, 7h + 50m))
+      expect quiet_stretch("pc1", 1) == span(march(16, 8h), march(16, 12h))
+      expect quiet_stretch("pc1", 2) == span(march(16, 13h), march(17, 8h))
     }
 
     id = scene.submit()

@@ -1,9 +1,11 @@
 import random
 import tasks
 import server/scenarios { move_clock }
-import ./campus { add_machine, add_researcher, admin, class, report, set_room, submit, with_server }
-import ./campus { set_link, upload_large, upload_units }
-import ./examples { at, lecture, small_job }
+import ./campus {
+  add_machine, add_researcher, admin, class, report, set_link, set_room, submit, time_in,
+  upload_large, with_server,
+}
+import ./examples { at, lecture, march, small_job }
 import ./hardware { Hardware }
 import ./history { History }
 import ./pattern { Span }
@@ -21,7 +23,7 @@ test "a run stops for a class, and goes on afterward from the machine's own save
     (pc, id) = (add_machine("pc", "lab"), submit(add_researcher("hana")))
     first = pc.post("/check-in", `{}`)
     expect first.text_at("plan.job") == id and first.text_at("plan.command") == "simulate --teff"
-    expect first.text_at("plan.stop_at") == "2027-03-01T11:00:00.000Z"
+    expect time_in(first, "plan.stop_at") == march(1, 14h)
 
     move_clock(2h)
     expect report(pc, id, 1, 120).text_at("plan.reason") == "class"
@@ -35,9 +37,9 @@ test "a class that's added during a run cuts the run short" {
   with_server(() => {
     set_room("lab", [])
     (pc, id) = (add_machine("pc", "lab"), submit(add_researcher("hana")))
-    expect pc.post("/check-in", `{}`).text_at("plan.stop_at") == "2027-03-08T09:00:00.000Z"
+    expect time_in(pc.post("/check-in", `{}`), "plan.stop_at") == march(8, 12h)
     set_room("lab", [class("monday", "12:30", "13:00")])
-    expect report(pc, id, 1, 0).text_at("plan.stop_at") == "2027-03-01T09:30:00.000Z"
+    expect time_in(report(pc, id, 1, 0), "plan.stop_at") == march(1, 12h + 30m)
   })
 }
 
@@ -121,7 +123,7 @@ test "a machine is told to upload in time for the next class, or at once when it
     set_room("lab", [class("monday", "13:00", "16:00")])
     pc = add_machine("pc", "lab")
     id = submit(add_researcher("hana"), checkpoint_bytes: 7_200_000)
-    expect pc.post("/check-in", `{}`).text_at("plan.upload_at") == "2027-03-01T09:44:00.000Z"
+    expect time_in(pc.post("/check-in", `{}`), "plan.upload_at") == march(1, 12h + 44m)
 
     done = report(pc, id, 1, 600)
     expect done.text_at("plan.upload_at") == done.text_at("now")
@@ -139,7 +141,7 @@ test "the next upload is timed from the last one, and by the size that it had" {
     _ = pc.post("/check-in", `{}`)
     move_clock(2m)
     upload_large(pc, id, 1, 2)
-    expect report(pc, id, 1, 2).text_at("plan.upload_at") == "2027-03-01T10:44:58.000Z"
+    expect time_in(report(pc, id, 1, 2), "plan.upload_at") == march(1, 13h + 44m + 58s)
   })
 }
 

@@ -1,5 +1,5 @@
-// Values for the tests of the planning rules.
-import ./calendar { Kind, Period }
+// Values that the tests share. Every time in the tests is campus time.
+import ./calendar { CampusTime, Kind, Period }
 import ./eras { Eras }
 import ./job { Job }
 import ./pattern { Span }
@@ -11,8 +11,19 @@ import ./week { one_day, Slot }
 // Monday 2027-03-01, at 00:00 on campus.
 const first_midnight = Moment.from_seconds(1_803_848_400)
 
-// Returns a local time in the week of 2027-03-01.
-pub fn at(day: Day, time: Duration) -> Moment { first_midnight + one_day * Int(day) + time }
+// Returns a time on a day of March 2027.
+pub fn march(day: Int, time: Duration) -> Moment { first_midnight + one_day * (day - 1) + time }
+
+// Returns a time in the week of March 1, for a test that goes by a weekly timetable.
+pub fn at(day: Day, time: Duration) -> Moment { march(1 + Int(day), time) }
+
+// Returns a time in March as the calendar has it, to the minute.
+pub fn calendar_time(moment: Moment) -> CampusTime {
+  minutes = (moment - first_midnight) / 1m
+  date = "2027-03-{(1 + minutes / 1_440).zero_pad(2)}"
+  clock = "{(minutes / 60 % 24).zero_pad(2)}:{(minutes % 60).zero_pad(2)}"
+  CampusTime.read("{date}T{clock}") else panic("it's in March")
+}
 
 pub fn lecture(day: Day, from: Duration, until: Duration) -> Class {
   Class { day, starts: ClockTime { minutes: from / 1m }, ends: ClockTime { minutes: until / 1m } }

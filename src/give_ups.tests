@@ -3,8 +3,11 @@
 // kept here say it should.
 import random
 import server/scenarios { power_loss, start, TestClient }
-import ./campus { add_machine, add_researcher, class, set_clock, set_room, submit, upload_units }
-import ./campus { admin, crash, set_limit, with_server }
+import ./campus {
+  add_machine, add_researcher, admin, class, crash, go_to, set_limit, set_room, submit,
+  upload_units, with_server,
+}
+import ./examples { march }
 import ./timetable { Day }
 
 with scenarios
@@ -18,12 +21,12 @@ data Entry {
   is_removed: Bool = false,
 }
 
-data GiveUp { pc: Int, job: Int, at: Duration }
+data GiveUp { pc: Int, job: Int, at: Moment }
 
 data Books {
   researchers: List<TestClient>,
   pcs: List<TestClient>,
-  now: Duration = 10h,
+  now: Moment = march(1, 13h),
   jobs: List<Entry> = [],  // oldest first
   give_ups: List<GiveUp> = [],
   // This machine's room has classes all week, so its job moves to any machine that may have it.
@@ -156,7 +159,7 @@ fn Books.play_round(edit self, edit rng: random.Rng) {
   }
 
   for pc in 0..3 {
-    set_clock(@now + 500ms)
+    go_to(@now)
     job = @check_in(pc) else continue
     match rng.below(8) {
       0..=4 => @give_up(pc, job)

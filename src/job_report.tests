@@ -2,8 +2,7 @@
 // researcher's report has to agree with books that are kept here.
 import random
 import server/scenarios { move_clock, power_loss, start, TestClient }
-import ./campus { add_machine, add_researcher, admin, new_job, set_room, upload_units }
-import ./campus { with_server }
+import ./campus { add_machine, add_researcher, admin, new_job, set_room, upload_units, with_server }
 
 with scenarios
 

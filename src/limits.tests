@@ -1,8 +1,11 @@
 // How a researcher's limit changes which job a machine gets, through the real server.
 import tasks
 import server/scenarios { TestClient, move_clock }
-import ./campus { add_machine, add_researcher, admin, crash, report, set_clock, set_limit }
-import ./campus { new_job, set_link, set_room, submit, upload_units, with_server }
+import ./campus {
+  add_machine, add_researcher, admin, crash, go_to, new_job, report, set_limit, set_link, set_room,
+  submit, upload_units, with_server,
+}
+import ./examples { march }
 
 with scenarios
 
@@ -83,7 +86,7 @@ test "a job that's waiting for its machine counts toward the limit" {
     scene = four_machines(limit: 1, ["A", "B"])
     expect scene.ask(1) == "A"
     for minute in 1..=31 {
-      set_clock(9h + 1m * minute + 500ms)
+      go_to(march(1, 12h + 1m * minute))
       _ = report(scene.pc(1), scene.id("A"), 1, min(minute, 30), in_use: minute == 31)
     }
 

@@ -1,7 +1,10 @@
 import tasks
 import server/scenarios { TestClient, kill, move_clock, start }
-import ./campus { add_machine, add_researcher, class, report, set_room, submit, upload_units }
-import ./campus { admin, set_clock, set_link, upload_large, with_server }
+import ./campus {
+  add_machine, add_researcher, admin, class, go_to, report, set_link, set_room, shown_time, submit,
+  upload_large, upload_units, with_server,
+}
+import ./examples { march }
 
 with scenarios
 
@@ -32,6 +35,9 @@ fn Scene.moves_within(self, minutes: Int) -> Bool {
 
 fn Scene.shown(self, field: Str) -> Text { @hana.get("/jobs/{@id}").text_at(field) }
 
+// Returns a time in the job's report, without its seconds.
+fn Scene.minute_of(self, field: Str) -> Moment { shown_time(@hana, @id, field).round_down(1m) }
+
 test "a job stays with a machine that's running it, however fast the other is" {
   with_server(() => {
     scene = under_way(spare_speed: 10_000)
@@ -45,8 +51,8 @@ test "a job waits out a short power cut, and loses nothing" {
     scene = under_way()
     expect not scene.moves_within(20)
     expect scene.shown("status") == "waiting" and scene.shown("unsent_units") == "60"
-    expect scene.shown("machine_expected_back").starts_with("2027-03-01T09:50")
-    expect scene.shown("expected_finish").starts_with("2027-03-01T17:11")
+    expect scene.minute_of("machine_expected_back") == march(1, 12h + 50m)
+    expect scene.minute_of("expected_finish") == march(1, 20h + 11m)
 
     expect report(scene.first, scene.id, 1, 160).int_at("plan.resume_from") == 160
     expect scene.shown("status") == "running" and scene.shown("lost_units") == "0"
@@ -60,8 +66,8 @@ test "a job moves once the wait is expected to cost more, and the loss is report
     expect not scene.moves_within(60)
     expect scene.moves_within(2)
     expect scene.shown("runs.0.ending.kind") == "moved"
-    expect scene.shown("runs.0.ending.finish_by_restarting").starts_with("2027-03-01T18:24")
-    expect scene.shown("runs.0.ending.finish_by_waiting").starts_with("2027-03-01T18:25")
+    expect scene.minute_of("runs.0.ending.finish_by_restarting") == march(1, 21h + 24m)
+    expect scene.minute_of("runs.0.ending.finish_by_waiting") == march(1, 21h + 25m)
     expect scene.shown("lost_units") == "60" and scene.shown("runs.1.from_unit") == "100"
 
     // Only the first machine's link had been down, and it had gone on working.
@@ -99,7 +105,7 @@ test "a move goes by the size of the uploaded checkpoint, and not by the researc
     scene = under_way(estimated_bytes: 1 << 30)
     set_room("lab", [class("monday", "12:00", "14:00")])
     expect scene.moves_within(2)
-    expect scene.shown("runs.0.ending.finish_by_restarting").starts_with("2027-03-01T17:24")
+    expect scene.minute_of("runs.0.ending.finish_by_restarting") == march(1, 20h + 24m)
   })
 }
 
@@ -114,8 +120,8 @@ test "a restart's transfers go over the link of the machine that asks" {
 
     set_link("spare", 2)
     expect scene.moves_within(2)
-    expect scene.shown("runs.0.ending.finish_by_restarting").starts_with("2027-03-01T19:05")
-    expect scene.shown("runs.0.ending.finish_by_waiting").starts_with("2027-03-01T19:21")
+    expect scene.minute_of("runs.0.ending.finish_by_restarting") == march(1, 22h + 5m)
+    expect scene.minute_of("runs.0.ending.finish_by_waiting") == march(1, 22h + 21m)
   })
 }
 
@@ -131,7 +137,7 @@ test "waiting includes the download, if the job's own machine has lost its copy"
 
     _ = scene.first.post("/check-in", `{}`)
     expect scene.moves_within(2)
-    expect scene.shown("runs.0.ending.finish_by_waiting").starts_with("2027-03-01T21:41")
+    expect scene.minute_of("runs.0.ending.finish_by_waiting") == march(2, 41m)
   })
 }
 
@@ -144,12 +150,12 @@ test "a student's time at a machine counts as one absence, though the machine ke
     }
 
     _ = report(scene.first, scene.id, 1, 160, in_use: true)
-    expect scene.shown("machine_expected_back").starts_with("2027-03-01T11:00")
+    expect scene.minute_of("machine_expected_back") == march(1, 14h)
     expect scene.moves_within(2)
   })
 }
 
-// Its students have stayed 20 minutes each, and the power is off from 16:00 to 21:00.
+// Its students have stayed 20 minutes each, and the power is off from 19:00 to midnight.
 test "a student who switches a machine on after a cut is expected to stay as long as others do" {
   with_server(() => {
     set_room("lab", [])
@@ -159,18 +165,18 @@ test "a student who switches a machine on after a cut is expected to stay as lon
     id = submit(hana, checkpoint_bytes: 1_000)
     var units = 0
     for minute in 0..=360 {
-      set_clock(10h + 1m * minute)
+      go_to(march(1, 13h + 1m * minute))
       in_use = minute < 180 and 31 <= minute % 60 <= 49
       if minute > 0 and not in_use { units = min(units + 1, 300) }
       _ = report(pc1, id, 1, units, in_use)
     }
 
     for minute in 0..=10 {
-      set_clock(21h + 1m * minute)
+      go_to(march(2, 1m * minute))
       _ = report(pc1, id, 1, 300, in_use: true, restarted: minute == 0)
     }
 
-    expect hana.get("/jobs/{id}").text_at("machine_expected_back") == "2027-03-01T21:20:00.000Z"
+    expect shown_time(hana, id, "machine_expected_back") == march(2, 20m)
     expect pc2.post("/check-in", `{}`).text_at("plan.action") == "idle"
     expect hana.get("/jobs/{id}").int_at("lost_units") == 0
   })
@@ -195,7 +201,7 @@ test "a server that comes back during a class doesn't hold its own outage agains
     move_clock(5h)
     start([])
     expect not scene.moves_within(2)
-    expect scene.shown("machine_expected_back") == "2027-03-01T14:30:00.000Z"
+    expect shown_time(scene.hana, scene.id, "machine_expected_back") == march(1, 17h + 30m)
     expect scene.moves_within(2)
   })
 }
@@ -249,7 +255,7 @@ test "if a machine returns just as another asks for its job, only one of them ru
 }
 
 test "a tie means waiting" {
-  noon = Moment.from_seconds(1_803_891_600)
+  noon = march(1, 12h)
   expect weigh(noon, noon) is none
   expect weigh(noon, noon + 1s) is not none and weigh(noon, none) is not none
 }

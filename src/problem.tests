@@ -2,8 +2,10 @@
 import json
 import tasks
 import server/scenarios { kill, start, Reply, TestClient }
-import ./campus { add_machine, add_researcher, checkpoint_path, class, report, set_link, set_room }
-import ./campus { admin, crash, submit, upload_large, with_server, with_small_quota }
+import ./campus {
+  add_machine, add_researcher, admin, checkpoint_path, class, crash, report, set_link, set_room,
+  submit, upload_large, with_server, with_small_quota,
+}
 import ./examples { at, lecture, small_job }
 import ./hardware { Hardware }
 import ./history { History }

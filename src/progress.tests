@@ -1,4 +1,6 @@
-const noon = Moment.from_seconds(1_803_891_600)
+import ./examples { march }
+
+const noon = march(1, 12h)
 
 // A job of 100 units, whose first machine has uploaded 30 and saved 50.
 fn under_way() -> Progress {

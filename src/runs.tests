@@ -1,7 +1,10 @@
 import tasks
 import server/scenarios { TestClient, kill, start }
-import ./campus { add_machine, add_researcher, report, set_room, submit, upload_units, with_server }
-import ./campus { admin, checkpoint_path, crash, set_clock }
+import ./campus {
+  add_machine, add_researcher, admin, checkpoint_path, crash, go_to, report, set_room, submit,
+  upload_units, with_server,
+}
+import ./examples { march }
 
 with scenarios
 
@@ -55,8 +58,8 @@ fn new_queue() -> Queue {
 }
 
 // Each machine checks in, and gives up at once whatever it's given.
-fn Queue.break_down_at(self, time: Duration) {
-  set_clock(time)
+fn Queue.break_down_at(self, now: Moment) {
+  go_to(now)
   for pc in @pcs {
     reply = pc.post("/check-in", `{}`)
     if reply.text_at("plan.action") == "idle" { continue }
@@ -74,7 +77,7 @@ test "three broken machines fail only one of a researcher's jobs in an hour" {
         start([])
       }
 
-      queue.break_down_at(10h + 1m * minute)
+      queue.break_down_at(march(1, 13h + 1m * minute))
     }
 
     expect queue.hana.get("/jobs/{queue.ids[0]}").text_at("status") == "failed"
@@ -83,7 +86,7 @@ test "three broken machines fail only one of a researcher's jobs in an hour" {
       expect shown.text_at("status") == "queued" and shown.int_at("runs.size") == 0
     }
 
-    set_clock(11h)
+    go_to(march(1, 14h))
     expect queue.pcs[0].post("/check-in", `{}`).text_at("plan.job") == queue.ids[1]
   })
 }
@@ -91,8 +94,8 @@ test "three broken machines fail only one of a researcher's jobs in an hour" {
 test "a machine that gave a job up takes others' jobs, and its owner's once that's removed" {
   with_server(() => {
     queue = new_queue()
-    for minute in 0..5 { queue.break_down_at(10h + 1m * minute) }
-    set_clock(10h + 5m)
+    for minute in 0..5 { queue.break_down_at(march(1, 13h + 1m * minute)) }
+    go_to(march(1, 13h + 5m))
     his = submit(add_researcher("abel"))
     expect queue.pcs[0].post("/check-in", `{}`).text_at("plan.job") == his
     expect queue.pcs[1].post("/check-in", `{}`).text_at("plan.action") == "idle"
@@ -106,8 +109,8 @@ test "a machine's wait outlasts its retirement, and a clock that's set back a li
   (set_back, action) = each((0s, "idle"), (59m, "idle"), (1h, "run"))
   with_server(() => {
     queue = new_queue()
-    queue.break_down_at(10h)
-    set_clock(10h - set_back)
+    queue.break_down_at(march(1, 13h))
+    go_to(march(1, 13h - set_back))
     _ = admin().delete("/machines/pc1")
     expect add_machine("pc1", "lab").post("/check-in", `{}`).text_at("plan.action") == action
   })
@@ -158,7 +161,7 @@ test "a retried job goes on from its checkpoint, ahead of newer jobs, and has th
 test "if a job's owner and an administrator retry it as a machine asks, it's retried once" {
   with_server(() => {
     queue = new_queue()
-    queue.break_down_at(10h)
+    queue.break_down_at(march(1, 13h))
     path = "/jobs/{queue.ids[0]}/retry"
     (owners, admins, asked) = simulate(
       only: [],

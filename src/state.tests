@@ -1,8 +1,8 @@
 // These tests break the rules in `State.rules` on purpose. The routes never do, so nothing else
 // would notice if one were weakened.
 import server/attachments { fake_file }
-import ./calendar { CampusTime, Entry }
-import ./examples { at, small_job }
+import ./calendar { Entry }
+import ./examples { at, calendar_time, march, small_job }
 import ./move
 import ./progress { Ending, Failure, Progress }
 
@@ -168,8 +168,7 @@ test "a researcher has at most 1,000 jobs" {
 
 test "only an administrator changes the calendar, which has at most 200 entries" {
   (count, role) = (each(200, 201), each(Role.all))
-  starts = CampusTime.read("2027-03-02T00:00") else panic("that's a time")
-  ends = CampusTime.read("2027-03-03T00:00") else panic("that's a time")
+  (starts, ends) = (calendar_time(march(2, 0s)), calendar_time(march(3, 0s)))
   var after = State {}, tx = saved_state.fake_tx("someone", noon, role.rank)
   for i in 0..count {
     after.calendar.put("{i}", Entry { kind: :holiday, starts, ends })

@@ -4,9 +4,9 @@
 import random
 import server/attachments { fake_file }
 import ./availability
-import ./calendar { CampusTime, Entry, Kind }
+import ./calendar { Entry, Kind }
 import ./dispatch
-import ./examples { at, dated, lecture, small_job }
+import ./examples { at, calendar_time, dated, lecture, small_job }
 import ./hardware { Hardware }
 import ./history { History }
 import ./job { Job }
@@ -75,24 +75,19 @@ fn new_campus() -> Campus {
   campus
 }
 
-fn campus_time(minute: Int) -> CampusTime {
-  clock = "{(minute / 60 % 24).zero_pad(2)}:{(minute % 60).zero_pad(2)}"
-  CampusTime.read("2027-03-{(1 + minute / 1_440).zero_pad(2)}T{clock}") else panic("it's in March")
-}
-
 // Adds an entry for one room or all of them. It may be for a time that has begun, or has passed.
 fn Campus.announce(edit self, edit rng: random.Rng, minute: Int) {
   kind = Kind.all[rng.below(3)]
-  first = max(minute - 300 + rng.below(1_500), 0)
-  end = first + 1 + rng.below(if kind is :holiday { 2_000 } else { 300 })
+  start = opening + 1m * max(minute - 300 + rng.below(1_500), 0)
+  end = start + 1m + 1m * rng.below(if kind is :holiday { 2_000 } else { 300 })
   hour = [none, some(8), some(11), some(14)][rng.below(4)]
-  var entry = Entry { kind, starts: campus_time(first), ends: campus_time(end) }
+  var entry = Entry { kind, starts: calendar_time(start), ends: calendar_time(end) }
   if hour is some(from) { entry.rooms = ["room{from}"] }
   @state.calendar.put("{minute}", entry)
 
   for index, pc in @computers {
     if hour is some(from) and from != pc.classes_from { continue }
-    @machines[index].periods.push(dated(kind, opening + 1m * first, opening + 1m * end))
+    @machines[index].periods.push(dated(kind, start, end))
   }
 }
 

@@ -1,7 +1,7 @@
 import random
-import ./calendar { CampusTime, Entry }
+import ./calendar { Entry }
 import ./dispatch
-import ./examples { at, every_week, lecture, small_job }
+import ./examples { at, calendar_time, every_week, lecture, march, small_job }
 import ./hardware { Hardware }
 import ./history { History }
 import ./pattern { Span }
@@ -83,11 +83,6 @@ test "an upload is never put off once its time has come" (
   expect next_upload(later, expected) == due
 }
 
-fn on_third_monday(minute: Int) -> CampusTime {
-  clock = "{(minute / 60).zero_pad(2)}:{(minute % 60).zero_pad(2)}"
-  CampusTime.read("2027-03-15T{clock}") else panic("it's in that day")
-}
-
 // All of it falls in two hours, so that habits and cuts often touch, overlap or nearly do.
 test "whatever its habits, a working machine is told to upload before each announced cut" {
   var rng = random.new(u64(each(0..150))), state = State {}, job = small_job()
@@ -100,15 +95,15 @@ test "whatever its habits, a working machine is told to upload before each annou
     }
   }
 
+  midnight = march(15, 0s)
   var cuts = List<Moment>()
   for i in 0..=rng.below(3) {
-    first = 1 + rng.below(120)
-    (starts, ends) = (on_third_monday(first), on_third_monday(first + 1 + rng.below(40)))
+    cut = midnight + 1m + 1m * rng.below(120)
+    (starts, ends) = (calendar_time(cut), calendar_time(cut + 1m + 1m * rng.below(40)))
     state.calendar.put("{i}", Entry { kind: :power_cut, starts, ends })
-    cuts.push(starts.moment())
+    cuts.push(cut)
   }
 
-  midnight = on_third_monday(0).moment()
   hardware = Hardware { link_bytes_per_second: 1 }
   job.checkpoint_bytes = [0, 1, 100, 720][rng.below(4)]
   transfer = hardware.transfer_time(job.checkpoint_bytes)
