@@ -4,8 +4,8 @@ import server/request_search
 import server/scenarios { anonymous, TestClient }
 import server/two_worlds
 import ./campus {
-  add_machine, add_researcher, admin, class, crash, new_job, report, set_entry, set_limit, set_room,
-  submit, upload_units, with_server,
+  add_machine, add_researcher, admin, ask, ask_with_save, class, crash, new_job, set_entry,
+  set_limit, set_room, submit, upload_units, with_server,
 }
 import ./timetable { Day }
 
@@ -14,7 +14,7 @@ with scenarios
 // Has three machines give up the oldest job that's queued.
 fn fail_job(pcs: [TestClient]) {
   for pc in pcs {
-    reply = pc.post("/check-in", `{}`)
+    reply = ask(pc)
     _ = crash(pc, reply.text_at("plan.job"), reply.int_at("plan.run"))
   }
 }
@@ -35,9 +35,9 @@ fn set_up(name: Str) -> Customer {
   fail_job(broken)
 
   id = submit(researcher, units: 3)
-  _ = pc.post("/check-in", `{}`)
+  _ = ask(pc)
   _ = upload_units(pc, id, 1, 1)
-  _ = report(pc, id, 1, 2)
+  _ = ask_with_save(pc, id, 1, 2)
   set_limit(name, 1)
   Customer {
     people: [researcher],
@@ -69,7 +69,7 @@ test "nobody else can tell that a researcher has a job, or how far it has got" {
     (hana, dawit) = (add_researcher("hana"), add_researcher("dawit"))
     (pc, other) = (add_machine("pc", "lab"), add_machine("other", "lab"))
     id = submit(dawit)
-    _ = other.post("/check-in", `{}`)
+    _ = ask(other)
     _ = upload_units(other, id, 1, 5)
 
     (failed, broken) = (submit(dawit), add_broken_machines("lab"))
@@ -80,7 +80,7 @@ test "nobody else can tell that a researcher has a job, or how far it has got" {
 
     _ = worlds.secretly(owner: hana, outsiders: [dawit, other, anonymous()], () => {
       submitted = hana.post("/jobs", new_job())
-      _ = pc.post("/check-in", `{}`)
+      _ = ask(pc)
       _ = upload_units(pc, submitted.text_at("id"), 1, 100)
       submitted
     })

@@ -1,6 +1,8 @@
 import random
 import server/scenarios { kill, move_clock, start }
-import ./campus { add_machine, admin, class, quiet_stretch, set_room, with_server }
+import ./campus {
+  add_machine, ask, class, condition_of, quiet_stretch, set_room, uptime_of, with_server,
+}
 import ./examples { at, lecture, march, small_job }
 import ./hardware { Hardware }
 import ./pattern { Span }
@@ -9,21 +11,19 @@ import ./week { one_week }
 
 with scenarios
 
-fn shown(field: Str) -> Text { admin().get("/machines/pc").text_at(field) }
-
 test "a machine's condition follows its check-ins and its room's timetable" {
   with_server(() => {
     set_room("lab", [class("monday", "13:00", "14:00")])
     pc = add_machine("pc", "lab")
-    _ = pc.post("/check-in", `{"in_use":true}`)
-    expect shown("condition") == "in_use"
-    _ = pc.post("/check-in", `{}`)
+    _ = ask(pc, in_use: true)
+    expect condition_of("pc") == "in_use"
+    _ = ask(pc)
     move_clock(2m)
-    expect shown("condition") == "free"
+    expect condition_of("pc") == "free"
     move_clock(2m)
-    expect shown("condition") == "silent"
+    expect condition_of("pc") == "silent"
     move_clock(1h)
-    expect shown("condition") == "in_class"
+    expect condition_of("pc") == "in_class"
   })
 }
 
@@ -31,19 +31,19 @@ test "quiet stretches are learned from the timetable and from students who come 
   with_server(() => {
     set_room("lab", [class("monday", "14:00", "16:00")])
     pc = add_machine("pc", "lab")
-    _ = pc.post("/check-in", `{}`)
+    _ = ask(pc)
     expect quiet_stretch("pc", 0).start.round_down(1m) == march(1, 12h)
     expect quiet_stretch("pc", 0).end == march(1, 14h)
 
     // The server is down for the rest of each week, so that the machine needn't keep checking in.
     for _ in 0..2 {
-      _ = pc.post("/check-in", `{"in_use":true}`)
+      _ = ask(pc, in_use: true)
       move_clock(29m)
-      _ = pc.post("/check-in", `{}`)
+      _ = ask(pc)
       kill()
       move_clock(168h - 29m)
       start([])
-      _ = pc.post("/check-in", `{}`)
+      _ = ask(pc)
     }
 
     expect quiet_stretch("pc", 0).start == march(15, 12h + 30m)
@@ -55,11 +55,11 @@ test "a machine that's switched off for a class isn't marked down, even once the
   with_server(() => {
     set_room("lab", [class("monday", "12:01", "14:00")])
     pc = add_machine("pc", "lab")
-    _ = pc.post("/check-in", `{}`)
+    _ = ask(pc)
     move_clock(2h)
-    _ = pc.post("/check-in", `{"restarted":true}`)
+    _ = ask(pc, restarted: true)
     set_room("lab", [])
-    expect shown("uptime_percent") == "100"
+    expect uptime_of("pc") == 100
   })
 }
 
@@ -68,9 +68,9 @@ test "a machine still goes silent if the clock is set back to before the server 
     set_room("lab", [])
     pc = add_machine("pc", "lab")
     move_clock(-2h)
-    _ = pc.post("/check-in", `{}`)
+    _ = ask(pc)
     move_clock(4m)
-    expect shown("condition") == "silent"
+    expect condition_of("pc") == "silent"
   })
 }
 
@@ -78,16 +78,16 @@ test "a power cut that stops the server counts only against machines that it sto
   with_server(() => {
     set_room("lab", [])
     (pc, other) = (add_machine("pc", "lab"), add_machine("other", "lab"))
-    for machine in [pc, other] { _ = machine.post("/check-in", `{}`) }
+    for machine in [pc, other] { _ = ask(machine) }
     kill()
     move_clock(2h)
     start([])
-    expect shown("condition") == "free"
+    expect condition_of("pc") == "free"
 
-    _ = pc.post("/check-in", `{"restarted":true}`)
-    _ = other.post("/check-in", `{}`)
-    expect 80 <= admin().get("/machines/pc").int_at("uptime_percent") <= 81
-    expect admin().get("/machines/other").int_at("uptime_percent") == 100
+    _ = ask(pc, restarted: true)
+    _ = ask(other)
+    expect 80 <= uptime_of("pc") <= 81
+    expect uptime_of("other") == 100
   })
 }
 

@@ -3,8 +3,11 @@
 import json
 import time
 import server/scenarios { Reply, TestClient, as_user, move_clock }
+import ./examples { march }
 import ./main
 import ./pattern { Span }
+
+pub const first_noon = march(1, 12h)
 
 const admin_token = "the-registrar's-long-token"
 
@@ -68,9 +71,9 @@ pub fn set_limit(researcher: Str, max_machines: Int?) {
   expect admin().put("/researchers/{researcher}/limit", body).status() == 200
 }
 
-// Returns the JSON that enrolls a machine, whose link carries 10 kB a second.
+// Returns the JSON that enrolls a machine, whose link carries 20 kB a second.
 pub fn enrollment(name: Str, room: Str, speed_percent: Int = 100) -> Text {
-  hardware = json.object().put("speed_percent", speed_percent).put("link_bytes_per_second", 10_000)
+  hardware = json.object().put("speed_percent", speed_percent).put("link_bytes_per_second", 20_000)
   json.object().put("name", name).put("room", room).object("hardware", hardware).finish()
 }
 
@@ -78,10 +81,18 @@ pub fn add_machine(name: Str, room: Str, speed_percent: Int = 100) -> TestClient
   as_user(name).with_login(admin().post("/machines", enrollment(name, room, speed_percent)))
 }
 
+pub fn condition_of(machine: Str) -> Text {
+  admin().get("/machines/{machine}").text_at("condition")
+}
+
+pub fn uptime_of(machine: Str) -> Int {
+  admin().get("/machines/{machine}").int_at("uptime_percent")
+}
+
 // Returns one of the quiet stretches that a machine is expected to have in the next week.
 pub fn quiet_stretch(machine: Str, index: Int) -> Span {
-  (shown, path) = (admin().get("/machines/{machine}"), "quiet_stretches.{index}")
-  Span { start: time_in(shown, "{path}.start"), end: time_in(shown, "{path}.end") }
+  (reply, path) = (admin().get("/machines/{machine}"), "quiet_stretches.{index}")
+  Span { start: time_in(reply, "{path}.start"), end: time_in(reply, "{path}.end") }
 }
 
 pub fn set_link(machine: Str, bytes_per_second: Int) {
@@ -89,8 +100,12 @@ pub fn set_link(machine: Str, bytes_per_second: Int) {
   expect admin().put("/machines/{machine}/hardware", hardware).status() == 200
 }
 
-// Returns the JSON for a job.
-pub fn new_job(units: Int = 600, checkpoint_bytes: Int = 0, seconds_per_unit: Int = 60) -> Text {
+// Returns the JSON for a job. As it stands, a transfer of its checkpoint is allowed 61 seconds.
+pub fn new_job(
+  units: Int = 600,
+  checkpoint_bytes: Int = 1_000,
+  seconds_per_unit: Int = 60,
+) -> Text {
   json.object()
     .put("title", "teff yields")
     .put("command", "simulate --teff")
@@ -100,9 +115,19 @@ pub fn new_job(units: Int = 600, checkpoint_bytes: Int = 0, seconds_per_unit: In
     .finish()
 }
 
-// Submits a job whose units take a minute each, and returns its id.
-pub fn submit(researcher: TestClient, units: Int = 600, checkpoint_bytes: Int = 0) -> Text {
-  researcher.post("/jobs", new_job(units, checkpoint_bytes)).text_at("id")
+// Returns the job's id.
+pub fn submit(
+  researcher: TestClient,
+  units: Int = 600,
+  checkpoint_bytes: Int = 1_000,
+  seconds_per_unit: Int = 60,
+) -> Text {
+  researcher.post("/jobs", new_job(units, checkpoint_bytes, seconds_per_unit)).text_at("id")
+}
+
+// Returns a field of a job's report.
+pub fn shown(owner: TestClient, id: Str, field: Str) -> Text {
+  owner.get("/jobs/{id}").text_at(field)
 }
 
 // Returns a time in a job's report.
@@ -110,8 +135,21 @@ pub fn shown_time(owner: TestClient, id: Str, field: Str) -> Moment {
   time_in(owner.get("/jobs/{id}"), field)
 }
 
+// Checks in with nothing saved, and leaves out each field that's false.
+pub fn ask(pc: TestClient, in_use: Bool = false, restarted: Bool = false) -> Reply {
+  var body = json.object()
+  if in_use { body = body.put("in_use", true) }
+  if restarted { body = body.put("restarted", true) }
+  pc.post("/check-in", body.finish())
+}
+
+pub fn ask_at(pc: TestClient, now: Moment, in_use: Bool = false, restarted: Bool = false) -> Reply {
+  go_to(now)
+  ask(pc, in_use, restarted)
+}
+
 // Checks in with a local save.
-pub fn report(
+pub fn ask_with_save(
   pc: TestClient,
   id: Str,
   run: Int,
@@ -122,6 +160,26 @@ pub fn report(
   saved = json.object().put("job", id).put("run", run).put("units", units)
   body = json.object().object("saved", saved).put("in_use", in_use).put("restarted", restarted)
   pc.post("/check-in", body.finish())
+}
+
+// Has a machine begin a job's first run, and then check in each minute with one more unit saved. If
+// `uploads`, it does that when it's told to. Returns its last plan, and all the others say to run.
+pub fn work(pc: TestClient, id: Str, from: Moment, until: Moment, uploads: Bool) -> Reply {
+  var plan = ask_at(pc, from)
+  for units in 1..=(until - from) / 1m {
+    expect plan.text_at("plan.action") == "run"
+    now = from + 1m * units
+    if uploads and plan.contains("upload_at") and time_in(plan, "plan.upload_at") < now {
+      go_to(time_in(plan, "plan.upload_at"))
+      path = "{checkpoint_path(id, 1)}?units={units - 1}"
+      expect pc.put(path, "x".repeat(1_000), :text).status() == 200
+    }
+
+    go_to(now)
+    plan = ask_with_save(pc, id, 1, units)
+  }
+
+  plan
 }
 
 pub fn crash(pc: TestClient, id: Str, run: Int) -> Reply {

@@ -3,8 +3,8 @@ import sha256
 import tasks
 import server/scenarios { TestClient, wait }
 import ./campus {
-  add_machine, add_researcher, admin, checkpoint_path, class, report, set_room, submit,
-  upload_large, upload_units, with_server, with_small_quota,
+  add_machine, add_researcher, admin, ask, ask_with_save, checkpoint_path, class, set_room, shown,
+  submit, upload_large, upload_units, with_server, with_small_quota,
 }
 
 with scenarios
@@ -14,7 +14,7 @@ fn start_job(checkpoint_bytes: Int = 0) -> (TestClient, TestClient, Text) {
   set_room("lab", [])
   (hana, pc) = (add_researcher("hana"), add_machine("pc", "lab"))
   id = submit(hana, checkpoint_bytes: checkpoint_bytes)
-  expect pc.post("/check-in", `{}`).text_at("plan.job") == id
+  expect ask(pc).text_at("plan.job") == id
   (hana, pc, id)
 }
 
@@ -31,9 +31,9 @@ test "uploads go forward until the job is finished, and the last is its result" 
     expect hana.get("/jobs/{id}/checkpoint").body == "state after 100"
 
     expect upload_units(pc, id, 1, 600).status() == 200
-    expect hana.get("/jobs/{id}").text_at("status") == "finished"
+    expect shown(hana, id, "status") == "finished"
     expect hana.get("/jobs/{id}/checkpoint").body == "state after 600"
-    expect pc.post("/check-in", `{}`).text_at("plan.action") == "idle"
+    expect ask(pc).text_at("plan.action") == "idle"
   })
 }
 
@@ -61,8 +61,8 @@ test "an empty upload doesn't replace a good one, and nor does one with a blank 
 
     refused = pc.put("{path}?{query}", body, :text)
     expect refused.status() == 400 and refused.text_at("error") == code
-    shown = hana.get("/jobs/{id}")
-    expect shown.text_at("status") == "running" and shown.int_at("uploaded_units") == 40
+    report = hana.get("/jobs/{id}")
+    expect report.text_at("status") == "running" and report.int_at("uploaded_units") == 40
     expect hana.get("/jobs/{id}/checkpoint").body == "abcdef"
   })
 }
@@ -124,7 +124,7 @@ test "only the job's machine and its owner can reach a checkpoint" {
     expect add_researcher("dawit").get("/jobs/{id}/checkpoint").status() == 404
 
     _ = admin().delete("/machines/pc")
-    plan = other.post("/check-in", `{}`)
+    plan = ask(other)
     expect plan.int_at("plan.resume_from") == 100 and plan.json_at("plan.download") == "true"
     expect other.get(checkpoint_path(id, 2)).body == "state after 100"
   })
@@ -176,7 +176,7 @@ test "a retired machine's slow upload isn't taken for its successor's" {
       () => {
         wait(1s)
         _ = admin().delete("/machines/pc")
-        expect add_machine("pc", "lab").post("/check-in", `{}`).int_at("plan.run") == 2
+        expect ask(add_machine("pc", "lab")).int_at("plan.run") == 2
       },
     )
 
@@ -195,13 +195,13 @@ test "a slow upload is refused if the job moves before it has arrived" {
       () => {
         wait(10s)
         set_room("lab", [class("monday", "12:00", "18:00")])
-        expect spare.post("/check-in", `{}`).int_at("plan.run") == 2
+        expect ask(spare).int_at("plan.run") == 2
       },
     )
 
     expect slow.text_at("error") == "not_your_run"
     expect hana.get("/jobs/{id}").int_at("uploaded_units") == 0
-    _ = report(pc, id, 1, 100)
+    _ = ask_with_save(pc, id, 1, 100)
     expect hana.get("/jobs/{id}").int_at("lost_units") == 100
   })
 }
@@ -213,20 +213,20 @@ test "a checkpoint counts against its job's researcher, until it's replaced or r
     dawit = add_researcher("dawit")
     (second, his, third) = (submit(hana), submit(dawit), submit(hana))
     upload_large(pc, first, 1, 600)
-    _ = pc.post("/check-in", `{}`)
+    _ = ask(pc)
     for units in [100, 600] { upload_large(pc, second, 1, units) }
-    _ = pc.post("/check-in", `{}`)
+    _ = ask(pc)
     upload_large(pc, his, 1, 600)
 
-    _ = pc.post("/check-in", `{}`)
+    _ = ask(pc)
     refused = pc.put("{checkpoint_path(third, 1)}?units=600", "x".repeat(4_800), :text)
     expect refused.status() == 403 and refused.text_at("error") == "over_quota"
     expect hana.get("/jobs/{third}").int_at("uploaded_units") == 0
 
     // The machine keeps the job and its result, and tries again.
-    plan = report(pc, third, 1, 600)
+    plan = ask_with_save(pc, third, 1, 600)
     expect plan.text_at("plan.upload_at") == plan.text_at("now")
-    expect hana.get("/jobs/{third}").text_at("status") == "running"
+    expect shown(hana, third, "status") == "running"
     expect hana.delete("/jobs/{first}").status() == 204
     upload_large(pc, third, 1, 600)
   })
@@ -238,9 +238,9 @@ test "whatever fails, an acknowledged upload is kept, and the file matches the c
     _ = upload_units(pc, id, 1, 100)
     replies = simulate(() => tasks.map_index(2, i => upload_units(pc, id, 1, 200 + i)))
 
-    shown = hana.get("/jobs/{id}")
-    uploaded = shown.int_at("uploaded_units")
-    expect uploaded >= 100 and shown.int_at("runs.0.credited_units") == uploaded
+    report = hana.get("/jobs/{id}")
+    uploaded = report.int_at("uploaded_units")
+    expect uploaded >= 100 and report.int_at("runs.0.credited_units") == uploaded
     for i, reply in replies {
       if reply.end is :status(200) { expect uploaded >= 200 + i }
     }

@@ -1,9 +1,10 @@
 // How the calendar changes plans and reports, through the real server.
 import time
-import server/scenarios { Reply, TestClient, move_clock }
+import server/scenarios { TestClient, move_clock }
 import ./campus {
-  add_machine, add_researcher, admin, class, go_to, new_job, quiet_stretch, report, set_entry,
-  set_link, set_room, shown_time, time_in, with_server,
+  add_machine, add_researcher, admin, ask, ask_at, ask_with_save, class, condition_of, first_noon,
+  quiet_stretch, set_entry, set_link, set_room, shown, shown_time, submit, time_in, uptime_of,
+  with_server, work,
 }
 import ./examples { march }
 import ./pattern { Span }
@@ -18,31 +19,8 @@ fn two_rooms(class_days: Int = 5) -> Scene {
   set_room("lab", Day.all.first_items(class_days).map(day => class(day.name, "08:00", "12:00")))
   set_room("annex", [])
   (pc1, pc2) = (add_machine("pc1", "lab"), add_machine("pc2", "annex"))
-  for name in ["pc1", "pc2"] { set_link(name, 20_000) }
   Scene { hana: add_researcher("hana"), pc1, pc2 }
 }
-
-// A transfer of its checkpoint is allowed 61 seconds.
-fn Scene.submit(self, units: Int = 600, seconds_per_unit: Int = 60) -> Text {
-  @hana.post("/jobs", new_job(units, 1_000, seconds_per_unit)).text_at("id")
-}
-
-fn Scene.shown(self, id: Str, field: Str) -> Text { @hana.get("/jobs/{id}").text_at(field) }
-
-fn ask(pc: TestClient) -> Reply { pc.post("/check-in", `{}`) }
-
-// Has a machine check in each minute from noon with one more unit saved, and returns its last plan.
-fn work(pc: TestClient, id: Str, minutes: Int) -> Reply {
-  for units in 1..minutes {
-    go_to(march(1, 12h + 1m * units))
-    expect report(pc, id, 1, units).text_at("plan.action") == "run"
-  }
-
-  go_to(march(1, 12h + 1m * minutes))
-  report(pc, id, 1, minutes)
-}
-
-fn machine(name: Str, field: Str) -> Text { admin().get("/machines/{name}").text_at(field) }
 
 fn span(start: Moment, end: Moment) -> Span { Span { start, end } }
 
@@ -50,15 +28,15 @@ test "a machine stops for a dated class in its room, and keeps its job" {
   with_server(() => {
     scene = two_rooms()
     set_entry("exam", "class", "2027-03-01T14:00", "2027-03-01T16:00", ["lab"])
-    id = scene.submit()
+    id = submit(scene.hana)
     expect time_in(ask(scene.pc1), "plan.stop_at") == march(1, 14h)
     expect shown_time(scene.hana, id, "expected_finish") == march(2, 1m + 1s)
 
-    paused = work(scene.pc1, id, minutes: 120)
+    paused = work(scene.pc1, id, from: first_noon, until: march(1, 14h), uploads: false)
     expect paused.text_at("plan.action") == "pause" and paused.text_at("plan.reason") == "class"
-    expect machine("pc1", "condition") == "in_class" and scene.shown(id, "status") == "waiting"
+    expect condition_of("pc1") == "in_class" and shown(scene.hana, id, "status") == "waiting"
     expect shown_time(scene.hana, id, "machine_expected_back") == march(1, 16h)
-    expect machine("pc2", "condition") == "silent"
+    expect condition_of("pc2") == "silent"
     expect quiet_stretch("pc2", 0) == span(march(1, 14h), march(8, 14h))
   })
 }
@@ -67,7 +45,7 @@ test "a holiday cancels weekly classes for the time that it covers, but not a da
   with_server(() => {
     scene = two_rooms()
     set_entry("adwa", "holiday", "2027-03-02T00:00", "2027-03-03T10:00")
-    _ = scene.submit()
+    _ = submit(scene.hana)
     expect time_in(ask(scene.pc1), "plan.stop_at") == march(3, 10h)
 
     set_entry("exam", "class", "2027-03-02T09:00", "2027-03-02T11:00", ["lab"])
@@ -83,7 +61,7 @@ test "a plan in a long break reaches a week ahead" {
   with_server(() => {
     scene = two_rooms()
     set_entry("break", "holiday", "2027-03-01T00:00", "2027-06-01T00:00")
-    _ = scene.submit()
+    _ = submit(scene.hana)
     expect time_in(ask(scene.pc1), "plan.stop_at") == march(8, 12h)
   })
 }
@@ -91,16 +69,16 @@ test "a plan in a long break reaches a week ahead" {
 test "an entry for every room shows at once, even in a room that's added later" {
   with_server(() => {
     scene = two_rooms()
-    id = scene.submit()
+    id = submit(scene.hana)
     _ = ask(scene.pc1)
     set_entry("exam", "class", "2027-03-01T12:00", "2027-03-01T13:00")
-    expect scene.shown(id, "status") == "waiting"
+    expect shown(scene.hana, id, "status") == "waiting"
     set_room("attic", [])
     _ = add_machine("pc3", "attic")
-    expect machine("pc3", "condition") == "in_class"
+    expect condition_of("pc3") == "in_class"
 
     _ = admin().delete("/calendar/exam")
-    expect scene.shown(id, "status") == "running" and ask(scene.pc1).int_at("plan.run") == 1
+    expect shown(scene.hana, id, "status") == "running" and ask(scene.pc1).int_at("plan.run") == 1
   })
 }
 
@@ -108,19 +86,19 @@ test "a machine uploads before an announced cut, and keeps its job if the power 
   with_server(() => {
     scene = two_rooms()
     set_entry("cut", "power_cut", "2027-03-01T12:30", "2027-03-01T18:00")
-    id = scene.submit()
+    id = submit(scene.hana)
     first = ask(scene.pc1)
     expect time_in(first, "plan.upload_at") == march(1, 12h + 28m + 59s)
     expect time_in(first, "plan.stop_at") == march(2, 8h)
 
-    _ = work(scene.pc1, id, minutes: 29)
+    _ = work(scene.pc1, id, from: first_noon, until: march(1, 12h + 29m), uploads: false)
     move_clock(31m)
     expect shown_time(scene.hana, id, "machine_expected_back") == march(1, 18h)
 
     move_clock(1m)
-    expect report(scene.pc1, id, 1, 29, restarted: true).text_at("plan.action") == "run"
-    expect scene.shown(id, "status") == "running"
-    _ = scene.submit()
+    expect ask_with_save(scene.pc1, id, 1, 29, restarted: true).text_at("plan.action") == "run"
+    expect shown(scene.hana, id, "status") == "running"
+    _ = submit(scene.hana)
     expect ask(scene.pc2).text_at("plan.action") == "idle"
   })
 }
@@ -135,11 +113,10 @@ test "a move is weighed with both rooms' calendars" {
       set_entry("night", "class", "2027-03-02T01:00", "2027-03-02T02:00", ["annex"])
     }
 
-    id = scene.submit()
-    _ = ask(scene.pc1)
-    _ = work(scene.pc1, id, minutes: 300)
+    id = submit(scene.hana)
+    _ = work(scene.pc1, id, from: first_noon, until: march(1, 17h), uploads: false)
     expect ask(scene.pc2).text_at("plan.action") == if moves { "run" } else { "idle" }
-    expect scene.shown(id, "lost_units") == if moves { "300" } else { "0" }
+    expect shown(scene.hana, id, "lost_units") == if moves { "300" } else { "0" }
     if not annex_has_class {
       expect shown_time(scene.hana, id, "expected_finish") == march(2, 3h + 1m + 1s)
     }
@@ -150,9 +127,9 @@ test "a machine that's silent in a holiday is overdue for all of it" {
   with_server(() => {
     scene = two_rooms()
     set_entry("adwa", "holiday", "2027-03-02T00:00", "2027-03-03T00:00")
-    id = scene.submit(units: 6_000)
-    _ = ask(scene.pc1)
-    expect work(scene.pc1, id, minutes: 20 * 60).text_at("plan.action") == "run"
+    id = submit(scene.hana, units: 6_000)
+    last = work(scene.pc1, id, from: first_noon, until: march(2, 8h), uploads: false)
+    expect last.text_at("plan.action") == "run"
     move_clock(3h)
     expect shown_time(scene.hana, id, "machine_expected_back") == march(2, 14h)
   })
@@ -162,7 +139,7 @@ test "a job that fits only in a holiday is given then, if it would finish" {
   units = each(1, 2)
   with_server(() => {
     scene = two_rooms(class_days: 7)
-    id = scene.submit(units, seconds_per_unit: 86_400)
+    id = submit(scene.hana, units, seconds_per_unit: 86_400)
     expect ask(scene.pc1).text_at("plan.action") == "idle"
 
     set_entry("adwa", "holiday", "2027-03-02T00:00", "2027-03-03T00:00")
@@ -170,7 +147,7 @@ test "a job that fits only in a holiday is given then, if it would finish" {
     if units == 1 {
       expect shown_time(scene.hana, id, "expected_finish") == march(2, 12h + 1m + 1s)
     } else {
-      expect scene.shown(id, "status") == "queued"
+      expect shown(scene.hana, id, "status") == "queued"
     }
   })
 }
@@ -178,7 +155,7 @@ test "a job that fits only in a holiday is given then, if it would finish" {
 test "a forecast goes by dates that are months ahead" {
   with_server(() => {
     scene = two_rooms()
-    id = scene.submit(units: 100_000)
+    id = submit(scene.hana, units: 100_000)
     _ = ask(scene.pc2)
     expect shown_time(scene.hana, id, "expected_finish") == time.parse("2027-05-09T22:41:01+03:00")
     set_entry("course", "class", "2027-04-01T00:00", "2027-07-30T00:00", ["annex"])
@@ -191,7 +168,7 @@ test "a link is slow or not by the usual week alone" {
   (class_days, kind) = each((7, "holiday"), (5, "class"))
   with_server(() => {
     scene = two_rooms()
-    id = scene.hana.post("/jobs", new_job(checkpoint_bytes: 60_000)).text_at("id")
+    id = submit(scene.hana, checkpoint_bytes: 60_000)
     _ = ask(scene.pc1)
     set_link("pc1", 1)
     set_room("lab", Day.all.first_items(class_days).map(day => class(day.name, "08:00", "12:00")))
@@ -207,8 +184,7 @@ test "absences that are entered afterward are no longer learned from" {
     scene = two_rooms()
     for minute in 12 * 60..=(14 * 24 + 12) * 60 by 3 {
       if minute / 1_440 is 1 | 8 and 13 * 60 < minute % 1_440 < 17 * 60 { continue }
-      go_to(march(1, 1m * minute))
-      _ = ask(scene.pc2)
+      _ = ask_at(scene.pc2, march(1, 1m * minute))
     }
 
     for kind in ["class", "holiday", "power_cut"] {
@@ -217,9 +193,9 @@ test "absences that are entered afterward are no longer learned from" {
 
       set_entry("first", kind, "2027-03-02T13:00", "2027-03-02T17:00")
       expect quiet_stretch("pc2", 0) == span(march(15, 12h), march(22, 12h))
-      expect machine("pc2", "uptime_percent") == "99"
+      expect uptime_of("pc2") == 99
       set_entry("second", kind, "2027-03-09T13:00", "2027-03-09T17:00", ["annex"])
-      expect machine("pc2", "uptime_percent") == "100"
+      expect uptime_of("pc2") == 100
 
       for name in ["first", "second"] { _ = admin().delete("/calendar/{name}") }
     }
@@ -235,8 +211,7 @@ test "a holiday frees a class's time from a habit, and leaves the rest of the ha
       (day, clock) = (1 + minute / 1_440, minute % 1_440)
       in_use = day is 2 | 9 and 7 * 60 + 50 < clock < 13 * 60
       if minute % 3 != 0 and not (day is 2 | 9 and 7 * 60 <= clock <= 13 * 60) { continue }
-      go_to(march(1, 1m * minute))
-      _ = scene.pc1.post("/check-in", "\{\"in_use\":{in_use}}")
+      _ = ask_at(scene.pc1, march(1, 1m * minute), in_use)
       if day != 15 or clock != 12 * 60 { continue }
 
       expect quiet_stretch("pc1", 0) == span(march(15, 12h), march(16, 7h + 50m))
@@ -247,7 +222,7 @@ test "a holiday frees a class's time from a habit, and leaves the rest of the ha
       expect quiet_stretch("pc1", 2) == span(march(16, 13h), march(17, 8h))
     }
 
-    id = scene.submit()
+    id = submit(scene.hana)
     move_clock(1m)
     expect ask(scene.pc1).text_at("plan.job") == id
   })

@@ -2,8 +2,8 @@ import random
 import tasks
 import server/scenarios { move_clock }
 import ./campus {
-  add_machine, add_researcher, admin, class, report, set_link, set_room, submit, time_in,
-  upload_large, with_server,
+  add_machine, add_researcher, admin, ask, ask_with_save, class, set_link, set_room, submit,
+  time_in, upload_large, with_server,
 }
 import ./examples { at, lecture, march, small_job }
 import ./hardware { Hardware }
@@ -21,15 +21,15 @@ test "a run stops for a class, and goes on afterward from the machine's own save
   with_server(() => {
     set_room("lab", [class("monday", "14:00", "16:00")])
     (pc, id) = (add_machine("pc", "lab"), submit(add_researcher("hana")))
-    first = pc.post("/check-in", `{}`)
+    first = ask(pc)
     expect first.text_at("plan.job") == id and first.text_at("plan.command") == "simulate --teff"
     expect time_in(first, "plan.stop_at") == march(1, 14h)
 
     move_clock(2h)
-    expect report(pc, id, 1, 120).text_at("plan.reason") == "class"
+    expect ask_with_save(pc, id, 1, 120).text_at("plan.reason") == "class"
     move_clock(2h)
-    expect report(pc, id, 1, 120, in_use: true).text_at("plan.reason") == "in_use"
-    expect report(pc, id, 1, 120).int_at("plan.resume_from") == 120
+    expect ask_with_save(pc, id, 1, 120, in_use: true).text_at("plan.reason") == "in_use"
+    expect ask_with_save(pc, id, 1, 120).int_at("plan.resume_from") == 120
   })
 }
 
@@ -37,9 +37,9 @@ test "a class that's added during a run cuts the run short" {
   with_server(() => {
     set_room("lab", [])
     (pc, id) = (add_machine("pc", "lab"), submit(add_researcher("hana")))
-    expect time_in(pc.post("/check-in", `{}`), "plan.stop_at") == march(8, 12h)
+    expect time_in(ask(pc), "plan.stop_at") == march(8, 12h)
     set_room("lab", [class("monday", "12:30", "13:00")])
-    expect time_in(report(pc, id, 1, 0), "plan.stop_at") == march(1, 12h + 30m)
+    expect time_in(ask_with_save(pc, id, 1, 0), "plan.stop_at") == march(1, 12h + 30m)
   })
 }
 
@@ -48,13 +48,13 @@ test "a machine gets the oldest job, but not during a class or while it's in use
     set_room("lab", [class("monday", "12:00", "13:00")])
     (pc, hana) = (add_machine("pc", "lab"), add_researcher("hana"))
     (older, newer) = (submit(hana), submit(hana))
-    expect pc.post("/check-in", `{}`).text_at("plan.action") == "idle"
+    expect ask(pc).text_at("plan.action") == "idle"
     move_clock(1h)
-    expect pc.post("/check-in", `{"in_use":true}`).text_at("plan.action") == "idle"
-    expect pc.post("/check-in", `{}`).text_at("plan.job") == older
+    expect ask(pc, in_use: true).text_at("plan.action") == "idle"
+    expect ask(pc).text_at("plan.job") == older
 
     expect hana.delete("/jobs/{older}").status() == 204
-    expect report(pc, older, 1, 5).text_at("plan.job") == newer
+    expect ask_with_save(pc, older, 1, 5).text_at("plan.job") == newer
   })
 }
 
@@ -65,14 +65,14 @@ test "a machine passes over a job whose download and first unit don't fit before
     set_room("lab", [])
     (first, hana) = (add_machine("first", "lab"), add_researcher("hana"))
     (older, newer) = (submit(hana), submit(hana))
-    _ = first.post("/check-in", `{}`)
+    _ = ask(first)
     upload_large(first, older, 1, 100)
     _ = admin().delete("/machines/first")
 
     set_room("lab", [class("monday", next_class, "13:00")])
     pc = add_machine("pc", "lab")
     set_link("pc", 10)
-    expect pc.post("/check-in", `{}`).text_at("plan.job") == if has_room { older } else { newer }
+    expect ask(pc).text_at("plan.job") == if has_room { older } else { newer }
   })
 }
 
@@ -82,7 +82,7 @@ test "when machines ask at the same time, each job goes to one of them" {
     pcs = List.filled_by(3, i => add_machine("pc{i}", "lab"))
     hana = add_researcher("hana")
     ids = [submit(hana), submit(hana)]
-    replies = simulate(only: [], () => tasks.map_index(3, i => pcs[i].post("/check-in", `{}`)))
+    replies = simulate(only: [], () => tasks.map_index(3, i => ask(pcs[i])))
     for id in ids { expect replies.count(reply => reply.contains(id)) == 1 }
   })
 }
@@ -92,16 +92,16 @@ test "the work on a wiped or retired machine is reported as lost" {
     set_room("lab", [])
     (pc, hana) = (add_machine("pc", "lab"), add_researcher("hana"))
     id = submit(hana)
-    _ = pc.post("/check-in", `{}`)
-    expect report(pc, id, 1, 601).status() == 400
-    _ = report(pc, id, 1, 20)
-    expect pc.post("/check-in", `{}`).int_at("plan.resume_from") == 0
+    _ = ask(pc)
+    expect ask_with_save(pc, id, 1, 601).status() == 400
+    _ = ask_with_save(pc, id, 1, 20)
+    expect ask(pc).int_at("plan.resume_from") == 0
 
-    _ = report(pc, id, 1, 5)
+    _ = ask_with_save(pc, id, 1, 5)
     expect admin().delete("/machines/pc").status() == 204
-    shown = hana.get("/jobs/{id}")
-    expect shown.text_at("status") == "queued" and shown.int_at("lost_seconds") == 25 * 60
-    expect add_machine("other", "lab").post("/check-in", `{}`).int_at("plan.run") == 2
+    report = hana.get("/jobs/{id}")
+    expect report.text_at("status") == "queued" and report.int_at("lost_seconds") == 25 * 60
+    expect ask(add_machine("other", "lab")).int_at("plan.run") == 2
   })
 }
 
@@ -110,9 +110,9 @@ test "a machine can't learn the size of a job that it never had" {
     set_room("lab", [])
     (pc, other) = (add_machine("pc", "lab"), add_machine("other", "lab"))
     id = submit(add_researcher("hana"))
-    _ = pc.post("/check-in", `{}`)
+    _ = ask(pc)
     for units in [600, 601] {
-      expect report(other, id, 1, units).text_at("plan.action") == "idle"
+      expect ask_with_save(other, id, 1, units).text_at("plan.action") == "idle"
     }
   })
 }
@@ -122,13 +122,14 @@ test "a machine is told to upload in time for the next class, or at once when it
   with_server(() => {
     set_room("lab", [class("monday", "13:00", "16:00")])
     pc = add_machine("pc", "lab")
+    set_link("pc", 10_000)
     id = submit(add_researcher("hana"), checkpoint_bytes: 7_200_000)
-    expect time_in(pc.post("/check-in", `{}`), "plan.upload_at") == march(1, 12h + 44m)
+    expect time_in(ask(pc), "plan.upload_at") == march(1, 12h + 44m)
 
-    done = report(pc, id, 1, 600)
+    done = ask_with_save(pc, id, 1, 600)
     expect done.text_at("plan.upload_at") == done.text_at("now")
     move_clock(50m)
-    expect not report(pc, id, 1, 600).contains("upload_at")
+    expect not ask_with_save(pc, id, 1, 600).contains("upload_at")
   })
 }
 
@@ -138,10 +139,10 @@ test "the next upload is timed from the last one, and by the size that it had" {
     set_room("lab", [])
     (pc, id) = (add_machine("pc", "lab"), submit(add_researcher("hana")))
     set_link("pc", 10)
-    _ = pc.post("/check-in", `{}`)
+    _ = ask(pc)
     move_clock(2m)
     upload_large(pc, id, 1, 2)
-    expect time_in(report(pc, id, 1, 2), "plan.upload_at") == march(1, 13h + 44m + 58s)
+    expect time_in(ask_with_save(pc, id, 1, 2), "plan.upload_at") == march(1, 13h + 44m + 58s)
   })
 }
 
@@ -152,9 +153,9 @@ test "an upload that takes days still comes due in a room with no classes" {
     pc = add_machine("pc", "lab")
     id = submit(add_researcher("hana"), units: 100_000, checkpoint_bytes: 1 << 30)
     set_link("pc", 4_000)
-    _ = pc.post("/check-in", `{}`)
+    _ = ask(pc)
     move_clock(48h)
-    plan = report(pc, id, 1, 2_880)
+    plan = ask_with_save(pc, id, 1, 2_880)
     expect plan.text_at("plan.upload_at") == plan.text_at("now")
   })
 }
@@ -167,9 +168,9 @@ test "a job that doesn't suit a machine doesn't hold up the ones behind it" {
     // At this speed, these would take 114 years, 1,000 hours and 95 years.
     _ = submit(hana, units: 600_000)
     (given_up, long) = (submit(hana), submit(add_researcher("dawit"), units: 500_000))
-    expect pc.post("/check-in", `{}`).text_at("plan.job") == given_up
+    expect ask(pc).text_at("plan.job") == given_up
     _ = pc.post("/jobs/{given_up}/runs/1/give-up", `{"reason":""}`)
-    expect pc.post("/check-in", `{}`).text_at("plan.job") == long
+    expect ask(pc).text_at("plan.job") == long
   })
 }
 
@@ -178,9 +179,9 @@ test "a check-in that repeats an idempotency key isn't sent a plan that's out of
     set_room("lab", [])
     pc = add_machine("pc", "lab").with_header("idempotency-key", "the-same-each-time")
     _ = submit(add_researcher("hana"))
-    expect pc.post("/check-in", `{}`).text_at("plan.action") == "run"
+    expect ask(pc).text_at("plan.action") == "run"
     set_room("lab", [class("monday", "12:00", "13:00")])
-    expect pc.post("/check-in", `{}`).text_at("plan.reason") == "class"
+    expect ask(pc).text_at("plan.reason") == "class"
   })
 }
 

@@ -4,7 +4,7 @@
 import random
 import server/scenarios { power_loss, start, TestClient }
 import ./campus {
-  add_machine, add_researcher, admin, class, crash, go_to, set_limit, set_room, submit,
+  add_machine, add_researcher, admin, ask, class, crash, go_to, set_limit, set_room, submit,
   upload_units, with_server,
 }
 import ./examples { march }
@@ -60,7 +60,7 @@ fn Books.may_have(self, pc: Int, job: Int) -> Bool {
 
 // Returns the job that the machine then has.
 fn Books.check_in(edit self, pc: Int) -> Int? {
-  reply = @pcs[pc].post("/check-in", `{}`)
+  reply = ask(@pcs[pc])
   if @shut_out != pc and not @jobs.any(entry => entry.machine == pc) {
     if List.filled_by(@jobs.size, job => @may_have(pc, job)).find(true) is some(oldest) {
       @jobs[oldest].machine = pc

@@ -2,7 +2,9 @@
 // researcher's report has to agree with books that are kept here.
 import random
 import server/scenarios { move_clock, power_loss, start, TestClient }
-import ./campus { add_machine, add_researcher, admin, new_job, set_room, upload_units, with_server }
+import ./campus {
+  add_machine, add_researcher, admin, ask_with_save, set_room, submit, upload_units, with_server,
+}
 
 with scenarios
 
@@ -36,7 +38,7 @@ fn Books.holds(self, pc: Int, run: Int) -> Bool { @holder() == pc and run == @tu
 fn Books.end_turn(edit self, ending: Str) { @turns[@turns.size - 1].ending = ending }
 
 fn Books.check_in(edit self, pc: Int, run: Int, units: Int, in_use: Bool) {
-  reply = campus.report(@pcs[pc], @id, run, units, in_use)
+  reply = ask_with_save(@pcs[pc], @id, run, units, in_use)
   for i, edit turn in @turns {
     if turn.pc != pc { continue }
     on_disk = if run == i + 1 { units } else { 0 }
@@ -116,19 +118,19 @@ fn Books.take_step(edit self, edit rng: random.Rng) {
 }
 
 fn Books.compare(self) {
-  shown = @hana.get("/jobs/{@id}")
+  report = @hana.get("/jobs/{@id}")
   lost = @turns.sum(turn => turn.lost())
   unsent = @turns.sum(turn => if turn.ending is none { turn.reached - turn.uploaded } else { 0 })
-  expect shown.int_at("uploaded_units") == @uploaded() and shown.int_at("unsent_units") == unsent
-  expect shown.int_at("lost_units") == lost and shown.int_at("lost_seconds") == 90 * lost
-  expect shown.contains("machine_expected_back") == (shown.text_at("status") == "waiting")
-  expect shown.int_at("runs.size") == @turns.size
+  expect report.int_at("uploaded_units") == @uploaded() and report.int_at("unsent_units") == unsent
+  expect report.int_at("lost_units") == lost and report.int_at("lost_seconds") == 90 * lost
+  expect report.contains("machine_expected_back") == (report.text_at("status") == "waiting")
+  expect report.int_at("runs.size") == @turns.size
   for i, turn in @turns {
-    expect shown.text_at("runs.{i}.machine") == "pc{turn.pc}"
-    expect shown.int_at("runs.{i}.from_unit") == turn.from
-    expect shown.int_at("runs.{i}.credited_units") == turn.uploaded - turn.from
-    expect shown.int_at("runs.{i}.lost_units") == turn.lost()
-    if turn.ending is some(kind) { expect shown.text_at("runs.{i}.ending.kind") == kind }
+    expect report.text_at("runs.{i}.machine") == "pc{turn.pc}"
+    expect report.int_at("runs.{i}.from_unit") == turn.from
+    expect report.int_at("runs.{i}.credited_units") == turn.uploaded - turn.from
+    expect report.int_at("runs.{i}.lost_units") == turn.lost()
+    if turn.ending is some(kind) { expect report.text_at("runs.{i}.ending.kind") == kind }
   }
 
   if @uploaded() > 0 {
@@ -142,7 +144,7 @@ test "a job's report agrees with plain books, whatever its machines send" {
   with_server(() => {
     set_room("lab", [])
     hana = add_researcher("hana")
-    id = hana.post("/jobs", new_job(job_units, seconds_per_unit: 90)).text_at("id")
+    id = submit(hana, job_units, seconds_per_unit: 90)
     var books = Books { hana, id, pcs: List.filled_by(3, pc => add_machine("pc{pc}", "lab")) }
     var rng = random.new(u64(seed))
     for _ in 0..50 {

@@ -1,5 +1,7 @@
 import server/scenarios
-import ./campus { add_machine, add_researcher, admin, new_job, set_room, submit, with_server }
+import ./campus {
+  add_machine, add_researcher, admin, new_job, set_room, shown, submit, with_server,
+}
 
 with scenarios
 
@@ -7,7 +9,7 @@ test "a job is seen and removed only by its owner or an administrator" {
   with_server(() => {
     (hana, dawit) = (add_researcher("hana"), add_researcher("dawit"))
     id = submit(hana)
-    expect hana.get("/jobs/{id}").text_at("status") == "queued"
+    expect shown(hana, id, "status") == "queued"
     expect hana.get("/jobs").text_at("jobs.0.id") == id
     expect admin().get("/jobs").text_at("jobs.0.owner") == "hana"
 

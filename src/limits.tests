@@ -2,10 +2,9 @@
 import tasks
 import server/scenarios { TestClient, move_clock }
 import ./campus {
-  add_machine, add_researcher, admin, crash, go_to, new_job, report, set_limit, set_link, set_room,
-  submit, upload_units, with_server,
+  add_machine, add_researcher, admin, ask, ask_with_save, crash, first_noon, go_to, new_job,
+  set_limit, set_room, shown, submit, upload_units, with_server, work,
 }
-import ./examples { march }
 
 with scenarios
 
@@ -20,10 +19,9 @@ data Scene {
 fn four_machines(limit: Int?, letters: [Str]) -> Scene {
   set_room("lab", [])
   pcs = List.filled_by(4, i => add_machine("pc{i + 1}", "lab"))
-  for number in 1..=4 { set_link("pc{number}", 20_000) }
   var scene = Scene { hana: add_researcher("hana"), abel: add_researcher("abel"), pcs }
   set_limit("hana", limit)
-  for letter in letters { scene.submit(letter) }
+  for letter in letters { scene.add_job(letter) }
   scene
 }
 
@@ -31,22 +29,16 @@ fn Scene.owner(self, letter: Str) -> TestClient {
   if letter < "D" { @hana } else { @abel }
 }
 
-fn Scene.submit(edit self, letter: Str) {
-  @ids[letter] = submit(@owner(letter), checkpoint_bytes: 1_000)
-}
+fn Scene.add_job(edit self, letter: Str) { @ids[letter] = submit(@owner(letter)) }
 
 fn Scene.id(self, letter: Str) -> Text { @ids.get(letter) else panic("it was submitted") }
 
 fn Scene.pc(self, number: Int) -> TestClient { @pcs[number - 1] }
 
 // Has a machine check in, and returns its job's letter, or "idle".
-fn Scene.ask(self, number: Int) -> Text {
-  reply = @pc(number).post("/check-in", `{}`)
+fn Scene.job_for(self, number: Int) -> Text {
+  reply = ask(@pc(number))
   @ids.keys().first_where(letter => reply.contains(@id(letter))) else reply.text_at("plan.action")
-}
-
-fn Scene.shown(self, letter: Str, field: Str) -> Text {
-  @owner(letter).get("/jobs/{@id(letter)}").text_at(field)
 }
 
 // Returns the jobs that have a problem. It has to be `at_limit`, in the report and the list alike.
@@ -54,10 +46,11 @@ fn Scene.held_back(self) -> List<Text> {
   var letters = List<Text>()
   listed = admin().get("/jobs")
   for place, letter in @ids.keys() {
-    has_problem = @owner(letter).get("/jobs/{@id(letter)}").contains("problem")
+    report = @owner(letter).get("/jobs/{@id(letter)}")
+    has_problem = report.contains("problem")
     expect listed.json_at("jobs.{place}").contains("problem") == has_problem
     if not has_problem { continue }
-    expect @shown(letter, "problem") == "at_limit" and @shown(letter, "status") == "queued"
+    expect report.text_at("problem") == "at_limit" and report.text_at("status") == "queued"
     expect listed.text_at("jobs.{place}.problem") == "at_limit"
     letters.push(letter)
   }
@@ -70,13 +63,13 @@ fn hanas_machines() -> Int { admin().get("/researchers/hana/limit").int_at("mach
 test "machines pass over the jobs of a researcher at her limit, which keep their places" {
   with_server(() => {
     var scene = four_machines(limit: 2, ["A", "B", "C", "D"])
-    expect [1, 2, 3, 4].map(pc => scene.ask(pc)) == ["A", "B", "D", "idle"]
+    expect [1, 2, 3, 4].map(pc => scene.job_for(pc)) == ["A", "B", "D", "idle"]
     expect hanas_machines() == 2 and scene.held_back() == ["C"]
 
-    scene.submit("E")
+    scene.add_job("E")
     expect upload_units(scene.pc(1), scene.id("A"), 1, 600).status() == 200
     expect hanas_machines() == 1 and scene.held_back().is_empty()
-    expect scene.ask(1) == "C" and scene.ask(4) == "E"
+    expect scene.job_for(1) == "C" and scene.job_for(4) == "E"
     expect scene.held_back().is_empty()
   })
 }
@@ -84,15 +77,14 @@ test "machines pass over the jobs of a researcher at her limit, which keep their
 test "a job that's waiting for its machine counts toward the limit" {
   with_server(() => {
     scene = four_machines(limit: 1, ["A", "B"])
-    expect scene.ask(1) == "A"
-    for minute in 1..=31 {
-      go_to(march(1, 12h + 1m * minute))
-      _ = report(scene.pc(1), scene.id("A"), 1, min(minute, 30), in_use: minute == 31)
-    }
+    expect scene.job_for(1) == "A"
+    _ = work(scene.pc(1), scene.id("A"), from: first_noon, until: first_noon + 30m, uploads: false)
+    go_to(first_noon + 31m)
+    _ = ask_with_save(scene.pc(1), scene.id("A"), 1, 30, in_use: true)
 
-    expect scene.shown("A", "status") == "waiting"
+    expect shown(scene.hana, scene.id("A"), "status") == "waiting"
     expect hanas_machines() == 1 and scene.held_back() == ["B"]
-    expect scene.ask(2) == "idle"
+    expect scene.job_for(2) == "idle"
   })
 }
 
@@ -100,30 +92,30 @@ test "a give-up frees a place, and a limit that's raised or lifted applies at on
   raised = each(some(2), none)
   with_server(() => {
     scene = four_machines(limit: 1, ["A", "B"])
-    expect scene.ask(1) == "A" and crash(scene.pc(1), scene.id("A"), 1).status() == 204
+    expect scene.job_for(1) == "A" and crash(scene.pc(1), scene.id("A"), 1).status() == 204
     expect hanas_machines() == 0 and scene.held_back().is_empty()
-    expect scene.ask(2) == "A" and scene.ask(3) == "idle"
+    expect scene.job_for(2) == "A" and scene.job_for(3) == "idle"
 
     set_limit("hana", raised)
-    expect scene.held_back().is_empty() and scene.ask(3) == "B"
+    expect scene.held_back().is_empty() and scene.job_for(3) == "B"
   })
 }
 
 test "a lowered limit ends no run, and others get her machines until she's under it" {
   with_server(() => {
     scene = four_machines(limit: none, ["A", "B", "C", "D"])
-    expect scene.ask(1) == "A" and scene.ask(2) == "B"
-    _ = report(scene.pc(2), scene.id("B"), 1, 30)
+    expect scene.job_for(1) == "A" and scene.job_for(2) == "B"
+    _ = ask_with_save(scene.pc(2), scene.id("B"), 1, 30)
     set_limit("hana", 1)
     expect hanas_machines() == 2 and scene.held_back() == ["C"]
-    expect report(scene.pc(2), scene.id("B"), 1, 31).int_at("plan.resume_from") == 31
+    expect ask_with_save(scene.pc(2), scene.id("B"), 1, 31).int_at("plan.resume_from") == 31
     expect upload_units(scene.pc(2), scene.id("B"), 1, 31).status() == 200
-    expect scene.ask(2) == "B" and scene.shown("B", "lost_units") == "0"
+    expect scene.job_for(2) == "B" and shown(scene.hana, scene.id("B"), "lost_units") == "0"
 
     _ = upload_units(scene.pc(1), scene.id("A"), 1, 600)
-    expect scene.ask(1) == "D" and scene.ask(3) == "idle"
+    expect scene.job_for(1) == "D" and scene.job_for(3) == "idle"
     _ = upload_units(scene.pc(2), scene.id("B"), 1, 600)
-    expect scene.ask(2) == "C"
+    expect scene.job_for(2) == "C"
   })
 }
 
@@ -132,11 +124,11 @@ test "a job still moves when its researcher is at her limit, or over it" {
   limit = each(1, 2)
   with_server(() => {
     scene = four_machines(limit: none, ["A", "B", "C"])
-    expect scene.ask(1) == "A" and scene.ask(2) == "B"
+    expect scene.job_for(1) == "A" and scene.job_for(2) == "B"
     set_limit("hana", limit)
     move_clock(1h)
-    expect scene.ask(3) == "A" and scene.ask(4) == "B"
-    expect scene.shown("A", "runs.0.ending.kind") == "moved"
+    expect scene.job_for(3) == "A" and scene.job_for(4) == "B"
+    expect shown(scene.hana, scene.id("A"), "runs.0.ending.kind") == "moved"
     expect hanas_machines() == 2 and scene.held_back() == ["C"]
   })
 }
@@ -145,12 +137,12 @@ test "a failed job has no problem, and one that's retried or submitted at the li
   with_server(() => {
     scene = four_machines(limit: 1, ["A", "B"])
     for pc in 1..=3 {
-      expect scene.ask(pc) == "A" and crash(scene.pc(pc), scene.id("A"), pc).status() == 204
+      expect scene.job_for(pc) == "A" and crash(scene.pc(pc), scene.id("A"), pc).status() == 204
     }
 
-    expect scene.ask(4) == "B" and scene.held_back().is_empty()
+    expect scene.job_for(4) == "B" and scene.held_back().is_empty()
     expect scene.hana.post("/jobs/{scene.id("A")}/retry", "").text_at("problem") == "at_limit"
-    expect scene.ask(1) == "idle"
+    expect scene.job_for(1) == "idle"
     expect scene.hana.post("/jobs", new_job()).text_at("problem") == "at_limit"
   })
 }
@@ -158,7 +150,7 @@ test "a failed job has no problem, and one that's retried or submitted at the li
 test "machines that ask at the same time keep within a limit, and still take others' jobs" {
   with_server(() => {
     scene = four_machines(limit: 1, ["A", "B", "C", "D", "E"])
-    given = simulate(only: [], () => tasks.map_index(4, i => scene.ask(i + 1)))
+    given = simulate(only: [], () => tasks.map_index(4, i => scene.job_for(i + 1)))
     expect given.sorted() == ["A", "D", "E", "idle"]
   })
 }
@@ -170,7 +162,7 @@ test "a limit that's set just as machines ask counts each one that came before i
       only: [],
       () => tasks.all(
         () => admin().put("/researchers/hana/limit", `{"max_machines":1}`),
-        () => tasks.map_index(3, i => scene.ask(i + 1)),
+        () => tasks.map_index(3, i => scene.job_for(i + 1)),
       ),
     )
 

@@ -1,5 +1,5 @@
 import server/scenarios { move_clock }
-import ./campus { add_machine, admin, enrollment, set_room, with_server }
+import ./campus { add_machine, admin, ask, enrollment, set_room, uptime_of, with_server }
 
 with scenarios
 
@@ -41,11 +41,11 @@ test "a machine doesn't inherit the interruptions of a retired one with its name
   with_server(() => {
     set_room("lab", [])
     pc = add_machine("pc1", "lab")
-    _ = pc.post("/check-in", `{}`)
+    _ = ask(pc)
     move_clock(8h)
-    _ = pc.post("/check-in", `{}`)
+    _ = ask(pc)
     _ = admin().delete("/machines/pc1")
     _ = add_machine("pc1", "lab")
-    expect admin().get("/machines/pc1").int_at("uptime_percent") == 100
+    expect uptime_of("pc1") == 100
   })
 }

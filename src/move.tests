@@ -1,8 +1,8 @@
 import tasks
 import server/scenarios { TestClient, kill, move_clock, start }
 import ./campus {
-  add_machine, add_researcher, admin, class, go_to, report, set_link, set_room, shown_time, submit,
-  upload_large, upload_units, with_server,
+  add_machine, add_researcher, ask, ask_with_save, class, go_to, set_link, set_room, shown,
+  shown_time, submit, upload_large, upload_units, uptime_of, with_server,
 }
 import ./examples { march }
 
@@ -17,9 +17,9 @@ fn under_way(spare_speed: Int = 100, estimated_bytes: Int = 0) -> Scene {
   set_room("annex", [])
   (hana, first) = (add_researcher("hana"), add_machine("first", "lab"))
   id = submit(hana, checkpoint_bytes: estimated_bytes)
-  _ = first.post("/check-in", `{}`)
+  _ = ask(first)
   _ = upload_units(first, id, 1, 100)
-  _ = report(first, id, 1, 160)
+  _ = ask_with_save(first, id, 1, 160)
   Scene { hana, id, first, spare: add_machine("spare", "annex", spare_speed) }
 }
 
@@ -27,13 +27,11 @@ fn under_way(spare_speed: Int = 100, estimated_bytes: Int = 0) -> Scene {
 fn Scene.moves_within(self, minutes: Int) -> Bool {
   for _ in 0..minutes / 2 {
     move_clock(2m)
-    if @spare.post("/check-in", `{}`).contains(@id) { return true }
+    if ask(@spare).contains(@id) { return true }
   }
 
   false
 }
-
-fn Scene.shown(self, field: Str) -> Text { @hana.get("/jobs/{@id}").text_at(field) }
 
 // Returns a time in the job's report, without its seconds.
 fn Scene.minute_of(self, field: Str) -> Moment { shown_time(@hana, @id, field).round_down(1m) }
@@ -42,7 +40,7 @@ test "a job stays with a machine that's running it, however fast the other is" {
   with_server(() => {
     scene = under_way(spare_speed: 10_000)
     expect not scene.moves_within(2)
-    expect scene.shown("status") == "running"
+    expect shown(scene.hana, scene.id, "status") == "running"
   })
 }
 
@@ -50,12 +48,14 @@ test "a job waits out a short power cut, and loses nothing" {
   with_server(() => {
     scene = under_way()
     expect not scene.moves_within(20)
-    expect scene.shown("status") == "waiting" and scene.shown("unsent_units") == "60"
+    expect shown(scene.hana, scene.id, "status") == "waiting"
+      and shown(scene.hana, scene.id, "unsent_units") == "60"
     expect scene.minute_of("machine_expected_back") == march(1, 12h + 50m)
     expect scene.minute_of("expected_finish") == march(1, 20h + 11m)
 
-    expect report(scene.first, scene.id, 1, 160).int_at("plan.resume_from") == 160
-    expect scene.shown("status") == "running" and scene.shown("lost_units") == "0"
+    expect ask_with_save(scene.first, scene.id, 1, 160).int_at("plan.resume_from") == 160
+    expect shown(scene.hana, scene.id, "status") == "running"
+      and shown(scene.hana, scene.id, "lost_units") == "0"
   })
 }
 
@@ -65,18 +65,19 @@ test "a job moves once the wait is expected to cost more, and the loss is report
     scene = under_way()
     expect not scene.moves_within(60)
     expect scene.moves_within(2)
-    expect scene.shown("runs.0.ending.kind") == "moved"
+    expect shown(scene.hana, scene.id, "runs.0.ending.kind") == "moved"
     expect scene.minute_of("runs.0.ending.finish_by_restarting") == march(1, 21h + 24m)
     expect scene.minute_of("runs.0.ending.finish_by_waiting") == march(1, 21h + 25m)
-    expect scene.shown("lost_units") == "60" and scene.shown("runs.1.from_unit") == "100"
+    expect shown(scene.hana, scene.id, "lost_units") == "60"
+      and shown(scene.hana, scene.id, "runs.1.from_unit") == "100"
 
     // Only the first machine's link had been down, and it had gone on working.
     expect upload_units(scene.first, scene.id, 1, 222).status() == 409
-    expect report(scene.first, scene.id, 1, 222).text_at("plan.action") == "idle"
+    expect ask_with_save(scene.first, scene.id, 1, 222).text_at("plan.action") == "idle"
     expect upload_units(scene.spare, scene.id, 2, 600).status() == 200
-    expect scene.shown("lost_units") == "122"
-    expect scene.shown("runs.0.credited_units") == "100"
-    expect scene.shown("runs.1.credited_units") == "500"
+    expect shown(scene.hana, scene.id, "lost_units") == "122"
+    expect shown(scene.hana, scene.id, "runs.0.credited_units") == "100"
+    expect shown(scene.hana, scene.id, "runs.1.credited_units") == "500"
   })
 }
 
@@ -99,7 +100,7 @@ test "a job doesn't move to a room whose own classes would hold it up for longer
   })
 }
 
-// At the estimate of 1 GiB, the download alone would take a day and a half.
+// At the estimate of 1 GiB, the download alone would take over 18 hours.
 test "a move goes by the size of the uploaded checkpoint, and not by the researcher's estimate" {
   with_server(() => {
     scene = under_way(estimated_bytes: 1 << 30)
@@ -132,10 +133,10 @@ test "waiting includes the download, if the job's own machine has lost its copy"
     upload_large(scene.first, scene.id, 1, 101)
     for name in ["first", "spare"] { set_link(name, 1) }
     set_room("lab", [class("monday", "12:00", "13:00")])
-    _ = report(scene.first, scene.id, 1, 101)
+    _ = ask_with_save(scene.first, scene.id, 1, 101)
     expect not scene.moves_within(2)
 
-    _ = scene.first.post("/check-in", `{}`)
+    _ = ask(scene.first)
     expect scene.moves_within(2)
     expect scene.minute_of("runs.0.ending.finish_by_waiting") == march(2, 41m)
   })
@@ -145,11 +146,11 @@ test "a student's time at a machine counts as one absence, though the machine ke
   with_server(() => {
     scene = under_way()
     for _ in 0..30 {
-      _ = report(scene.first, scene.id, 1, 160, in_use: true)
+      _ = ask_with_save(scene.first, scene.id, 1, 160, in_use: true)
       expect not scene.moves_within(2)
     }
 
-    _ = report(scene.first, scene.id, 1, 160, in_use: true)
+    _ = ask_with_save(scene.first, scene.id, 1, 160, in_use: true)
     expect scene.minute_of("machine_expected_back") == march(1, 14h)
     expect scene.moves_within(2)
   })
@@ -161,23 +162,22 @@ test "a student who switches a machine on after a cut is expected to stay as lon
     set_room("lab", [])
     (hana, pc1) = (add_researcher("hana"), add_machine("pc1", "lab"))
     pc2 = add_machine("pc2", "lab")
-    for name in ["pc1", "pc2"] { set_link(name, 20_000) }
-    id = submit(hana, checkpoint_bytes: 1_000)
+    id = submit(hana)
     var units = 0
     for minute in 0..=360 {
       go_to(march(1, 13h + 1m * minute))
       in_use = minute < 180 and 31 <= minute % 60 <= 49
       if minute > 0 and not in_use { units = min(units + 1, 300) }
-      _ = report(pc1, id, 1, units, in_use)
+      _ = ask_with_save(pc1, id, 1, units, in_use)
     }
 
     for minute in 0..=10 {
       go_to(march(2, 1m * minute))
-      _ = report(pc1, id, 1, 300, in_use: true, restarted: minute == 0)
+      _ = ask_with_save(pc1, id, 1, 300, in_use: true, restarted: minute == 0)
     }
 
     expect shown_time(hana, id, "machine_expected_back") == march(2, 20m)
-    expect pc2.post("/check-in", `{}`).text_at("plan.action") == "idle"
+    expect ask(pc2).text_at("plan.action") == "idle"
     expect hana.get("/jobs/{id}").int_at("lost_units") == 0
   })
 }
@@ -214,11 +214,11 @@ test "the server's outage doesn't count as time that a student has been at a mac
     kill()
     move_clock(5h)
     start([])
-    _ = report(scene.first, scene.id, 1, 600, in_use: true)
+    _ = ask_with_save(scene.first, scene.id, 1, 600, in_use: true)
     expect not scene.moves_within(2)
 
-    _ = report(scene.first, scene.id, 1, 600)
-    expect admin().get("/machines/first").int_at("uptime_percent") == 100
+    _ = ask_with_save(scene.first, scene.id, 1, 600)
+    expect uptime_of("first") == 100
   })
 }
 
@@ -232,8 +232,8 @@ test "when the network comes back, the first machine to check in doesn't take an
     expect not scene.moves_within(2)
 
     move_clock(30s)
-    expect report(scene.first, scene.id, 1, 600).text_at("plan.action") == "run"
-    expect scene.shown("lost_units") == "0"
+    expect ask_with_save(scene.first, scene.id, 1, 600).text_at("plan.action") == "run"
+    expect shown(scene.hana, scene.id, "lost_units") == "0"
   })
 }
 
@@ -243,14 +243,12 @@ test "if a machine returns just as another asks for its job, only one of them ru
     move_clock(5h)
     (returned, asked) = simulate(
       only: [],
-      () => tasks.all(
-        () => report(scene.first, scene.id, 1, 160),
-        () => scene.spare.post("/check-in", `{}`),
-      ),
+      () => tasks.all(() => ask_with_save(scene.first, scene.id, 1, 160), () => ask(scene.spare)),
     )
 
     expect returned.contains(scene.id) != asked.contains(scene.id)
-    expect scene.shown("lost_units") == if asked.contains(scene.id) { "60" } else { "0" }
+    expect shown(scene.hana, scene.id, "lost_units")
+      == if asked.contains(scene.id) { "60" } else { "0" }
   })
 }
 

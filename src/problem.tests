@@ -3,8 +3,8 @@ import json
 import tasks
 import server/scenarios { kill, start, Reply, TestClient }
 import ./campus {
-  add_machine, add_researcher, admin, checkpoint_path, class, crash, report, set_link, set_room,
-  submit, upload_large, with_server, with_small_quota,
+  add_machine, add_researcher, admin, ask, ask_with_save, checkpoint_path, class, crash, set_link,
+  set_room, shown, submit, upload_large, with_server, with_small_quota,
 }
 import ./examples { at, lecture, small_job }
 import ./hardware { Hardware }
@@ -23,15 +23,13 @@ data Scene { hana: TestClient, pc: TestClient, id: Text }
 
 // Returns the job's problem, on which its report and the list have to agree. It's her newest job.
 fn Scene.problem(self) -> Text? {
-  (shown, listed) = (@hana.get("/jobs/{@id}"), @hana.get("/jobs"))
-  expect shown.contains("problem") == listed.contains("problem")
-  if not shown.contains("problem") { return none }
+  (report, listed) = (@hana.get("/jobs/{@id}"), @hana.get("/jobs"))
+  expect report.contains("problem") == listed.contains("problem")
+  if not report.contains("problem") { return none }
   last = listed.int_at("jobs.size") - 1
-  expect listed.text_at("jobs.{last}.problem") == shown.text_at("problem")
-  shown.text_at("problem")
+  expect listed.text_at("jobs.{last}.problem") == report.text_at("problem")
+  report.text_at("problem")
 }
-
-fn Scene.status(self) -> Text { @hana.get("/jobs/{@id}").text_at("status") }
 
 fn Scene.upload(self, units: Int, bytes: Int) -> Reply {
   @pc.put("{checkpoint_path(@id, 1)}?units={units}", "x".repeat(bytes), :text)
@@ -42,13 +40,12 @@ test "a job whose checkpoint can't cross the link between classes says so" {
   with_server(() => {
     set_room("lab", Day.all.map(day => class(day.name, "08:00", "10:00")))
     (hana, pc) = (add_researcher("hana"), add_machine("pc1", "lab"))
-    set_link("pc1", 20_000)
     scene = Scene { hana, pc, id: submit(hana, checkpoint_bytes: 100_000_000) }
-    _ = pc.post("/check-in", `{}`)
+    _ = ask(pc)
     expect scene.problem() is none
 
     set_link("pc1", 1_579)
-    expect scene.problem() == "slow_link" and scene.status() == "running"
+    expect scene.problem() == "slow_link" and shown(scene.hana, scene.id, "status") == "running"
     set_link("pc1", 1_580)
     expect scene.problem() is none
   })
@@ -60,12 +57,12 @@ fn nearly_full() -> Scene {
   (hana, pc) = (add_researcher("hana"), add_machine("pc1", "lab"))
   for _ in 0..2 {
     finished = submit(hana)
-    _ = pc.post("/check-in", `{}`)
+    _ = ask(pc)
     upload_large(pc, finished, 1, 600)
   }
 
-  id = submit(hana, checkpoint_bytes: 1_000)
-  _ = pc.post("/check-in", `{}`)
+  id = submit(hana)
+  _ = ask(pc)
   Scene { hana, pc, id }
 }
 
@@ -76,8 +73,8 @@ test "a job whose upload was refused for its researcher's limit says so, until o
     expect scene.problem() == "no_room"
     kill()
     start([])
-    expect report(scene.pc, scene.id, 1, 40).text_at("plan.job") == scene.id
-    expect scene.problem() == "no_room" and scene.status() == "running"
+    expect ask_with_save(scene.pc, scene.id, 1, 40).text_at("plan.job") == scene.id
+    expect scene.problem() == "no_room" and shown(scene.hana, scene.id, "status") == "running"
 
     oldest = scene.hana.get("/jobs").text_at("jobs.0.id")
     expect scene.hana.delete("/jobs/{oldest}").status() == 204
@@ -97,17 +94,17 @@ test "no_room outlasts everything but an accepted upload and the end of its run"
     spare = add_machine("spare", "annex")
     expect scene.upload(40, bytes).status() == 403
 
-    _ = pc.post("/check-in", `{"restarted":true}`)
+    _ = ask(pc, restarted: true)
     expect scene.upload(50, bytes: 0).status() == 400
     set_room("lab", Day.all.map(day => class(day.name, "00:01", "24:00")))
-    expect scene.problem() == "no_room" and scene.status() == "waiting"
+    expect scene.problem() == "no_room" and shown(scene.hana, scene.id, "status") == "waiting"
 
     reply = match event {
       "upload" => scene.upload(50, bytes: 400)
       "result" => scene.upload(600, bytes: 400)
       "give-up" => crash(pc, id, 1)
       "retirement" => admin().delete("/machines/pc1")
-      else => spare.post("/check-in", `{}`)
+      else => ask(spare)
     }
 
     expect reply.status() < 300
@@ -115,7 +112,7 @@ test "no_room outlasts everything but an accepted upload and the end of its run"
       expect scene.problem() == "slow_link"  // The room is now free for a minute a day.
     } else {
       expect scene.problem() is none
-      _ = spare.post("/check-in", `{}`)
+      _ = ask(spare)
       expect scene.problem() is none
     }
   })

@@ -1,5 +1,7 @@
 import server/scenarios { as_user, kill, start }
-import ./campus { add_machine, add_researcher, admin, set_limit, set_room, submit, with_server }
+import ./campus {
+  add_machine, add_researcher, admin, ask, set_limit, set_room, submit, with_server,
+}
 
 with scenarios
 
@@ -92,7 +94,7 @@ test "a researcher's machines are those that have their jobs" {
     set_room("lab", [])
     (hana, abel) = (add_researcher("hana"), add_researcher("abel"))
     for owner in [hana, abel, hana, hana] { _ = submit(owner) }
-    for i in 0..3 { _ = add_machine("pc{i}", "lab").post("/check-in", `{}`) }
+    for i in 0..3 { _ = ask(add_machine("pc{i}", "lab")) }
     expect admin().get(limit_path).int_at("machines") == 2
     expect admin().delete("/machines/pc0").status() == 204
     expect admin().get(limit_path).int_at("machines") == 1

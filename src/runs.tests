@@ -1,8 +1,8 @@
 import tasks
 import server/scenarios { TestClient, kill, start }
 import ./campus {
-  add_machine, add_researcher, admin, checkpoint_path, crash, go_to, report, set_room, submit,
-  upload_units, with_server,
+  add_machine, add_researcher, admin, ask, ask_with_save, checkpoint_path, crash, go_to, set_room,
+  shown, submit, upload_units, with_server,
 }
 import ./examples { march }
 
@@ -13,17 +13,17 @@ test "a job that one machine gives up goes to another, from its uploaded progres
     set_room("lab", [])
     (hana, first) = (add_researcher("hana"), add_machine("first", "lab"))
     (id, second) = (submit(hana), add_machine("second", "lab"))
-    _ = first.post("/check-in", `{}`)
+    _ = ask(first)
     _ = upload_units(first, id, 1, 10)
-    _ = report(first, id, 1, 15)
+    _ = ask_with_save(first, id, 1, 15)
     expect crash(second, id, 1).status() == 409
     expect crash(first, id, 1).status() == 204
 
-    expect first.post("/check-in", `{}`).text_at("plan.action") == "idle"
-    expect second.post("/check-in", `{}`).int_at("plan.resume_from") == 10
-    shown = hana.get("/jobs/{id}")
-    expect shown.text_at("runs.0.ending.reason") == "out of memory"
-    expect shown.int_at("lost_units") == 5
+    expect ask(first).text_at("plan.action") == "idle"
+    expect ask(second).int_at("plan.resume_from") == 10
+    report = hana.get("/jobs/{id}")
+    expect report.text_at("runs.0.ending.reason") == "out of memory"
+    expect report.int_at("lost_units") == 5
   })
 }
 
@@ -33,14 +33,14 @@ test "a job fails once three machines have given it up" {
     hana = add_researcher("hana")
     id = submit(hana)
     for run in 1..=3 {
-      expect hana.get("/jobs/{id}").text_at("status") == "queued"
+      expect shown(hana, id, "status") == "queued"
       pc = add_machine("pc{run}", "lab")
-      _ = pc.post("/check-in", `{}`)
+      _ = ask(pc)
       expect crash(pc, id, run).status() == 204
     }
 
-    expect hana.get("/jobs/{id}").text_at("status") == "failed"
-    expect add_machine("pc4", "lab").post("/check-in", `{}`).text_at("plan.action") == "idle"
+    expect shown(hana, id, "status") == "failed"
+    expect ask(add_machine("pc4", "lab")).text_at("plan.action") == "idle"
   })
 }
 
@@ -52,7 +52,7 @@ fn new_queue() -> Queue {
   hana = add_researcher("hana")
   Queue {
     hana,
-    ids: List.filled_by(5, _ => submit(hana, checkpoint_bytes: 1_000)),
+    ids: List.filled_by(5, _ => submit(hana)),
     pcs: List.filled_by(3, i => add_machine("pc{i + 1}", "lab")),
   }
 }
@@ -61,7 +61,7 @@ fn new_queue() -> Queue {
 fn Queue.break_down_at(self, now: Moment) {
   go_to(now)
   for pc in @pcs {
-    reply = pc.post("/check-in", `{}`)
+    reply = ask(pc)
     if reply.text_at("plan.action") == "idle" { continue }
     expect crash(pc, reply.text_at("plan.job"), reply.int_at("plan.run")).status() == 204
   }
@@ -80,14 +80,14 @@ test "three broken machines fail only one of a researcher's jobs in an hour" {
       queue.break_down_at(march(1, 13h + 1m * minute))
     }
 
-    expect queue.hana.get("/jobs/{queue.ids[0]}").text_at("status") == "failed"
+    expect shown(queue.hana, queue.ids[0], "status") == "failed"
     for id in queue.ids[1..] {
-      shown = queue.hana.get("/jobs/{id}")
-      expect shown.text_at("status") == "queued" and shown.int_at("runs.size") == 0
+      report = queue.hana.get("/jobs/{id}")
+      expect report.text_at("status") == "queued" and report.int_at("runs.size") == 0
     }
 
     go_to(march(1, 14h))
-    expect queue.pcs[0].post("/check-in", `{}`).text_at("plan.job") == queue.ids[1]
+    expect ask(queue.pcs[0]).text_at("plan.job") == queue.ids[1]
   })
 }
 
@@ -97,11 +97,11 @@ test "a machine that gave a job up takes others' jobs, and its owner's once that
     for minute in 0..5 { queue.break_down_at(march(1, 13h + 1m * minute)) }
     go_to(march(1, 13h + 5m))
     his = submit(add_researcher("abel"))
-    expect queue.pcs[0].post("/check-in", `{}`).text_at("plan.job") == his
-    expect queue.pcs[1].post("/check-in", `{}`).text_at("plan.action") == "idle"
+    expect ask(queue.pcs[0]).text_at("plan.job") == his
+    expect ask(queue.pcs[1]).text_at("plan.action") == "idle"
 
     expect queue.hana.delete("/jobs/{queue.ids[0]}").status() == 204
-    expect queue.pcs[1].post("/check-in", `{}`).text_at("plan.job") == queue.ids[1]
+    expect ask(queue.pcs[1]).text_at("plan.job") == queue.ids[1]
   })
 }
 
@@ -112,7 +112,7 @@ test "a machine's wait outlasts its retirement, and a clock that's set back a li
     queue.break_down_at(march(1, 13h))
     go_to(march(1, 13h - set_back))
     _ = admin().delete("/machines/pc1")
-    expect add_machine("pc1", "lab").post("/check-in", `{}`).text_at("plan.action") == action
+    expect ask(add_machine("pc1", "lab")).text_at("plan.action") == action
   })
 }
 
@@ -121,12 +121,12 @@ test "a retried job goes on from its checkpoint, ahead of newer jobs, and has th
     set_room("lab", [])
     hana = add_researcher("hana")
     pcs = List.filled_by(3, i => add_machine("pc{i + 1}", "lab"))
-    id = submit(hana, checkpoint_bytes: 1_000)
+    id = submit(hana)
     for i, pc in pcs {
-      _ = pc.post("/check-in", `{}`)
+      _ = ask(pc)
       if i == 0 {
         _ = upload_units(pc, id, 1, 40)
-        _ = report(pc, id, 1, 55)
+        _ = ask_with_save(pc, id, 1, 55)
       }
 
       expect crash(pc, id, i + 1).status() == 204
@@ -145,15 +145,15 @@ test "a retried job goes on from its checkpoint, ahead of newer jobs, and has th
     expect again.status() == 409 and again.text_at("error") == "not_failed"
 
     for i, pc in pcs {
-      expect hana.get("/jobs/{id}").text_at("status") == "queued"
-      plan = pc.post("/check-in", `{}`)
+      expect shown(hana, id, "status") == "queued"
+      plan = ask(pc)
       expect plan.text_at("plan.job") == id and plan.int_at("plan.run") == 4 + i
       expect plan.int_at("plan.resume_from") == 40 and plan.json_at("plan.download") == "true"
       expect pc.get(checkpoint_path(id, 4 + i)).body == "state after 40"
       expect crash(pc, id, 4 + i).status() == 204
     }
 
-    expect hana.get("/jobs/{id}").text_at("status") == "failed"
+    expect shown(hana, id, "status") == "failed"
     expect admin().post("/jobs/{id}/retry", "").text_at("status") == "queued"
   })
 }
@@ -168,13 +168,13 @@ test "if a job's owner and an administrator retry it as a machine asks, it's ret
       () => tasks.all(
         () => queue.hana.post(path, ""),
         () => admin().post(path, ""),
-        () => queue.pcs[0].post("/check-in", `{}`),
+        () => ask(queue.pcs[0]),
       ),
     )
 
     expect [owners.status(), admins.status()].sorted() == [200, 409]
     expect asked.contains("idle") or asked.text_at("plan.job") == queue.ids[0]
-    plan = queue.pcs[0].post("/check-in", `{}`)
+    plan = ask(queue.pcs[0])
     expect plan.text_at("plan.job") == queue.ids[0] and plan.int_at("plan.run") == 4
   })
 }
