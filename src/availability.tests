@@ -3,10 +3,8 @@ import server/scenarios { kill, move_clock, start }
 import ./campus {
   add_machine, ask, class, condition_of, quiet_stretch, set_room, uptime_of, with_server,
 }
-import ./examples { at, lecture, march, small_job }
-import ./hardware { Hardware }
+import ./examples { at, enroll, free_at, lab_with, lecture, march, small_job }
 import ./pattern { Span }
-import ./state { Room }
 import ./week { one_week }
 
 with scenarios
@@ -91,21 +89,24 @@ test "a power cut that stops the server counts only against machines that it sto
   })
 }
 
+fn hear(edit state: State, name: Str, sent: Report, times: Times) {
+  machine = state.machines.get(name) else panic("it's enrolled")
+  record_check_in(edit state, name, machine, sent, times)
+}
+
 // Returns what's expected of a job, and what has been learned, after each of a machine's check-ins.
 // It was free when the server stopped, and the server is back at noon.
 fn after_outage(outage: Duration, delay: Duration, in_use: [Bool]) -> List<(Moment?, List<Span>)> {
   noon = at(:friday, 12h)
-  var state = State {}, job = small_job(), seen = List<(Moment?, List<Span>)>()
-  state.rooms.put("lab", Room { classes: [lecture(:friday, 12h + 10m, 13h)] })
-  var machine = Machine { room: "lab", hardware: Hardware { link_bytes_per_second: 1 } }
+  var state = lab_with(["pc"], [lecture(:friday, 12h + 10m, 13h)])
+  var job = small_job(), seen = List<(Moment?, List<Span>)>()
   stopped = Times { now: noon - outage, up_since: at(:monday, 0s) }
-  record_check_in(edit state, "pc", machine, Report {}, stopped)
+  hear(edit state, "pc", Report {}, stopped)
   job.progress.start("pc", stopped.now)
 
   for minute, is_in_use in in_use {
     times = Times { now: noon + delay + 1m * minute, up_since: noon }
-    machine = machine_of(state, job.progress.runs[0])
-    record_check_in(edit state, "pc", machine, Report { in_use: is_in_use }, times)
+    hear(edit state, "pc", Report { in_use: is_in_use }, times)
     stay = forecast_stay(state, job, job.progress.runs[0], times)
     seen.push((stay.resumes, history_of(state, "pc", times.now).interruptions))
   }
@@ -140,11 +141,9 @@ test "a silence and the student who ends it are two absences, in forecasts and i
   up_since = back - (listening else 168h)
   is_excused = back - up_since <= 3m and not was_in_use and not restarted
 
-  var state = State {}, job = small_job()
-  state.rooms.put("lab", Room { classes: [] })
-  machine = Machine { room: "lab", hardware: Hardware { link_bytes_per_second: 1 } }
+  var state = lab_with(["pc"]), job = small_job()
   last_heard = Times { now: left, up_since: left - 168h }
-  record_check_in(edit state, "pc", machine, Report { in_use: was_in_use }, last_heard)
+  hear(edit state, "pc", Report { in_use: was_in_use }, last_heard)
   job.progress.start("pc", left)
   run = job.progress.runs[0]
 
@@ -153,7 +152,7 @@ test "a silence and the student who ends it are two absences, in forecasts and i
   for minute in 0..=visit {
     times = Times { now: back + 1m * minute, up_since }
     sent = Report { in_use: minute < visit, restarted: restarted and minute == 0 }
-    record_check_in(edit state, "pc", machine_of(state, run), sent, times)
+    hear(edit state, "pc", sent, times)
     if not sent.in_use { break }
     expected = History { watched_since: left, interruptions: cuts }.outlook([], [], times.now)
     expect forecast_stay(state, job, run, times).resumes
@@ -166,7 +165,7 @@ test "a silence and the student who ends it are two absences, in forecasts and i
 // Its past absences come at about the time of day that it leaves, so some of them are habits that
 // are about to be forgotten. It's in use for a while, which may be no time at all, and then silent.
 test "staying away changes nothing that's been learned of a machine" {
-  var rng = random.new(u64(each(0..60))), state = State {}, job = small_job()
+  var rng = random.new(u64(each(0..60))), job = small_job()
   opening = at(:monday, 0s)
   classes = [lecture(:tuesday, 14h, 15h)].filter(_ => rng.below(2) == 0)
   var history = History { watched_since: opening }
@@ -180,19 +179,15 @@ test "staying away changes nothing that's been learned of a machine" {
 
   left = opening + 24h * days + 13h
   known = history.outlook(classes, [], left)
-  hardware = Hardware { link_bytes_per_second: 1 }
-  state.rooms.put("lab", Room { classes })
-  state.machines.put("pc", Machine { room: "lab", hardware, presence: Presence(Report {}, left) })
-  state.histories.put("pc", history)
+  var state = lab_with([], classes)
+  enroll(edit state, "pc", presence: free_at(left), history: history)
   job.progress.start("pc", left)
   run = job.progress.runs[0]
 
   visit = [0, 2, 30][rng.below(3)]
   for away in List.filled_by(35, i => 1m * (i + 1)) + [4h, 71h, one_week, one_week * 5] {
     times = Times { now: left + away, up_since: opening }
-    if away <= 1m * visit {
-      record_check_in(edit state, "pc", machine_of(state, run), Report { in_use: true }, times)
-    }
+    if away <= 1m * visit { hear(edit state, "pc", Report { in_use: true }, times) }
 
     seen = outlook(state, "pc")
     expect seen.uptime == known.uptime and seen.surprises == known.surprises
@@ -207,20 +202,13 @@ test "staying away changes nothing that's been learned of a machine" {
 test "data from before the server noted its watch goes by the last check-in from any machine" {
   (heard_after, counts) = each((3m, false), (3m + 1s, true))
   (left, back) = (at(:monday, 12h), at(:monday, 20h))
-  var state = State {}
-  state.rooms.put("lab", Room { classes: [] })
-  hardware = Hardware { link_bytes_per_second: 1 }
-  for (name, heard) in [("other", left + heard_after), ("pc", left)] {
-    state.machines.put(name, Machine {
-      room: "lab",
-      hardware,
-      presence: Presence(Report {}, heard),
-    })
-  }
+  var state = lab_with([])
+  enroll(edit state, "other", presence: free_at(left + heard_after))
+  enroll(edit state, "pc", presence: free_at(left))
 
   // The other machine's check-in overwrites its last one.
-  for (name, machine) in state.machines.all().to_list() {
-    record_check_in(edit state, name, machine, Report {}, Times { now: back, up_since: back - 1m })
+  for name in ["other", "pc"] {
+    hear(edit state, name, Report {}, Times { now: back, up_since: back - 1m })
   }
 
   expect history_of(state, "pc", back).interruptions.has(Span { start: left, end: back }) == counts

@@ -5,14 +5,12 @@ import ./campus {
   add_machine, add_researcher, admin, ask, ask_with_save, class, set_link, set_room, submit,
   time_in, upload_large, with_server,
 }
-import ./examples { at, lecture, march, small_job }
-import ./hardware { Hardware }
+import ./examples { at, enroll, lab_with, lecture, march, small_job }
 import ./history { History }
 import ./pattern { Span }
 import ./plain_planner { choose, JobBook, MachineBook }
 import ./presence { Presence }
 import ./progress { Progress }
-import ./state { Room }
 import ./week { one_week }
 
 with scenarios
@@ -186,9 +184,7 @@ test "a check-in that repeats an idempotency key isn't sent a plan that's out of
 }
 
 test "a job that was proposed isn't given if a class has begun since, or a student has come" {
-  var state = State {}
-  state.rooms.put("lab", Room { classes: [lecture(:monday, 8h, 10h)] })
-  state.machines.put("pc", Machine { room: "lab", hardware: Hardware { link_bytes_per_second: 1 } })
+  var state = lab_with(["pc"], [lecture(:monday, 8h, 10h)])
   state.jobs.put("j", small_job())
   (hour, in_use) = each((7, false), (7, true), (8, false))
   times = Times { now: at(:monday, 1h * hour), up_since: at(:monday, 0s) }
@@ -207,14 +203,11 @@ test "after a cut that stops every check-in, only a machine that stays away lose
   stops_server: Bool,
   restarted: Bool,
 ) {
-  var state = State {}
-  state.rooms.put("lab", Room { classes: [] })
+  var state = lab_with(["pc1", "pc2", "dead"])
+  enroll(edit state, "pc0", speed_percent: 10_000)
   began = Times { now: at(:monday, 0s), up_since: at(:monday, 0s) }
   for i in 0..3 { state.jobs.put("{i}", small_job()) }
   for name in ["pc1", "pc2", "dead", "pc0"] {
-    speed_percent = if name == "pc0" { 10_000 } else { 100 }
-    hardware = Hardware { speed_percent, link_bytes_per_second: 1 }
-    state.machines.put(name, Machine { room: "lab", hardware })
     _ = check_in(edit state, name, Report {}, began, proposed: "")
   }
 
@@ -239,10 +232,9 @@ test "after a cut that stops every check-in, only a machine that stays away lose
 // pc0 was away at about this time in some earlier weeks, so the absence that's ending may form a
 // habit or lower its uptime. Each of the others has a job, and is silent or in use.
 test "the check-in that ends an absence gets the job that the plain planner chooses" {
-  var rng = random.new(u64(each(0..200))), state = State {}, machines = List<MachineBook>()
+  var rng = random.new(u64(each(0..200))), state = lab_with([]), machines = List<MachineBook>()
   opening = at(:monday, 0s)
   now = opening + one_week * (1 + rng.below(3)) + 17h
-  state.rooms.put("lab", Room { classes: [] })
   for i in 0..3 {
     var history = History { watched_since: opening }
     for weeks_ago in reverse 1..=3 {
@@ -255,10 +247,8 @@ test "the check-in that ends an absence gets the job that the plain planner choo
     (speed_percent, is_in_use) = (99 + rng.below(4), rng.below(2) == 0)
     last_free = now - if i == 0 { 1h * (1 + rng.below(5)) } else { 1m * (1 + rng.below(5)) }
     last_seen = if is_in_use { now - 1m } else { last_free }
-    hardware = Hardware { speed_percent, link_bytes_per_second: 1 }
     presence = Presence { last_seen, last_free, is_in_use }
-    state.machines.put("pc{i}", Machine { room: "lab", hardware, presence })
-    state.histories.put("pc{i}", history)
+    enroll(edit state, "pc{i}", speed_percent, link: 1, presence: presence, history: history)
     machines.push(MachineBook {
       classes: [],
       speed_percent,

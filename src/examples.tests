@@ -1,10 +1,14 @@
 // Values that the tests share. Every time in the tests is campus time.
 import ./calendar { CampusTime, Kind, Period }
 import ./eras { Eras }
+import ./hardware { Hardware }
+import ./history { History }
 import ./job { Job }
 import ./pattern { Span }
+import ./presence { Presence }
 import ./progress { Progress }
 import ./schedule { Schedule }
+import ./state { Machine, Room, State }
 import ./timetable { Class, ClockTime, Day }
 import ./week { one_day, Slot }
 
@@ -45,4 +49,32 @@ pub fn small_job() -> Job {
     checkpoint_bytes: 0,
     progress: Progress(100),
   }
+}
+
+// Returns a State with one room, the lab, which has these machines. None has checked in.
+pub fn lab_with(machines: [Str], classes: [Class] = []) -> State {
+  var state = State {}
+  state.rooms.put("lab", Room { classes })
+  for name in machines { enroll(edit state, name) }
+  state
+}
+
+// Puts a machine in the lab, with whatever the server already knows of it. Its link carries a byte
+// a second, unless it's given another.
+pub fn enroll(
+  edit state: State,
+  name: Str,
+  speed_percent: Int = 100,
+  link: Int = 1,
+  presence: Presence? = none,
+  history: History? = none,
+) {
+  hardware = Hardware { speed_percent, link_bytes_per_second: link }
+  state.machines.put(name, Machine { room: "lab", hardware, presence })
+  if history is some(known) { state.histories.put(name, known) }
+}
+
+// The presence of a machine that was free at its last check-in.
+pub fn free_at(moment: Moment) -> Presence {
+  Presence { last_seen: moment, last_free: moment, is_in_use: false }
 }

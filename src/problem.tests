@@ -6,15 +6,12 @@ import ./campus {
   add_machine, add_researcher, admin, ask, ask_with_save, checkpoint_path, class, crash, set_link,
   set_room, shown, submit, upload_large, with_server, with_small_quota,
 }
-import ./examples { at, lecture, small_job }
-import ./hardware { Hardware }
+import ./examples { at, enroll, free_at, lab_with, lecture, small_job }
 import ./history { History }
 import ./job { Job }
 import ./job_report
 import ./pattern { Span }
-import ./plan { Report }
-import ./presence { Presence, Times }
-import ./state { Machine, Room, State }
+import ./presence { Times }
 import ./timetable { Day }
 
 with scenarios
@@ -156,13 +153,10 @@ fn has_slow_link(classes: [Int], habits: [Int], transfer: Duration) -> Bool {
   // On this link, every four bytes add a second to the minute that any transfer is allowed.
   var job = Job { ..small_job(), checkpoint_bytes: 4 * (transfer - 1m).seconds() }
   job.progress.start("pc", now)
-  var state = State {}
   timetable =
     classes.map(half => lecture(Day.all[half / 2], 12h * (half % 2), 12h * (half % 2 + 1)))
-  state.rooms.put("lab", Room { classes: timetable })
-  hardware = Hardware { link_bytes_per_second: 5 }
-  state.machines.put("pc", Machine { room: "lab", hardware, presence: Presence(Report {}, now) })
-  state.histories.put("pc", history)
+  var state = lab_with([], timetable)
+  enroll(edit state, "pc", link: 5, presence: free_at(now), history: history)
   summary = job_report.summary(state, "j", job, Times { now, up_since: monday })
   json.encode(summary).contains("slow_link")
 }

@@ -2,7 +2,7 @@
 // would notice if one were weakened.
 import server/attachments { fake_file }
 import ./calendar { Entry }
-import ./examples { at, calendar_time, march, small_job }
+import ./examples { at, calendar_time, enroll, lab_with, march, small_job }
 import ./move
 import ./progress { Ending, Failure, Progress }
 
@@ -17,11 +17,8 @@ fn uploaded(units: Int) -> Job {
   job
 }
 
-const enrolled = Machine { room: "lab", hardware: Hardware { link_bytes_per_second: 1 } }
-
 fn may_change(was: Job?, now: Job?, by: Str = "machine:a", role: Int = 0) -> Bool {
-  var before = State {}, tx = saved_state.fake_tx(by, noon, role)
-  before.machines.put("a", enrolled)
+  var before = lab_with(["a"]), tx = saved_state.fake_tx(by, noon, role)
   if was is some(job) { before.jobs.put("j", job) }
   var after = copy before
   if now is some(job) { after.jobs.put("j", job) } else { after.jobs.remove("j") }
@@ -153,7 +150,7 @@ test "only a failed job is retried, by its owner or an administrator, and nothin
 
 test "a machine's room has a timetable" {
   var after = State {}, tx = saved_state.fake_tx("", noon)
-  after.machines.put("a", enrolled)
+  enroll(edit after, "a")
   saved_state.run_rules(State {}, after, edit tx)
   expect tx.broken_rule is not none
 }

@@ -1,13 +1,14 @@
 import random
 import ./calendar { Entry }
 import ./dispatch
-import ./examples { at, calendar_time, every_week, lecture, march, small_job }
+import ./examples {
+  at, calendar_time, enroll, every_week, free_at, lab_with, lecture, march, small_job,
+}
 import ./hardware { Hardware }
 import ./history { History }
 import ./pattern { Span }
 import ./plan { Report }
-import ./presence { Presence, Times }
-import ./state { Machine, Room, State }
+import ./presence { Times }
 import ./timetable { free_until, Class, Day }
 import ./week { Slot }
 
@@ -85,7 +86,7 @@ test "an upload is never put off once its time has come" (
 
 // All of it falls in two hours, so that habits and cuts often touch, overlap or nearly do.
 test "whatever its habits, a working machine is told to upload before each announced cut" {
-  var rng = random.new(u64(each(0..150))), state = State {}, job = small_job()
+  var rng = random.new(u64(each(0..150))), state = lab_with([]), job = small_job()
   var history = History { watched_since: at(:monday, 0s) }
   usually_off = List.filled_by(24, step => step).filter(_ => rng.below(3) == 0)
   for week in 0..2 {
@@ -104,19 +105,11 @@ test "whatever its habits, a working machine is told to upload before each annou
     cuts.push(cut)
   }
 
-  hardware = Hardware { link_bytes_per_second: 1 }
   job.checkpoint_bytes = [0, 1, 100, 720][rng.below(4)]
-  transfer = hardware.transfer_time(job.checkpoint_bytes)
+  transfer = Hardware { link_bytes_per_second: 1 }.transfer_time(job.checkpoint_bytes)
   job.progress.start("pc", midnight - 1m * rng.below(300))
   state.jobs.put("j", job)
-  state.rooms.put("lab", Room { classes: [] })
-  state.machines.put("pc", Machine {
-    room: "lab",
-    hardware,
-    presence: Presence(Report {}, midnight),
-  })
-
-  state.histories.put("pc", history)
+  enroll(edit state, "pc", link: 1, presence: free_at(midnight), history: history)
 
   // It checks in every minute, and also at the last moment for each upload.
   second = rng.below(60)
