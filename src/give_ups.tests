@@ -1,3 +1,4 @@
+// What happens when machines give a job up, and when it's retried, through the real server.
 import tasks
 import server/scenarios { TestClient, kill, start }
 import ./campus {
