@@ -93,6 +93,28 @@ test "a power cut that stops the server counts only against machines that it sto
   })
 }
 
+// An absence that outlasts all the earlier ones is expected to go on as long again, and one that
+// has just begun is expected to end at once.
+test "a student's time is one absence through a restart, but not through a silence" {
+  (restarts, last_gap, back) = each(
+    (false, 3m, march(1, 14h)),
+    (true, 3m, march(1, 14h)),
+    (false, 3m + 1s, march(1, 13h + 1s)),
+  )
+  with_server(() => {
+    set_room("lab", [])
+    (pc1, hana) = (add_machine("pc1", "lab"), add_researcher("hana"))
+    id = submit(hana)
+    expect ask_at(pc1, first_noon).text_at("plan.job") == id
+    for minute in 3..60 by 3 {
+      _ = ask_at(pc1, first_noon + 1m * minute, in_use: true, restarted: restarts and minute == 30)
+    }
+
+    _ = ask_at(pc1, first_noon + 57m + last_gap, in_use: true)
+    expect shown_time(hana, id, "machine_expected_back") == back
+  })
+}
+
 // The server's outage isn't held against a machine that stays on. So this is as good as checking in
 // every minute until then, and far cheaper.
 fn stay_free(pc: TestClient, until: Moment) {

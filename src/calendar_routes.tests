@@ -94,6 +94,28 @@ test "a time may be 730 days from now, and no more" {
   })
 }
 
+test "a null for an entry's rooms is the same as leaving them out" {
+  with_server(() => {
+    reply = admin().put("/calendar/adwa", adwa.replace("}", `,"rooms":null}`))
+    expect reply.status() == 200 and reply.body == named("adwa", adwa)
+  })
+}
+
+test "an entry is refused first for its times, then for its rooms, and then for a full calendar" {
+  with_server(() => {
+    set_room("lab", [])
+    for i in 0..200 { expect admin().put("/calendar/day{i}", adwa).status() == 200 }
+    starts = "2027-03-02T00:00"
+    too_late = entry("holiday", starts, "2030-03-03T00:00", ["attic"])
+    expect admin().put("/calendar/new", too_late).status() == 400
+
+    for (room, code) in [("attic", "unknown_room"), ("lab", "calendar_full")] {
+      refused = admin().put("/calendar/new", entry("holiday", starts, "2027-03-03T00:00", [room]))
+      expect refused.status() == 409 and refused.text_at("error") == code
+    }
+  })
+}
+
 test "only an administrator may use the calendar" {
   with_server(() => {
     put_exam()

@@ -37,6 +37,41 @@ test "uploads go forward until the job is finished, and the last is its result" 
   })
 }
 
+test "an upload may be repeated only with its own idempotency key" {
+  with_server(() => {
+    (hana, pc, id) = start_job(checkpoint_bytes: 1_000)
+    path = "{checkpoint_path(id, 1)}?units=40"
+    keyed = pc.with_header("idempotency-key", "first")
+    (first, again) = (keyed.put(path, "abcdef", :text), keyed.put(path, "abcdef", :text))
+    expect first.status() == 200 and again.status() == 200 and again.body == first.body
+
+    for sender in [pc.with_header("idempotency-key", "second"), pc] {
+      refused = sender.put(path, "abcdef", :text)
+      expect refused.status() == 409 and refused.text_at("error") == "not_ahead"
+    }
+
+    download = hana.get("/jobs/{id}/checkpoint")
+    expect download.body == "abcdef"
+    expect download.header("content-disposition").contains(`filename="checkpoint-40"`)
+  })
+}
+
+test "an empty upload is refused first for its run, and then for its count of units" {
+  with_server(() => {
+    (_, pc, id) = start_job(checkpoint_bytes: 1_000)
+    expect upload_units(pc, id, 1, 40).status() == 200
+    for (run, units, status, code) in [
+      (2, 50, 409, "not_your_run"),
+      (1, 40, 409, "not_ahead"),
+      (1, 601, 400, "too_many_units"),
+      (1, 50, 400, "empty"),
+    ] {
+      refused = pc.put("{checkpoint_path(id, run)}?units={units}", "", :text)
+      expect refused.status() == status and refused.text_at("error") == code
+    }
+  })
+}
+
 test "a damaged upload doesn't replace a good one" {
   with_server(() => {
     (hana, pc, id) = start_job()

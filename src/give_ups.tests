@@ -1,4 +1,5 @@
 // What happens when machines give a job up, and when it's retried, through the real server.
+import json
 import tasks
 import server/scenarios { TestClient, kill, start }
 import ./campus {
@@ -25,6 +26,18 @@ test "a job that one machine gives up goes to another, from its uploaded progres
     report = hana.get("/jobs/{id}")
     expect report.text_at("runs.0.ending.reason") == "out of memory"
     expect report.int_at("lost_units") == 5
+  })
+}
+
+test "the reason for a give-up has up to 1,000 bytes" {
+  with_server(() => {
+    set_room("lab", [])
+    (pc, id) = (add_machine("pc1", "lab"), submit(add_researcher("hana")))
+    _ = ask(pc)
+    for (bytes, status) in [(1_001, 400), (1_000, 204)] {
+      body = json.object().put("reason", "r".repeat(bytes)).finish()
+      expect pc.post("/jobs/{id}/runs/1/give-up", body).status() == status
+    }
   })
 }
 

@@ -34,6 +34,38 @@ test "a job has at least one unit, and not too many" {
   })
 }
 
+test "a title has up to 200 bytes, and a command up to 4,000" {
+  with_server(() => {
+    hana = add_researcher("hana")
+    for (usual, letter, most) in [
+      ("teff yields", "t", 200),
+      ("teff yields", "ጤ", 66),  // This takes three bytes.
+      ("simulate --teff", "c", 4_000),
+    ] {
+      expect hana.post("/jobs", new_job().replace(usual, letter.repeat(most))).status() == 201
+      expect hana.post("/jobs", new_job().replace(usual, letter.repeat(most + 1))).status() == 400
+    }
+  })
+}
+
+test "a researcher's jobs are listed in pages of up to 200, which pass over anyone else's" {
+  with_server(() => {
+    (hana, abel) = (add_researcher("hana"), add_researcher("abel"))
+    (a, _, c, d) = (submit(hana), submit(abel), submit(hana), submit(hana))
+    first = hana.get("/jobs?limit=2")
+    expect first.int_at("jobs.size") == 2
+    expect first.text_at("jobs.0.id") == a and first.text_at("jobs.1.id") == c
+
+    last = hana.get("/jobs?limit=2&from={first.text_at("next")}")
+    expect last.int_at("jobs.size") == 1 and last.text_at("jobs.0.id") == d
+    expect last.json_at("next") == "null"
+
+    for (limit, status) in [(200, 200), (0, 400), (201, 400)] {
+      expect hana.get("/jobs?limit={limit}").status() == status
+    }
+  })
+}
+
 test "a removed researcher's jobs go with them" {
   with_server(() => {
     _ = submit(add_researcher("hana"))

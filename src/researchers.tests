@@ -14,6 +14,15 @@ test "a researcher has a name of their own, and no power over others" {
   })
 }
 
+test "a name has up to 64 letters" {
+  with_server(() => {
+    for (letters, status) in [(64, 201), (65, 400)] {
+      body = json.object().put("name", "a".repeat(letters)).finish()
+      expect admin().post("/researchers", body).status() == status
+    }
+  })
+}
+
 // A key that works gets 403 from an administrator's route, and one that doesn't gets 401.
 test "a key stops working when it's replaced, or its researcher is removed" {
   with_server(() => {

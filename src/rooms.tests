@@ -28,6 +28,15 @@ test "a class that makes no sense is refused" {
   })
 }
 
+test "a timetable has up to 200 classes" {
+  with_server(() => {
+    for (count, status) in [(200, 200), (201, 400)] {
+      classes = List.filled(count, class("monday", "08:00", "10:00"))
+      expect admin().put("/rooms/lab", timetable(classes)).status() == status
+    }
+  })
+}
+
 test "a stranger can't set a timetable" {
   with_server(() => {
     expect anonymous().put("/rooms/lab", timetable([])).status() == 401
