@@ -4,7 +4,7 @@ import server/request_search
 import server/scenarios { anonymous, TestClient }
 import server/two_worlds
 import ./campus {
-  add_machine, add_researcher, admin, ask, ask_with_save, class, crash, new_job, set_entry,
+  add_machine, add_researcher, admin, ask, ask_with_save, class, give_up, new_job, set_entry,
   set_limit, set_room, submit, upload_units, with_server,
 }
 import ./timetable { Day }
@@ -15,7 +15,7 @@ with scenarios
 fn fail_job(pcs: [TestClient]) {
   for pc in pcs {
     reply = ask(pc)
-    _ = crash(pc, reply.text_at("plan.job"), reply.int_at("plan.run"))
+    _ = give_up(pc, reply.text_at("plan.job"), reply.int_at("plan.run"))
   }
 }
 

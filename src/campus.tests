@@ -182,7 +182,7 @@ pub fn work(pc: TestClient, id: Str, from: Moment, until: Moment, uploads: Bool)
   plan
 }
 
-pub fn crash(pc: TestClient, id: Str, run: Int) -> Reply {
+pub fn give_up(pc: TestClient, id: Str, run: Int) -> Reply {
   pc.post("/jobs/{id}/runs/{run}/give-up", `{"reason":"out of memory"}`)
 }
 

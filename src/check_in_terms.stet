@@ -185,7 +185,7 @@ spec fn is_due(state: State, job: Job, name: Str, now: Moment) -> Bool {
   job.is_open()
     and job.progress.current() is none
     and is_under_limit(state, job.owner)
-    and not job.has_failed_on(name)
+    and not job.was_given_up_by(name)
     and not has_to_wait(state, name, job.owner, now)
     and finish_by_restarting(state, job, name, now) is not none
 }

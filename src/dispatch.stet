@@ -222,7 +222,7 @@ fn barred_owners(state: State, name: Str, now: Moment) -> Set<Text> {
   for row in state.jobs.all_with_key(it => it.given_up_by, name) {
     invariant every id: Text {
       if state.jobs.row(id) is some(job)
-          and job.has_failed_on(name)
+          and job.was_given_up_by(name)
           and job.was_just_given_up_by(name, now) {
         _rest.rows_left().has(id) or owners.has(job.owner)
       }
@@ -274,7 +274,7 @@ fn find_offer(state: State, name: Str, machine: Machine, times: Times, from: Str
     prove state.jobs.row(row.key()) is some(stored) and identical(stored, job)
     current = job.progress.current()
     if current is some(run) and availability.is_running(state, run, times) { continue }
-    if job.has_failed_on(name) or barred.has(job.owner) { continue }
+    if job.was_given_up_by(name) or barred.has(job.owner) { continue }
     if current is none and state.is_at_limit(job.owner) { continue }
 
     work = forecast.work_to_restart(job, machine.hardware, outlook)

@@ -3,7 +3,7 @@ import json
 import tasks
 import server/scenarios { TestClient, kill, start }
 import ./campus {
-  add_machine, add_researcher, admin, ask, ask_with_save, checkpoint_path, crash, go_to, set_room,
+  add_machine, add_researcher, admin, ask, ask_with_save, checkpoint_path, give_up, go_to, set_room,
   shown, submit, upload_units, with_server,
 }
 import ./examples { march }
@@ -18,8 +18,8 @@ test "a job that one machine gives up goes to another, from its uploaded progres
     _ = ask(first)
     _ = upload_units(first, id, 1, 10)
     _ = ask_with_save(first, id, 1, 15)
-    expect crash(second, id, 1).status() == 409
-    expect crash(first, id, 1).status() == 204
+    expect give_up(second, id, 1).status() == 409
+    expect give_up(first, id, 1).status() == 204
 
     expect ask(first).text_at("plan.action") == "idle"
     expect ask(second).int_at("plan.resume_from") == 10
@@ -50,7 +50,7 @@ test "a job fails once three machines have given it up" {
       expect shown(hana, id, "status") == "queued"
       pc = add_machine("pc{run}", "lab")
       _ = ask(pc)
-      expect crash(pc, id, run).status() == 204
+      expect give_up(pc, id, run).status() == 204
     }
 
     expect shown(hana, id, "status") == "failed"
@@ -77,7 +77,7 @@ fn Queue.break_down_at(self, now: Moment) {
   for pc in @pcs {
     reply = ask(pc)
     if reply.text_at("plan.action") == "idle" { continue }
-    expect crash(pc, reply.text_at("plan.job"), reply.int_at("plan.run")).status() == 204
+    expect give_up(pc, reply.text_at("plan.job"), reply.int_at("plan.run")).status() == 204
   }
 }
 
@@ -143,7 +143,7 @@ test "a retried job goes on from its checkpoint, ahead of newer jobs, and has th
         _ = ask_with_save(pc, id, 1, 55)
       }
 
-      expect crash(pc, id, i + 1).status() == 204
+      expect give_up(pc, id, i + 1).status() == 204
     }
 
     _ = submit(hana)
@@ -164,7 +164,7 @@ test "a retried job goes on from its checkpoint, ahead of newer jobs, and has th
       expect plan.text_at("plan.job") == id and plan.int_at("plan.run") == 4 + i
       expect plan.int_at("plan.resume_from") == 40 and plan.json_at("plan.download") == "true"
       expect pc.get(checkpoint_path(id, 4 + i)).body == "state after 40"
-      expect crash(pc, id, 4 + i).status() == 204
+      expect give_up(pc, id, 4 + i).status() == 204
     }
 
     expect shown(hana, id, "status") == "failed"

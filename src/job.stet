@@ -19,16 +19,16 @@ pub data Job {
   checkpoint: attachments.File? = none,  // the one with `progress.uploaded` units
 }
 
-// One machine's failure may be its own fault, so a job is tried on a few.
-const max_failures = 3
+// A give-up may be the machine's own fault, so a job fails only after a few.
+const max_give_ups = 3
 
-pub fn Job.failures(self) -> Int {
+pub fn Job.give_ups(self) -> Int {
   @progress.runs_since_retry().count(run => run.was_given_up())
 }
 
-pub fn Job.has_failed(self) -> Bool { @failures() >= max_failures }
+pub fn Job.has_failed(self) -> Bool { @give_ups() >= max_give_ups }
 
-pub fn Job.has_failed_on(self, machine: Str) -> Bool {
+pub fn Job.was_given_up_by(self, machine: Str) -> Bool {
   @progress.runs_since_retry().any(run => run.machine == machine and run.was_given_up())
 }
 

@@ -2,7 +2,7 @@
 import tasks
 import server/scenarios { TestClient, move_clock }
 import ./campus {
-  add_machine, add_researcher, admin, ask, ask_with_save, crash, first_noon, go_to, new_job,
+  add_machine, add_researcher, admin, ask, ask_with_save, first_noon, give_up, go_to, new_job,
   set_limit, set_room, shown, submit, upload_units, with_server, work,
 }
 
@@ -92,7 +92,7 @@ test "a give-up frees a place, and a limit that's raised or lifted applies at on
   raised = each(some(2), none)
   with_server(() => {
     scene = four_machines(limit: 1, ["A", "B"])
-    expect scene.job_for(1) == "A" and crash(scene.pc(1), scene.id("A"), 1).status() == 204
+    expect scene.job_for(1) == "A" and give_up(scene.pc(1), scene.id("A"), 1).status() == 204
     expect hanas_machines() == 0 and scene.held_back().is_empty()
     expect scene.job_for(2) == "A" and scene.job_for(3) == "idle"
 
@@ -137,7 +137,7 @@ test "a failed job has no problem, and one that's retried or submitted at the li
   with_server(() => {
     scene = four_machines(limit: 1, ["A", "B"])
     for pc in 1..=3 {
-      expect scene.job_for(pc) == "A" and crash(scene.pc(pc), scene.id("A"), pc).status() == 204
+      expect scene.job_for(pc) == "A" and give_up(scene.pc(pc), scene.id("A"), pc).status() == 204
     }
 
     expect scene.job_for(4) == "B" and scene.held_back().is_empty()

@@ -3,7 +3,7 @@ import json
 import tasks
 import server/scenarios { kill, start, Reply, TestClient }
 import ./campus {
-  add_machine, add_researcher, admin, ask, ask_with_save, checkpoint_path, class, crash, set_link,
+  add_machine, add_researcher, admin, ask, ask_with_save, checkpoint_path, class, give_up, set_link,
   set_room, shown, submit, upload_large, with_server, with_small_quota,
 }
 import ./examples { at, enroll, free_at, lab_with, lecture, small_job }
@@ -99,7 +99,7 @@ test "no_room outlasts everything but an accepted upload and the end of its run"
     reply = match event {
       "upload" => scene.upload(50, bytes: 400)
       "result" => scene.upload(600, bytes: 400)
-      "give-up" => crash(pc, id, 1)
+      "give-up" => give_up(pc, id, 1)
       "retirement" => admin().delete("/machines/pc1")
       else => ask(spare)
     }

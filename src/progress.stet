@@ -7,9 +7,9 @@ import ./move { Move }
 pub type Units = Int where 0 <= it <= 1_000_000
 
 pub type Reason = Text where it.size <= 1_000
-pub data Failure is Json { reason: Reason }
+pub data GiveUp is Json { reason: Reason }
 
-pub type Ending = finished | moved(Move) | gave_up(Failure) | retired
+pub type Ending = finished | moved(Move) | gave_up(GiveUp) | retired
 pub Ending is Json { tag = :member("kind") }
 
 pub data Run {
@@ -140,10 +140,10 @@ pub fn Progress.release(edit self, take ending: Ending) {
 }
 
 // Releases the job and notes the time, from which its machine has to wait.
-pub fn Progress.give_up(edit self, take failure: Failure, now: Moment) {
+pub fn Progress.give_up(edit self, take why: GiveUp, now: Moment) {
   require @current() is not none
 
-  @release(:gave_up(failure))
+  @release(:gave_up(why))
   @runs[@runs.size - 1].given_up_at = now
 }
 

@@ -4,7 +4,7 @@
 import random
 import server/scenarios { power_loss, start, TestClient }
 import ./campus {
-  add_machine, add_researcher, admin, ask, class, crash, go_to, set_limit, set_room, submit,
+  add_machine, add_researcher, admin, ask, class, give_up, go_to, set_limit, set_room, submit,
   upload_units, with_server,
 }
 import ./examples { march }
@@ -78,7 +78,7 @@ fn Books.check_in(edit self, pc: Int) -> Int? {
 }
 
 fn Books.give_up(edit self, pc: Int, job: Int) {
-  expect crash(@pcs[pc], @jobs[job].id, @jobs[job].runs).status() == 204
+  expect give_up(@pcs[pc], @jobs[job].id, @jobs[job].runs).status() == 204
   @jobs[job].machine = none
   @give_ups.push(GiveUp { pc, job, at: @now })
 }

@@ -9,7 +9,7 @@ import ./availability
 import ./calendar_spec { is_class_time }
 import ./dispatch
 import ./plan { Plan, Report }
-import ./progress { Failure }
+import ./progress { GiveUp }
 import ./state { database, State }
 
 pub fn add_routes(edit router: http.Router<Text>) {
@@ -52,10 +52,10 @@ fn make_plan(edit state: State, tx: Tx, report: Report, proposed: Text?) -> Plan
 }
 
 // A machine calls this if the job's command fails on it.
-fn give_up(worker: Worker, request: Request, id: Str, run: Int, failure: Failure) -> Response {
+fn give_up(worker: Worker, request: Request, id: Str, run: Int, sent: GiveUp) -> Response {
   database.write(request, worker.by, (state, tx) => {
     var found = access.held_job(state, access.worker_name(tx), id, run)
-    found.progress.give_up(failure, availability.times_at(tx.now).now)
+    found.progress.give_up(sent, availability.times_at(tx.now).now)
     state.jobs.put(id, found)
     http.empty(204)
   })

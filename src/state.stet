@@ -53,7 +53,7 @@ JobIndexes is store.Indexes<Text, Job> {
     }
 
     claim every key: Text {
-      @given_up_by.has(key) == ((old @given_up_by).has(key) or job.has_failed_on(key))
+      @given_up_by.has(key) == ((old @given_up_by).has(key) or job.was_given_up_by(key))
     }
 
     claim every key: Text {

@@ -4,7 +4,7 @@ import server/attachments { fake_file }
 import ./calendar { Entry }
 import ./examples { at, calendar_time, enroll, lab_with, march, small_job }
 import ./move
-import ./progress { Ending, Failure, Progress }
+import ./progress { Ending, GiveUp, Progress }
 
 const noon = at(:monday, 12h)
 
@@ -56,7 +56,7 @@ test "a job leaves a machine that's still enrolled only by a move, or if that gi
 }
 
 test "only a job's machine uploads to it, or gives it up" {
-  changed = each(uploaded(31), released(:gave_up(Failure { reason: "" })))
+  changed = each(uploaded(31), released(:gave_up(GiveUp { reason: "" })))
   expect may_change(uploaded(30), changed)
   expect not may_change(uploaded(30), changed, by: each("machine:b", "researcher:a", ""))
 }
@@ -93,7 +93,7 @@ test "not even its own machine can take reported work off the record, or reopen 
   wiped = saved(0, saved(50))
   expect may_change(saved(50), wiped)
   expect not may_change(each(saved(50), wiped), uploaded(30))
-  expect not may_change(released(:gave_up(Failure { reason: "" })), released(:moved(sooner())))
+  expect not may_change(released(:gave_up(GiveUp { reason: "" })), released(:moved(sooner())))
   expect not may_change(moved(), released(:moved(sooner())), by: each("machine:a", "machine:b"))
 }
 
@@ -127,7 +127,7 @@ fn given_up(times: Int) -> Job {
   var job = saved(50)
   for count in 0..times {
     if count > 0 { job.progress.start("pc{count}", noon) }
-    job.progress.give_up(Failure { reason: "" }, noon)
+    job.progress.give_up(GiveUp { reason: "" }, noon)
   }
 
   job
