@@ -5,7 +5,7 @@ import ./forecast
 import ./forecast_spec { finish_by_waiting, has_future, is_held_up, learned }
 import ./history { History, Outlook }
 import ./job { Job }
-import ./plan { Report }
+import ./plan { CheckIn }
 import ./presence { Presence, Times }
 import ./progress { Run }
 import ./state { Machine, State }
@@ -67,11 +67,11 @@ pub fn record_check_in(
   edit state: State,
   name: Str,
   take machine: Machine,
-  report: Report,
+  sent: CheckIn,
   times: Times,
 ) {
   // While a student stays at a machine, its check-ins change nothing that `outlook` goes by.
-  claim if report.in_use
+  claim if sent.in_use
       and (old machine).presence is some(was)
       and was.is_in_use
       and times.now - was.last_seen <= 3m {
@@ -81,13 +81,13 @@ pub fn record_check_in(
 
   record_watch(edit state, times)
   if edit machine.presence is some(presence) {
-    if presence.check_in(report, times, watched_until(state)) is some(absence) {
+    if presence.check_in(sent, times, watched_until(state)) is some(absence) {
       var history = history_of(state, name, times.now)
       history.record(absence, state.classes_for(machine))
       state.histories.put(name, history)
     }
   } else {
-    machine.presence = Presence(report, times.now)
+    machine.presence = Presence(sent, times.now)
     state.histories.put(name, History { watched_since: times.now })
   }
 

@@ -318,7 +318,7 @@ test "through any restarts, a gap between check-ins counts just if the machine w
 }
 
 // The rest of this file calls the code directly, with no server.
-fn hear(edit state: State, name: Str, sent: Report, times: Times) {
+fn hear(edit state: State, name: Str, sent: CheckIn, times: Times) {
   machine = state.machines.get(name) else panic("it's enrolled")
   record_check_in(edit state, name, machine, sent, times)
 }
@@ -330,12 +330,12 @@ fn after_outage(outage: Duration, delay: Duration, in_use: [Bool]) -> List<(Mome
   var state = lab_with(["pc"], [lecture(:friday, 12h + 10m, 13h)])
   var job = small_job(), seen = List<(Moment?, List<Span>)>()
   stopped = Times { now: noon - outage, up_since: at(:monday, 0s) }
-  hear(edit state, "pc", Report {}, stopped)
+  hear(edit state, "pc", CheckIn {}, stopped)
   job.progress.start("pc", stopped.now)
 
   for minute, is_in_use in in_use {
     times = Times { now: noon + delay + 1m * minute, up_since: noon }
-    hear(edit state, "pc", Report { in_use: is_in_use }, times)
+    hear(edit state, "pc", CheckIn { in_use: is_in_use }, times)
     stay = forecast_stay(state, job, job.progress.runs[0], times)
     seen.push((stay.resumes, history_of(state, "pc", times.now).interruptions))
   }
@@ -372,7 +372,7 @@ test "a silence and the student who ends it are two absences, in forecasts and i
 
   var state = lab_with(["pc"]), job = small_job()
   last_heard = Times { now: left, up_since: left - 168h }
-  hear(edit state, "pc", Report { in_use: was_in_use }, last_heard)
+  hear(edit state, "pc", CheckIn { in_use: was_in_use }, last_heard)
   job.progress.start("pc", left)
   run = job.progress.runs[0]
 
@@ -380,7 +380,7 @@ test "a silence and the student who ends it are two absences, in forecasts and i
   student = Span { start: if is_excused { up_since } else { back }, end: gone }
   for minute in 0..=visit {
     times = Times { now: back + 1m * minute, up_since }
-    sent = Report { in_use: minute < visit, restarted: restarted and minute == 0 }
+    sent = CheckIn { in_use: minute < visit, restarted: restarted and minute == 0 }
     hear(edit state, "pc", sent, times)
     if not sent.in_use { break }
     expected = History { watched_since: left, interruptions: cuts }.outlook([], [], times.now)
@@ -416,7 +416,7 @@ test "staying away changes nothing that's been learned of a machine" {
   visit = [0, 2, 30][rng.below(3)]
   for away in List.filled_by(35, i => 1m * (i + 1)) + [4h, 71h, one_week, one_week * 5] {
     times = Times { now: left + away, up_since: opening }
-    if away <= 1m * visit { hear(edit state, "pc", Report { in_use: true }, times) }
+    if away <= 1m * visit { hear(edit state, "pc", CheckIn { in_use: true }, times) }
 
     seen = outlook(state, "pc")
     expect seen.uptime == known.uptime and seen.surprises == known.surprises
@@ -437,7 +437,7 @@ test "data from before the server noted its watch goes by the last check-in from
 
   // The other machine's check-in overwrites its last one.
   for name in ["other", "pc"] {
-    hear(edit state, name, Report {}, Times { now: back, up_since: back - 1m })
+    hear(edit state, name, CheckIn {}, Times { now: back, up_since: back - 1m })
   }
 
   expect history_of(state, "pc", back).interruptions.has(Span { start: left, end: back }) == counts

@@ -57,18 +57,18 @@ spec fn keeps_records(before: State, after: State) -> Bool {
 }
 
 // A machine has nothing of a run that it doesn't mention.
-spec fn on_disk(report: Report, id: Str, number: Int) -> Int {
-  if report.saved is some(save) and save.job == id and save.run == number { save.units } else { 0 }
+spec fn on_disk(sent: CheckIn, id: Str, number: Int) -> Int {
+  if sent.saved is some(save) and save.job == id and save.run == number { save.units } else { 0 }
 }
 
-// Each of the machine's runs, past or present, is brought up to date with its report.
-spec fn records_report(before: State, after: State, name: Str, report: Report) -> Bool {
+// Each of the machine's runs, past or present, is brought up to date with its check-in.
+spec fn records_check_in(before: State, after: State, name: Str, sent: CheckIn) -> Bool {
   every id: Text {
     if before.jobs.row(id) is some(was) {
       after.jobs.row(id) is some(job) and every i, earlier in was.progress.runs {
         if earlier.machine == name {
           job.progress.runs.get(i) is some(run)
-            and has_heard(earlier, run, on_disk(report, id, i + 1))
+            and has_heard(earlier, run, on_disk(sent, id, i + 1))
         }
       }
     }

@@ -11,7 +11,7 @@ import ./forecast_spec {
 }
 import ./job { Job }
 import ./move { Move }
-import ./plan { Obstacle, Pause, Plan, Report, RunOrder }
+import ./plan { CheckIn, Obstacle, Pause, Plan, RunOrder }
 import ./presence { Times }
 import ./progress { has_heard, same_but_for_save, Run }
 import ./state { is_same_job, keeps_record, Machine, State }
@@ -19,16 +19,16 @@ import ./upload_timing { next_upload, Situation }
 
 // Returns the id of the job that a machine would be given. This may weigh a move for every job, so
 // it's done before the check-in's change, where it doesn't hold up other machines.
-pub fn propose(state: State, name: Str, report: Report, times: Times) -> Text? {
+pub fn propose(state: State, name: Str, sent: CheckIn, times: Times) -> Text? {
   machine = try state.machines.get(name)
   is_in_class_now = has_class(state.classes_for(machine), state.periods_for(machine), times.now)
-  if is_in_class_now or report.in_use or state.job_on(name) is not none { return none }
+  if is_in_class_now or sent.in_use or state.job_on(name) is not none { return none }
 
   // The check-in may end an absence, so this goes by a copy that has learned from it.
   var heard = copy state
 
   // allow(lost-edit): `check_in` is what records it.
-  availability.record_check_in(edit heard, name, machine, report, times)
+  availability.record_check_in(edit heard, name, machine, sent, times)
   offer = try find_offer(heard, name, machine, times_for(machine, times), from: "")
   offer.id
 }
@@ -37,14 +37,14 @@ pub fn propose(state: State, name: Str, report: Report, times: Times) -> Text? {
 pub fn check_in(
   edit state: State,
   name: Str,
-  report: Report,
+  sent: CheckIn,
   times: Times,
   proposed: Text?,
 ) -> Plan {
   claim only_moves(old state, state)
   claim changes_own_parts(old state, state, name)
   claim keeps_records(old state, state)
-  claim if succeeds { records_report(old state, state, name, report) }
+  claim if succeeds { records_check_in(old state, state, name, sent) }
   claim follows_forecasts(old state, state, name, as_seen_by(old state, name, times))
   claim waits_after_give_ups(old state, state, name, times.now)
 
@@ -70,7 +70,7 @@ pub fn check_in(
   // Nor does a machine run while a student is at it. It's told to run only a job that it holds, and
   // any upload is planned within the run.
   claim if succeeds and result is :run(order) {
-    not report.in_use
+    not sent.in_use
       and state.jobs.row(order.job) is some(job)
       and job.progress.is_held_by(name, order.run)
       and order.resume_from >= job.progress.uploaded
@@ -104,10 +104,10 @@ pub fn check_in(
   machine = error.found(state.machines.get(name))
   periods = state.periods_for(machine)
   stop_at = next_class(state.classes_for(machine), periods, now)
-  obstacle: Obstacle? = if stop_at == now { :class } else if report.in_use { :in_use } else { none }
+  obstacle: Obstacle? = if stop_at == now { :class } else if sent.in_use { :in_use } else { none }
 
-  availability.record_check_in(edit state, name, machine, report, times)
-  record_local_save(edit state, name, report)
+  availability.record_check_in(edit state, name, machine, sent, times)
+  record_local_save(edit state, name, sent)
   if obstacle is none and state.job_on(name) is none and proposed is some(from) {
     claim_job(edit state, name, machine, times_for(machine, times), from)
   }
@@ -143,11 +143,11 @@ fn times_for(machine: Machine, times: Times) -> Times {
   machine.presence?.allowing_for_cut(times) else times
 }
 
-fn record_local_save(edit state: State, name: Str, report: Report) {
+fn record_local_save(edit state: State, name: Str, sent: CheckIn) {
   claim only_updates_saves(old state, state)
   claim changes_own_parts(old state, state, name)
   claim keeps_records(old state, state)
-  claim if succeeds { records_report(old state, state, name, report) }
+  claim if succeeds { records_check_in(old state, state, name, sent) }
 
   // Nobody gains or loses a machine. A proof knows an index's rows only once a lookup has returned,
   // and the store counts them only up to 2^50.
@@ -158,7 +158,7 @@ fn record_local_save(edit state: State, name: Str, report: Report) {
   }
 
   // The job may have been removed, and then there's nothing to record.
-  if report.saved is some(save) {
+  if sent.saved is some(save) {
     _ = state.jobs.update(save.job, job => {
       // A refusal would tell a stranger that the job exists, and how large it is.
       if not job.progress.was_run_by(name, save.run) { return }
@@ -173,7 +173,7 @@ fn record_local_save(edit state: State, name: Str, report: Report) {
   // A machine that doesn't mention its current run has nothing of it.
   (id, held) = state.job_on(name) else return
   number = held.progress.runs.size
-  if report.saved is some(save) and save.job == id and save.run == number { return }
+  if sent.saved is some(save) and save.job == id and save.run == number { return }
   _ = state.jobs.update(id, job => job.progress.record_save(name, number, 0))
 }
 

@@ -188,7 +188,7 @@ test "a job that was proposed isn't given if a class has begun since, or a stude
   state.jobs.put("j", small_job())
   (hour, in_use) = each((7, false), (7, true), (8, false))
   times = Times { now: at(:monday, 1h * hour), up_since: at(:monday, 0s) }
-  given = check_in(edit state, "pc", Report { in_use }, times, proposed: "j")
+  given = check_in(edit state, "pc", CheckIn { in_use }, times, proposed: "j")
   expect (given is :idle) == (hour == 8 or in_use)
 }
 
@@ -208,7 +208,7 @@ test "after a cut that stops every check-in, only a machine that stays away lose
   began = Times { now: at(:monday, 0s), up_since: at(:monday, 0s) }
   for i in 0..3 { state.jobs.put("{i}", small_job()) }
   for name in ["pc1", "pc2", "dead", "pc0"] {
-    _ = check_in(edit state, name, Report {}, began, proposed: "")
+    _ = check_in(edit state, name, CheckIn {}, began, proposed: "")
   }
 
   ended = began.now + 1m * cut
@@ -220,7 +220,7 @@ test "after a cut that stops every check-in, only a machine that stays away lose
 
     for i, delay in delays {
       if second < delay or (second - delay) % 60 != 0 { continue }
-      sent = Report { restarted: restarted and second == delay }
+      sent = CheckIn { restarted: restarted and second == delay }
       _ = check_in(edit state, "pc{i}", sent, times, propose(state, "pc{i}", sent, times))
     }
   }
@@ -271,7 +271,7 @@ test "the check-in that ends an absence gets the job that the plain planner choo
   }
 
   times = Times { now, up_since: opening }
-  _ = check_in(edit state, "pc0", Report {}, times, propose(state, "pc0", Report {}, times))
+  _ = check_in(edit state, "pc0", CheckIn {}, times, propose(state, "pc0", CheckIn {}, times))
   machines[0].hear(now, in_use: false)
   expect state.job_on("pc0").map(((id, _)) => copy id)
     == choose(jobs, machines, 0, now).map(choice => "{choice.job}")

@@ -4,13 +4,13 @@ import ./progress { Units }
 
 pub data LocalSave { job: Text, run: Int, units: Units }
 
-pub data Report {
+pub data CheckIn {
   saved: LocalSave? = none,  // None means that its disk has no progress on any job.
   in_use: Bool = false,      // Someone is at the keyboard.
   restarted: Bool = false,   // It has been off since it last checked in.
 }
 
-pub Report is Json
+pub CheckIn is Json
 
 pub data RunOrder {
   job: Text,

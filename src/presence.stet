@@ -1,7 +1,7 @@
 // Whether a machine is there, going by its check-ins.
 import ./history { patience }
 import ./pattern { Span }
-import ./plan { Report }
+import ./plan { CheckIn }
 
 pub data Times {
   now: Moment,
@@ -22,8 +22,8 @@ pub data Presence {
   back_at: Moment? = none,  // the last check-in that ended a silence
 }
 
-pub fn Presence.new(report: Report, now: Moment) -> Presence {
-  Presence { last_seen: now, last_free: now, is_in_use: report.in_use }
+pub fn Presence.new(sent: CheckIn, now: Moment) -> Presence {
+  Presence { last_seen: now, last_free: now, is_in_use: sent.in_use }
 }
 
 pub fn Presence.is_silent(self, times: Times) -> Bool {
@@ -52,8 +52,8 @@ pub fn Presence.allowing_for_cut(self, times: Times) -> Times {
 
 // Returns the absence that this check-in ends, if there was one. `watched_until` is the State's,
 // and shows a silence that was seen before the server last stopped.
-pub fn Presence.check_in(edit self, report: Report, times: Times, watched_until: Moment) -> Span? {
-  was_away = @is_away(times) or report.restarted or watched_until - @last_seen > patience
+pub fn Presence.check_in(edit self, sent: CheckIn, times: Times, watched_until: Moment) -> Span? {
+  was_away = @is_away(times) or sent.restarted or watched_until - @last_seen > patience
   ends_silence = was_away and times.now - @last_seen > patience
 
   // It's taken to have stayed free for as long as the server was stopped.
@@ -62,10 +62,10 @@ pub fn Presence.check_in(edit self, report: Report, times: Times, watched_until:
   absence = Span { start: @last_free, end: times.now }
   @back_at = @latest_return(times.now)
   @last_seen = times.now
-  @is_in_use = report.in_use
+  @is_in_use = sent.in_use
 
   // A student who's there when a silence ends begins an absence of their own.
-  if report.in_use and not ends_silence { return none }
+  if sent.in_use and not ends_silence { return none }
 
   @last_free = times.now
   if was_away { absence } else { none }

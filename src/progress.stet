@@ -64,7 +64,7 @@ pub spec fn same_but_for_save(was: Run, run: Run) -> Bool {
     == Run { ..was, saved: run.saved, forgotten: run.forgotten, needs_download: run.needs_download }
 }
 
-// Runs are numbered from 1. A machine names its run in each report and upload, so one that comes
+// Runs are numbered from 1. A machine names its run in each check-in and upload, so one that comes
 // late can't be taken for a newer run's.
 pub type Progress {
   pub readonly units: Units,

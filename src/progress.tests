@@ -34,7 +34,7 @@ test "work that a second machine repeats is lost once, and counted once" {
   expect progress.lost() == 20
 }
 
-test "a late report adds to the work lost, however often it's sent" {
+test "a late check-in adds to the work lost, however often it's sent" {
   var progress = under_way()
   progress.release(:retired)
   for saved in [65, 65, 0] { progress.record_save("a", 1, Units(saved)) }

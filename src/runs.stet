@@ -8,7 +8,7 @@ import ./access { Worker }
 import ./availability
 import ./calendar_spec { is_class_time }
 import ./dispatch
-import ./plan { Plan, Report }
+import ./plan { CheckIn, Plan }
 import ./progress { GiveUp }
 import ./state { database, State }
 
@@ -20,17 +20,17 @@ pub fn add_routes(edit router: http.Router<Text>) {
 // It has the server's time, since a machine's own clock may not survive a power cut.
 data PlanReply is Json { now: Moment, plan: Plan }
 
-fn check_in(worker: Worker, request: Request, report: Report) -> Response {
+fn check_in(worker: Worker, request: Request, sent: CheckIn) -> Response {
   asked = availability.times_at(Clock.now())
-  proposed = database.read(request, state => dispatch.propose(state, worker.name, report, asked))
+  proposed = database.read(request, state => dispatch.propose(state, worker.name, sent, asked))
 
   // A check-in is safe to repeat, and a stored plan could be out of date.
   database.write(request, rules.caller(worker.by).ignore_idempotency_key(), (state, tx) => {
-    http.json_of(200, make_plan(edit state, tx, report, proposed))
+    http.json_of(200, make_plan(edit state, tx, sent, proposed))
   })
 }
 
-fn make_plan(edit state: State, tx: Tx, report: Report, proposed: Text?) -> PlanReply {
+fn make_plan(edit state: State, tx: Tx, sent: CheckIn, proposed: Text?) -> PlanReply {
   claim access.calling_machine(tx) is some(name)
     and dispatch.changes_own_parts(old state, state, name)
 
@@ -47,7 +47,7 @@ fn make_plan(edit state: State, tx: Tx, report: Report, proposed: Text?) -> Plan
   }
 
   times = availability.times_at(tx.now)
-  plan = dispatch.check_in(edit state, access.worker_name(tx), report, times, proposed)
+  plan = dispatch.check_in(edit state, access.worker_name(tx), sent, times, proposed)
   PlanReply { now: times.now, plan }
 }
 

@@ -11,7 +11,7 @@ import ./hardware { Hardware }
 import ./history { History }
 import ./job { Job }
 import ./plain_planner { choose, Choice, JobBook, MachineBook }
-import ./plan { LocalSave, Plan, Report, RunOrder }
+import ./plan { CheckIn, LocalSave, Plan, RunOrder }
 import ./presence { Times }
 import ./progress { Progress }
 import ./state { Machine, Room, State }
@@ -95,8 +95,8 @@ fn checkpoint_size(units: Int) -> Int { 1_000 + 5 * units }
 
 fn place_of(id: Str) -> Int { id.to_int() else panic("a job's id is a number") }
 
-// Enters a report in the books, and returns the job that the machine ought to be given for it.
-fn Campus.enter_report(edit self, index: Int, sent: Report, now: Moment) -> Choice? {
+// Enters a check-in in the books, and returns the job that the machine ought to be given for it.
+fn Campus.enter_check_in(edit self, index: Int, sent: CheckIn, now: Moment) -> Choice? {
   @machines[index].hear(now, sent.in_use)
   if @jobs.find_where(job => job.machine == index) is some(held) {
     @jobs[held].on_its_disk = sent.saved?.units else 0
@@ -113,8 +113,8 @@ fn Campus.enter_report(edit self, index: Int, sent: Report, now: Moment) -> Choi
 fn Campus.check_in(edit self, index: Int, minute: Int) -> Plan {
   pc = copy @computers[index]
   times = Times { now: opening + 1m * minute, up_since: opening }
-  sent = Report { saved: pc.saved, in_use: minute < pc.in_use_until }
-  choice = @enter_report(index, sent, times.now)
+  sent = CheckIn { saved: pc.saved, in_use: minute < pc.in_use_until }
+  choice = @enter_check_in(index, sent, times.now)
   before = copy @state
   proposed = dispatch.propose(@state, pc.name, sent, times)
   given = dispatch.check_in(edit @state, pc.name, sent, times, proposed)

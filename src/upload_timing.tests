@@ -7,7 +7,7 @@ import ./examples {
 import ./hardware { Hardware }
 import ./history { History }
 import ./pattern { Span }
-import ./plan { Report }
+import ./plan { CheckIn }
 import ./presence { Times }
 import ./timetable { free_until, Class, Day }
 import ./week { Slot }
@@ -117,7 +117,7 @@ test "whatever its habits, a working machine is told to upload before each annou
     List.filled_by(120, i => midnight + 1m * i + 1s * second) + cuts.map(cut => cut - transfer)
   for now in check_ins.filter(it => it >= midnight).sorted() {
     times = Times { now, up_since: at(:monday, 0s) }
-    :run(order) = dispatch.check_in(edit state, "pc", Report {}, times, proposed: none)
+    :run(order) = dispatch.check_in(edit state, "pc", CheckIn {}, times, proposed: none)
       else panic("it's free, and has a job")
     cut = cuts.filter(it => it > now).min() else break
     if order.upload_at is some(start) { expect start + transfer <= cut }
