@@ -6,7 +6,7 @@ import ./forecast_spec { finish_by_waiting, has_future, is_held_up, learned }
 import ./history { History, Outlook }
 import ./job { Job }
 import ./plan { CheckIn }
-import ./presence { Presence, Times }
+import ./presence { Presence, Times, Viewpoint }
 import ./progress { Run }
 import ./state { Machine, State }
 
@@ -18,15 +18,17 @@ pub fn times_at(now: Moment) -> Times {
   Times { now: now.round_down(1s), up_since: settings.Given<ServerStart>.get().at.round_down(1s) }
 }
 
+pub fn viewpoint_at(now: Moment) -> Viewpoint { times_at(now).viewpoint() }
+
 pub type Condition = free | in_class | in_use | silent
 
-pub fn condition(state: State, machine: Machine, times: Times) -> Condition {
-  if has_class(state.classes_for(machine), state.periods_for(machine), times.now) {
+pub fn condition(state: State, machine: Machine, viewpoint: Viewpoint) -> Condition {
+  if has_class(state.classes_for(machine), state.periods_for(machine), viewpoint.now) {
     return :in_class
   }
 
   presence = machine.presence else return :silent
-  if presence.is_silent(times) { :silent } else if presence.is_in_use { :in_use } else { :free }
+  if presence.is_silent(viewpoint) { :silent } else if presence.is_in_use { :in_use } else { :free }
 }
 
 fn history_of(state: State, name: Str, now: Moment) -> History {
@@ -102,12 +104,12 @@ fn machine_of(state: State, run: Run) -> Machine {
 }
 
 // Returns whether the machine of a job's current run is free to work on it.
-pub fn is_running(state: State, run: Run, times: Times) -> Bool {
-  claim if has_future(times.now) and state.machines.row(run.machine)?.presence is not none {
-    result == not is_held_up(state, run.machine, times)
+pub fn is_running(state: State, run: Run, viewpoint: Viewpoint) -> Bool {
+  claim if has_future(viewpoint.now) and state.machines.row(run.machine)?.presence is not none {
+    result == not is_held_up(state, run.machine, viewpoint)
   }
 
-  condition(state, machine_of(state, run), times) is :free
+  condition(state, machine_of(state, run), viewpoint) is :free
 }
 
 // Returns whether a run's machine has usual quiet stretches, but none that a transfer fits in.
@@ -118,21 +120,21 @@ pub fn has_slow_link(state: State, job: Job, run: Run) -> Bool {
   longest < machine.hardware.transfer_time(job.transfer_bytes())
 }
 
-pub fn forecast_stay(state: State, job: Job, run: Run, times: Times) -> Stay {
+pub fn forecast_stay(state: State, job: Job, run: Run, viewpoint: Viewpoint) -> Stay {
   claim state.machines.row(run.machine)?.presence is not none
-  claim if has_future(times.now) and is_held_up(state, run.machine, times) {
-    result.finish == finish_by_waiting(state, job, run, times)
+  claim if has_future(viewpoint.now) and is_held_up(state, run.machine, viewpoint) {
+    result.finish == finish_by_waiting(state, job, run, viewpoint)
   }
 
   machine = machine_of(state, run)
   presence = machine.presence else panic("a machine that has a job has checked in")
   expected = outlook(state, run.machine)
-  resumes = if is_running(state, run, times) {
-    some(times.now)
+  resumes = if is_running(state, run, viewpoint) {
+    some(viewpoint.now)
   } else {
     // If only a class is in the way, any time since its last check-in was the server's own outage.
-    since = if presence.is_away(times) { presence.last_free } else { times.now }
-    expected.expected_return(since, times.now)
+    since = if presence.is_away(viewpoint) { presence.last_free } else { viewpoint.now }
+    expected.expected_return(since, viewpoint.now)
   }
 
   from = resumes else return Stay { resumes: none, finish: none }

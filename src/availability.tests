@@ -336,7 +336,7 @@ fn after_outage(outage: Duration, delay: Duration, in_use: [Bool]) -> List<(Mome
   for minute, is_in_use in in_use {
     times = Times { now: noon + delay + 1m * minute, up_since: noon }
     hear(edit state, "pc", CheckIn { in_use: is_in_use }, times)
-    stay = forecast_stay(state, job, job.progress.runs[0], times)
+    stay = forecast_stay(state, job, job.progress.runs[0], times.viewpoint())
     seen.push((stay.resumes, history_of(state, "pc", times.now).interruptions))
   }
 
@@ -384,7 +384,7 @@ test "a silence and the student who ends it are two absences, in forecasts and i
     hear(edit state, "pc", sent, times)
     if not sent.in_use { break }
     expected = History { watched_since: left, interruptions: cuts }.outlook([], [], times.now)
-    expect forecast_stay(state, job, run, times).resumes
+    expect forecast_stay(state, job, run, times.viewpoint()).resumes
       == expected.expected_return(student.start, times.now)
   }
 
@@ -423,7 +423,8 @@ test "staying away changes nothing that's been learned of a machine" {
     next_week = Span { start: times.now, end: times.now + one_week }
     expect seen.schedule.stretches_in(next_week) == known.schedule.stretches_in(next_week)
     if away > 3m {
-      expect forecast_stay(state, job, run, times).resumes == known.expected_return(left, times.now)
+      expect forecast_stay(state, job, run, times.viewpoint()).resumes
+        == known.expected_return(left, times.now)
     }
   }
 }

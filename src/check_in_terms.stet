@@ -105,25 +105,32 @@ spec fn is_same_machine(a: Machine, b: Machine) -> Bool {
 
 // The run's machine is held up, and the move's two times are the forecasts for this job on that
 // machine and on the one that asks. A Move's own claim says that the restart's is earlier.
-spec fn justifies(state: State, job: Job, run: Run, name: Str, times: Times, made: Move) -> Bool {
-  is_held_up(state, run.machine, times)
-    and finish_by_restarting(state, job, name, times.now) == made.finish_by_restarting
-    and finish_by_waiting(state, job, run, times) == made.finish_by_waiting
+spec fn justifies(
+  state: State,
+  job: Job,
+  run: Run,
+  name: Str,
+  viewpoint: Viewpoint,
+  made: Move,
+) -> Bool {
+  is_held_up(state, run.machine, viewpoint)
+    and finish_by_restarting(state, job, name, viewpoint.now) == made.finish_by_restarting
+    and finish_by_waiting(state, job, run, viewpoint) == made.finish_by_waiting
 }
 
 // A machine is given only a job that it can begin and finish, and each move is justified.
-spec fn follows_forecasts(before: State, after: State, name: Str, times: Times) -> Bool {
+spec fn follows_forecasts(before: State, after: State, name: Str, viewpoint: Viewpoint) -> Bool {
   every id: Text {
     if before.jobs.row(id) is some(was) and after.jobs.row(id) is some(job) {
       last = was.progress.runs.size - 1
       (if job.progress.runs.size > was.progress.runs.size {
-        finish_by_restarting(after, job, name, times.now) is not none
+        finish_by_restarting(after, job, name, viewpoint.now) is not none
       })
         and if was.progress.runs.get(last) is some(held)
             and held.ending is none
             and job.progress.runs.get(last) is some(run)
             and run.ending is some(:moved(made)) {
-              justifies(after, job, run, name, times, made)
+              justifies(after, job, run, name, viewpoint, made)
             }
     }
   }

@@ -12,7 +12,7 @@ import ./forecast_spec {
 import ./job { Job }
 import ./move { Move }
 import ./plan { CheckIn, Obstacle, Pause, Plan, RunOrder }
-import ./presence { Times }
+import ./presence { Times, Viewpoint }
 import ./progress { has_heard, same_but_for_save, Run }
 import ./state { is_same_job, keeps_record, Machine, State }
 import ./upload_timing { next_upload, Situation }
@@ -29,7 +29,7 @@ pub fn propose(state: State, name: Str, sent: CheckIn, times: Times) -> Text? {
 
   // allow(lost-edit): `check_in` is what records it.
   availability.record_check_in(edit heard, name, machine, sent, times)
-  offer = try find_offer(heard, name, machine, times_for(machine, times), from: "")
+  offer = try find_offer(heard, name, machine, viewpoint_of(machine, times), from: "")
   offer.id
 }
 
@@ -109,7 +109,7 @@ pub fn check_in(
   availability.record_check_in(edit state, name, machine, sent, times)
   record_local_save(edit state, name, sent)
   if obstacle is none and state.job_on(name) is none and proposed is some(from) {
-    claim_job(edit state, name, machine, times_for(machine, times), from)
+    claim_job(edit state, name, machine, viewpoint_of(machine, times), from)
   }
 
   (id, job) = state.job_on(name) else return :idle
@@ -138,9 +138,9 @@ pub fn check_in(
   })
 }
 
-// Returns the times by which a machine's check-in weighs moves.
-fn times_for(machine: Machine, times: Times) -> Times {
-  machine.presence?.allowing_for_cut(times) else times
+// Returns how a machine's check-in judges the others, when it weighs moves.
+fn viewpoint_of(machine: Machine, times: Times) -> Viewpoint {
+  machine.presence?.viewpoint(times) else times.viewpoint()
 }
 
 fn record_local_save(edit state: State, name: Str, sent: CheckIn) {
@@ -177,21 +177,21 @@ fn record_local_save(edit state: State, name: Str, sent: CheckIn) {
   _ = state.jobs.update(id, job => job.progress.record_save(name, number, 0))
 }
 
-fn claim_job(edit state: State, name: Str, machine: Machine, times: Times, from: Str) {
-  proved require has_future(times.now)
+fn claim_job(edit state: State, name: Str, machine: Machine, viewpoint: Viewpoint, from: Str) {
+  proved require has_future(viewpoint.now)
   proved require state.machines.row(name) is some(row) and is_same_machine(row, machine)
   claim only_moves(old state, state)
   claim changes_own_parts(old state, state, name)
   claim keeps_records(old state, state)
   claim only_ends_runs(old state, state)
-  claim follows_forecasts(old state, state, name, times)
-  claim waits_after_give_ups(old state, state, name, times.now)
+  claim follows_forecasts(old state, state, name, viewpoint)
+  claim waits_after_give_ups(old state, state, name, viewpoint.now)
   claim keeps_to_limits(old state, state)
 
-  offer = find_offer(state, name, machine, times, from) else return
+  offer = find_offer(state, name, machine, viewpoint, from) else return
   _ = state.jobs.update(offer.id, job => {
     if offer.move is some(justified) { job.progress.release(:moved(justified)) }
-    job.progress.start(name, times.now)
+    job.progress.start(name, viewpoint.now)
   })
 
   prove (old state).jobs.row(offer.id) is some(was)
@@ -240,15 +240,21 @@ data Offer { id: Text, move: Move? }
 // Finds the oldest job that a free machine can begin now and can finish. If another machine has
 // that job, it has to be away, and a restart here has to be expected to finish sooner. If none has,
 // its owner has to be under their limit.
-fn find_offer(state: State, name: Str, machine: Machine, times: Times, from: Str) -> Offer? {
-  proved require has_future(times.now)
+fn find_offer(
+  state: State,
+  name: Str,
+  machine: Machine,
+  viewpoint: Viewpoint,
+  from: Str,
+) -> Offer? {
+  proved require has_future(viewpoint.now)
   proved require state.machines.row(name) is some(row) and is_same_machine(row, machine)
   claim if result is some(offer) {
     state.jobs.row(offer.id) is some(job)
-      and may_have_jobs_of(state, name, job.owner, times.now)
-      and finish_by_restarting(state, job, name, times.now) is not none
+      and may_have_jobs_of(state, name, job.owner, viewpoint.now)
+      and finish_by_restarting(state, job, name, viewpoint.now) is not none
       and if offer.move is some(made) {
-        job.progress.runs.last() is some(run) and justifies(state, job, run, name, times, made)
+        job.progress.runs.last() is some(run) and justifies(state, job, run, name, viewpoint, made)
       } else {
         job.progress.current() is none and is_under_limit(state, job.owner)
       }
@@ -256,42 +262,42 @@ fn find_offer(state: State, name: Str, machine: Machine, times: Times, from: Str
 
   // It passes over no queued job that's due to it, whatever anyone else's limit is.
   claim every id: Text {
-    if id >= from and state.jobs.row(id) is some(job) and is_due(state, job, name, times.now) {
+    if id >= from and state.jobs.row(id) is some(job) and is_due(state, job, name, viewpoint.now) {
       result is some(offer) and offer.id <= id
     }
   }
 
   outlook = availability.outlook(state, name)
-  barred = barred_owners(state, name, times.now)
+  barred = barred_owners(state, name, viewpoint.now)
   for row in state.jobs.all_with_key(it => it.open, true).from(from) {
     invariant every id: Text {
       if id >= from and state.jobs.row(id) is some(job) and job.is_open() {
-        _rest.rows_left().has(id) or not is_due(state, job, name, times.now)
+        _rest.rows_left().has(id) or not is_due(state, job, name, viewpoint.now)
       }
     }
 
     job = row.value()
     prove state.jobs.row(row.key()) is some(stored) and identical(stored, job)
     current = job.progress.current()
-    if current is some(run) and availability.is_running(state, run, times) { continue }
+    if current is some(run) and availability.is_running(state, run, viewpoint) { continue }
     if job.was_given_up_by(name) or barred.has(job.owner) { continue }
     if current is none and state.is_at_limit(job.owner) { continue }
 
     work = forecast.work_to_restart(job, machine.hardware, outlook)
-    if not work.can_begin(outlook.schedule, times.now) {
-      prove finish_by_restarting(state, job, name, times.now) is none
+    if not work.can_begin(outlook.schedule, viewpoint.now) {
+      prove finish_by_restarting(state, job, name, viewpoint.now) is none
       continue
     }
 
-    restarting = work.finish(outlook.schedule, times.now) else {
-      prove finish_by_restarting(state, job, name, times.now) is none
+    restarting = work.finish(outlook.schedule, viewpoint.now) else {
+      prove finish_by_restarting(state, job, name, viewpoint.now) is none
       continue
     }
 
-    prove finish_by_restarting(state, job, name, times.now) == restarting
+    prove finish_by_restarting(state, job, name, viewpoint.now) == restarting
     run = current else return Offer { id: row.key(), move: none }
 
-    waiting = availability.forecast_stay(state, job, run, times).finish
+    waiting = availability.forecast_stay(state, job, run, viewpoint).finish
     if move.weigh(restarting, waiting) is some(sooner) {
       return Offer { id: row.key(), move: sooner }
     }

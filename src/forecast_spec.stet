@@ -9,7 +9,7 @@ import ./forecast { Work }
 import ./hardware { Hardware }
 import ./history { History, Outlook }
 import ./job { Job }
-import ./presence { Presence, Times }
+import ./presence { Presence, Times, Viewpoint }
 import ./progress { Run }
 import ./state { Machine, State }
 
@@ -50,38 +50,44 @@ pub spec fn finish_by_restarting(state: State, job: Job, name: Str, now: Moment)
   if work.can_begin(outlook.schedule, now) { work.finish(outlook.schedule, now) } else { none }
 }
 
-// Whether a student is at the machine, or it hasn't been heard from by a server that was listening.
-spec fn is_missing(presence: Presence, times: Times) -> Bool {
-  was_listening = times.now < times.up_since or times.now > times.up_since + 3m
-  presence.is_in_use or (times.now - presence.last_seen > 3m and was_listening)
+// Whether a student is at the machine, or it hasn't been heard from and has no excuse.
+spec fn is_missing(presence: Presence, viewpoint: Viewpoint) -> Bool {
+  presence.is_in_use or (viewpoint.now - presence.last_seen > 3m and not viewpoint.excuses_silence)
 }
 
-// For three minutes after a machine ends a silence, its check-ins treat the server as just started.
-pub spec fn as_seen_by(state: State, name: Str, times: Times) -> Times {
-  presence = state.machines.row(name)?.presence else return times
-  if times.now - presence.last_seen > 3m { return Times { now: times.now, up_since: times.now } }
-  back_at = presence.back_at else return times
-  is_recent = back_at <= times.now and times.now <= back_at + 3m
-  Times { now: times.now, up_since: if is_recent { back_at } else { times.up_since } }
+// Silence is excused for three minutes after the server starts.
+pub spec fn as_seen_by_server(times: Times) -> Viewpoint {
+  was_listening = times.now < times.up_since or times.now > times.up_since + 3m
+  Viewpoint { now: times.now, excuses_silence: not was_listening }
+}
+
+// A machine's check-ins excuse it too, for three minutes after it ends a silence of its own.
+pub spec fn as_seen_by(state: State, name: Str, times: Times) -> Viewpoint {
+  (usual, excusing) =
+    (as_seen_by_server(times), Viewpoint { now: times.now, excuses_silence: true })
+  presence = state.machines.row(name)?.presence else return usual
+  if times.now - presence.last_seen > 3m { return excusing }
+  back_at = presence.back_at else return usual
+  if back_at <= times.now and times.now <= back_at + 3m { excusing } else { usual }
 }
 
 // At the last Moment that there is, every room seems to be in class. No job is given out then.
 pub spec fn has_future(now: Moment) -> Bool { now < now + 1s }
 
-pub spec fn is_held_up(state: State, name: Str, times: Times) -> Bool {
+pub spec fn is_held_up(state: State, name: Str, viewpoint: Viewpoint) -> Bool {
   state.machines.row(name) is some(machine)
     and state.rooms.row(machine.room) is some(room)
-    and (is_class_time(room.classes, state.calendar, machine.room, times.now)
-      or (machine.presence is some(presence) and is_missing(presence, times)))
+    and (is_class_time(room.classes, state.calendar, machine.room, viewpoint.now)
+      or (machine.presence is some(presence) and is_missing(presence, viewpoint)))
 }
 
 // When a run's machine, which is held up, would finish the job from its own save.
-pub spec fn finish_by_waiting(state: State, job: Job, run: Run, times: Times) -> Moment? {
+pub spec fn finish_by_waiting(state: State, job: Job, run: Run, viewpoint: Viewpoint) -> Moment? {
   machine = try state.machines.row(run.machine)
   presence = try machine.presence
   outlook = try learned(state, run.machine)
-  left_at = if is_missing(presence, times) { presence.last_free } else { times.now }
-  back_at = try outlook.expected_return(left_at, times.now)
+  left_at = if is_missing(presence, viewpoint) { presence.last_free } else { viewpoint.now }
+  back_at = try outlook.expected_return(left_at, viewpoint.now)
   work = work_left(job, run.saved, run.needs_download, machine.hardware, outlook.uptime)
   work.finish(outlook.schedule, back_at)
 }

@@ -3,7 +3,7 @@ import format
 import json { Json }
 import ./availability
 import ./job { Job }
-import ./presence { Times }
+import ./presence { Viewpoint }
 import ./progress { all_work_is_accounted_for, wasted, worked, Ending, Run }
 import ./state { State }
 
@@ -48,11 +48,11 @@ pub data JobReport {
 
 pub JobReport is Json
 
-fn status(state: State, job: Job, times: Times) -> Status {
+fn status(state: State, job: Job, viewpoint: Viewpoint) -> Status {
   if job.progress.is_finished() { return :finished }
   if job.has_failed() { return :failed }
   run = job.progress.current() else return :queued
-  if availability.is_running(state, run, times) { :running } else { :waiting }
+  if availability.is_running(state, run, viewpoint) { :running } else { :waiting }
 }
 
 fn problem(state: State, job: Job) -> Problem? {
@@ -64,7 +64,7 @@ fn problem(state: State, job: Job) -> Problem? {
   if availability.has_slow_link(state, job, run) { :slow_link } else { none }
 }
 
-pub fn summary(state: State, id: Str, job: Job, times: Times) -> JobSummary {
+pub fn summary(state: State, id: Str, job: Job, viewpoint: Viewpoint) -> JobSummary {
   // The researcher is told of every unit that was worked, and exactly how many of them were lost.
   claim result.uploaded_units + result.unsent_units + result.lost_units
       == job.progress.runs.sum(worked) by {
@@ -80,7 +80,7 @@ pub fn summary(state: State, id: Str, job: Job, times: Times) -> JobSummary {
     id,
     owner: job.owner,
     title: job.title,
-    status: status(state, job, times),
+    status: status(state, job, viewpoint),
     problem: problem(state, job),
     units: job.progress.units,
     uploaded_units: job.progress.uploaded,
@@ -102,16 +102,16 @@ fn run_report(number: Int, run: Run) -> RunReport {
   }
 }
 
-pub fn report(state: State, id: Str, job: Job, times: Times) -> JobReport {
-  claim result.summary.value == summary(state, id, job, times)
+pub fn report(state: State, id: Str, job: Job, viewpoint: Viewpoint) -> JobReport {
+  claim result.summary.value == summary(state, id, job, viewpoint)
   claim result.runs.size == job.progress.runs.size
   claim every i, run in job.progress.runs {
     result.runs[i].lost_units == wasted(run)
       and result.runs[i].credited_units == run.uploaded - run.from
   }
 
-  brief = summary(state, id, job, times)
-  stay = job.progress.current().map(run => availability.forecast_stay(state, job, run, times))
+  brief = summary(state, id, job, viewpoint)
+  stay = job.progress.current().map(run => availability.forecast_stay(state, job, run, viewpoint))
   runs = job.progress.runs
   JobReport {
     summary: format.Flat(brief),

@@ -9,7 +9,7 @@ import ./availability
 import ./job { CheckpointSize, Command, Job, SecondsPerUnit, Title }
 import ./job_report { JobReport, JobSummary }
 import ./paging { Wanted }
-import ./presence { Times }
+import ./presence { Viewpoint }
 import ./progress { Progress, Units }
 import ./state { database, State }
 
@@ -47,15 +47,15 @@ fn add(researcher: Researcher, request: Request, new: NewJob) -> Response {
     }
 
     state.jobs.insert(id, submitted)
-    Created(job_report.summary(state, id, submitted, availability.times_at(tx.now))).respond()
+    Created(job_report.summary(state, id, submitted, availability.viewpoint_at(tx.now))).respond()
   })
 }
 
 fn list(viewer: Viewer, request: Request, wanted: Wanted) -> JobPage {
-  times = availability.times_at(Clock.now())
+  viewpoint = availability.viewpoint_at(Clock.now())
   database.read(request, state => {
     page = page_for(viewer, state, wanted)
-    jobs = page.items.map(((id, found)) => job_report.summary(state, id, found, times))
+    jobs = page.items.map(((id, found)) => job_report.summary(state, id, found, viewpoint))
     JobPage { jobs, next: page.next }
   })
 }
@@ -75,13 +75,13 @@ fn page_for(viewer: Viewer, state: State, wanted: Wanted) -> store.Page<(Text, J
 }
 
 fn show(viewer: Viewer, request: Request, id: Str) -> JobReport {
-  times = availability.times_at(Clock.now())
-  database.read(request, state => report_for(viewer, state, id, times))
+  viewpoint = availability.viewpoint_at(Clock.now())
+  database.read(request, state => report_for(viewer, state, id, viewpoint))
 }
 
 // privacy.stet's proof covers this and not `show`, so put any new logic here.
-pub fn report_for(viewer: Viewer, state: State, id: Str, times: Times) -> JobReport {
-  job_report.report(state, id, viewer.job(state, id), times)
+pub fn report_for(viewer: Viewer, state: State, id: Str, viewpoint: Viewpoint) -> JobReport {
+  job_report.report(state, id, viewer.job(state, id), viewpoint)
 }
 
 fn remove(viewer: Viewer, request: Request, id: Str) -> Response {
@@ -102,6 +102,6 @@ fn retry(viewer: Viewer, request: Request, id: Str) -> Response {
 
     found.progress.retry()
     state.jobs.put(id, found)
-    http.json_of(200, job_report.summary(state, id, found, availability.times_at(tx.now)))
+    http.json_of(200, job_report.summary(state, id, found, availability.viewpoint_at(tx.now)))
   })
 }

@@ -9,7 +9,7 @@ import ./availability { Condition }
 import ./hardware { Hardware }
 import ./paging { Wanted }
 import ./pattern { Span }
-import ./presence { Times }
+import ./presence { Viewpoint }
 import ./state { database, Machine, Name, State }
 import ./week { one_week }
 
@@ -45,12 +45,12 @@ MachineDetails is Json
 data MachinePage { machines: List<MachineView>, next: Text? }
 MachinePage is Json { writes_null = true }
 
-fn view(state: State, name: Str, machine: Machine, times: Times) -> MachineView {
+fn view(state: State, name: Str, machine: Machine, viewpoint: Viewpoint) -> MachineView {
   MachineView {
     name,
     room: machine.room,
     hardware: machine.hardware,
-    condition: availability.condition(state, machine, times),
+    condition: availability.condition(state, machine, viewpoint),
     last_seen: machine.presence?.last_seen,
     job: state.job_on(name).map(((id, _)) => copy id),
   }
@@ -69,26 +69,26 @@ fn enroll(admin: Admin, request: Request, new: NewMachine) -> Response {
 }
 
 fn list(_: Admin, request: Request, wanted: Wanted) -> MachinePage {
-  times = availability.times_at(Clock.now())
+  viewpoint = availability.viewpoint_at(Clock.now())
   database.read(request, state => {
     rows = state.machines.all()
     page = rows.page(
       wanted.from,
       wanted.limit,
-      (name, machine) => some(view(state, name, machine, times)),
+      (name, machine) => some(view(state, name, machine, viewpoint)),
     )
     MachinePage { machines: page.items, next: page.next }
   })
 }
 
 fn show(_: Admin, request: Request, name: Name) -> MachineDetails {
-  times = availability.times_at(Clock.now())
+  viewpoint = availability.viewpoint_at(Clock.now())
   database.read(request, state => {
     machine = error.found(state.machines.get(name))
     outlook = availability.outlook(state, name)
-    next_week = Span { start: times.now, end: times.now + one_week }
+    next_week = Span { start: viewpoint.now, end: viewpoint.now + one_week }
     MachineDetails {
-      machine: format.Flat(view(state, name, machine, times)),
+      machine: format.Flat(view(state, name, machine, viewpoint)),
       uptime_percent: outlook.uptime,
       quiet_stretches: outlook.schedule.stretches_in(next_week),
     }

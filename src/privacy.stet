@@ -5,7 +5,7 @@ import ./access { Viewer }
 import ./job { Job }
 import ./job_report { JobReport }
 import ./jobs
-import ./presence { Times }
+import ./presence { Viewpoint }
 import ./state { State }
 
 type Outcome<T> = replied(T) | refused(error.Error)
@@ -19,9 +19,12 @@ fn answers(
   state: State,
   viewer: Viewer,
   id: Str,
-  times: Times,
+  viewpoint: Viewpoint,
 ) -> (Outcome<Job>, Outcome<JobReport>) {
-  (outcome(() => viewer.job(state, id)), outcome(() => jobs.report_for(viewer, state, id, times)))
+  (
+    outcome(() => viewer.job(state, id)),
+    outcome(() => jobs.report_for(viewer, state, id, viewpoint)),
+  )
 }
 
 // Adding, changing or removing someone else's job makes no difference to those, or to a refusal.
@@ -29,7 +32,7 @@ pub fn others_job_changes_no_answer(
   edit state: State,
   viewer: Viewer,
   asked_id: Str,
-  times: Times,
+  viewpoint: Viewpoint,
   secret_id: Str,
   secret: Job?,
 ) -> ProofOnly<Bool> fails nothing {
@@ -39,8 +42,8 @@ pub fn others_job_changes_no_answer(
   is_own = state.jobs.get(secret_id)?.owner == researcher or secret?.owner == researcher
   if is_own { return proof_only(true) }
 
-  before = answers(state, viewer, asked_id, times)
+  before = answers(state, viewer, asked_id, viewpoint)
   if secret is some(job) { state.jobs.put(secret_id, job) } else { state.jobs.remove(secret_id) }
-  after = answers(state, viewer, asked_id, times)
+  after = answers(state, viewer, asked_id, viewpoint)
   proof_only(identical(before, after))
 }

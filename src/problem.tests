@@ -11,7 +11,7 @@ import ./history { History }
 import ./job { Job }
 import ./job_report
 import ./pattern { Span }
-import ./presence { Times }
+import ./presence { Viewpoint }
 import ./timetable { Day }
 
 with scenarios
@@ -157,7 +157,7 @@ fn has_slow_link(classes: [Int], habits: [Int], transfer: Duration) -> Bool {
     classes.map(half => lecture(Day.all[half / 2], 12h * (half % 2), 12h * (half % 2 + 1)))
   var state = lab_with([], timetable)
   enroll(edit state, "pc", link: 5, presence: free_at(now), history: history)
-  summary = job_report.summary(state, "j", job, Times { now, up_since: monday })
+  summary = job_report.summary(state, "j", job, Viewpoint { now, excuses_silence: false })
   json.encode(summary).contains("slow_link")
 }
 

@@ -134,9 +134,13 @@ fn Campus.check_in(edit self, index: Int, minute: Int) -> Plan {
     expect @machines[place].is_in_class(times.now)
       or minute <= max(from.off_until, from.in_use_until)
     moved = @state.jobs.get(order.job) else panic("it's still there")
-    finish =
-      availability.forecast_stay(@state, moved, moved.progress.runs[order.run - 1], times).finish
-    waiting = availability.forecast_stay(before, job, run, times).finish
+    finish = availability.forecast_stay(
+      @state,
+      moved,
+      moved.progress.runs[order.run - 1],
+      times.viewpoint(),
+    ).finish
+    waiting = availability.forecast_stay(before, job, run, times.viewpoint()).finish
     expect finish is some(sooner) and (waiting is none or waiting is some(later) and sooner < later)
 
     expect moved.progress.runs[order.run - 2].ending is some(:moved(made))
