@@ -48,20 +48,22 @@ pub fn outlook(state: State, name: Str) -> Outlook {
     .outlook(state.classes_for(machine), state.periods_for(machine), until)
 }
 
-// Older data doesn't have this, so it goes by the last check-in.
-fn watched_until(state: State) -> Moment {
-  if state.watched_until is some(moment) { return moment }
+// Returns the last time, up to now, at which the server could tell which machines were silent.
+// That's now, except just after a start, when it's some time before the server stopped.
+fn last_look(state: State, times: Times) -> Moment {
+  if not times.has_just_started() { return times.now }
+
+  // Older data has no `watched_until`, and the clock may have been set back since it was noted.
+  min(state.watched_until else last_check_in(state), times.now)
+}
+
+fn last_check_in(state: State) -> Moment {
   state.machines.all().values().filter_map(it => it.presence?.last_seen).max() else Moment.epoch()
 }
 
-// Notes that the server is up, so that a machine that's silent now isn't excused if it stops. Just
-// after a start, nobody is newly silent, and the time moves only if the clock was set back.
+// Notes that the server is up, so that a machine that's silent now isn't excused if it stops.
 pub fn record_watch(edit state: State, times: Times) {
-  state.watched_until = if times.has_just_started() {
-    min(watched_until(state), times.now)
-  } else {
-    times.now
-  }
+  state.watched_until = last_look(state, times)
 }
 
 // Notes that a machine has checked in, and learns from any absence that this ends.
@@ -81,9 +83,14 @@ pub fn record_check_in(
       and state.histories.row(name) == (old state).histories.row(name)
   }
 
-  record_watch(edit state, times)
+  // Each check-in is a look, and is noted, since a server that's killed can't note when it stopped.
+  // This machine is judged by the same look, which shows any silence that the server has watched.
+  looked_at = last_look(state, times)
+  state.watched_until = looked_at
+
   if edit machine.presence is some(presence) {
-    if presence.check_in(sent, times, watched_until(state)) is some(absence) {
+    was_seen_silent = presence.is_overdue_at(looked_at)
+    if presence.check_in(sent, times, was_seen_silent) is some(absence) {
       var history = history_of(state, name, times.now)
       history.record(absence, state.classes_for(machine))
       state.histories.put(name, history)

@@ -138,7 +138,7 @@ pub fn check_in(
   })
 }
 
-// Returns how a machine's check-in judges the others, when it weighs moves.
+// Returns how a check-in judges the other machines, given its own as it was before the check-in.
 fn viewpoint_of(machine: Machine, times: Times) -> Viewpoint {
   machine.presence?.viewpoint(times) else times.viewpoint()
 }

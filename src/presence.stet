@@ -29,50 +29,65 @@ pub data Presence {
   // was first heard or came back, if someone has been at it ever since.
   last_free: Moment,
   is_in_use: Bool,
-  back_at: Moment? = none,  // the last check-in that ended a silence
+  back_at: Moment? = none,  // its last check-in that was overdue, whatever the reason
 }
 
 pub fn Presence.new(sent: CheckIn, now: Moment) -> Presence {
   Presence { last_seen: now, last_free: now, is_in_use: sent.in_use }
 }
 
+// Returns whether its next check-in is overdue, which may be for the server's own outage.
+pub fn Presence.is_overdue_at(self, moment: Moment) -> Bool { moment - @last_seen > patience }
+
 pub fn Presence.is_silent(self, viewpoint: Viewpoint) -> Bool {
-  viewpoint.now - @last_seen > patience and not viewpoint.excuses_silence
+  @is_overdue_at(viewpoint.now) and not viewpoint.excuses_silence
 }
 
 // Returns whether something that isn't on the timetable is keeping the machine from work.
 pub fn Presence.is_away(self, viewpoint: Viewpoint) -> Bool { @is_in_use or @is_silent(viewpoint) }
 
-// Returns when its latest silence ended, supposing that it checks in now.
-fn Presence.latest_return(self, now: Moment) -> Moment? {
-  if now - @last_seen > patience { now } else { @back_at }
-}
-
 // Returns how to judge other machines, when this one checks in and may take a job from them.
 // Whatever cut it off may have cut them off too, so they get as long to follow it back as they
 // would after the server's start.
 pub fn Presence.viewpoint(self, times: Times) -> Viewpoint {
-  is_just_back = @latest_return(times.now) is some(back) and has_just_happened(back, times.now)
+  is_just_back =
+    @is_overdue_at(times.now) or (@back_at is some(back) and has_just_happened(back, times.now))
   Viewpoint { now: times.now, excuses_silence: is_just_back or times.has_just_started() }
 }
 
-// Returns the absence that this check-in ends, if there was one. `watched_until` is the State's,
-// and shows a silence that was seen before the server last stopped.
-pub fn Presence.check_in(edit self, sent: CheckIn, times: Times, watched_until: Moment) -> Span? {
-  was_away = @is_away(times.viewpoint()) or sent.restarted or watched_until - @last_seen > patience
-  ends_silence = was_away and times.now - @last_seen > patience
+// What a machine was doing between two of its check-ins.
+type Gap =
+  | free          // Nothing shows that it was away, though the server may have been.
+  | interruption  // It was in use or it restarted, but it has checked in on time.
+  | silence       // It's overdue, and that counts against it.
 
-  // It's taken to have stayed free for as long as the server was stopped.
-  if not was_away and times.up_since <= times.now { @last_free = max(@last_free, times.up_since) }
+// A machine that's overdue, but that the server hasn't seen silent, was cut off by the server's own
+// outage. That's held against it only if it was in use or off anyway.
+fn Presence.gap_before(self, sent: CheckIn, now: Moment, was_seen_silent: Bool) -> Gap {
+  if was_seen_silent { return :silence }
+  if not @is_in_use and not sent.restarted { return :free }
+  if @is_overdue_at(now) { :silence } else { :interruption }
+}
 
-  absence = Span { start: @last_free, end: times.now }
-  @back_at = @latest_return(times.now)
-  @last_seen = times.now
+// Returns the absence that this check-in ends, if there was one.
+pub fn Presence.check_in(edit self, sent: CheckIn, times: Times, was_seen_silent: Bool) -> Span? {
+  now = times.now
+  var ended: Span? = none
+  match (@gap_before(sent, now, was_seen_silent), sent.in_use) {
+    (:free, false) => @last_free = now
+    // A student has come. It's taken to have stayed free for as long as the server was stopped.
+    (:free, true) => if times.up_since <= now { @last_free = max(@last_free, times.up_since) }
+    // The same absence goes on.
+    (:interruption, true) => {}
+    // A student who's there when a silence ends begins an absence of their own.
+    (:interruption, false) | (:silence, _) => {
+      ended = Span { start: @last_free, end: now }
+      @last_free = now
+    }
+  }
+
+  if @is_overdue_at(now) { @back_at = now }
+  @last_seen = now
   @is_in_use = sent.in_use
-
-  // A student who's there when a silence ends begins an absence of their own.
-  if sent.in_use and not ends_silence { return none }
-
-  @last_free = times.now
-  if was_away { absence } else { none }
+  ended
 }
