@@ -1,64 +1,90 @@
 // When a machine should upload. It goes on computing while it does, so an upload costs only time on
 // the slow link, and saves only the work that a move would lose.
 import ./history { patience, Outlook }
+import ./schedule { Schedule }
 import ./week { one_week }
 
 pub data Situation {
   now: Moment,
-  stop_at: Moment,
+  stop_at: Moment,    // when a class next begins, or else a week from now
   next_cut: Moment?,  // when an announced power cut next begins
   last_upload: Moment,
   transfer: Duration,
   has_result: Bool,
 } where transfer > 0s
 
-// Young's formula, which balances the time spent uploading against the work that's at risk.
-fn interval(transfer: Duration, time_between_surprises: Duration) -> Duration {
-  1s * (2 * transfer.seconds() * time_between_surprises.seconds()).isqrt()
-}
-
 // Returns when to start the next upload, or none if it has to wait for a later plan.
-pub fn next_upload(run: Situation, outlook: Outlook) -> Moment? {
+pub fn next_upload(situation: Situation, outlook: Outlook) -> Moment? {
   // An upload is over by the time the run has to stop, and a result isn't kept waiting.
-  claim if result is some(start) { run.now <= start and start + run.transfer <= run.stop_at }
-  claim if run.has_result and run.now + run.transfer <= run.stop_at { result == run.now }
+  claim if result is some(start) {
+    situation.now <= start and start + situation.transfer <= situation.stop_at
+  }
+
+  claim if situation.has_result and situation.now + situation.transfer <= situation.stop_at {
+    result == situation.now
+  }
 
   // Whatever the machine's habits, nothing else is sent into an announced cut. And if there's time
   // for an upload before the cut, it's planned while a check-in is still sure to hear of it.
-  claim if run.next_cut is some(cut) and not run.has_result and result is some(start) {
-    start <= cut - run.transfer
+  claim if situation.next_cut is some(cut) and not situation.has_result and result is some(start) {
+    start <= cut - situation.transfer
   }
 
-  claim if run.next_cut is some(cut)
-      and cut < run.now + one_week
-      and run.now + run.transfer <= run.stop_at
-      and run.now <= cut - run.transfer <= run.now + patience {
+  claim if situation.next_cut is some(cut)
+      and cut < situation.now + one_week
+      and situation.now + situation.transfer <= situation.stop_at
+      and situation.now <= cut - situation.transfer <= situation.now + patience {
     result is not none
   }
 
-  if run.now + run.transfer > run.stop_at { return none }
-  if run.has_result { return run.now }
+  Situation { now, stop_at, transfer, .. } = situation
+  if now + transfer > stop_at { return none }
+  if situation.has_result { return now }
 
-  var deadline = min(run.stop_at, run.next_cut else run.stop_at)
-  if deadline - run.transfer < run.now { return none }
-  if outlook.schedule.quiet_from(run.now) is some(quiet) and quiet.start <= run.now < quiet.end {
-    // It's too late to beat a habit, so this waits for a plan in the busy time, unless a cut can't.
-    if quiet.end - run.transfer < run.now {
-      is_cut_near = run.next_cut is some(cut) and cut - run.transfer <= quiet.end + patience
-      return if is_cut_near { deadline - run.transfer } else { none }
+  due = situation.regular_upload(outlook)
+  match situation.next_stop(outlook.schedule) {
+    // The next plan will end later, so there's no last chance to upload for.
+    :end_of_plan(end) => if due <= end - transfer { due } else { none }
+    :interruption(begins) => {
+      last_chance = situation.last_chance(begins) else return situation.upload_for_cut(begins)
+
+      // A regular upload mustn't still be going at the last chance, which would have more in it.
+      if due + transfer <= last_chance { due } else { last_chance }
     }
+  }
+}
 
-    deadline = min(deadline, quiet.end)
+// Returns when an upload has to start, to be over by a deadline. That's none if it's too late.
+fn Situation.last_chance(self, deadline: Moment) -> Moment? {
+  if deadline - @transfer < @now { none } else { deadline - @transfer }
+}
+
+// Returns when an upload is due if nothing's ahead. The interval is from Young's formula, which
+// balances the time spent uploading against the work that's at risk.
+fn Situation.regular_upload(self, outlook: Outlook) -> Moment {
+  interval = 1s * (2 * @transfer.seconds() * outlook.time_between_surprises.seconds()).isqrt()
+  max(@now, @last_upload + interval)
+}
+
+// Returns the first time that's known to stop the machine, which is a class or an announced cut.
+fn Situation.certain_stop(self) -> Moment { min(@stop_at, @next_cut else @stop_at) }
+
+// An interruption is a class, an announced cut or a habit. A plan reaches a week ahead at most.
+type Stop = interruption(Moment) | end_of_plan(Moment)
+
+// A machine that's working in a usually busy time has no habit ahead until that time is over.
+fn Situation.next_stop(self, schedule: Schedule) -> Stop {
+  first = match schedule.quiet_from(@now) {
+    some(quiet) if quiet.start <= @now < quiet.end => min(@certain_stop(), quiet.end)
+    else => @certain_stop()
   }
 
-  last_chance = deadline - run.transfer
-  due = max(run.now, run.last_upload + interval(run.transfer, outlook.time_between_surprises))
+  if first < @now + one_week { :interruption(first) } else { :end_of_plan(first) }
+}
 
-  // With nothing ahead, a plan ends a week from each check-in, so its last chance never comes.
-  if deadline == run.now + one_week {
-    return if due <= last_chance { due } else { none }
-  }
-
-  // A regular upload mustn't still be going at the last chance, which would have more in it.
-  if due + run.transfer > last_chance { last_chance } else { due }
+// When it's too late to beat an interruption, an upload waits for a plan that's made after that has
+// begun. But if a cut follows too closely for such a plan, the cut's upload is timed now.
+fn Situation.upload_for_cut(self, missed: Moment) -> Moment? {
+  cut = try @next_cut
+  if cut - @transfer <= missed + patience { @last_chance(@certain_stop()) } else { none }
 }

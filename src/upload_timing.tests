@@ -48,8 +48,8 @@ test "an upload that would be cut off isn't started, though a result is risked b
 
 // The machine is usually off from 02:00 to 05:00.
 fn upload_before_cut(now: Duration, cut: Duration) -> Moment? {
-  run = Situation { ..situation, now: at(:monday, now), next_cut: at(:monday, cut) }
-  next_upload(run, outlook(8h, [Slot { start: 2h, end: 5h }]))
+  before_cut = Situation { ..situation, now: at(:monday, now), next_cut: at(:monday, cut) }
+  next_upload(before_cut, outlook(8h, [Slot { start: 2h, end: 5h }]))
 }
 
 test "a cut within a habit leaves the upload before the habit, and gets one of its own" {
