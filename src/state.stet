@@ -1,6 +1,8 @@
 // The stored data, and the rules that every change to it has to pass.
+part state_rules
+
 import error
-import server/saved_state
+import server/saved_state { Tx }
 import server/store
 import ./access { Role }
 import ./calendar { periods_for, Calendar, Period }
@@ -118,42 +120,6 @@ pub fn State.is_at_limit(self, researcher: Str) -> Bool {
   @limits.get(researcher) is some(most) and @machines_of(researcher) >= most
 }
 
-// Anyone but its own machine can only end a run, by retiring that machine or by taking the job over
-// in the same change.
-fn changes_only_own_runs(before: [Run], after: [Run], caller: Text?) -> Bool {
-  every i, run in after {
-    caller == run.machine
-      or (i < before.size
-        and run == Run { ..before[i], ending: run.ending }
-        and (run.ending == before[i].ending
-          or run.ending is some(:retired)
-          or (run.ending is some(:moved(_)) and after.size > before.size)))
-  }
-}
-
-// No run is dropped or reopened, and a unit leaves a machine's disk only by being counted as lost.
-pub fn keeps_record(before: [Run], after: [Run]) -> Bool {
-  every i, was in before {
-    after.get(i) is some(run)
-      and (run.machine == was.machine and run.started_at == was.started_at and run.from == was.from)
-      and (was.ending is none or (run.ending == was.ending and run.uploaded == was.uploaded))
-      and run.forgotten >= i128(was.forgotten) + max(was.saved - run.saved, 0)
-  }
-}
-
-pub fn is_same_job(was: Job, job: Job) -> Bool {
-  job.owner == was.owner
-    and job.title == was.title
-    and job.command == was.command
-    and job.seconds_per_unit == was.seconds_per_unit
-    and job.checkpoint_bytes == was.checkpoint_bytes
-    and job.progress.units == was.progress.units
-}
-
-fn is_retry(was: Job, job: Job) -> Bool {
-  job.progress.runs_before_retry != was.progress.runs_before_retry
-}
-
 pub State is saved_state.Stored {
   keeps_files = true
 
@@ -163,142 +129,65 @@ pub State is saved_state.Stored {
     if @keys.get(user.id)?.hash != hash { fail error.new(401, code: "key_revoked") }
   }
 
-  fn rules(before: State, after: State, edit tx: saved_state.Tx) {
-    // A new table won't compile until it's listed here. Give it a rule, or write `name: _`.
-    State { keys: _, rooms, machines, histories: _, jobs, calendar, limits, watched_until: _ } =
-      after
+  // state_rules.stet has the function that tests each rule.
+  fn rules(before: State, after: State, edit tx: Tx) {
+    // A new table won't compile until it's listed here. Give it a rule if it needs one.
+    State {
+      keys: _,
+      rooms: _,
+      machines: _,
+      histories: _,
+      jobs: _,
+      calendar: _,
+      limits: _,
+      watched_until: _,
+    } = after
 
-    has_timetable = machines.all_new_values(before.machines, it => it.room, room => rooms.has(room))
-      and rooms.all_changes(before.rooms, (_, _, room) => room is not none)
+    change = Change { before, after, machine: access.calling_machine(tx) }
 
-    kept_timetable = tx.keeps_rule("a machine's room has a timetable", has_timetable)
-    proved require kept_timetable
+    // It's proved that no route can break these.
+    timetable = tx.keeps_rule("a machine's room has a timetable", change.has_timetable())
+    proved require timetable
 
-    goes_forward = jobs.all_changes(before.jobs, (_, old_job, new_job) => {
-      (some(was), some(job)) = (old_job, new_job) else return true
-      if job.progress.uploaded == was.progress.uploaded { return job.checkpoint == was.checkpoint }
-      job.progress.uploaded > was.progress.uploaded and job.checkpoint is not none
-    })
+    forward = tx.keeps_rule("uploaded progress never goes backward", change.goes_forward())
+    proved require forward
 
-    kept_forward = tx.keeps_rule("uploaded progress never goes backward", goes_forward)
-    proved require kept_forward
+    filled = tx.keeps_rule("an empty file never replaces one that isn't", change.stays_filled())
+    proved require filled
 
-    stays_filled = jobs.all_changes(before.jobs, (_, old_job, new_job) => {
-      (some(was), some(job)) = (old_job, new_job) else return true
-      (was.checkpoint?.blob.size else 0) == 0 or (job.checkpoint?.blob.size else 0) > 0
-    })
+    reason = tx.keeps_rule("a job leaves its machine only for a reason", change.leaves_for_reason())
+    proved require reason
 
-    kept_filled = tx.keeps_rule("an empty file never replaces one that isn't", stays_filled)
-    proved require kept_filled
+    held = tx.keeps_rule("only a job's machine uploads to it, or gives it up", change.by_holder())
+    proved require held
 
-    // Whatever ends a run has to have a reason, and a Move exists only if restarting is sooner.
-    moves_for_reason = jobs.all_changes(before.jobs, (_, old_job, new_job) => {
-      (some(was), some(job)) = (old_job, new_job) else return true
-      held = was.progress.current() else return true
-      run = job.progress.runs.get(was.progress.runs.size - 1) else return false
-      run.machine == held.machine and match run.ending {
-        none | some(:gave_up(_)) => true
-        some(:moved(_)) => job.progress.runs.size > was.progress.runs.size
-        some(:finished) => job.progress.is_finished()
-        some(:retired) => not machines.has(held.machine)
-      }
-    })
+    own = tx.keeps_rule("only a run's machine begins it, or reports on it", change.by_runner())
+    proved require own
 
-    kept_reason = tx.keeps_rule("a job leaves its machine only for a reason", moves_for_reason)
-    proved require kept_reason
+    record = tx.keeps_rule("work that was reported stays on record", change.stays_on_record())
+    proved require record
 
-    calling_machine = access.calling_machine(tx)
-    by_its_machine = jobs.all_changes(before.jobs, (_, old_job, new_job) => {
-      (some(was), some(job)) = (old_job, new_job) else return true
-      is_untouched = job.progress.uploaded == was.progress.uploaded
-        and job.progress.runs.count(run => run.was_given_up())
-          == was.progress.runs.count(run => run.was_given_up())
-      is_untouched or (was.progress.current() is some(run) and calling_machine == run.machine)
-    })
+    same = tx.keeps_rule("a job keeps its owner and its description", change.as_submitted())
+    proved require same
 
-    kept_by_machine =
-      tx.keeps_rule("only a job's machine uploads to it, or gives it up", by_its_machine)
-    proved require kept_by_machine
+    retry = tx.keeps_rule("only a failed job is retried, with all its work", change.only_retries())
+    proved require retry
 
-    own_runs_only = jobs.all_changes(before.jobs, (_, old_job, new_job) => {
-      job = new_job else return true
-      was = old_job else return job.progress.runs.is_empty()
-      changes_only_own_runs(was.progress.runs, job.progress.runs, calling_machine)
-    })
+    limit = tx.keeps_rule("nobody is given more machines than their limit", change.within_limit())
+    proved require limit
 
-    kept_own_runs = tx.keeps_rule("only a run's machine begins it, or reports on it", own_runs_only)
-    proved require kept_own_runs
-
-    stays_on_record = jobs.all_changes(before.jobs, (_, old_job, new_job) => {
-      (some(was), some(job)) = (old_job, new_job) else return true
-      keeps_record(was.progress.runs, job.progress.runs)
-    })
-
-    kept_record = tx.keeps_rule("work that was reported stays on record", stays_on_record)
-    proved require kept_record
-
-    as_submitted = jobs.all_changes(before.jobs, (_, old_job, new_job) => {
-      (some(was), some(job)) = (old_job, new_job) else return true
-      is_same_job(was, job)
-    })
-
-    kept_as_submitted = tx.keeps_rule("a job keeps its owner and its description", as_submitted)
-    proved require kept_as_submitted
-
-    only_retries = jobs.all_changes(before.jobs, (_, old_job, new_job) => {
-      (some(was), some(job)) = (old_job, new_job) else return true
-      if not is_retry(was, job) { return true }
-      was.has_failed()
-        and job.progress.runs_before_retry == was.progress.runs.size
-        and job.progress.runs == was.progress.runs
-        and job.checkpoint == was.checkpoint
-    })
-
-    kept_retry = tx.keeps_rule("only a failed job is retried, with all its work", only_retries)
-    proved require kept_retry
-
-    by_its_owner = jobs.all_changes(before.jobs, (_, old_job, new_job) => match (old_job, new_job) {
-      (none, some(job)) => tx.user_id == Role.researcher.caller_id(job.owner)
-      (some(was), some(job)) if not is_retry(was, job) => true
-      (some(was), _) =>
-        tx.user_id == Role.researcher.caller_id(was.owner) or tx.role == Role.admin.rank
-      else => true
-    })
-
+    // These are only checked. A change that breaks one is refused, and saves nothing.
     tx.guard_rule(
       "only its owner adds a job, or they or an administrator remove or retry it",
-      by_its_owner,
+      change.by_its_owner(tx),
     )
-
-    within_quota = jobs.all_new_values(
-      before.jobs,
-      job => job.owner,
-      owner => {
-        jobs.count_by(it => it.owner, owner) <= max_jobs_per_researcher
-      },
-    )
-
     tx.guard_rule(
       "a researcher's jobs are limited",
-      within_quota,
+      change.within_quota(),
       message: "Remove some jobs first.",
     )
-
-    by_admin = calendar.all_changes(before.calendar, (_, _, _) => tx.role == Role.admin.rank)
-    tx.guard_rule("only an administrator changes the calendar", by_admin)
-    tx.guard_rule("the calendar's entries are limited", calendar.size() <= max_entries)
-
-    // A move adds no machine, and a lowered limit takes none away.
-    within_limit = jobs.all_changes(before.jobs, (_, _, new_job) => {
-      job = new_job else return true
-      most = limits.get(job.owner) else return true
-      after.machines_of(job.owner) <= max(most, before.machines_of(job.owner))
-    })
-
-    kept_limit = tx.keeps_rule("nobody is given more machines than their limit", within_limit)
-    proved require kept_limit
-
-    set_by_admin = limits.all_changes(before.limits, (_, _, _) => tx.role == Role.admin.rank)
-    tx.guard_rule("only an administrator changes a researcher's limit", set_by_admin)
+    tx.guard_rule("only an administrator changes the calendar", change.calendar_by_admin(tx))
+    tx.guard_rule("the calendar's entries are limited", after.calendar.size() <= max_entries)
+    tx.guard_rule("only an administrator changes a researcher's limit", change.limits_by_admin(tx))
   }
 }
