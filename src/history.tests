@@ -11,8 +11,8 @@ fn history_of(absences: [(Moment, Duration)], classes: [Class] = []) -> History 
   history
 }
 
-// Returns when the machine is next expected to be busy, as seen on the Monday of a later week.
-fn next_busy(history: History, weeks: Int) -> Duration? {
+// Returns how long the machine is expected to stay quiet, from the start of a later week.
+fn time_until_busy(history: History, weeks: Int) -> Duration? {
   monday = first_day + one_week * weeks
   stretch = try history.outlook([], [], monday).schedule.quiet_from(monday)
   if stretch.length() > one_week { none } else { stretch.length() }
@@ -20,28 +20,28 @@ fn next_busy(history: History, weeks: Int) -> Duration? {
 
 test "a cut that comes in two weeks of three is expected, and forgotten when it stops" {
   cut = at(:tuesday, 18h)
-  expect next_busy(history_of([(cut, 2h)]), 1) is none
+  expect time_until_busy(history_of([(cut, 2h)]), 1) is none
 
   twice = history_of([(cut, 2h), (cut + one_week + 30m, 2h)])
-  expect next_busy(twice, each(2, 3)) == 42h + 30m
-  expect next_busy(twice, 4) is none
+  expect time_until_busy(twice, each(2, 3)) == 42h + 30m
+  expect time_until_busy(twice, 4) is none
 }
 
 test "a flicker within one step isn't a habit" {
   cut = at(:tuesday, 18h)
-  expect next_busy(history_of([(cut - 4m, 5m), (cut + 2m, 5m)]), 1) is none
+  expect time_until_busy(history_of([(cut - 4m, 5m), (cut + 2m, 5m)]), 1) is none
 }
 
 test "a class leaves no habit, but students who stay after it do" {
   classes = [lecture(:monday, 8h, 10h)]
   left = at(:monday, 8h - 1m)
   expect history_of([(left, 2h + 2m)], classes).interruptions.is_empty()
-  expect next_busy(history_of([(left, 3h), (left + one_week, 3h)], classes), 2) == 10h
+  expect time_until_busy(history_of([(left, 3h), (left + one_week, 3h)], classes), 2) == 10h
 }
 
 test "a long repair doesn't keep a machine out of work" {
   repaired = history_of([(first_day, one_day * 18)])
-  expect next_busy(repaired, 3) is none
+  expect time_until_busy(repaired, 3) is none
   expect repaired.outlook([], [], first_day + one_day * each(18, 37)).uptime == 100
 }
 

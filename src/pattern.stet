@@ -34,7 +34,7 @@ pub fn Pattern.new(slots: [Slot]) -> Pattern {
 fn Pattern.quiet_per_week(self) -> Duration { one_week - @busy_before[@busy.size] }
 
 // Returns the first busy slot that ends after this moment. There has to be one in the week.
-fn Pattern.next_busy(self, moment: Moment) -> Span {
+fn Pattern.next_slot(self, moment: Moment) -> Span {
   at = offset(moment)
   index = @busy.partition_point(slot => slot.end <= at)
   monday = moment - at + if index == @busy.size { one_week } else { 0s }
@@ -43,8 +43,8 @@ fn Pattern.next_busy(self, moment: Moment) -> Span {
 }
 
 // Returns the first busy moment from this one on, or none if the whole week is quiet.
-pub fn Pattern.busy_from(self, moment: Moment) -> Moment? {
-  if @busy.is_empty() { none } else { max(moment, @next_busy(moment).start) }
+pub fn Pattern.next_busy(self, moment: Moment) -> Moment? {
+  if @busy.is_empty() { none } else { max(moment, @next_slot(moment).start) }
 }
 
 // Returns the rest of the quiet stretch that this moment is in, or else the next one. That's none
@@ -56,11 +56,11 @@ pub fn Pattern.quiet_from(self, moment: Moment) -> Span? {
   // Sunday's last slot may run straight into Monday's first, so there can be two to skip.
   var start = moment
   for _ in 0..2 {
-    busy = @next_busy(start)
+    busy = @next_slot(start)
     if busy.start <= start { start = busy.end }
   }
 
-  Span { start, end: @next_busy(start).start }
+  Span { start, end: @next_slot(start).start }
 }
 
 // Returns the first quiet moment by which this much quiet time has gone by, or none if the whole

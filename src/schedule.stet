@@ -3,22 +3,29 @@ import ./eras { Eras, Mode }
 import ./pattern { without, Pace, Pattern, Span }
 import ./week { one_week, Slot }
 
-pub type Schedule {
-  eras: Eras,
-  weeks: [Pattern; 3],  // the one that applies in each Mode
-}
+// It has the week that applies in each Mode.
+pub type Schedule { eras: Eras, usual: Pattern, holiday: Pattern, busy: Pattern }
 
 // A holiday frees the classes' time, even from a habit, and leaves the rest of the machine's
 // habits.
 pub fn Schedule.new(classes: [Slot], habits: [Slot], take eras: Eras) -> Schedule {
-  all_week = Slot { start: 0s, end: one_week }
-  holiday = Pattern(without(habits, classes))
-  Schedule { eras, weeks: [Pattern(classes + habits), holiday, Pattern([all_week])] }
+  Schedule {
+    eras,
+    usual: Pattern(classes + habits),
+    holiday: Pattern(without(habits, classes)),
+    busy: Pattern([Slot { start: 0s, end: one_week }]),
+  }
 }
 
-fn Schedule.week_in(self, mode: Mode) -> read Pattern { @weeks[Int(mode)] }
+fn Schedule.week_in(self, mode: Mode) -> read Pattern {
+  match mode {
+    :usual => @usual
+    :holiday => @holiday
+    :busy => @busy
+  }
+}
 
-pub fn Schedule.usual_week(self) -> read Pattern { @week_in(:usual) }
+pub fn Schedule.usual_week(self) -> read Pattern { @usual }
 
 // Returns the rest of the quiet stretch that this moment is in, or else the next one, if any comes.
 pub fn Schedule.quiet_from(self, moment: Moment) -> Span? {
@@ -26,6 +33,7 @@ pub fn Schedule.quiet_from(self, moment: Moment) -> Span? {
   Span { start, end: @next_busy(start) }
 }
 
+// Returns the first quiet moment from this one on, if any comes.
 fn Schedule.next_quiet(self, moment: Moment) -> Moment? {
   var from = moment
   for era in @eras.from(moment) {
@@ -36,17 +44,19 @@ fn Schedule.next_quiet(self, moment: Moment) -> Moment? {
     from = era.end
   }
 
-  @usual_week().quiet_from(from)?.start
+  @usual.quiet_from(from)?.start
 }
 
+// Returns the first busy moment from this one on. If none ever comes, that's `forever` after the
+// last date.
 fn Schedule.next_busy(self, moment: Moment) -> Moment {
   var from = moment
   for era in @eras.from(moment) {
-    if @week_in(era.mode).busy_from(from) is some(busy) and busy < era.end { return busy }
+    if @week_in(era.mode).next_busy(from) is some(busy) and busy < era.end { return busy }
     from = era.end
   }
 
-  @usual_week().busy_from(from) else (from + forever)
+  @usual.next_busy(from) else (from + forever)
 }
 
 // Returns the first quiet moment by which this much quiet time has gone by, if that ever comes.
@@ -59,7 +69,7 @@ pub fn Schedule.after_quiet(self, moment: Moment, length: Duration) -> Moment? {
     from = era.end
   }
 
-  @usual_week().after_quiet(from, left)
+  @usual.after_quiet(from, left)
 }
 
 // Returns the quiet stretches in a span, cut to fit it.
@@ -88,7 +98,7 @@ pub fn Schedule.quiet_in(self, span: Span) -> Duration {
 // The same, leaving out all the time that an entry covers.
 pub fn Schedule.usual_quiet_in(self, span: Span) -> Duration {
   var total = 0s
-  @eras.each_part(span, (mode, part) => if mode is :usual { total += @usual_week().quiet_in(part) })
+  @eras.each_part(span, (mode, part) => if mode is :usual { total += @usual.quiet_in(part) })
   total
 }
 
@@ -110,7 +120,7 @@ pub fn Schedule.work_through_dates(
 
     // Two years may have 100,000 stretches, so the rest of this era's are counted all at once.
     era = @eras.from(at).first() else break
-    if paces.is_empty() { paces = @weeks.map(week => week.pace(step)) }
+    if paces.is_empty() { paces = Mode.all.map(mode => @week_in(mode).pace(step)) }
     pace = paces[Int(era.mode)] else panic("a stretch has just ended, so this week has busy time")
     (before, _) = pace.progress_at(at)
     (after, under_way) = pace.progress_at(era.end)
