@@ -1,10 +1,10 @@
 // When a machine would finish a job. Both sides of the choice between waiting and moving are
 // worked out here, in the same way.
+import ./fitting { after_steps }
 import ./forecast_spec { work_left }
 import ./hardware { Hardware }
 import ./history { Outlook }
 import ./job { Job }
-import ./pattern { Pattern, Span }
 import ./progress { Run }
 import ./schedule { Schedule }
 import ./week { one_week }
@@ -58,7 +58,7 @@ pub fn Work.can_begin(self, schedule: Schedule, now: Moment) -> Bool {
 // Returns when the result would have been uploaded, or none if it never would.
 pub fn Work.finish(self, schedule: Schedule, from: Moment) -> Moment? {
   downloaded = try after_transfer(schedule, from, @download)
-  computed = try after_units(schedule, downloaded, @units, @unit_time)
+  computed = try after_steps(schedule, downloaded, @units, @unit_time)
   if computed - from > horizon { return none }
   after_transfer(schedule, computed, @upload)
 }
@@ -66,48 +66,5 @@ pub fn Work.finish(self, schedule: Schedule, from: Moment) -> Moment? {
 fn after_transfer(schedule: Schedule, start: Moment, length: Duration) -> Moment? {
   if length == 0s { return start }
   if length > one_week { return none }  // No plan reaches further than that.
-
-  (from, left) = try schedule.work_through_dates(start, 1, length)
-  if left == 0 { return from }
-
-  week = schedule.usual_week()
-  var stretch = try week.quiet_from(from)
-  while stretch.length() < length {
-    // After a week, the same stretches come again.
-    if stretch.end - from >= one_week { return none }
-    stretch = try week.quiet_from(stretch.end)
-  }
-
-  stretch.start + length
-}
-
-fn after_units(schedule: Schedule, from: Moment, units: Int, unit_time: Duration) -> Moment? {
-  (reached, left) = try schedule.work_through_dates(from, units, unit_time)
-  after_usual_units(schedule.usual_week(), reached, left, unit_time)
-}
-
-fn after_usual_units(week: Pattern, from: Moment, units: Int, unit_time: Duration) -> Moment? {
-  if units == 0 { return from }
-  first = try week.quiet_from(from)
-  if first.length() / unit_time >= units { return first.start + unit_time * units }
-  if first.length() > horizon { return none }
-
-  // From the end of the first stretch, each week gets as many units done as the last.
-  var left = units - first.length() / unit_time
-  stretches = week.stretches_in(Span { start: first.end, end: first.end + one_week })
-  per_week = stretches.sum(stretch => stretch.length() / unit_time)
-  if per_week == 0 { return none }
-  whole_weeks = (left - 1) / per_week
-  left -= whole_weeks * per_week
-
-  for stretch in stretches {
-    fits = stretch.length() / unit_time
-    if fits >= left {
-      return stretch.start + one_week * whole_weeks + unit_time * left
-    }
-
-    left -= fits
-  }
-
-  panic("what's left fits in a week")
+  after_steps(schedule, start, 1, length)
 }

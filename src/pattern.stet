@@ -129,49 +129,13 @@ fn Pattern.quiet_up_to(self, moment: Moment) -> Duration {
   @quiet_per_week() * ((moment - at - a_monday) / one_week) + until - @busy_before[index]
 }
 
-// Counts steps of one length, as if they were done back to back from the start of every quiet
-// stretch. A step can't be split between two stretches.
-pub type Pace {
-  step: Duration,
-  origin: Moment,           // A busy slot begins here, so no stretch runs across it.
-  stretches: List<Span>,    // those in the week from the origin
-  steps_before: List<Int>,  // the steps that fit in the first 0, 1, 2… of those
-}
-
-// Returns none if the whole week is quiet, and so has no stretch to count from.
-pub fn Pattern.pace(self, step: Duration) -> Pace? {
-  origin = a_monday + (try @busy.first()).start
-  var stretches = List<Span>(), steps_before: List<Int> = [0]
-  for i, slot in @busy {
-    end = if @busy.get(i + 1) is some(next) { a_monday + next.start } else { origin + one_week }
-    stretch = Span { start: a_monday + slot.end, end }
-    stretches.push(stretch)
-    steps_before.push(steps_before[i] + stretch.length() / step)
-  }
-
-  Pace { step, origin, stretches, steps_before }
-}
-
-fn Pace.per_week(self) -> Int { @steps_before[@stretches.size] }
-
-// Returns the steps done by a moment, and the time that's gone into one which is still under way.
-pub fn Pace.progress_at(self, moment: Moment) -> (Int, Duration) {
-  // A stretch that ends at this very moment hasn't yet cut its last step off.
-  weeks = (moment - @origin - 1us).micros().floor_div(one_week.micros())
-  at = moment - one_week * weeks
-  begun = @stretches.partition_point(stretch => stretch.start < at)
-  if begun == 0 { return (weeks * @per_week(), 0s) }
-
-  stretch = @stretches[begun - 1]
-  steps = (min(at, stretch.end) - stretch.start) / @step
-  under_way = if at <= stretch.end { at - stretch.start - @step * steps } else { 0s }
-  (weeks * @per_week() + @steps_before[begun - 1] + steps, under_way)
-}
-
-// Returns when the count of steps reaches this number. Some stretch has to have room for one.
-pub fn Pace.time_of(self, steps: Int) -> Moment {
-  weeks = (steps - 1).floor_div(@per_week())
-  rest = steps - weeks * @per_week()
-  index = @steps_before.partition_point(before => before < rest) - 1
-  @stretches[index].start + one_week * weeks + @step * (rest - @steps_before[index])
+// Returns one week's quiet stretches, each whole and in order, and the last may be empty. A week
+// that's all quiet has nothing to cut it, so its one stretch begins at `from`. That matters only to
+// work that outlasts `forever`, which is 31 years.
+pub fn Pattern.whole_stretches(self, from: Moment) -> List<Span> {
+  first = @busy.first() else return [Span { start: from, end: from + one_week }]
+  List.filled_by(@busy.size, i => {
+    end = @busy.get(i + 1)?.start else (first.start + one_week)
+    Span { start: a_monday + @busy[i].end, end: a_monday + end }
+  })
 }

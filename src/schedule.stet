@@ -1,6 +1,6 @@
 // When a machine is expected to be quiet: by the real dates, and by its usual week outside them.
-import ./eras { Eras, Mode }
-import ./pattern { without, Pace, Pattern, Span }
+import ./eras { Era, Eras, Mode }
+import ./pattern { without, Pattern, Span }
 import ./week { one_week, Slot }
 
 // It has the week that applies in each Mode.
@@ -17,7 +17,10 @@ pub fn Schedule.new(classes: [Slot], habits: [Slot], take eras: Eras) -> Schedul
   }
 }
 
-fn Schedule.week_in(self, mode: Mode) -> read Pattern {
+// Returns none once the calendar's last date has passed.
+pub fn Schedule.era_at(self, moment: Moment) -> Era? { @eras.from(moment).first() }
+
+pub fn Schedule.week_in(self, mode: Mode) -> read Pattern {
   match mode {
     :usual => @usual
     :holiday => @holiday
@@ -100,34 +103,4 @@ pub fn Schedule.usual_quiet_in(self, span: Span) -> Duration {
   var total = 0s
   @eras.each_part(span, (mode, part) => if mode is :usual { total += @usual.quiet_in(part) })
   total
-}
-
-// Does steps of one length, each within a quiet stretch, until they're done or the calendar's last
-// date has passed. Returns when that is and how many are left, or none if no quiet time ever comes.
-pub fn Schedule.work_through_dates(
-  self,
-  from: Moment,
-  steps: Int,
-  step: Duration,
-) -> (Moment, Int)? {
-  var at = from, left = steps, paces = List<Pace?>()
-  while left > 0 and not @eras.from(at).is_empty() {
-    stretch = try @quiet_from(at)
-    fits = stretch.length() / step
-    if fits >= left { return (stretch.start + step * left, 0) }
-    left -= fits
-    at = stretch.end
-
-    // Two years may have 100,000 stretches, so the rest of this era's are counted all at once.
-    era = @eras.from(at).first() else break
-    if paces.is_empty() { paces = Mode.all.map(mode => @week_in(mode).pace(step)) }
-    pace = paces[Int(era.mode)] else panic("a stretch has just ended, so this week has busy time")
-    (before, _) = pace.progress_at(at)
-    (after, under_way) = pace.progress_at(era.end)
-    if after - before >= left { return (pace.time_of(before + left), 0) }
-    left -= after - before
-    at = era.end - under_way
-  }
-
-  (at, left)
 }
