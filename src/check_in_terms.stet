@@ -136,20 +136,21 @@ spec fn follows_forecasts(before: State, after: State, name: Str, viewpoint: Vie
   }
 }
 
-// The machine gave this job up less than an hour ago, and it hasn't been retried since.
+// The machine gave this job up within an hour of now, and it hasn't been retried since. That may be
+// in the hour to come, if the clock has been set back.
 spec fn gave_up_lately(job: Job, name: Str, now: Moment) -> Bool {
   any i, run in job.progress.runs {
     i >= job.progress.runs_before_retry
       and run.machine == name
       and run.was_given_up()
       and run.given_up_at is some(at)
-      and 0s <= now - at < 1h
+      and -1h < now - at < 1h
   }
 }
 
-spec fn may_have_jobs_of(state: State, name: Str, owner: Str, now: Moment) -> Bool {
-  every id: Text {
-    if state.jobs.row(id) is some(job) and job.owner == owner { not gave_up_lately(job, name, now) }
+spec fn has_to_wait(state: State, name: Str, owner: Str, now: Moment) -> Bool {
+  any id: Text {
+    state.jobs.row(id) is some(job) and job.owner == owner and gave_up_lately(job, name, now)
   }
 }
 
@@ -158,7 +159,7 @@ spec fn waits_after_give_ups(before: State, after: State, name: Str, now: Moment
   every id: Text {
     if before.jobs.row(id) is some(was) and after.jobs.row(id) is some(job) {
       job.progress.runs.size == was.progress.runs.size
-        or may_have_jobs_of(before, name, was.owner, now)
+        or not has_to_wait(before, name, was.owner, now)
     }
   }
 }
@@ -178,12 +179,6 @@ spec fn keeps_to_limits(before: State, after: State) -> Bool {
     if before.limits.row(owner) is some(most) {
       machines_held(after, owner) <= max(most, machines_held(before, owner))
     }
-  }
-}
-
-spec fn has_to_wait(state: State, name: Str, owner: Str, now: Moment) -> Bool {
-  any id: Text {
-    state.jobs.row(id) is some(job) and job.owner == owner and job.was_just_given_up_by(name, now)
   }
 }
 

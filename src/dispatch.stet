@@ -210,13 +210,7 @@ fn claim_job(edit state: State, name: Str, machine: Machine, viewpoint: Viewpoin
 
 // Returns the researchers whose jobs a machine may not have yet, because it gave one up.
 fn barred_owners(state: State, name: Str, now: Moment) -> Set<Text> {
-  claim every id: Text {
-    if state.jobs.row(id) is some(job) and gave_up_lately(job, name, now) { result.has(job.owner) }
-  }
-
-  claim every owner: Text {
-    if result.has(owner) { has_to_wait(state, name, owner, now) }
-  }
+  claim every owner: Text { result.has(owner) == has_to_wait(state, name, owner, now) }
 
   var owners = Set<Text>()
   for row in state.jobs.all_with_key(it => it.given_up_by, name) {
@@ -251,7 +245,7 @@ fn find_offer(
   proved require state.machines.row(name) is some(row) and is_same_machine(row, machine)
   claim if result is some(offer) {
     state.jobs.row(offer.id) is some(job)
-      and may_have_jobs_of(state, name, job.owner, viewpoint.now)
+      and not has_to_wait(state, name, job.owner, viewpoint.now)
       and finish_by_restarting(state, job, name, viewpoint.now) is not none
       and if offer.move is some(made) {
         job.progress.runs.last() is some(run) and justifies(state, job, run, name, viewpoint, made)

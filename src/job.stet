@@ -40,6 +40,7 @@ const wait_after_give_up = 1h
 pub fn Job.was_just_given_up_by(self, machine: Str, now: Moment) -> Bool {
   @progress.runs_since_retry().any(run => {
     run.machine == machine
+      and run.was_given_up()
       and run.given_up_at is some(at)
       and -wait_after_give_up < now - at < wait_after_give_up
   })
