@@ -1,9 +1,10 @@
 # Borrowing the Computer Room
 
-A job server for idle classroom computers. Researchers submit jobs, and machines claim them between
-classes, save progress on their own disks, and now and then upload it over a slow link. The server
-learns when each machine is usually quiet and tells it when to upload. When a machine disappears,
-the server waits for it unless another would finish sooner, and reports the work that's lost.
+This server lets a university's researchers run long jobs on its classroom computers, between
+classes and power cuts. A machine claims a job, saves its progress on its own disk, and now and then
+uploads it over a slow link. The server learns when each machine is usually quiet and tells it when
+to upload. When a machine disappears, the server waits for it unless another would finish sooner,
+and reports the work that's lost.
 
 This is only the server. The program on each computer, which runs the commands, is yours to write
 (see "What a machine does").
@@ -14,36 +15,73 @@ Build it with `stet build`, and start it with a long token for each administrato
 
     ADMIN_TOKENS=registrar:choose-a-long-random-token tmp/main
 
-It listens on `HOST`:`PORT` (127.0.0.1:8080) and keeps its data in the folder `DATA` (data). Set
-`HOSTS` to the names that it's called by, put TLS in front of it, and see that its clock is right
-after a power cut, since every plan goes by it. In another shell:
+It prints `ready 8080`. The commands below take one job from start to finish, with curl 7.82 or
+later playing everyone's part. Run them in another shell, while the server has no other data. Each
+line that begins with `#>` is what the command above it prints, and `…` stands for what's left out.
 
-    call() { key=$1 path=$2; shift 2; curl -s -H "authorization: Bearer $key" "127.0.0.1:8080$path" "$@"; }
-    field() { sed "s/.*\"$1\":\"\([^\"]*\)\".*/\1/"; }
-    admin=choose-a-long-random-token
+```sh
+call() { key=$1 route=$2; shift 2; curl -s -w '\n' -H "authorization: Bearer $key" "127.0.0.1:8080$route" "$@"; }
+field() { sed "s/.*\"$1\":\"\([^\"]*\)\".*/\1/"; }
+admin=choose-a-long-random-token
+
+# An administrator adds a room, a machine and a researcher. The room has no classes yet.
+call $admin /rooms/lab -X PUT --json '{"classes":[]}'
+#> {"classes":[]}
+pc=$(call $admin /machines --json '{"name":"pc1","room":"lab","hardware":{"link_bytes_per_second":20000}}' | field token)
+hana=$(call $admin /researchers --json '{"name":"hana"}' | field token)
+
+# Hana submits a job of 600 units, which take a minute each.
+job=$(call $hana /jobs --json '{"title":"Teff yields","command":"simulate --teff","units":600,"seconds_per_unit":60,"checkpoint_bytes":5000000}' | field id)
+
+# The machine checks in, and is told to run it, when to stop and when to upload.
+call $pc /check-in --json '{}'
+#> {"now":"…","plan":{"action":"run","job":"…","run":1,"command":"simulate --teff","units":600,"resume_from":0,"download":false,"stop_at":"…","upload_at":"…"}}
+
+# It uploads its first 40 units, and Hana sees how far it has got.
+call $pc "/jobs/$job/runs/1/checkpoint?units=40" -X PUT --data-binary 'the state after 40 units'
+#> {"uploaded_units":40,"sha256":"…"}
+call $hana /jobs/$job
+#> {…"status":"running","units":600,"uploaded_units":40,"unsent_units":0,"lost_units":0,…"expected_finish":"…}
+
+# It uploads all 600, which finishes the job, and she downloads the result.
+call $pc "/jobs/$job/runs/1/checkpoint?units=600" -X PUT --data-binary 'the result'
+#> {"uploaded_units":600,"sha256":"…"}
+call $hana /jobs/$job/checkpoint
+#> the result
+```
+
+Now give the room its real timetable, and no machine there will be told to run during a class:
 
     call $admin /rooms/lab -X PUT --json '{"classes":[{"day":"monday","starts":"08:00","ends":"10:00"}]}'
-    pc=$(call $admin /machines --json '{"name":"pc1","room":"lab","hardware":{"link_bytes_per_second":20000}}' | field token)
-    hana=$(call $admin /researchers --json '{"name":"hana"}' | field token)
-    job=$(call $hana /jobs --json '{"title":"Teff yields","command":"simulate --teff","units":600,"seconds_per_unit":60,"checkpoint_bytes":5000000}' | field id)
 
-    call $pc /check-in --json '{}'
-    call $pc "/jobs/$job/runs/1/checkpoint?units=40" -X PUT --data-binary 'the state after 40 units'
-    call $hana /jobs/$job
-    call $hana /jobs/$job/checkpoint
+## Running it on a campus
 
-A restart doesn't count against a machine that stays on, but one that was already silent when the
-server stopped has its whole absence counted. A server that's killed or loses power can't know just
-when it stopped, and takes that to be the last check-in that it had from any machine. So if a
-machine wasn't yet silent then, its silence is forgotten, provided that it's back within three
-minutes of the start and doesn't say that it restarted. That can happen when the whole network is
-down, so stop the server with SIGTERM or Ctrl-C if you can.
+The server listens on `HOST`:`PORT` (127.0.0.1:8080), and keeps its data in the folder `DATA`
+(data). Set `HOSTS` to the names that it's called by, and put TLS in front of it. If that's on the
+same computer, set `STET_BEHIND_PROXY=https`, or a slow download may be cut off.
+
+It has these limits:
+
+- **It needs the right time,** so check its clock after a power cut. After a clock that was ahead is
+  set back, a dead machine stays `free`, and regular uploads may not be planned, until the clock
+  passes the times on record. Retiring that machine queues its job again.
+- **It's best stopped with SIGTERM or Ctrl-C.** A server that's killed or loses power takes its last
+  check-in from any machine as the time when it stopped. So if the whole network was down before
+  that, it may forget that the machines were silent.
+- **It remembers only three weeks.** A holiday of two weeks makes it forget the machines' habits,
+  which it then has to learn again.
+- **A long queue can overload it.** With a full calendar, thousands of queued jobs that suit no
+  machine can crowd out check-ins.
 
 ## The API
 
 A *job* is a row of *units* that are done in order. A *run* is one machine's turn at it. A
 *checkpoint* is a file from which any machine can go on, and the one with every unit is the result.
-Timetables and the calendar are in East Africa Time, and the times in other replies are in UTC.
+A machine's *habits* are the times of the week when it's usually off or in use, and its *quiet
+stretches* are what those and its classes leave.
+
+Timetables and the calendar are in East Africa Time on the 24-hour clock, so 08:00 is "two in the
+morning" by the Ethiopian count. The times in other replies are in UTC.
 
 | Caller | Route | What it does |
 |-|-|-|
@@ -63,17 +101,18 @@ Timetables and the calendar are in East Africa Time, and the times in other repl
 | | `GET /jobs/:id/checkpoint` | Downloads the latest checkpoint, or the result |
 | | `DELETE /jobs/:id` | Stops the job, and deletes it and its checkpoint |
 | | `POST /jobs/:id/retry` | Puts a `failed` job back in its old place in the queue, with its checkpoint, runs and lost work, and returns it as the list does. Any other job gets 409 `not_failed` |
-| Machine | `POST /check-in` | Reports its state, and gets a plan |
+| Machine | `POST /check-in` | Says what it has saved, and gets a plan |
 | | `PUT /jobs/:id/runs/:run/checkpoint?units=N` | Uploads a checkpoint of the first N units. Add `&sha256=…` to have it checked |
 | | `GET /jobs/:id/runs/:run/checkpoint` | Downloads the one to resume from |
-| | `POST /jobs/:id/runs/:run/give-up` | Reports that the command failed, with a `reason` |
+| | `POST /jobs/:id/runs/:run/give-up` | Says that the command failed, with a `reason`, and puts the job back in the queue |
 | Anyone | `GET /healthz` | Says that the server is up |
 
 A job is `queued`, `running`, `waiting` for its machine, `finished` or `failed`. Lists of jobs and
 machines take `limit`, and `from`, which is the last page's `next`. An error has a code in `error`.
 
 A job whose machine can't upload it keeps that machine, and has a `problem` in the list and the
-report. So does one that's held back by its researcher's limit. Other jobs have no such field.
+report. So does one that's held back by its researcher's limit. Other jobs have no such field, and
+it changes no status, plan or move.
 
 - `no_room`: An upload was refused for its researcher's limit on checkpoints, so they should remove
   a job. It shows until one of its uploads is accepted, or the run ends.
@@ -94,7 +133,8 @@ The oldest job goes first, so one researcher can fill the campus, unless you giv
 
 That's a whole number from 1 to 1,000, and a null or `{}` lifts it. Nobody has one at first. The
 reply has her `name`, any `max_machines`, and `machines`, which counts her `running` and `waiting`
-jobs. While her limit is used up, machines pass over her queued jobs, which keep their places.
+jobs. A change applies to her queued jobs at once. While her limit is used up, machines pass over
+them, and they keep their places.
 
 Lowering a limit takes no machine from her, since a job moves only to finish sooner. She comes
 within it as her runs end, and until then `machines` is over `max_machines`. A waiting job of hers
@@ -115,8 +155,9 @@ one that's added later. Entries may overlap, and stay until they're deleted.
 - `power_cut` is an announced one. Machines upload before it, whatever their habits, get no job in
   it, and are expected back when it ends. One that still has power goes on with its job.
 
-Forecasts go by these dates, however far ahead. Nothing is learned about a machine from time that an
-entry covers, even one that's added afterward, so keep an entry for three weeks after it ends.
+Plans and forecasts go by these dates, however far ahead. Nothing is learned about a machine from
+time that an entry covers, even one that's added afterward, so keep an entry for three weeks after
+it ends.
 
 Dates are Gregorian, and a time that's over 730 days from now gets 400. An unknown room gets 409
 `unknown_room`, and a 201st entry gets 409 `calendar_full`.
@@ -150,100 +191,48 @@ since it looks like a disk that went back.
 
 ## What's proved, and what's tested
 
-The numbers are those of the rules in NOTES.md. All the proofs share these gaps:
+`stet prove` checks the proofs, and `stet test --scripts` runs the tests.
 
-- They go by what's on record. Finding who the caller is, reading a request (with its dates and
-  times), storing the timetable, entry or limit that you sent, and sending the reply are only
+The proofs are about what the server has on record. They trust its clock and its storage library,
+and they take a machine's word for how far it has got. Nothing can make a machine obey its plan.
+Finding who the caller is, reading a request, storing the timetable, entry or limit that you sent,
+and sending the reply are only tested.
+
+The following is proved, except where it says otherwise:
+
+- **Classes.** No run is planned into a class, unless it's a weekly one that a holiday cancels, and
+  no machine is told to run when it says that it's in use. That a free machine does get work is only
   tested.
-- They take the store's library and the server's clock on trust.
-- The server takes a machine's word for how many units a save or a checkpoint has, and can't make it
-  obey a plan.
+- **Moves.** A job moves only when its machine is in class, in use or silent, and a restart is
+  forecast to finish sooner than waiting. That the forecasts are right, and that a job does move
+  when it should, is only tested.
+- **Uploads.** A job's uploaded progress never goes backward, and an empty file never replaces a
+  checkpoint that has something in it. That the checkpoint is the file which was sent is only
+  tested.
+- **Counting.** Each uploaded unit is credited to exactly one run. All the other work that machines
+  have reported is shown as unsent or as lost. A retry changes none of that.
+- **Limits.** The number of machines that a researcher has never goes up to more than their limit,
+  and the search for a machine's next job skips no queued job for someone else's limit. That a
+  check-in gets the oldest job which that search finds is only tested.
+- **Give-ups.** For an hour after a give-up's recorded time, that machine gets none of that
+  researcher's jobs, unless the job is removed or retried. Recording the right time, and when a job
+  counts as failed, are only tested.
+- **Announced cuts.** No upload but a result is timed to run into the next cut. When the last chance
+  to upload before it is within three minutes, an upload is given a time, unless a class leaves no
+  room or the cut is a week off. Finding the cut and putting that time in the plan are only tested.
+- **Absences.** What's learned of a machine is worked out as of when it was last free. That its
+  record stays as it was while it's silent is only tested.
+- **Privacy.** Only the machine that has a job can upload to it or give it up. A researcher's list
+  has only their own jobs, and nobody else's job changes the report that they get, though a wait
+  shows that the machines are busy. That every route goes through these checks is only tested.
 
-Proved:
+Some rules aren't proved, but are checked at every change to the data. Only its owner adds a job,
+and only they or an administrator remove or retry it. Only an administrator changes a limit or the
+calendar. A machine has one job at a time, a researcher has at most 1,000, and the calendar has at
+most 200 entries.
 
-- **Classes (1).** Between a check-in and the `stop_at` of the plan that it gets, the room has no
-  dated class, whatever holiday overlaps it, and no weekly class that a holiday doesn't cancel. A
-  machine is told to run only a job that it holds, and never when it has said that it's in use.
-  That a free machine does get work is only tested.
-- **Moves (2).** A job leaves its machine only when it finishes, is removed or given up, the machine
-  is retired, or it moves. It moves only if its machine is in class, in use or silent, and a restart
-  is forecast to finish strictly sooner than waiting, or waiting would never finish. Each forecast
-  goes by that machine's own link, speed, timetable, calendar and history, the units that it would
-  go on from, and the size of the latest checkpoint. Silence is no reason to move in the three
-  minutes after the server starts, or after the new machine ends a silence of its own. No machine is
-  given a job unless it's forecast to have room to begin now, and to finish.
-
-  That the forecasts are right is only tested. That covers noting when the server started and when a
-  machine left and came back, learning its habits, finding its quiet stretches, expecting its return
-  and fitting work into them. It's also only tested that no job is given in an announced power cut,
-  and that a job does move when it should.
-- **Uploads (3).** While a job exists, its count of uploaded units never goes down, and its
-  checkpoint is replaced only when that count goes up. An empty file never replaces one that has
-  something in it (7). That the checkpoint is the file which was sent, and which other uploads are
-  refused as `empty` or `damaged`, is only tested.
-- **Counting (4).** Each uploaded unit is credited to exactly one run, and no other unit is credited
-  to any. A plan resumes from the save that's on record for its run, and a machine that has a job is
-  never told that it's idle.
-- **Lost work (5).** A check-in that succeeds records what the machine says is on its disk, even for
-  a run that has ended. No later change drops a run, reopens it, or lowers the work on its record.
-  A job's `uploaded_units`, `unsent_units` and `lost_units` add up to all of that work, and the last
-  is exactly what's neither uploaded nor on the disk of the machine that has the job. Work that a
-  machine never reports can't be counted.
-- **Give-ups.** For an hour after the time that's on record for a give-up, that machine is given
-  none of that researcher's jobs, queued or by a move, unless the job is removed or retried. That
-  the right time is recorded, and that the wait does end, is only tested.
-- **Retries (8).** Only a failed job is retried. Its checkpoint and every one of its runs stay just
-  as they were, and all that's said above of uploads, counting and lost work holds across a retry.
-  When a job counts as failed, and that a retried one is given out in its turn, is only tested.
-- **Limits (9, 10).** The number of machines that a researcher has never goes up to more than their
-  limit. It can stay above a limit that's been lowered, even through a move. Nobody else's limit
-  makes the search for a machine's next job skip a queued job that it could run. It's only tested
-  that a check-in searches from the oldest job and gives the one that it finds, that no limit stops
-  a move, and when a job shows `at_limit`.
-- **Announced cuts (11).** No upload but a result is timed to run into the start of the next cut.
-  In the last three minutes in which an upload could begin and be over by then, one is always given
-  a time, whatever the machine's habits, unless a class leaves no time or the cut is a week or more
-  away. Finding the next cut, and putting that time in the plan, is only tested.
-- **Absences (13).** A machine's habits, uptime and past absences are worked out from its recorded
-  history, when it was last free, its timetable and its calendar, and not from the present time. A
-  check-in that finds it still in use, with no silence since the last, changes neither of the first
-  two. That nothing else changes them while it's away is only tested.
-- **Who changes a job (6).** Only the machine that has a job uploads to it or gives it up. Only a
-  run's own machine begins it, or changes its count of saved or vanished units. Anyone else can only
-  end the run, by taking the job over or retiring the machine. A job's owner and description never
-  change. A machine is known by its name, so one that's enrolled under a retired one's name can add
-  to the old one's lost work.
-- **Who sees a job (6).** A researcher's list has only their own jobs. Nobody else's job makes any
-  difference to the report that they get, to which job a download, a retry or a removal finds, or
-  to whether they get 404. That's for a given state of the machines, and says nothing of timing: a
-  researcher can tell from a wait that the machines are busy. That each route goes through these
-  checks is only tested.
-
-Checked at every change: only its owner adds a job, only they or an administrator remove or
-retry it, a machine has one job at a time, and a researcher stays within their number of jobs. Only
-an administrator changes a researcher's limit, or the calendar, which stays within its 200 entries.
-
-Only tested:
-
-- Quiet stretches, learning and forecasts, each against a slow, plain model, with and without a
-  calendar, and upload times, by examples, by asking again when they come, and among drawn habits
-  and cuts.
-- On a simulated campus with power cuts, students, wiped disks, unequal links and a growing
-  calendar, every choice to give, move or leave a job matches a plain planner's. Every unit that a
-  machine worked ends up either credited or reported as lost.
-- Which job a machine gets on the check-in that ends its absence (12), against the plain planner.
-- Which silences count through kills, power losses and clean stops, against plain books.
-- Which calendar entries are refused, and how they're listed.
-- A job's report, through the real server, against plain books, with late and out-of-turn calls.
-- Which job a machine gets after give-ups, removals, retries and changes of limit, against plain
-  books.
-- Which limits are refused, and that one outlasts a restart and a new key, but not its researcher.
-- Who may call what, and that a job leaves no trace in the replies to another researcher, or to a
-  machine that's busy with another job.
-- Races between machines, the order in which they come back from a cut, and uploads through moves,
-  crashes and disk faults.
-- A researcher's limit on checkpoints, with 10 kB in place of 100 GiB, and when a job has each
-  `problem`.
-- The built server with 1,000 machines, 1,000 jobs, 1,000 give-ups, a full calendar and a 1 GiB
-  checkpoint. A check-in that weighs a move for every job takes under a second. With ten researchers
-  at their limits and 10,000 jobs between them, every machine can still check in each minute.
+The tests cover the rest. They compare learning, forecasts, reports and the choice of job with slow,
+plain models, including on a simulated campus with students and power cuts. They also race machines
+against each other, crash the server and fail its disk. Scripts run the built server on the example
+above, and with 1,000 machines, first with a full calendar and a 1 GiB checkpoint, and then with
+10,000 jobs.
