@@ -110,9 +110,10 @@ morning" by the Ethiopian count. The times in other replies are in UTC.
 A job is `queued`, `running`, `waiting` for its machine, `finished` or `failed`. Lists of jobs and
 machines take `limit`, and `from`, which is the last page's `next`. An error has a code in `error`.
 
-A job whose machine can't upload it keeps that machine, and has a `problem` in the list and the
-report. So does one that's held back by its researcher's limit. Other jobs have no such field, and
-it changes no status, plan or move.
+A job leaves its machine only when it finishes, moves, is removed or given up, or the machine is
+retired. So one that can't upload keeps its machine, and is planned and moved like any other. It has
+a `problem` in the list and the report, and so does one that's held back by its researcher's limit.
+Other jobs have no such field.
 
 - `no_room`: An upload was refused for its researcher's limit on checkpoints, so they should remove
   a job. It shows until one of its uploads is accepted, or the run ends.
@@ -152,8 +153,9 @@ one that's added later. Entries may overlap, and stay until they're deleted.
 - `class` is an exam or an extra lesson. Machines stop for it, whatever holiday overlaps it.
 - `holiday` cancels the weekly classes, for just the time that it covers. Their time is then quiet
   even on a machine that's usually in use through them. Its habits hold at all other times.
-- `power_cut` is an announced one. Machines upload before it, whatever their habits, get no job in
-  it, and are expected back when it ends. One that still has power goes on with its job.
+- `power_cut` is an announced one. Machines upload before it, whatever their habits. They get no job
+  in it, even in a holiday, and are expected back when it ends. One that still has power goes on
+  with its job.
 
 Plans and forecasts go by these dates, however far ahead. Nothing is learned about a machine from
 time that an entry covers, even one that's added afterward, so keep an entry for three weeks after

@@ -1,5 +1,5 @@
-// A plain version of NOTES.md's rules for quiet time. Time goes in quarters of a day from the first
-// Monday, so that classes, habits and entries often touch and overlap.
+// A plain version of README.md's rules for quiet time. Time goes in quarters of a day from the
+// first Monday, so that classes, habits and entries often touch and overlap.
 import random
 import ./calendar { Kind }
 import ./eras { Eras }
